@@ -1,0 +1,98 @@
+// Handles one connection: asks for a name, and then passes commands in and messages out.
+import net
+import rate_limit { Bucket, BucketLimit }
+import shared_state
+import tasks
+import server/listener { Connection }
+import ./command
+import ./state { Shared }
+
+const max_line_size = 512
+
+// Faster lines wait their turn, so that one player's flood can't overflow the others' outboxes.
+const pace = BucketLimit { n: 10, per: 1s, burst: 30 }
+
+pub const options: listener.Options = listener.Options {
+  max_connections: 200,
+  // A player who has walked away from the keyboard mustn't hold a room still forever.
+  idle_timeout: 15m,
+  shutdown_timeout: 4s,
+  files_per_connection: 0,
+  memory_per_connection: 3 * state.max_unsent_size,
+  limits: tasks.Limits { cpu: :per_slice(10s), memory: 32 << 20 },
+}
+
+// However the connection ends, dropping this takes its player out of the dream.
+unique type Presence { name: Text } cleanup leave(name)
+
+fn leave(name: Str) {
+  shared_state.change(Shared, (state, tx) => state.leave(edit tx, name))
+}
+
+pub fn handle_connection(edit connection: Connection) {
+  var allowance = Bucket.full(pace, Clock.monotonic())
+  connection.send("THE HOUSE NOBODY WATCHES\n")
+  presence = admit(edit connection, edit allowance)
+  var has_quit = false
+  loop {
+    outbox = shared_state.change(Shared, (state, _) => state.collect_mail(presence.name))
+    if outbox.has_overflowed {
+      return connection.send("The dream runs on too fast. You wake up.\n")
+    }
+
+    connection.send(outbox.unsent)
+    if has_quit { return }
+
+    connection.mark_idle()
+    line = connection.read_line_or(
+      max_line_size,
+      state.mail_for(presence.name),
+      () => shared_state.read(Shared, state => state.has_mail(presence.name)),
+    ) else continue
+
+    wait_for_turn(edit connection, edit allowance)
+    order = command.parse(line)
+    shared_state.change(Shared, (state, tx) => state.play(edit tx, presence.name, order))
+    has_quit = order is :quit
+  }
+}
+
+// Asks for a name until it gets one that's free.
+fn admit(edit connection: Connection, edit allowance: Bucket) -> Presence {
+  loop {
+    connection.send("What is your name, dreamer?\n")
+    connection.mark_idle()
+    line = connection.read_line(max_line_size)
+    wait_for_turn(edit connection, edit allowance)
+    name = command.parse_name(line) else {
+      connection.send("A name is 1 to {command.max_name_size} letters, from A to Z.\n")
+      continue
+    }
+
+    if shared_state.change(Shared, (state, tx) => state.join(edit tx, name)) {
+      return Presence { name }
+    }
+
+    connection.send("{name} is already dreaming.\n")
+  }
+}
+
+fn wait_for_turn(edit connection: Connection, edit allowance: Bucket) {
+  while allowance.try_take(pace, Clock.monotonic()) is :wait(delay) {
+    connection.flush()
+    if tasks.sleep(delay) is not :woke { fail listener.EndReason.draining }
+  }
+}
+
+// The listener calls this whenever a connection ends, unless handle_connection returned normally.
+pub fn send_goodbye(socket: net.Conn, reason: listener.EndReason) {
+  farewell = match reason {
+    :full => "The house is full. Try again later.\n"
+    :draining => "Morning comes, and everyone wakes up.\n"
+    :idle => "You have been still for too long. You wake up.\n"
+    :too_long => "That line is too long. You wake up.\n"
+    :stopped(_) | :closed | :aborted => return
+  }
+
+  _ = Net.write(socket, farewell)
+}

@@ -1,8 +1,19 @@
 // Reads what players type.
+import ./floor_plan { Direction, Room }
 
 pub const max_name_size = 16
 
-pub type Command = say(Text) | quit | nothing | unknown
+pub type Command =
+  | look
+  | go(Direction)
+  | go_to(Room)
+  | map
+  | who
+  | say(Text)
+  | help
+  | quit
+  | nothing
+  | unknown
 
 // A name is letters alone, so it can't pass for a message. "ann" and "ANN" are both Ann.
 pub fn parse_name(line: [u8]) -> Text? {
@@ -20,17 +31,35 @@ pub fn parse(line: [u8]) -> Command {
   // A control character in someone's speech could redraw the other players' screens.
   if text.char_list().any(char => char.is_unsafe_to_print()) { return :unknown }
 
-  (verb, rest) = text.cut(' ')
-  match (verb.lower_ascii(), (rest else "").trim()) {
-    ("", _) => :nothing
-    ("say", words) if words != "" => :say(words)
-    ("quit", "") => :quit
+  if text.cut(' ') is (verb, some(words)) and verb.lower_ascii() == "say" {
+    return :say(words.trim())
+  }
+
+  match text.lower_ascii().words().list() {
+    [] => :nothing
+    ["look" | "l"] => :look
+    ["map" | "m"] => :map
+    ["who"] => :who
+    ["help" | "?"] => :help
+    ["quit"] => :quit
+    ["go", place] | [place] => parse_place(place)
     else => :unknown
   }
+}
+
+fn parse_place(word: Str) -> Command {
+  for direction in Direction.all {
+    if word == direction.name or word == direction.name[..1] { return :go(direction) }
+  }
+
+  :go_to(Room.from_name(word) else return :unknown)
 }
 
 expect parse_name(" aNN ") == "Ann"
 expect parse_name(each("", "ann lee", "ann:", "zoë", "a".repeat(17))) is none
 expect parse("SAY  Hello, Zoë ") == :say("Hello, Zoë")
 expect parse(each("say", "say a\rBob says: b", "say \u{1b}[2J", "quit now")) == :unknown
+expect parse(each("n", "North", "go n", "go  NORTH")) == :go(:north)
+expect parse(each("attic", "go attic")) == :go_to(:attic)
+expect parse(each("go", "go home", "north pole")) == :unknown
 expect parse([0xff]) == :unknown

@@ -9,12 +9,13 @@ import ./talk
 
 data Options is cli.Cli {
   listen: net.Address,  // where players connect
+  seed: u64?,           // makes the same commands lead to the same dreams
 }
 
 // The exit code is 2 for a bad option, and 1 for any other failure.
 fn main() {
-  Options { listen: address } = cli.read<Options>("house")
-  with Shared = state.new() {
+  Options { listen: address, seed } = cli.read<Options>("house")
+  with Shared = state.new(seed else Random.bytes(8).load_le64(0)) {
     has_listened = listener.serve(
       address.host,
       address.port,

@@ -3,6 +3,8 @@
 import shared_state { SharedState, Table, Tx, Visitor }
 import tasks
 import ./command { Command }
+import ./game { Message }
+import ./house { House }
 
 pub const max_unsent_size = 64 << 10
 const mail_arrived = tasks.Notify.new()
@@ -12,48 +14,50 @@ pub shared port Shared = SharedState<State>
 // What a player has yet to be sent. Once it has overflowed, their connection has to end.
 pub data Outbox { unsent: Text = "", has_overflowed: Bool = false }
 
-pub type State { outboxes: Table<Text, Outbox> = Table() }
+pub type State { house: House, outboxes: Table<Text, Outbox> = Table() }
 
 fn State.visit_tables(edit self, edit visitor: Visitor) { @outboxes.visit(edit visitor) }
 
-pub fn new() -> SharedState<State> { shared_state.new(State {}, State.visit_tables) }
+pub fn new(seed: u64) -> SharedState<State> {
+  shared_state.new(State { house: House.new(seed) }, State.visit_tables)
+}
 
 // Is woken whenever this player's outbox changes.
 pub fn mail_for(name: Str) -> tasks.Notify { mail_arrived.derive_from_text(name) }
 
 // Returns false if the name is taken.
 pub fn State.join(edit self, edit tx: Tx, name: Str) -> Bool {
-  if @outboxes.has(name) { return false }
+  messages = game.join(edit @house, name) else return false
   @outboxes.put(name, Outbox {})
-  @deliver(edit tx, @outboxes.keys(), "{name} falls asleep and joins the dream.")
+  @deliver(edit tx, messages)
   true
 }
 
 pub fn State.leave(edit self, edit tx: Tx, name: Str) {
   @outboxes.remove(name)
-  @deliver(edit tx, @outboxes.keys(), "{name} wakes up and is gone.")
+  messages = game.leave(edit @house, name)
+  @deliver(edit tx, messages)
 }
 
 pub fn State.play(edit self, edit tx: Tx, name: Str, command: Command) {
-  match command {
-    :say(words) => @deliver(edit tx, @outboxes.keys(), "{name} says: {words}")
-    :quit => @deliver(edit tx, [name], "You wake up.")
-    :unknown => @deliver(edit tx, [name], "The dream doesn't understand.")
-    :nothing => {}
+  messages = game.play(edit @house, name, command)
+  @deliver(edit tx, messages)
+}
+
+fn State.deliver(edit self, edit tx: Tx, messages: [Message]) {
+  for message in messages {
+    for name in message.to {
+      @outboxes.at_to_edit(name).add_line(message.text)
+      tx.wake_all(mail_for(name))
+    }
   }
 }
 
-fn State.deliver(edit self, edit tx: Tx, names: [Text], text: Str) {
-  for name in names {
-    edit outbox = @outboxes.at_to_edit(name)
-    if outbox.has_overflowed { continue }
-    if outbox.unsent.size + text.size >= max_unsent_size {
-      outbox = Outbox { has_overflowed: true }
-    } else {
-      outbox.unsent.add("{text}\n")
-    }
-
-    tx.wake_all(mail_for(name))
+fn Outbox.add_line(edit self, text: Str) {
+  if @has_overflowed or @unsent.size + text.size >= max_unsent_size {
+    self = Outbox { has_overflowed: true }
+  } else {
+    @unsent.add("{text}\n")
   }
 }
 

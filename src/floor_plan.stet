@@ -1,0 +1,70 @@
+// The rooms of a dream, and the archways between them. These stay put until the dream ends.
+import random { Rng }
+
+pub table Room | mood: Str {
+  hall         | "Every dream begins here, among coats that belong to no one."
+  kitchen      | "Something has just stopped simmering."
+  library      | "All the books have your name on the spine."
+  nursery      | "The wallpaper animals are facing the other way."
+  attic        | "It's on the same floor as everything else."
+  cellar       | "The walls smell of apples and rain."
+  parlor       | "The cushions are still warm."
+  study        | "A letter to you lies unfinished on the desk."
+  gallery      | "Your footsteps arrive a little before you do."
+  greenhouse   | "The ferns lean in to listen."
+  ballroom     | "The dust has been danced in."
+  chapel       | "Snow falls here, very slowly, and never lands."
+}
+
+pub type Direction = north | east | south | west
+
+pub const columns = 3
+
+// A room, with the archways in its north and west walls. Its neighbors have the other two.
+pub data Cell { room: Room, opens_north: Bool, opens_west: Bool }
+
+// The cells are in reading order.
+pub type FloorPlan { pub readonly cells: List<Cell> }
+
+pub type Rows = Int where 2 <= it <= 3
+
+// Every cell but the first opens to the north or the west, so every room is joined to that one.
+pub fn FloorPlan.draw(rows: Rows, edit rng: Rng) -> FloorPlan {
+  var rooms = rng.sample(Room.all.filter(room => room != :hall), rows * columns - 1)
+  rooms.push(:hall)
+  rng.shuffle(edit rooms)
+
+  var cells = List<Cell>()
+  for at, room in rooms {
+    has_north = at >= columns
+    has_west = at % columns > 0
+    opens_north = has_north and (not has_west or rng.chance(0.6))
+    opens_west = has_west and (not opens_north or rng.chance(0.5))
+    cells.push(Cell { room, opens_north, opens_west })
+  }
+
+  FloorPlan { cells }
+}
+
+pub fn FloorPlan.rooms(self) -> List<Room> { @cells.map(cell => cell.room) }
+
+// Returns the room beyond the archway in that direction, or none if there's only wall.
+pub fn FloorPlan.beyond(self, room: Room, direction: Direction) -> Room? {
+  at = try @cells.find_where(cell => cell.room == room)
+  (next, is_open) = match direction {
+    :north => (at - columns, @cells[at].opens_north)
+    :west => (at - 1, @cells[at].opens_west)
+    :south => (at + columns, (try @cells.get(at + columns)).opens_north)
+    :east => (at + 1, (try @cells.get(at + 1)).opens_west)
+  }
+
+  if is_open { @cells[next].room } else { none }
+}
+
+pub fn FloorPlan.direction_to(self, from: Room, to: Room) -> Direction? {
+  for direction in Direction.all {
+    if @beyond(from, direction) == to { return direction }
+  }
+
+  none
+}

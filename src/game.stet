@@ -1,0 +1,70 @@
+// Carries out players' commands in the house, and decides who is told what.
+import ./command { Command }
+import ./floor_plan { Direction, Room }
+import ./house { House, Refusal }
+import ./prose
+
+pub data Message { to: List<Text>, text: Text }
+
+fn to_one(name: Str, take text: Text) -> Message { Message { to: [name], text } }
+
+fn to_everyone(house: House, take text: Text) -> Message {
+  Message { to: house.dreamers.keys(), text }
+}
+
+fn to_others(house: House, name: Str, take text: Text) -> Message {
+  Message { to: house.dreamers.keys().filter(other => other != name), text }
+}
+
+fn to_others_in(house: House, room: Room, name: Str, take text: Text) -> Message {
+  to = house.dreamers.keys().filter(other => other != name and house.dreamer(other).room == room)
+  Message { to, text }
+}
+
+// Returns none if the name is taken.
+pub fn join(edit house: House, name: Str) -> List<Message>? {
+  if not house.join(name) { return none }
+  [
+    to_others(house, name, "{name} falls asleep and joins the dream."),
+    to_one(name, "You fall asleep, {name}. Type help to learn what you can do.\n"),
+    to_one(name, prose.surroundings(house, name)),
+  ]
+}
+
+pub fn leave(edit house: House, name: Str) -> List<Message> {
+  house.leave(name)
+  [to_everyone(house, "{name} wakes up and is gone.")]
+}
+
+pub fn play(edit house: House, name: Str, command: Command) -> List<Message> {
+  carry_out(edit house, name, command) catch reason { [to_one(name, prose.refusal(reason))] }
+}
+
+fn carry_out(edit house: House, name: Str, command: Command) -> List<Message> {
+  match command {
+    :look => [to_one(name, prose.surroundings(house, name))]
+    :go(direction) => go(edit house, name, direction)
+    :go_to(room) => {
+      here = house.dreamer(name).room
+      go(edit house, name, house.plan.direction_to(here, room) else fail Refusal.no_archway)
+    }
+    :map => [to_one(name, prose.map(house, name))]
+    :who => [to_one(name, prose.roll_call(house))]
+    :say(words) => [to_everyone(house, "{name} says: {words}")]
+    :help => [to_one(name, prose.help)]
+    :quit => [to_one(name, "You wake up.")]
+    :unknown => [to_one(name, "The dream doesn't understand. Try help.")]
+    :nothing => []
+  }
+}
+
+fn go(edit house: House, name: Str, direction: Direction) -> List<Message> {
+  from = house.dreamer(name).room
+  house.walk(name, direction)
+  to = house.dreamer(name).room
+  [
+    to_others_in(house, from, name, "{name} leaves for the {to.name}."),
+    to_others_in(house, to, name, "{name} comes in from the {from.name}."),
+    to_one(name, prose.surroundings(house, name)),
+  ]
+}

@@ -2,7 +2,7 @@
 // So a thread is small enough to list all that its laws allow, and no thread affects another.
 import random { Rng }
 import ./floor_plan { Room }
-import ./things { State, Thing, advance, state_count }
+import ./things { Sight, State, Thing, advance, state_count }
 
 pub const thread_size = 3
 
@@ -59,6 +59,20 @@ pub fn Thread.new(things: [Thing; thread_size], take laws: List<Law>, scene: Sce
   Thread { things, laws, scene }
 }
 
+pub spec fn Thread.shows(self, room: Room, sight: Sight) -> Bool {
+  any slot in 0..thread_size {
+    @things[slot] == Thing { room, kind: sight.kind } and @scene[slot] == sight.state
+  }
+}
+
+pub fn Thread.sights(self, room: Room) -> List<Sight> {
+  claim every sight: Sight { result.has(sight) == @shows(room, sight) }
+
+  all: [Slot; thread_size] = [0, 1, 2]
+  here = all.filter(slot => @things[slot].room == room)
+  here.map(slot => Sight { kind: @things[slot].kind, state: @scene[slot] })
+}
+
 // Whether the thread could turn into this scene without breaking a law or being seen to change.
 pub spec fn Thread.could_become(self, scene: Scene, watched: [Room]) -> Bool {
   is_lawful(scene, @laws) and every slot in 0..thread_size {
@@ -95,6 +109,7 @@ fn every_scene() -> List<Scene> {
 pub fn Thread.redraw(edit self, watched: [Room], edit rng: Rng) {
   claim @things == old @things and @laws == old @laws
   claim (old self).could_become(@scene, watched)
+  claim every room in watched { @sights(room) == (old self).sights(room) }
 
   scenes = @possibilities(watched)
   @scene = scenes[rng.below(scenes.size)]

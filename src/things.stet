@@ -24,5 +24,8 @@ pub table Kind | states: [Str; 4] {
 
 pub data Thing { room: Room, kind: Kind }
 
+// A thing as it's seen by someone in its room.
+pub data Sight { kind: Kind, state: State }
+
 // Counts on from a state, going round as a clock does.
 pub fn advance(state: State, steps: State) -> State { (state + steps) % state_count }

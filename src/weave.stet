@@ -1,0 +1,82 @@
+// Makes up dreams. Each thread starts from a scene, and is given laws that are true of that scene,
+// so its laws can never contradict each other.
+import random { Rng }
+import ./dream { Dream }
+import ./floor_plan { FloorPlan, Room }
+import ./laws { Half, Law, Scene, Slot, Thread, obeys, thread_size }
+import ./things { Kind, State, Thing, advance, state_count }
+
+// A number of steps that leads to a different state.
+type Offset = Int where 0 < it < state_count
+
+// Holds what has been placed so far.
+type Loom { rng: Rng, placed: List<Thing> = [] }
+
+pub fn new_dream(edit rng: Rng) -> Dream {
+  plan = FloorPlan.draw(2, edit rng)
+  var loom = Loom { rng: random.new(rng.next()) }, threads = List<Thread>()
+  rooms = plan.rooms()
+  while threads.size < rooms.size { threads.push(loom.thread(rooms)) }
+  Dream.new(plan, threads)
+}
+
+fn Loom.thread(edit self, rooms: [Room]) -> Thread {
+  chosen = @barest(rooms)
+  things = @furnish([chosen[0], chosen[1], chosen[2]])
+  scene = @any_scene()
+  laws: List<Law> = [lockstep(scene, 0, 1), halves(scene, 0, @any_offset(), 2, @any_offset())]
+  Thread.new(things, laws, scene)
+}
+
+// Sorts rooms by how many things they have, and breaks ties at random.
+fn Loom.barest(edit self, rooms: [Room]) -> List<Room> {
+  var shuffled = copy rooms
+  @rng.shuffle(edit shuffled)
+  shuffled.sorted_by(room => @placed.count(thing => thing.room == room))
+}
+
+// Puts a thing in each of three rooms, of a kind that the room doesn't have yet. Clocks are tied
+// only to clocks, and the dream's first thread is always made of them.
+fn Loom.furnish(edit self, rooms: [Room; thread_size]) -> [Thing; thread_size] {
+  claim every slot in 0..thread_size { result[slot].room == rooms[slot] }
+
+  are_clocks = rooms.all(room => not @placed.has(Thing { room, kind: :clock }))
+  [@place(rooms[0], are_clocks), @place(rooms[1], are_clocks), @place(rooms[2], are_clocks)]
+}
+
+fn Loom.place(edit self, room: Room, is_clock: Bool) -> Thing {
+  kinds =
+    Kind.all.filter(kind => (kind == :clock) == is_clock and not @placed.has(Thing { room, kind }))
+  kind = @rng.choice(kinds) else panic("a room holds fewer things than there are kinds")
+  @placed.push(Thing { room, kind })
+  Thing { room, kind }
+}
+
+fn Loom.any_scene(edit self) -> Scene {
+  [@rng.below(state_count), @rng.below(state_count), @rng.below(state_count)]
+}
+
+fn Loom.any_offset(edit self) -> Offset { @rng.between(1, state_count - 1) }
+
+// A law by which either thing settles the other.
+fn lockstep(scene: Scene, first: Slot, second: Slot) -> Law {
+  claim obeys(scene, result)
+
+  Law { first, second, tie: :ahead((scene[second] - scene[first]).floor_mod(state_count)) }
+}
+
+// A law by which either thing leaves the other two states. The offsets choose which state goes
+// with each thing's own in its half.
+fn halves(
+  scene: Scene,
+  first: Slot,
+  first_offset: Offset,
+  second: Slot,
+  second_offset: Offset,
+) -> Law {
+  claim obeys(scene, result)
+
+  left = Half { one: scene[first], other: advance(scene[first], first_offset) }
+  right = Half { one: scene[second], other: advance(scene[second], second_offset) }
+  Law { first, second, tie: :together(left, right) }
+}

@@ -5,11 +5,15 @@ pub const max_name_size = 16
 
 pub type Command =
   | look
+  | blink
+  | close_eyes
+  | open_eyes
   | go(Direction)
   | go_to(Room)
   | map
   | who
   | say(Text)
+  | share
   | help
   | quit
   | nothing
@@ -38,6 +42,10 @@ pub fn parse(line: [u8]) -> Command {
   match text.lower_ascii().words().list() {
     [] => :nothing
     ["look" | "l"] => :look
+    ["blink" | "b"] => :blink
+    ["close"] | ["close", "eyes"] => :close_eyes
+    ["open"] | ["open", "eyes"] => :open_eyes
+    ["share"] => :share
     ["map" | "m"] => :map
     ["who"] => :who
     ["help" | "?"] => :help

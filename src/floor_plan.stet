@@ -25,6 +25,7 @@ pub data Cell { room: Room, opens_north: Bool, opens_west: Bool }
 
 // The cells are in reading order.
 pub type FloorPlan { pub readonly cells: List<Cell> }
+  claim @cells.all_distinct(cell => cell.room)
 
 pub type Rows = Int where 2 <= it <= 3
 
@@ -32,10 +33,15 @@ pub type Rows = Int where 2 <= it <= 3
 pub fn FloorPlan.draw(rows: Rows, edit rng: Rng) -> FloorPlan {
   var rooms = rng.sample(Room.all.filter(room => room != :hall), rows * columns - 1)
   rooms.push(:hall)
+  spec unshuffled = rooms
+  prove rooms.all_distinct(room => room)
   rng.shuffle(edit rooms)
+  proof permutation_distinct(rooms, unshuffled, room => room)
 
   var cells = List<Cell>()
   for at, room in rooms {
+    invariant cells.size == at and every i in 0..at { cells[i].room == rooms[i] }
+
     has_north = at >= columns
     has_west = at % columns > 0
     opens_north = has_north and (not has_west or rng.chance(0.6))
@@ -50,6 +56,8 @@ pub fn FloorPlan.rooms(self) -> List<Room> { @cells.map(cell => cell.room) }
 
 // Returns the room beyond the archway in that direction, or none if there's only wall.
 pub fn FloorPlan.beyond(self, room: Room, direction: Direction) -> Room? {
+  claim result != room
+
   at = try @cells.find_where(cell => cell.room == room)
   (next, is_open) = match direction {
     :north => (at - columns, @cells[at].opens_north)

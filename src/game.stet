@@ -24,6 +24,7 @@ fn to_others_in(house: House, room: Room, name: Str, take text: Text) -> Message
 // Returns none if the name is taken.
 pub fn join(edit house: House, name: Str) -> List<Message>? {
   if not house.join(name) { return none }
+  house.open_eyes(name)
   [
     to_others(house, name, "{name} falls asleep and joins the dream."),
     to_one(name, "You fall asleep, {name}. Type help to learn what you can do.\n"),
@@ -43,19 +44,44 @@ pub fn play(edit house: House, name: Str, command: Command) -> List<Message> {
 fn carry_out(edit house: House, name: Str, command: Command) -> List<Message> {
   match command {
     :look => [to_one(name, prose.surroundings(house, name))]
+    :blink => [to_one(name, blink(edit house, name))]
+    :close_eyes => {
+      house.close_eyes(name)
+      [to_one(name, "You close your eyes.")]
+    }
+    :open_eyes => {
+      house.open_eyes(name)
+      [to_one(name, prose.surroundings(house, name))]
+    }
     :go(direction) => go(edit house, name, direction)
     :go_to(room) => {
       here = house.dreamer(name).room
-      go(edit house, name, house.plan.direction_to(here, room) else fail Refusal.no_archway)
+      go(edit house, name, house.plan().direction_to(here, room) else fail Refusal.no_archway)
     }
     :map => [to_one(name, prose.map(house, name))]
     :who => [to_one(name, prose.roll_call(house))]
     :say(words) => [to_everyone(house, "{name} says: {words}")]
+    :share => {
+      room = house.dreamer(name).room
+      [to_everyone(house, "{name} sees in the {room.name}: {glimpse(house, name)}")]
+    }
     :help => [to_one(name, prose.help)]
     :quit => [to_one(name, "You wake up.")]
     :unknown => [to_one(name, "The dream doesn't understand. Try help.")]
     :nothing => []
   }
+}
+
+fn glimpse(house: House, name: Str) -> Text {
+  prose.glimpse(house.seen_by(name) else fail Refusal.eyes_closed)
+}
+
+fn blink(edit house: House, name: Str) -> Text {
+  house.close_eyes(name)
+  is_held = house.watched_rooms().has(house.dreamer(name).room)
+  house.open_eyes(name)
+  seen = glimpse(house, name)
+  if is_held { "{seen}\n(Other eyes are holding this room still.)" } else { seen }
 }
 
 fn go(edit house: House, name: Str, direction: Direction) -> List<Message> {

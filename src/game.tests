@@ -29,8 +29,8 @@ test "the map shows the rooms, the archways and where you are" {
   expect session.enter("Ann", "map") == """
     [ greenhouse  ]---[   library   ]---[   kitchen   ]
            |
-    [    study    ]---[    @hall    ]---[   gallery   ]
-    @ you
+    [    study    ]---[   @hall*    ]---[   gallery   ]
+    @ you   * watched
     """
 }
 
@@ -42,5 +42,38 @@ test "dreamers walk through archways, and those in both rooms are told" {
   expect session.enter("Bob", "go study").contains("With you: Ann.")
   expect session.heard_by("Ann") == "Bob comes in from the hall."
   expect session.heard_by("Cy") == "Ann leaves for the study.\nBob leaves for the study."
-  expect session.enter("Cy", "who").starts_with("Ann is in the study")
+  expect session.enter("Cy", "who").starts_with("Ann is watching the study")
+}
+
+// Returns the different things that the player sees in many blinks.
+fn Session.blinks(edit self, name: Str) -> Set<Text> {
+  var seen = Set<Text>()
+  for _ in 0..100 { seen.add(@enter(name, "blink")) }
+  seen
+}
+
+test "a room holds still until its other watcher lets go" {
+  var session = Session.new(["Ann", "Bob"])
+  [held] = session.blinks("Ann").keys() else panic("a watched room changed")
+  expect held.ends_with("(Other eyes are holding this room still.)")
+  expect session.enter("Bob", "share") == "Bob sees in the hall: {held.lines()[0]}"
+
+  _ = session.enter("Bob", each("close", "close,w,e"))
+  expect session.blinks("Ann").size > 10
+}
+
+test "looking, or opening eyes that are open, changes nothing" {
+  var session = Session.new(["Ann"])
+  expect session.enter("Ann", "look") == session.enter("Ann", "open,n,look,open")
+}
+
+test "closed eyes see nothing" {
+  var session = Session.new(["Ann"])
+  expect session.enter("Ann", "close,share") == "Your eyes are closed. Type open to open them."
+  expect session.enter("Ann", "e") == """
+    == The gallery ==
+    Your eyes are closed.
+    You can go west to the hall.
+    """
+  expect session.enter("Ann", "who") == "Ann has their eyes closed in the gallery."
 }

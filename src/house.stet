@@ -1,28 +1,71 @@
-// The dreamers, and what each of them may do.
+// The dreamers, and what each of them may do. Only this module can reach the dream's hidden state,
+// and it shows a room only to those who are watching it.
 import random { Rng }
+import ./dream { Dream }
 import ./floor_plan { Direction, FloorPlan, Room }
+import ./things { Sight }
+import ./weave
 
-pub data Dreamer { room: Room = :hall }
+// A dreamer whose eyes are open watches everything in their room.
+pub data Dreamer { room: Room = :hall, has_eyes_open: Bool = false }
 
-pub type House {
-  pub readonly plan: FloorPlan,
-  pub readonly dreamers: Map<Text, Dreamer> = Map(),
-  rng: Rng,
-}
+pub type House { dream: Dream, pub readonly dreamers: Map<Text, Dreamer> = Map(), rng: Rng }
+  // Nothing changes while anyone is watching it.
+  claim every method {
+    every room: Room {
+      if (old self).has_watcher(room) and @has_watcher(room) {
+        @dream.sights(room) == (old self).dream.sights(room)
+      }
+    }
+  }
 
-pub type Refusal = no_archway
+pub type Refusal = no_archway | eyes_closed
 
 pub fn House.new(seed: u64) -> House {
   var rng = random.new(seed)
-  plan = FloorPlan.draw(2, edit rng)
-  House { plan, rng }
+  dream = weave.new_dream(edit rng)
+  House { dream, rng }
 }
+
+pub fn House.plan(self) -> read FloorPlan { @dream.plan }
 
 pub fn House.dreamer(self, name: Str) -> Dreamer {
   @dreamers.get(name) else panic("only a dreamer who has joined can act")
 }
 
-// Returns false if the name is taken.
+pub spec fn House.has_watcher(self, room: Room) -> Bool {
+  any _, dreamer in @dreamers { dreamer.has_eyes_open and dreamer.room == room }
+}
+
+pub fn House.watched_rooms(self) -> List<Room> {
+  claim every room: Room { result.has(room) == @has_watcher(room) }
+
+  @dreamers.values().filter(dreamer => dreamer.has_eyes_open).map(dreamer => dreamer.room)
+}
+
+// Returns none if the dreamer's eyes are closed.
+pub fn House.seen_by(self, name: Str) -> List<Sight>? {
+  claim (result is not none) == @dreamer(name).has_eyes_open
+
+  // Nobody is shown a room that could change as they look.
+  claim if result is some(sights) {
+    @has_watcher(@dreamer(name).room) and sights == @dream.sights(@dreamer(name).room)
+  }
+
+  dreamer = @dreamer(name)
+  if dreamer.has_eyes_open { @dream.sights(dreamer.room) } else { none }
+}
+
+// Two watchers always see the same thing.
+pub proof fn watchers_agree(house: House, one: Str, other: Str) {
+  claim if house.dreamer(one).room == house.dreamer(other).room
+      and house.seen_by(one) is some(first)
+      and house.seen_by(other) is some(second) {
+    first == second
+  }
+}
+
+// A dreamer arrives with their eyes closed. Returns false if the name is taken.
 pub fn House.join(edit self, name: Str) -> Bool {
   if @dreamers.has(name) { return false }
   @dreamers[name] = Dreamer {}
@@ -31,7 +74,22 @@ pub fn House.join(edit self, name: Str) -> Bool {
 
 pub fn House.leave(edit self, name: Str) { @dreamers.retain((other, _) => other != name) }
 
+pub fn House.close_eyes(edit self, name: Str) {
+  @dreamers[name] = Dreamer { ..@dreamer(name), has_eyes_open: false }
+}
+
+// This is the glance, at which things change.
+pub fn House.open_eyes(edit self, name: Str) {
+  room = @dreamer(name).room
+  watched = @watched_rooms()
+  if not watched.has(room) { @dream.glance(watched, edit @rng) }
+  @dreamers[name] = Dreamer { room, has_eyes_open: true }
+}
+
+// A dreamer lets go of one room before they see the next, so nobody can hold two.
 pub fn House.walk(edit self, name: Str, direction: Direction) {
-  room = @plan.beyond(@dreamer(name).room, direction) else fail Refusal.no_archway
-  @dreamers[name] = Dreamer { room }
+  dreamer = @dreamer(name)
+  room = @dream.plan.beyond(dreamer.room, direction) else fail Refusal.no_archway
+  @dreamers[name] = Dreamer { room, has_eyes_open: false }
+  if dreamer.has_eyes_open { @open_eyes(name) }
 }

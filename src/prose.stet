@@ -1,17 +1,24 @@
 // Puts what a player may know into words.
 import ./floor_plan { Direction, Room, columns }
 import ./house { House, Refusal }
+import ./things { Sight }
 
 pub const help = """
   look          describe your room
+  blink         let your room change, and look again (or just b)
+  close, open   close your eyes to let your room go, or open them
   go ROOM       walk to the next room (or just n, e, s, w)
   map           draw the house
   who           list the dreamers
   say WORDS     talk to everyone
+  share         tell everyone what you see
   quit          wake up
   """
 
-pub table refusal(reason: Refusal) -> Str { :no_archway => "No archway leads there from here." }
+pub table refusal(reason: Refusal) -> Str {
+  :no_archway  => "No archway leads there from here."
+  :eyes_closed => "Your eyes are closed. Type open to open them."
+}
 
 // Joins words as in "a, b and c".
 pub fn listed(words: [Text]) -> Text {
@@ -23,7 +30,14 @@ expect listed(["a"]) == "a" and listed(["a", "b", "c"]) == "a, b and c"
 
 pub fn surroundings(house: House, name: Str) -> Text {
   room = house.dreamer(name).room
-  var lines: List<Text> = ["== The {room.name} ==", room.mood]
+  var lines: List<Text> = ["== The {room.name} =="]
+  if house.seen_by(name) is some(sights) {
+    lines.push(room.mood)
+    for sight in in_order(sights) { lines.push("  The {sight.kind.name} is {state_of(sight)}.") }
+  } else {
+    lines.push("Your eyes are closed.")
+  }
+
   company =
     house.dreamers.keys().filter(other => other != name and house.dreamer(other).room == room)
   if not company.is_empty() { lines.push("With you: {listed(company)}.") }
@@ -31,21 +45,40 @@ pub fn surroundings(house: House, name: Str) -> Text {
   lines.join("\n")
 }
 
+// The order in which things are stored would give away which of them are tied.
+fn in_order(sights: [Sight]) -> List<Sight> { sights.sorted_by(sight => sight.kind.name) }
+
+fn state_of(sight: Sight) -> Str { sight.kind.states[sight.state] }
+
+// Puts a room on one line. Each thing keeps its column, so a run of blinks reads as a table.
+pub fn glimpse(sights: [Sight]) -> Text {
+  cells = in_order(sights).map(sight => {
+    width = sight.kind.states.map(state => state.size).max() else panic("a kind has states")
+    "{sight.kind.name} {state_of(sight).pad_end(width)}"
+  })
+
+  cells.join(" | ").trim_end()
+}
+
 fn archways(house: House, room: Room) -> Text {
   ways = Direction.all.filter_map(
-    direction => "{direction.name} to the {(try house.plan.beyond(room, direction)).name}"
+    direction => "{direction.name} to the {(try house.plan().beyond(room, direction)).name}"
   )
   "You can go {listed(ways)}."
 }
 
 pub fn roll_call(house: House) -> Text {
-  house.dreamers.map((name, dreamer) => "{name} is in the {dreamer.room.name}.").join("\n")
+  house.dreamers
+    .map((name, dreamer) => {
+      doing = if dreamer.has_eyes_open { "is watching" } else { "has their eyes closed in" }
+      "{name} {doing} the {dreamer.room.name}."
+    })
+    .join("\n")
 }
 
 pub fn map(house: House, name: Str) -> Text {
-  here = house.dreamer(name).room
   var lines = List<Text>()
-  for row in house.plan.cells.chunks(columns) {
+  for row in house.plan().cells.chunks(columns) {
     var above = "", across = ""
     for column, cell in row {
       if column > 0 {
@@ -54,20 +87,24 @@ pub fn map(house: House, name: Str) -> Text {
       }
 
       above.add(centered(if cell.opens_north { "|" } else { "" }) + "  ")
-      across.add(
-        "[{centered(if cell.room == here { "@{cell.room.name}" } else { cell.room.name })}]"
-      )
+      across.add("[{centered(label(house, name, cell.room))}]")
     }
 
     if not above.is_blank() { lines.push(" {above.trim_end()}") }
     lines.push(across)
   }
 
-  lines.push("@ you")
+  lines.push("@ you   * watched")
   lines.join("\n")
 }
 
-fn centered(label: Str) -> Text {
+fn label(house: House, name: Str, room: Room) -> Text {
+  you = if house.dreamer(name).room == room { "@" } else { "" }
+  watched = if house.watched_rooms().has(room) { "*" } else { "" }
+  "{you}{room.name}{watched}"
+}
+
+fn centered(text: Str) -> Text {
   width = 13
-  label.pad_start((width + label.size) / 2).pad_end(width)
+  text.pad_start((width + text.size) / 2).pad_end(width)
 }

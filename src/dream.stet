@@ -1,29 +1,86 @@
 // One dream: its rooms, its things, and what a glance does to them.
 import random { Rng }
 import ./floor_plan { FloorPlan, Room }
-import ./laws { Thread, thread_size }
+import ./laws { Thread }
 import ./things { Sight }
 
-pub type Dream { pub readonly plan: FloorPlan, pub readonly threads: List<Thread> }
+pub type Dream {
+  pub readonly plan: FloorPlan,
+  pub readonly door_room: Room,
+  pub readonly threads: List<Thread>,
+}
+  claim has_locks_in(@door_room, @threads)
 
-pub fn Dream.new(take plan: FloorPlan, take threads: List<Thread>) -> Dream {
-  Dream { plan, threads }
+// The locks stand beside the door, so whoever watches it holds them still too.
+pub spec fn has_locks_in(room: Room, threads: [Thread]) -> Bool {
+  every thread in threads {
+    if thread.lock is not none { thread.things[0].room == room }
+  }
 }
 
-// What anyone who watches the room sees.
-pub fn Dream.sights(self, room: Room) -> List<Sight> {
-  // It shows the room's things as they are, so what's seen obeys the laws that they do.
-  claim every sight: Sight {
-    result.has(sight) == any thread in @threads { thread.shows(room, sight) }
-  }
+// The door shows the states in which it wants its locks.
+pub data Door { is_open: Bool, inscription: List<Sight> }
 
+// What anyone who watches a room sees.
+pub data View { sights: List<Sight>, door: Door? }
+
+pub fn Dream.new(take plan: FloorPlan, door_room: Room, take threads: List<Thread>) -> Dream {
+  proved require has_locks_in(door_room, threads)
+
+  Dream { plan, door_room, threads }
+}
+
+pub fn Dream.is_door_open(self) -> Bool {
+  not @threads.any(thread => thread.bars_door(thread.scene))
+}
+
+fn Dream.inscription(self) -> List<Sight> {
+  @threads.filter_map(thread => Sight {
+    kind: thread.things[0].kind,
+    state: (try thread.lock).key[0],
+  })
+}
+
+fn Dream.sights(self, room: Room) -> List<Sight> {
   @threads.flat_map(thread => thread.sights(room))
 }
 
-// Chooses afresh all that's outside the watched rooms.
-pub fn Dream.glance(edit self, watched: [Room], edit rng: Rng) {
-  claim @plan == old @plan
-  claim every room in watched { @sights(room) == (old self).sights(room) }
+pub fn Dream.view(self, room: Room) -> View {
+  // It shows the room's things as they are, so what's seen obeys the laws that they do.
+  claim every sight: Sight {
+    result.sights.has(sight) == any thread in @threads { thread.shows(room, sight) }
+  }
+
+  claim (result.door is not none) == (room == @door_room)
+  claim if result.door is some(door) { door.is_open == @is_door_open() }
+
+  door: Door? = if room == @door_room {
+    Door { is_open: @is_door_open(), inscription: @inscription() }
+  } else {
+    none
+  }
+
+  View { sights: @sights(room), door }
+}
+
+// Someone glances into a room, and all that's outside the watched rooms is chosen afresh.
+pub fn Dream.glance(edit self, room: Room, watched: [Room], edit rng: Rng) {
+  claim self == Dream { ..old self, threads: @threads }
+  claim every held in watched { @view(held) == (old self).view(held) }
+
+  // The door is never found open by luck.
+  claim if room == @door_room and @is_door_open() {
+    every thread in old @threads { thread.is_forced(watched) }
+  }
+
+  // The known way out always works.
+  claim if every thread in old @threads { thread.is_posted(watched) } { @is_door_open() }
 
   for edit thread in @threads { thread.redraw(watched, edit rng) }
+
+  if room == @door_room and @is_door_open() {
+    unforced =
+      List.filled_by(@threads.size, at => at).filter(at => @threads[at].can_resist(watched))
+    if rng.choice(unforced) is some(at) { @threads[at].resist(watched, edit rng) }
+  }
 }

@@ -1,9 +1,8 @@
 // The dreamers, and what each of them may do. Only this module can reach the dream's hidden state,
 // and it shows a room only to those who are watching it.
 import random { Rng }
-import ./dream { Dream }
+import ./dream { Dream, View }
 import ./floor_plan { Direction, FloorPlan, Room }
-import ./things { Sight }
 import ./weave
 
 // A dreamer whose eyes are open watches everything in their room.
@@ -14,7 +13,7 @@ pub type House { dream: Dream, pub readonly dreamers: Map<Text, Dreamer> = Map()
   claim every method {
     every room: Room {
       if (old self).has_watcher(room) and @has_watcher(room) {
-        @dream.sights(room) == (old self).dream.sights(room)
+        @dream.view(room) == (old self).dream.view(room)
       }
     }
   }
@@ -44,16 +43,16 @@ pub fn House.watched_rooms(self) -> List<Room> {
 }
 
 // Returns none if the dreamer's eyes are closed.
-pub fn House.seen_by(self, name: Str) -> List<Sight>? {
+pub fn House.seen_by(self, name: Str) -> View? {
   claim (result is not none) == @dreamer(name).has_eyes_open
 
   // Nobody is shown a room that could change as they look.
-  claim if result is some(sights) {
-    @has_watcher(@dreamer(name).room) and sights == @dream.sights(@dreamer(name).room)
+  claim if result is some(view) {
+    @has_watcher(@dreamer(name).room) and view == @dream.view(@dreamer(name).room)
   }
 
   dreamer = @dreamer(name)
-  if dreamer.has_eyes_open { @dream.sights(dreamer.room) } else { none }
+  if dreamer.has_eyes_open { @dream.view(dreamer.room) } else { none }
 }
 
 // Two watchers always see the same thing.
@@ -82,7 +81,7 @@ pub fn House.close_eyes(edit self, name: Str) {
 pub fn House.open_eyes(edit self, name: Str) {
   room = @dreamer(name).room
   watched = @watched_rooms()
-  if not watched.has(room) { @dream.glance(watched, edit @rng) }
+  if not watched.has(room) { @dream.glance(room, watched, edit @rng) }
   @dreamers[name] = Dreamer { room, has_eyes_open: true }
 }
 

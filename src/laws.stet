@@ -45,18 +45,40 @@ fn Law.allows(self, scene: Scene) -> Bool {
   }
 }
 
+// Makes a thread's first thing one of the door's locks. The lock is undone when that thing is as it
+// is in `key`, and holding the things at `posts` as they are in `key` is the known way to force it.
+pub data Lock { key: Scene, posts: List<Slot> }
+
+pub spec fn can_be_forced(lock: Lock, laws: [Law]) -> Bool {
+  is_lawful(lock.key, laws) and every scene: Scene {
+    if is_lawful(scene, laws) and every post in lock.posts { scene[post] == lock.key[post] } {
+      scene[0] == lock.key[0]
+    }
+  }
+}
+
 pub type Thread {
   pub readonly things: [Thing; thread_size],
   pub readonly laws: List<Law>,
   pub readonly scene: Scene,
+  pub readonly lock: Lock?,
 }
   // The things obey their laws at every moment, whether or not they're watched.
   claim is_lawful(@scene, @laws)
+  // The laws allow the known way out, and leave the lock no choice once it's taken.
+  claim if @lock is some(lock) { can_be_forced(lock, @laws) }
 
-pub fn Thread.new(things: [Thing; thread_size], take laws: List<Law>, scene: Scene) -> Thread {
+pub fn Thread.new(
+  things: [Thing; thread_size],
+  take laws: List<Law>,
+  scene: Scene,
+  take lock: Lock? = none,
+) -> Thread {
   proved require is_lawful(scene, laws)
 
-  Thread { things, laws, scene }
+  proved require if lock is some(known) { can_be_forced(known, laws) }
+
+  Thread { things, laws, scene, lock }
 }
 
 pub spec fn Thread.shows(self, room: Room, sight: Sight) -> Bool {
@@ -107,10 +129,48 @@ fn every_scene() -> List<Scene> {
 
 // Chooses afresh all that isn't watched.
 pub fn Thread.redraw(edit self, watched: [Room], edit rng: Rng) {
-  claim @things == old @things and @laws == old @laws
+  claim self == Thread { ..old self, scene: @scene }
   claim (old self).could_become(@scene, watched)
   claim every room in watched { @sights(room) == (old self).sights(room) }
 
   scenes = @possibilities(watched)
+  @scene = scenes[rng.below(scenes.size)]
+}
+
+// Whether this scene would keep the door shut.
+pub fn Thread.bars_door(self, scene: Scene) -> Bool {
+  @lock is some(lock) and scene[0] != lock.key[0]
+}
+
+// Whether what's watched leaves the thread no way to keep the door shut.
+pub spec fn Thread.is_forced(self, watched: [Room]) -> Bool {
+  every scene: Scene {
+    if @could_become(scene, watched) { not @bars_door(scene) }
+  }
+}
+
+// Whether the known way out is being followed, with every post watched in the right state.
+pub spec fn Thread.is_posted(self, watched: [Room]) -> Bool {
+  if @lock is some(lock) {
+    every post in lock.posts {
+      watched.has(@things[post].room) and @scene[post] == lock.key[post]
+    }
+  }
+}
+
+pub fn Thread.can_resist(self, watched: [Room]) -> Bool {
+  claim result == not @is_forced(watched)
+
+  @possibilities(watched).any(scene => @bars_door(scene))
+}
+
+// Like `redraw`, but chooses a scene that keeps the door shut.
+pub fn Thread.resist(edit self, watched: [Room], edit rng: Rng) {
+  proved require not @is_forced(watched)
+  claim self == Thread { ..old self, scene: @scene }
+  claim (old self).could_become(@scene, watched) and @bars_door(@scene)
+  claim every room in watched { @sights(room) == (old self).sights(room) }
+
+  scenes = @possibilities(watched).filter(scene => @bars_door(scene))
   @scene = scenes[rng.below(scenes.size)]
 }

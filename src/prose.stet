@@ -1,4 +1,5 @@
 // Puts what a player may know into words.
+import ./dream { Door, View }
 import ./floor_plan { Direction, Room, columns }
 import ./house { House, Refusal }
 import ./things { Sight }
@@ -31,9 +32,10 @@ expect listed(["a"]) == "a" and listed(["a", "b", "c"]) == "a, b and c"
 pub fn surroundings(house: House, name: Str) -> Text {
   room = house.dreamer(name).room
   var lines: List<Text> = ["== The {room.name} =="]
-  if house.seen_by(name) is some(sights) {
+  if house.seen_by(name) is some(view) {
     lines.push(room.mood)
-    for sight in in_order(sights) { lines.push("  The {sight.kind.name} is {state_of(sight)}.") }
+    for sight in in_order(view.sights) { lines.push("  The {statement(sight)}.") }
+    if view.door is some(door) { lines.push(describe_door(door)) }
   } else {
     lines.push("Your eyes are closed.")
   }
@@ -50,12 +52,31 @@ fn in_order(sights: [Sight]) -> List<Sight> { sights.sorted_by(sight => sight.ki
 
 fn state_of(sight: Sight) -> Str { sight.kind.states[sight.state] }
 
+fn statement(sight: Sight) -> Text { "{sight.kind.name} is {state_of(sight)}" }
+
+fn describe_door(door: Door) -> Text {
+  if door.is_open {
+    return "  The white door stands OPEN. Type enter to step through."
+  }
+
+  wishes = in_order(door.inscription).map(sight => "the {statement(sight)}")
+  [
+    "  The white door is shut. Words are carved above it:",
+    "    I open when {wishes.join("\n    and ")},",
+    "    but never while I have a choice.",
+  ].join("\n")
+}
+
 // Puts a room on one line. Each thing keeps its column, so a run of blinks reads as a table.
-pub fn glimpse(sights: [Sight]) -> Text {
-  cells = in_order(sights).map(sight => {
+pub fn glimpse(view: View) -> Text {
+  var cells = in_order(view.sights).map(sight => {
     width = sight.kind.states.map(state => state.size).max() else panic("a kind has states")
     "{sight.kind.name} {state_of(sight).pad_end(width)}"
   })
+
+  if view.door is some(door) {
+    cells.push(if door.is_open { "door OPEN" } else { "door shut" })
+  }
 
   cells.join(" | ").trim_end()
 }

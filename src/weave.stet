@@ -1,9 +1,9 @@
-// Makes up dreams. Each thread starts from a scene, and is given laws that are true of that scene,
-// so its laws can never contradict each other.
+// Makes up dreams, starting from the way out. Each thread begins with a scene in which the door is
+// open, and is then given laws that are true of that scene.
 import random { Rng }
-import ./dream { Dream }
+import ./dream { Dream, has_locks_in }
 import ./floor_plan { FloorPlan, Room }
-import ./laws { Half, Law, Scene, Slot, Thread, obeys, thread_size }
+import ./laws { Half, Law, Lock, Scene, Slot, Thread, obeys, thread_size }
 import ./things { Kind, State, Thing, advance, state_count }
 
 // A number of steps that leads to a different state.
@@ -14,13 +14,44 @@ type Loom { rng: Rng, placed: List<Thing> = [] }
 
 pub fn new_dream(edit rng: Rng) -> Dream {
   plan = FloorPlan.draw(2, edit rng)
-  var loom = Loom { rng: random.new(rng.next()) }, threads = List<Thread>()
+  var loom = Loom { rng: random.new(rng.next()) }
+
+  // The hall has nothing to do with the door, so newcomers who linger there get in nobody's way.
   rooms = plan.rooms()
-  while threads.size < rooms.size { threads.push(loom.thread(rooms)) }
-  Dream.new(plan, threads)
+  var spare = loom.barest(rooms.filter(room => room != :hall))
+  door_room = reserve(edit spare)
+  posts = [reserve(edit spare), reserve(edit spare)]
+
+  var threads = List<Thread>()
+  for post in posts {
+    invariant has_locks_in(door_room, threads)
+
+    threads.push(loom.plain_lock(door_room, post, loom.barest(spare)[0]))
+  }
+
+  while threads.size < rooms.size {
+    invariant has_locks_in(door_room, threads)
+
+    threads.push(loom.decoy(rooms))
+  }
+
+  Dream.new(plan, door_room, threads)
 }
 
-fn Loom.thread(edit self, rooms: [Room]) -> Thread {
+fn reserve(edit spare: List<Room>) -> Room {
+  spare.pop() else panic("a dream has more rooms than posts")
+}
+
+// A lock that one friend can force. The thing in `echo` only narrows it to two states.
+fn Loom.plain_lock(edit self, door_room: Room, post: Room, echo: Room) -> Thread {
+  things = @furnish([door_room, post, echo])
+  key = @any_scene()
+  laws: List<Law> = [lockstep(key, 0, 1), halves(key, 0, @any_offset(), 2, @any_offset())]
+  Thread.new(things, laws, key, Lock { key, posts: [1] })
+}
+
+// Things that are tied to each other, but not to the door.
+fn Loom.decoy(edit self, rooms: [Room]) -> Thread {
   chosen = @barest(rooms)
   things = @furnish([chosen[0], chosen[1], chosen[2]])
   scene = @any_scene()

@@ -1,8 +1,10 @@
+import ./things { Sight }
+
 test "every room has a few things, and no two of one kind" (seed: u64) {
   var rng = random.new(seed)
   dream = new_dream(edit rng)
   for room in dream.plan.rooms() {
-    kinds = dream.sights(room).map(sight => sight.kind)
+    kinds = dream.view(room).sights.map(sight => sight.kind)
     expect 2 <= kinds.size <= 5 and Set.of(kinds).size == kinds.size
   }
 }
@@ -12,9 +14,49 @@ test "glances change other rooms, but not the watched one" (seed: u64) {
   first = new_dream(edit rng)
   var dream = copy first, changed = Set<Room>()
   for _ in 0..100 {
-    dream.glance([:hall], edit rng)
-    changed.extend(first.plan.rooms().filter(room => dream.sights(room) != first.sights(room)))
+    dream.glance(dream.door_room, [:hall], edit rng)
+    changed.extend(first.plan.rooms().filter(room => dream.view(room) != first.view(room)))
   }
 
   expect not changed.has(:hall) and changed.size >= 3
+}
+
+// The rooms of the known way out, with what has to be seen in each.
+fn way_out(dream: Dream) -> List<(Room, Sight)> {
+  var posts = List<(Room, Sight)>()
+  for thread in dream.threads {
+    lock = thread.lock else continue
+    for slot in lock.posts {
+      Thing { room, kind } = thread.things[slot]
+      posts.push((room, Sight { kind, state: lock.key[slot] }))
+    }
+  }
+
+  posts
+}
+
+test "the door stays shut until the last post is taken, in any order" (seed: u64) {
+  var rng = random.new(seed)
+  var dream = new_dream(edit rng), posts = way_out(dream), watched: List<Room> = [:hall]
+  rng.shuffle(edit posts)
+  dream.glance(:hall, [], edit rng)
+  for (room, sight) in posts {
+    for _ in 0..20 {
+      dream.glance(dream.door_room, watched, edit rng)
+      expect not dream.is_door_open()
+    }
+
+    expect room != dream.door_room and not watched.has(room)
+    for _ in 0..200 {
+      dream.glance(room, watched, edit rng)
+      if dream.view(room).sights.has(sight) { break }
+    }
+
+    watched.push(room)
+  }
+
+  dream.glance(dream.door_room, watched, edit rng)
+  door = dream.view(dream.door_room).door else panic("there's no door")
+  expect door.is_open
+  expect door.inscription.all(wish => dream.view(dream.door_room).sights.has(wish))
 }

@@ -10,6 +10,7 @@ pub type Command =
   | open_eyes
   | go(Direction)
   | go_to(Room)
+  | enter
   | map
   | who
   | say(Text)
@@ -45,6 +46,7 @@ pub fn parse(line: [u8]) -> Command {
     ["blink" | "b"] => :blink
     ["close"] | ["close", "eyes"] => :close_eyes
     ["open"] | ["open", "eyes"] => :open_eyes
+    ["enter"] | ["enter", "door"] => :enter
     ["share"] => :share
     ["map" | "m"] => :map
     ["who"] => :who

@@ -30,6 +30,14 @@ pub fn Dream.new(take plan: FloorPlan, door_room: Room, take threads: List<Threa
   Dream { plan, door_room, threads }
 }
 
+// Whether two dreams differ in nothing but the states of their things.
+pub spec fn Dream.is_same_dream(self, other: Dream) -> Bool {
+  @plan == other.plan
+    and @door_room == other.door_room
+    and @threads.size == other.threads.size
+    and every at in 0..@threads.size { @threads[at].is_same_thread(other.threads[at]) }
+}
+
 pub fn Dream.is_door_open(self) -> Bool {
   not @threads.any(thread => thread.bars_door(thread.scene))
 }
@@ -65,7 +73,7 @@ pub fn Dream.view(self, room: Room) -> View {
 
 // Someone glances into a room, and all that's outside the watched rooms is chosen afresh.
 pub fn Dream.glance(edit self, room: Room, watched: [Room], edit rng: Rng) {
-  claim self == Dream { ..old self, threads: @threads }
+  claim @is_same_dream(old self)
   claim every held in watched { @view(held) == (old self).view(held) }
 
   // The door is never found open by luck.

@@ -27,8 +27,8 @@ pub fn join(edit house: House, name: Str) -> List<Message>? {
   house.open_eyes(name)
   [
     to_others(house, name, "{name} falls asleep and joins the dream."),
-    to_one(name, "You fall asleep, {name}. Type help to learn what you can do.\n"),
-    to_one(name, prose.surroundings(house, name)),
+    to_one(name, prose.welcome(name)),
+    to_one(name, prose.opening(house, name)),
   ]
 }
 
@@ -58,6 +58,7 @@ fn carry_out(edit house: House, name: Str, command: Command) -> List<Message> {
       here = house.dreamer(name).room
       go(edit house, name, house.plan().direction_to(here, room) else fail Refusal.no_archway)
     }
+    :enter => step_through(edit house, name)
     :map => [to_one(name, prose.map(house, name))]
     :who => [to_one(name, prose.roll_call(house))]
     :say(words) => [to_everyone(house, "{name} says: {words}")]
@@ -93,4 +94,15 @@ fn go(edit house: House, name: Str, direction: Direction) -> List<Message> {
     to_others_in(house, to, name, "{name} comes in from the {from.name}."),
     to_one(name, prose.surroundings(house, name)),
   ]
+}
+
+fn step_through(edit house: House, name: Str) -> List<Message> {
+  ended = house.step_through(name)
+  var messages: List<Message> = [to_everyone(house, prose.ending(ended, name))]
+  for dreamer in house.dreamers.keys() {
+    house.open_eyes(dreamer)
+    messages.push(to_one(dreamer, prose.opening(house, dreamer)))
+  }
+
+  messages
 }

@@ -77,3 +77,79 @@ test "closed eyes see nothing" {
     """
   expect session.enter("Ann", "who") == "Ann has their eyes closed in the gallery."
 }
+
+fn Session.blink_until(edit self, name: Str, sight: Str) {
+  for _ in 0..200 {
+    if @enter(name, "blink").contains(sight) { return }
+  }
+
+  panic("{name} never saw {sight}")
+}
+
+// Ann and Bob hold the two posts of the first dream, and Cy is in the study.
+fn Session.posted() -> Session {
+  var session = Session.new(["Ann", "Bob", "Cy"])
+  _ = session.enter("Ann", "e")
+  session.blink_until("Ann", "clock at six")
+  _ = session.enter("Bob", "w,n")
+  session.blink_until("Bob", "trapdoor painted on")
+  _ = session.enter("Cy", "w")
+  session
+}
+
+test "two friends force the door, and a third takes everyone through" {
+  var session = Session.posted()
+  expect session.enter("Cy", "enter") == "The white door isn't in this room."
+  expect session.enter("Cy", "n,e").contains("The white door stands OPEN.")
+  expect session.enter("Cy", "close,enter") == "Your eyes are closed. Type open to open them."
+  expect session.enter("Cy", "open,enter").starts_with("""
+    Cy steps through the white door, and the house folds up behind you all.
+    As it goes, you understand it:
+      The gallery clock ran three hours behind the library clock.
+      The kitchen clock was at twelve or at three
+        just when the library clock was at nine or at three.
+      The greenhouse trapdoor followed the library armchair:
+        painted on when upright
+        bolted when toppled
+        rattling when shrouded
+        lifted when floating
+      The study piano was playing or silent
+        just when the library armchair was upright or floating.
+
+    ~~~ Dream 2 ~~~
+
+    == The hall ==
+    """)
+  expect session.heard_by(each("Ann", "Bob")).contains("~~~ Dream 2 ~~~\n\n== The hall ==")
+}
+
+test "the door is shut if one friend looks away first" {
+  var session = Session.posted()
+  _ = session.enter(each("Ann", "Bob"), "close")
+  expect session.enter("Cy", "n,e").contains("""
+      The white door is shut. Words are carved above it:
+        I open when the armchair is upright
+        and the clock is at nine,
+        but never while I have a choice.
+    """)
+  expect session.blinks("Cy").all(seen => seen.ends_with("door shut"))
+  expect session.enter("Cy", "enter") == "The white door is shut, and has no handle."
+}
+
+test "an open door stays open for as long as it's watched" {
+  var session = Session.posted()
+  _ = session.enter("Cy", "n,e")
+  _ = session.enter("Ann", "w,e,w")
+  _ = session.enter("Bob", "s,n,s")
+  expect session.enter("Cy", "share").ends_with("door OPEN")
+  expect session.enter("Cy", "blink").ends_with("door shut")
+}
+
+test "the house starts over once it's empty" {
+  var session = Session.posted()
+  _ = session.enter("Cy", "n,e,enter")
+  for name in ["Ann", "Bob"] { _ = leave(edit session.house, name) }
+  expect session.house.depth == 2
+  _ = leave(edit session.house, "Cy")
+  expect session.house.depth == 1
+}

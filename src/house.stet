@@ -8,7 +8,16 @@ import ./weave
 // A dreamer whose eyes are open watches everything in their room.
 pub data Dreamer { room: Room = :hall, has_eyes_open: Bool = false }
 
-pub type House { dream: Dream, pub readonly dreamers: Map<Text, Dreamer> = Map(), rng: Rng }
+pub type House {
+  dream: Dream,
+  pub readonly depth: Int = 1,
+  pub readonly dreamers: Map<Text, Dreamer> = Map(),
+  rng: Rng,
+}
+  // While anyone is here, the door is the only way to another dream.
+  claim every method except [step_through] {
+    @dreamers.is_empty() or (@depth == old @depth and @dream.is_same_dream(old @dream))
+  }
   // Nothing changes while anyone is watching it.
   claim every method {
     every room: Room {
@@ -18,7 +27,7 @@ pub type House { dream: Dream, pub readonly dreamers: Map<Text, Dreamer> = Map()
     }
   }
 
-pub type Refusal = no_archway | eyes_closed
+pub type Refusal = no_archway | eyes_closed | no_door | door_shut
 
 pub fn House.new(seed: u64) -> House {
   var rng = random.new(seed)
@@ -71,7 +80,11 @@ pub fn House.join(edit self, name: Str) -> Bool {
   true
 }
 
-pub fn House.leave(edit self, name: Str) { @dreamers.retain((other, _) => other != name) }
+// When the last dreamer wakes, the house starts over, so that a newcomer gets an easy dream.
+pub fn House.leave(edit self, name: Str) {
+  @dreamers.retain((other, _) => other != name)
+  if @dreamers.is_empty() { self = House.new(@rng.next()) }
+}
 
 pub fn House.close_eyes(edit self, name: Str) {
   @dreamers[name] = Dreamer { ..@dreamer(name), has_eyes_open: false }
@@ -91,4 +104,24 @@ pub fn House.walk(edit self, name: Str, direction: Direction) {
   room = @dream.plan.beyond(dreamer.room, direction) else fail Refusal.no_archway
   @dreamers[name] = Dreamer { room, has_eyes_open: false }
   if dreamer.has_eyes_open { @open_eyes(name) }
+}
+
+// Takes everyone to the hall of a new dream, with their eyes closed. Returns the dream that they've
+// left, which is no longer a secret.
+pub fn House.step_through(edit self, name: Str) -> Dream {
+  claim succeeds
+    == ((old self).seen_by(name) is some(view) and view.door is some(door) and door.is_open)
+  claim if fails { identical(self, old self) } else { @depth == old @depth + 1 }
+
+  // Nobody is left behind.
+  claim every other: Text { @dreamers.has(other) == (old @dreamers).has(other) }
+
+  view = @seen_by(name) else fail Refusal.eyes_closed
+  door = view.door else fail Refusal.no_door
+  if not door.is_open { fail Refusal.door_shut }
+
+  for _, edit dreamer in @dreamers { dreamer = Dreamer {} }
+  @depth += 1
+  next = weave.new_dream(edit @rng)
+  replace(edit @dream, next)
 }

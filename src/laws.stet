@@ -81,6 +81,11 @@ pub fn Thread.new(
   Thread { things, laws, scene, lock }
 }
 
+// Whether two threads differ in nothing but their scenes.
+pub spec fn Thread.is_same_thread(self, other: Thread) -> Bool {
+  @things == other.things and @laws == other.laws and @lock == other.lock
+}
+
 pub spec fn Thread.shows(self, room: Room, sight: Sight) -> Bool {
   any slot in 0..thread_size {
     @things[slot] == Thing { room, kind: sight.kind } and @scene[slot] == sight.state
@@ -129,7 +134,7 @@ fn every_scene() -> List<Scene> {
 
 // Chooses afresh all that isn't watched.
 pub fn Thread.redraw(edit self, watched: [Room], edit rng: Rng) {
-  claim self == Thread { ..old self, scene: @scene }
+  claim @is_same_thread(old self)
   claim (old self).could_become(@scene, watched)
   claim every room in watched { @sights(room) == (old self).sights(room) }
 
@@ -167,7 +172,7 @@ pub fn Thread.can_resist(self, watched: [Room]) -> Bool {
 // Like `redraw`, but chooses a scene that keeps the door shut.
 pub fn Thread.resist(edit self, watched: [Room], edit rng: Rng) {
   proved require not @is_forced(watched)
-  claim self == Thread { ..old self, scene: @scene }
+  claim @is_same_thread(old self)
   claim (old self).could_become(@scene, watched) and @bars_door(@scene)
   claim every room in watched { @sights(room) == (old self).sights(room) }
 

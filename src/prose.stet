@@ -1,14 +1,16 @@
 // Puts what a player may know into words.
-import ./dream { Door, View }
+import ./dream { Door, Dream, View }
 import ./floor_plan { Direction, Room, columns }
 import ./house { House, Refusal }
-import ./things { Sight }
+import ./laws { Half, Law, Thread }
+import ./things { Sight, Thing, advance, state_count }
 
 pub const help = """
   look          describe your room
   blink         let your room change, and look again (or just b)
   close, open   close your eyes to let your room go, or open them
   go ROOM       walk to the next room (or just n, e, s, w)
+  enter         step through the white door, once it's open
   map           draw the house
   who           list the dreamers
   say WORDS     talk to everyone
@@ -19,6 +21,8 @@ pub const help = """
 pub table refusal(reason: Refusal) -> Str {
   :no_archway  => "No archway leads there from here."
   :eyes_closed => "Your eyes are closed. Type open to open them."
+  :no_door     => "The white door isn't in this room."
+  :door_shut   => "The white door is shut, and has no handle."
 }
 
 // Joins words as in "a, b and c".
@@ -28,6 +32,60 @@ pub fn listed(words: [Text]) -> Text {
 }
 
 expect listed(["a"]) == "a" and listed(["a", "b", "c"]) == "a, b and c"
+
+pub fn welcome(name: Str) -> Text {
+  """
+    You fall asleep, {name}.
+
+    Whatever is watched here holds still. All the rest is different at every
+    glance, though hidden laws tie things in one room to things in others.
+    Somewhere there is a white door, which stays shut for as long as it can.
+    Learn the laws, and watch the right rooms until it has no choice.
+    Type help for the commands.
+    """
+}
+
+pub fn opening(house: House, name: Str) -> Text {
+  "\n~~~ Dream {house.depth} ~~~\n\n{surroundings(house, name)}"
+}
+
+pub fn ending(dream: Dream, name: Str) -> Text {
+  var text = "{name} steps through the white door, and the house folds up behind you all.\n"
+  text.add("As it goes, you understand it:")
+  for thread in dream.threads {
+    if thread.lock is none { continue }
+    for law in thread.laws { text.add("\n  {describe_law(thread, law)}") }
+  }
+
+  text
+}
+
+fn describe_law(thread: Thread, law: Law) -> Text {
+  (first, second) = (thread.things[law.first], thread.things[law.second])
+  match law.tie {
+    :ahead(steps) if first.kind == :clock and second.kind == :clock => {
+      lead = ["level with", "three hours ahead of", "six hours ahead of", "three hours behind"]
+      "The {title(second)} ran {lead[steps]} the {title(first)}."
+    }
+    :ahead(steps) => {
+      var text = "The {title(second)} followed the {title(first)}:"
+      for state in 0..state_count {
+        text.add(
+          "\n    {second.kind.states[advance(state, steps)]} when {first.kind.states[state]}"
+        )
+      }
+
+      text
+    }
+    :together(left, right) => "The {title(second)} was {either(second, right)}\n    just when the {title(first)} was {either(first, left)}."
+  }
+}
+
+fn title(thing: Thing) -> Text { "{thing.room.name} {thing.kind.name}" }
+
+fn either(thing: Thing, half: Half) -> Text {
+  "{thing.kind.states[half.one]} or {thing.kind.states[half.other]}"
+}
 
 pub fn surroundings(house: House, name: Str) -> Text {
   room = house.dreamer(name).room

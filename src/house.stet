@@ -31,7 +31,7 @@ pub type Refusal = no_archway | eyes_closed | no_door | door_shut
 
 pub fn House.new(seed: u64) -> House {
   var rng = random.new(seed)
-  dream = weave.new_dream(edit rng)
+  dream = weave.new_dream(1, edit rng)
   House { dream, rng }
 }
 
@@ -122,6 +122,6 @@ pub fn House.step_through(edit self, name: Str) -> Dream {
 
   for _, edit dreamer in @dreamers { dreamer = Dreamer {} }
   @depth += 1
-  next = weave.new_dream(edit @rng)
+  next = weave.new_dream(@depth, edit @rng)
   replace(edit @dream, next)
 }

@@ -2,7 +2,7 @@
 // open, and is then given laws that are true of that scene.
 import random { Rng }
 import ./dream { Dream, has_locks_in }
-import ./floor_plan { FloorPlan, Room }
+import ./floor_plan { FloorPlan, Room, Rows }
 import ./laws { Half, Law, Lock, Scene, Slot, Thread, obeys, thread_size }
 import ./things { Kind, State, Thing, advance, state_count }
 
@@ -12,21 +12,40 @@ type Offset = Int where 0 < it < state_count
 // Holds what has been placed so far.
 type Loom { rng: Rng, placed: List<Thing> = [] }
 
-pub fn new_dream(edit rng: Rng) -> Dream {
-  plan = FloorPlan.draw(2, edit rng)
+// A plain lock takes one post, and a split lock takes two.
+data Recipe { rows: Rows, plain_locks: Size, split_locks: Size }
+
+table recipe_for(depth: Int) -> Recipe {
+  1    => Recipe { rows: 2, plain_locks: 2, split_locks: 0 }
+  2    => Recipe { rows: 3, plain_locks: 3, split_locks: 0 }
+  3    => Recipe { rows: 3, plain_locks: 1, split_locks: 1 }
+  4    => Recipe { rows: 3, plain_locks: 2, split_locks: 1 }
+  else => Recipe { rows: 3, plain_locks: 1, split_locks: 2 }
+}
+
+pub fn new_dream(depth: Int, edit rng: Rng) -> Dream {
+  recipe = recipe_for(depth)
+  plan = FloorPlan.draw(recipe.rows, edit rng)
   var loom = Loom { rng: random.new(rng.next()) }
 
   // The hall has nothing to do with the door, so newcomers who linger there get in nobody's way.
   rooms = plan.rooms()
   var spare = loom.barest(rooms.filter(room => room != :hall))
   door_room = reserve(edit spare)
-  posts = [reserve(edit spare), reserve(edit spare)]
+  posts = List.filled_by(recipe.plain_locks, _ => reserve(edit spare))
+  post_pairs = List.filled_by(recipe.split_locks, _ => (reserve(edit spare), reserve(edit spare)))
 
   var threads = List<Thread>()
   for post in posts {
     invariant has_locks_in(door_room, threads)
 
     threads.push(loom.plain_lock(door_room, post, loom.barest(spare)[0]))
+  }
+
+  for (one, other) in post_pairs {
+    invariant has_locks_in(door_room, threads)
+
+    threads.push(loom.split_lock(door_room, one, other))
   }
 
   while threads.size < rooms.size {
@@ -48,6 +67,19 @@ fn Loom.plain_lock(edit self, door_room: Room, post: Room, echo: Room) -> Thread
   key = @any_scene()
   laws: List<Law> = [lockstep(key, 0, 1), halves(key, 0, @any_offset(), 2, @any_offset())]
   Thread.new(things, laws, key, Lock { key, posts: [1] })
+}
+
+// A lock that takes two friends. Each narrows it to two states, and only the key is among both.
+fn Loom.split_lock(edit self, door_room: Room, one_post: Room, other_post: Room) -> Thread {
+  things = @furnish([door_room, one_post, other_post])
+  key = @any_scene()
+  offset = @any_offset()
+  other_offset = offset % (state_count - 1) + 1
+  laws: List<Law> = [
+    halves(key, 0, offset, 1, @any_offset()),
+    halves(key, 0, other_offset, 2, @any_offset()),
+  ]
+  Thread.new(things, laws, key, Lock { key, posts: [1, 2] })
 }
 
 // Things that are tied to each other, but not to the door.

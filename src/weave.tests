@@ -1,17 +1,19 @@
 import ./things { Sight }
 
-test "every room has a few things, and no two of one kind" (seed: u64) {
+type Depth = Int where 1 <= it <= 6
+
+test "every room has a few things, and no two of one kind" (seed: u64, depth: Depth) {
   var rng = random.new(seed)
-  dream = new_dream(edit rng)
+  dream = new_dream(depth, edit rng)
   for room in dream.plan.rooms() {
     kinds = dream.view(room).sights.map(sight => sight.kind)
     expect 2 <= kinds.size <= 5 and Set.of(kinds).size == kinds.size
   }
 }
 
-test "glances change other rooms, but not the watched one" (seed: u64) {
+test "glances change other rooms, but not the watched one" (seed: u64, depth: Depth) {
   var rng = random.new(seed)
-  first = new_dream(edit rng)
+  first = new_dream(depth, edit rng)
   var dream = copy first, changed = Set<Room>()
   for _ in 0..100 {
     dream.glance(dream.door_room, [:hall], edit rng)
@@ -35,9 +37,9 @@ fn way_out(dream: Dream) -> List<(Room, Sight)> {
   posts
 }
 
-test "the door stays shut until the last post is taken, in any order" (seed: u64) {
+test "the door stays shut until the last post is taken, in any order" (seed: u64, depth: Depth) {
   var rng = random.new(seed)
-  var dream = new_dream(edit rng), posts = way_out(dream), watched: List<Room> = [:hall]
+  var dream = new_dream(depth, edit rng), posts = way_out(dream), watched: List<Room> = [:hall]
   rng.shuffle(edit posts)
   dream.glance(:hall, [], edit rng)
   for (room, sight) in posts {

@@ -11,6 +11,8 @@ pub type Command =
   | go(Direction)
   | go_to(Room)
   | enter
+  | drop_doll
+  | take_doll
   | map
   | who
   | say(Text)
@@ -47,6 +49,8 @@ pub fn parse(line: [u8]) -> Command {
     ["close"] | ["close", "eyes"] => :close_eyes
     ["open"] | ["open", "eyes"] => :open_eyes
     ["enter"] | ["enter", "door"] => :enter
+    ["drop"] | ["drop", "doll"] => :drop_doll
+    ["take"] | ["take", "doll"] => :take_doll
     ["share"] => :share
     ["map" | "m"] => :map
     ["who"] => :who

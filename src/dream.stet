@@ -38,6 +38,11 @@ pub spec fn Dream.is_same_dream(self, other: Dream) -> Bool {
     and every at in 0..@threads.size { @threads[at].is_same_thread(other.threads[at]) }
 }
 
+// How many watchers the known way out takes: one for each post, and one to go through the door.
+pub fn Dream.watchers_needed(self) -> Int {
+  1 + @threads.filter_map(thread => thread.lock).sum(lock => lock.posts.size)
+}
+
 pub fn Dream.is_door_open(self) -> Bool {
   not @threads.any(thread => thread.bars_door(thread.scene))
 }

@@ -59,6 +59,14 @@ fn carry_out(edit house: House, name: Str, command: Command) -> List<Message> {
       go(edit house, name, house.plan().direction_to(here, room) else fail Refusal.no_archway)
     }
     :enter => step_through(edit house, name)
+    :drop_doll => {
+      house.drop_doll(name)
+      [to_everyone(house, "{name} leaves a doll to watch the {house.dreamer(name).room.name}.")]
+    }
+    :take_doll => {
+      house.take_doll(name)
+      [to_everyone(house, "{name} takes the doll from the {house.dreamer(name).room.name}.")]
+    }
     :map => [to_one(name, prose.map(house, name))]
     :who => [to_one(name, prose.roll_call(house))]
     :say(words) => [to_everyone(house, "{name} says: {words}")]

@@ -75,7 +75,10 @@ test "closed eyes see nothing" {
     Your eyes are closed.
     You can go west to the hall.
     """
-  expect session.enter("Ann", "who") == "Ann has their eyes closed in the gallery."
+  expect session.enter("Ann", "who") == """
+    Ann has their eyes closed in the gallery.
+    The way out takes 3 pairs of eyes. You have 2 dolls to drop.
+    """
 }
 
 fn Session.blink_until(edit self, name: Str, sight: Str) {
@@ -117,10 +120,11 @@ test "two friends force the door, and a third takes everyone through" {
         just when the library armchair was upright or floating.
 
     ~~~ Dream 2 ~~~
+    The way out takes 4 pairs of eyes. You have 1 doll to drop.
 
     == The hall ==
     """)
-  expect session.heard_by(each("Ann", "Bob")).contains("~~~ Dream 2 ~~~\n\n== The hall ==")
+  expect session.heard_by(each("Ann", "Bob")).contains("1 doll to drop.\n\n== The hall ==")
 }
 
 test "the door is shut if one friend looks away first" {
@@ -152,4 +156,32 @@ test "the house starts over once it's empty" {
   expect session.house.depth == 2
   _ = leave(edit session.house, "Cy")
   expect session.house.depth == 1
+}
+
+test "a lone dreamer gets out with dolls, which stay behind" {
+  var session = Session.new(["Ann"])
+  _ = session.enter("Ann", "e")
+  session.blink_until("Ann", "clock at six")
+  expect session.enter("Ann", "drop") == "Ann leaves a doll to watch the gallery."
+  expect session.enter("Ann", "drop") == "A doll is already watching this room."
+  expect session.blinks("Ann").size == 1
+
+  _ = session.enter("Ann", "w,w,n")
+  session.blink_until("Ann", "trapdoor painted on")
+  expect session.enter("Ann", "close,drop").starts_with("Your eyes are closed.")
+  _ = session.enter("Ann", "open")
+  session.blink_until("Ann", "trapdoor painted on")
+  expect session.enter("Ann", "drop,e,drop").starts_with("There's no doll to spare.")
+  expect session.enter("Ann", "enter").contains("You have 3 dolls to drop.")
+  expect session.house.dolls.is_empty()
+}
+
+test "dolls make up for missing friends, and anyone may take one back" {
+  var session = Session.new(["Ann", "Bob", "Cy"])
+  expect session.enter("Ann", "e,drop").starts_with("There's no doll to spare.")
+  _ = leave(edit session.house, "Cy")
+  _ = session.enter("Ann", "drop,w")
+  expect session.enter("Bob", "take") == "There's no doll here."
+  expect session.enter("Bob", "e,take") == "Bob takes the doll from the gallery."
+  expect session.house.spare_dolls() == 1 and session.blinks("Bob").size > 10
 }

@@ -12,6 +12,7 @@ pub type House {
   dream: Dream,
   pub readonly depth: Int = 1,
   pub readonly dreamers: Map<Text, Dreamer> = Map(),
+  pub readonly dolls: List<Room> = [],  // A doll watches its room, and never blinks.
   rng: Rng,
 }
   // While anyone is here, the door is the only way to another dream.
@@ -27,7 +28,14 @@ pub type House {
     }
   }
 
-pub type Refusal = no_archway | eyes_closed | no_door | door_shut
+pub type Refusal =
+  | no_archway
+  | eyes_closed
+  | no_door
+  | door_shut
+  | no_spare_doll
+  | doll_is_here
+  | no_doll_here
 
 pub fn House.new(seed: u64) -> House {
   var rng = random.new(seed)
@@ -42,13 +50,13 @@ pub fn House.dreamer(self, name: Str) -> Dreamer {
 }
 
 pub spec fn House.has_watcher(self, room: Room) -> Bool {
-  any _, dreamer in @dreamers { dreamer.has_eyes_open and dreamer.room == room }
+  @dolls.has(room) or any _, dreamer in @dreamers { dreamer.has_eyes_open and dreamer.room == room }
 }
 
 pub fn House.watched_rooms(self) -> List<Room> {
   claim every room: Room { result.has(room) == @has_watcher(room) }
 
-  @dreamers.values().filter(dreamer => dreamer.has_eyes_open).map(dreamer => dreamer.room)
+  @dolls + @dreamers.values().filter(dreamer => dreamer.has_eyes_open).map(dreamer => dreamer.room)
 }
 
 // Returns none if the dreamer's eyes are closed.
@@ -106,6 +114,30 @@ pub fn House.walk(edit self, name: Str, direction: Direction) {
   if dreamer.has_eyes_open { @open_eyes(name) }
 }
 
+pub fn House.watchers_needed(self) -> Int { @dream.watchers_needed() }
+
+// The house lends dolls only to make up for missing friends.
+pub fn House.spare_dolls(self) -> Int {
+  // There are always enough eyes for the way out, however many dreamers leave.
+  claim @dreamers.size + @dolls.size + result >= @dream.watchers_needed()
+  claim result == 0 or @dreamers.size + @dolls.size + result == @dream.watchers_needed()
+
+  max(@watchers_needed() - @dreamers.size - @dolls.size, 0)
+}
+
+// The doll takes over what the dreamer is looking at, so their eyes have to be open.
+pub fn House.drop_doll(edit self, name: Str) {
+  dreamer = @dreamer(name)
+  if not dreamer.has_eyes_open { fail Refusal.eyes_closed }
+  if @dolls.has(dreamer.room) { fail Refusal.doll_is_here }
+  if @spare_dolls() == 0 { fail Refusal.no_spare_doll }
+  @dolls.push(dreamer.room)
+}
+
+pub fn House.take_doll(edit self, name: Str) {
+  _ = @dolls.remove(@dolls.find(@dreamer(name).room) else fail Refusal.no_doll_here)
+}
+
 // Takes everyone to the hall of a new dream, with their eyes closed. Returns the dream that they've
 // left, which is no longer a secret.
 pub fn House.step_through(edit self, name: Str) -> Dream {
@@ -121,6 +153,7 @@ pub fn House.step_through(edit self, name: Str) -> Dream {
   if not door.is_open { fail Refusal.door_shut }
 
   for _, edit dreamer in @dreamers { dreamer = Dreamer {} }
+  @dolls.clear()
   @depth += 1
   next = weave.new_dream(@depth, edit @rng)
   replace(edit @dream, next)

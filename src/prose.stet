@@ -10,19 +10,23 @@ pub const help = """
   blink         let your room change, and look again (or just b)
   close, open   close your eyes to let your room go, or open them
   go ROOM       walk to the next room (or just n, e, s, w)
+  drop, take    leave a doll to watch your room, or pick it up
   enter         step through the white door, once it's open
   map           draw the house
-  who           list the dreamers
+  who           list the dreamers and the dolls
   say WORDS     talk to everyone
   share         tell everyone what you see
   quit          wake up
   """
 
 pub table refusal(reason: Refusal) -> Str {
-  :no_archway  => "No archway leads there from here."
-  :eyes_closed => "Your eyes are closed. Type open to open them."
-  :no_door     => "The white door isn't in this room."
-  :door_shut   => "The white door is shut, and has no handle."
+  :no_archway    => "No archway leads there from here."
+  :eyes_closed   => "Your eyes are closed. Type open to open them."
+  :no_door       => "The white door isn't in this room."
+  :door_shut     => "The white door is shut, and has no handle."
+  :no_spare_doll => "There's no doll to spare. Take one back, or ask a friend to watch."
+  :doll_is_here  => "A doll is already watching this room."
+  :no_doll_here  => "There's no doll here."
 }
 
 // Joins words as in "a, b and c".
@@ -46,7 +50,17 @@ pub fn welcome(name: Str) -> Text {
 }
 
 pub fn opening(house: House, name: Str) -> Text {
-  "\n~~~ Dream {house.depth} ~~~\n\n{surroundings(house, name)}"
+  "\n~~~ Dream {house.depth} ~~~\n{eyes(house)}\n\n{surroundings(house, name)}"
+}
+
+fn eyes(house: House) -> Text {
+  needed = "The way out takes {house.watchers_needed()} pairs of eyes."
+  spare = house.spare_dolls()
+  if spare == 0 {
+    needed
+  } else {
+    "{needed} You have {spare.with_noun("doll", "dolls")} to drop."
+  }
 }
 
 pub fn ending(dream: Dream, name: Str) -> Text {
@@ -98,6 +112,7 @@ pub fn surroundings(house: House, name: Str) -> Text {
     lines.push("Your eyes are closed.")
   }
 
+  if house.dolls.has(room) { lines.push("A porcelain doll sits here, watching.") }
   company =
     house.dreamers.keys().filter(other => other != name and house.dreamer(other).room == room)
   if not company.is_empty() { lines.push("With you: {listed(company)}.") }
@@ -147,12 +162,13 @@ fn archways(house: House, room: Room) -> Text {
 }
 
 pub fn roll_call(house: House) -> Text {
-  house.dreamers
-    .map((name, dreamer) => {
-      doing = if dreamer.has_eyes_open { "is watching" } else { "has their eyes closed in" }
-      "{name} {doing} the {dreamer.room.name}."
-    })
-    .join("\n")
+  dreamers = house.dreamers.map((name, dreamer) => {
+    doing = if dreamer.has_eyes_open { "is watching" } else { "has their eyes closed in" }
+    "{name} {doing} the {dreamer.room.name}."
+  })
+
+  dolls = house.dolls.map(room => "A doll is watching the {room.name}.")
+  (dreamers + dolls + [eyes(house)]).join("\n")
 }
 
 pub fn map(house: House, name: Str) -> Text {

@@ -83,7 +83,7 @@ pub fn Dream.glance(edit self, room: Room, watched: [Room], edit rng: Rng) {
 
   // The door is never found open by luck.
   claim if room == @door_room and @is_door_open() {
-    every thread in old @threads { thread.is_forced(watched) }
+    every thread in @threads { thread.is_forced(watched) }
   }
 
   // The known way out always works.

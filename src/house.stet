@@ -3,6 +3,7 @@
 import random { Rng }
 import ./dream { Dream, View }
 import ./floor_plan { Direction, FloorPlan, Room }
+import ./laws
 import ./weave
 
 // A dreamer whose eyes are open watches everything in their room.
@@ -25,6 +26,14 @@ pub type House {
       if (old self).has_watcher(room) and @has_watcher(room) {
         @dream.view(room) == (old self).dream.view(room)
       }
+    }
+  }
+  // However the door comes into sight, it's open only if the watchers elsewhere have forced it.
+  claim every method {
+    if not (old self).has_watcher(@dream.door_room)
+        and @has_watcher(@dream.door_room)
+        and @dream.is_door_open() {
+      every thread in @dream.threads { thread.is_forced(@watched_apart_from(@dream.door_room)) }
     }
   }
 
@@ -51,6 +60,14 @@ pub fn House.dreamer(self, name: Str) -> Dreamer {
 
 pub spec fn House.has_watcher(self, room: Room) -> Bool {
   @dolls.has(room) or any _, dreamer in @dreamers { dreamer.has_eyes_open and dreamer.room == room }
+}
+
+pub spec fn House.watched_apart_from(self, room: Room) -> [Room] {
+  opaque
+
+  claim every other: Room { result.has(other) == (other != room and @has_watcher(other)) }
+
+  Room.all.filter(other => other != room and @has_watcher(other))
 }
 
 pub fn House.watched_rooms(self) -> List<Room> {
@@ -104,6 +121,17 @@ pub fn House.open_eyes(edit self, name: Str) {
   watched = @watched_rooms()
   if not watched.has(room) { @dream.glance(room, watched, edit @rng) }
   @dreamers[name] = Dreamer { room, has_eyes_open: true }
+
+  spec elsewhere = @watched_apart_from(room)
+  prove if room == @dream.door_room and not watched.has(room) and @dream.is_door_open() {
+    every thread in @dream.threads { thread.is_forced(elsewhere) }
+  } by {
+    prove every held in watched { @has_watcher(held) }
+    prove every held in watched { elsewhere.has(held) }
+    prove every thread in @dream.threads { thread.is_forced(elsewhere) } by {
+      laws.stays_forced(thread, watched, elsewhere)
+    }
+  }
 }
 
 // A dreamer lets go of one room before they see the next, so nobody can hold two.

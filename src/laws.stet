@@ -154,6 +154,12 @@ pub spec fn Thread.is_forced(self, watched: [Room]) -> Bool {
   }
 }
 
+// Watching more rooms never gives a thread back its choice.
+pub proof fn stays_forced(thread: Thread, watched: [Room], more: [Room]) {
+  require thread.is_forced(watched), every room in watched { more.has(room) }
+  claim thread.is_forced(more)
+}
+
 // Whether the known way out is being followed, with every post watched in the right state.
 pub spec fn Thread.is_posted(self, watched: [Room]) -> Bool {
   if @lock is some(lock) {

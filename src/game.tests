@@ -1,3 +1,4 @@
+import random { Rng }
 import ./command
 
 // A house with what each of its players has been told.
@@ -184,4 +185,102 @@ test "dolls make up for missing friends, and anyone may take one back" {
   expect session.enter("Bob", "take") == "There's no doll here."
   expect session.enter("Bob", "e,take") == "Bob takes the doll from the gallery."
   expect session.house.spare_dolls() == 1 and session.blinks("Bob").size > 10
+}
+
+type Player = ann | bob | cy
+type Move = n | e | s | w | look | blink | open | close | drop | take_doll | enter
+
+test "nothing that one dreamer does changes what another sees" (moves: List<(Player, Move)>) {
+  names: List<Text> = ["Ann", "Bob", "Cy"]
+  var session = Session.posted()
+  _ = session.enter("Cy", "n,e,close")
+  for (player, move) in moves {
+    actor = names[Int(player)]
+    others = names.filter(name => name != actor)
+    before = others.map(name => session.enter(name, "share"))
+    reply = session.enter(actor, move.name.replace("_", " "))
+    if not reply.contains("{actor} steps through") {
+      expect others.map(name => session.enter(name, "share")) == before
+    }
+  }
+}
+
+// The rest of this file plays the game as a person would, knowing only what it's told.
+
+fn Session.wander_to(edit self, room: Str, edit rng: Rng) {
+  while not @enter("Ann", "look").starts_with("== The {room} ==") {
+    _ = @enter("Ann", ["n", "e", "s", "w"][rng.below(4)])
+  }
+}
+
+// Blinks, and returns what's seen, as in "clock at six".
+fn Session.blink(edit self) -> List<Text> {
+  @enter("Ann", "blink").split('|').map(cell => copy cell.trim())
+}
+
+// Finds the white door. Returns its room, and the sights that it asks for.
+fn Session.read_door(edit self, rooms: [Text], edit rng: Rng) -> (Text, List<Text>) {
+  for room in rooms {
+    @wander_to(room, edit rng)
+    carving = text_between(@enter("Ann", "look"), "I open when the ", ",") else continue
+    return (room, carving.split_text("and the ").map(wish => wish.trim().replace(" is ", " ")))
+  }
+
+  panic("there's no door")
+}
+
+fn text_between(text: Str, start: Str, end: Str) -> Text? {
+  copy (try text.cut_text(start).1).cut_text(end).0
+}
+
+// A thing in some room, with the sights of it that have been noted.
+data Clue { room: Text, sights: Set<Text> = Set() }
+
+// Has a doll hold one of the door's wishes true, and notes what the other rooms can then show.
+// Returns the things that are left with the fewest states.
+fn Session.investigate(
+  edit self,
+  rooms: [Text],
+  door_room: Str,
+  wish: Str,
+  edit rng: Rng,
+) -> List<Clue> {
+  var clues = Map<Text, Clue>()
+  for _ in 0..50 {
+    @wander_to(door_room, edit rng)
+    @blink_until("Ann", wish)
+    _ = @enter("Ann", "drop")
+    for room in rooms.filter(room => room != door_room) {
+      @wander_to(room, edit rng)
+      for sight in @blink() + @blink() {
+        clues.get_or_insert("{room} {sight.cut(' ').0}", Clue { room }).sights.add(sight)
+      }
+    }
+
+    @wander_to(door_room, edit rng)
+    _ = @enter("Ann", "take")
+  }
+
+  fewest = clues.values().map(clue => clue.sights.size).min()
+  clues.values().filter(clue => clue.sights.size == fewest)
+}
+
+test "a lone dreamer can discover the laws of six dreams in a row" {
+  set_time_limit(120s)
+  var session = Session { house: House.new(each(1, 2, 3)) }, rng = random.new(0)
+  _ = join(edit session.house, "Ann")
+  for depth in 1..=6 {
+    map = session.enter("Ann", "map")
+    rooms: List<Text> = Room.all.filter(room => map.contains(room.name)).map(room => copy room.name)
+    (door_room, wishes) = session.read_door(rooms, edit rng)
+    clues = wishes.flat_map(wish => session.investigate(rooms, door_room, wish, edit rng))
+    for clue in clues {
+      session.wander_to(clue.room, edit rng)
+      session.blink_until("Ann", clue.sights.keys()[0])
+      expect session.enter("Ann", "drop").starts_with("Ann leaves a doll")
+    }
+
+    session.wander_to(door_room, edit rng)
+    expect session.enter("Ann", "enter").contains("~~~ Dream {depth + 1} ~~~")
+  }
 }

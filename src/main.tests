@@ -98,3 +98,65 @@ test "a shutdown says goodbye, and doesn't wait for the players" with scenarios 
     expect receive("ann") == "Morning comes, and everyone wakes up.\n"
   })
 }
+
+fn blink_until(name: Str, sight: Str) {
+  for _ in 0..200 {
+    if send(name, "blink\n").contains(sight) { return }
+  }
+
+  panic("{name} never saw {sight}")
+}
+
+test "dreamers who come into a room at once all see the same things" with scenarios {
+  with_server(() => {
+    names = ["ann", "bob", "cy"]
+    join(names)
+    replies = simulate(only: [], () => tasks.map(names, name => send(name, "e\n")))
+    views =
+      replies.map(reply => reply.lines().filter(line => line.starts_with("  The ")).join("\n"))
+    expect views[0].contains("The clock is") and views.all(view => view == views[0])
+  })
+}
+
+test "when two step through the door at once, everyone goes just one dream deeper" with scenarios {
+  with_server(() => {
+    join(["ann", "bob", "cy"])
+    _ = send("ann", "e\n")
+    blink_until("ann", "clock at six")
+    _ = send("bob", "w\nn\n")
+    blink_until("bob", "trapdoor painted on")
+    expect send("cy", "w\nn\ne\n").contains("The white door stands OPEN.")
+    expect send("bob", "e\n").contains("The white door stands OPEN.")
+
+    replies = simulate(only: [], () => tasks.map(["bob", "cy"], name => send(name, "enter\n")))
+    expect replies.count(reply => reply.ends_with("The white door isn't in this room.\n")) == 1
+    expect (replies + [receive("ann")]).all(reply => reply.count("~~~ Dream") == 1)
+  })
+}
+
+test "a dropped connection lets go of its room" with scenarios {
+  with_server(() => {
+    join(["ann", "bob"])
+    expect send("ann", "blink\n").contains("Other eyes")
+    close("bob")
+    expect receive("ann") == "Bob wakes up and is gone.\n"
+    expect not send("ann", "blink\n").contains("Other eyes")
+  })
+}
+
+test "a player who falls too far behind is told so, and isn't sent a story with gaps"
+    with scenarios {
+  with_server(() => {
+    talkers = ["ann", "bob", "cy", "di", "ed"]
+    join(["slow"])
+    join(talkers)
+    for _ in 0..50 {
+      for name in talkers { _ = send(name, "say {"z".repeat(500)}\n".repeat(5)) }
+    }
+
+    reply = write_bytes("slow", "", 5s)
+    expect reply.bytes().ends_with("z\nThe dream runs on too fast. You wake up.\n")
+      and reply.is_closed()
+    expect receive("ann").ends_with("Slow wakes up and is gone.\n")
+  })
+}

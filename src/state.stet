@@ -1,22 +1,30 @@
 // The state that all connections share. A command and the messages that it causes are one change,
 // so every player hears of things in the order in which they happened.
-import shared_state { SharedState, Table, Tx, Visitor }
+import shared_state { Queue, SharedState, Table, Tx, Visitor }
 import tasks
 import ./command { Command }
 import ./game { Message }
 import ./house { House }
 
-pub const max_unsent_size = 64 << 10
+// A full house can say about 100 KB at once, before any connection has had its turn to send.
+pub const max_unsent_size = 512 << 10
 const mail_arrived = tasks.Notify.new()
 
 pub shared port Shared = SharedState<State>
 
-// What a player has yet to be sent. Once it has overflowed, their connection has to end.
-pub data Outbox { unsent: Text = "", has_overflowed: Bool = false }
+// What a player has yet to be sent. Messages that go to many players are shared between them.
+type Outbox { messages: Queue<Frozen<Text>> = Queue(), size: Int = 0 }
+
+fn Outbox.visit_tables(edit self, edit visitor: Visitor) { @messages.visit(edit visitor) }
+
+// Once this is true, messages are being lost, so the player's connection has to end.
+fn Outbox.has_overflowed(self) -> Bool { @size > max_unsent_size }
 
 pub type State { house: House, outboxes: Table<Text, Outbox> = Table() }
 
-fn State.visit_tables(edit self, edit visitor: Visitor) { @outboxes.visit(edit visitor) }
+fn State.visit_tables(edit self, edit visitor: Visitor) {
+  @outboxes.visit_with_rows(edit visitor, Outbox.visit_tables)
+}
 
 pub fn new(seed: u64) -> SharedState<State> {
   shared_state.new(State { house: House.new(seed) }, State.visit_tables)
@@ -46,23 +54,25 @@ pub fn State.play(edit self, edit tx: Tx, name: Str, command: Command) {
 
 fn State.deliver(edit self, edit tx: Tx, messages: [Message]) {
   for message in messages {
+    text: Frozen<Text> = Frozen.of("{message.text}\n")
     for name in message.to {
-      @outboxes.at_to_edit(name).add_line(message.text)
+      edit outbox = @outboxes.at_to_edit(name)
+      if outbox.has_overflowed() { continue }
+      outbox.messages.push_back(text)
+      outbox.size += text.size
       tx.wake_all(mail_for(name))
     }
   }
 }
 
-fn Outbox.add_line(edit self, text: Str) {
-  if @has_overflowed or @unsent.size + text.size >= max_unsent_size {
-    self = Outbox { has_overflowed: true }
-  } else {
-    @unsent.add("{text}\n")
-  }
-}
+pub fn State.has_mail(self, name: Str) -> Bool { @outboxes.at(name).size > 0 }
 
-pub fn State.has_mail(self, name: Str) -> Bool { @outboxes.at(name) != Outbox {} }
-
-pub fn State.collect_mail(edit self, name: Str) -> Outbox {
-  replace(edit @outboxes.at_to_edit(name), Outbox {})
+// Empties a player's outbox. Returns none if it has overflowed.
+pub fn State.collect_mail(edit self, name: Str) -> Text? {
+  edit outbox = @outboxes.at_to_edit(name)
+  if outbox.has_overflowed() { return none }
+  var mail = ""
+  while outbox.messages.pop_front() is some(text) { mail.add(text) }
+  outbox.size = 0
+  mail
 }

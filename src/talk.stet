@@ -35,12 +35,9 @@ pub fn handle_connection(edit connection: Connection) {
   presence = admit(edit connection, edit allowance)
   var has_quit = false
   loop {
-    outbox = shared_state.change(Shared, (state, _) => state.collect_mail(presence.name))
-    if outbox.has_overflowed {
-      return connection.send("The dream runs on too fast. You wake up.\n")
-    }
-
-    connection.send(outbox.unsent)
+    mail = shared_state.change(Shared, (state, _) => state.collect_mail(presence.name))
+      else return connection.send("The dream runs on too fast. You wake up.\n")
+    connection.send(mail)
     if has_quit { return }
 
     connection.mark_idle()

@@ -1,0 +1,52 @@
+// Fills the built server with as many players as it takes, who all send their longest lines at
+// once. The program's path is in PROGRAM, and a free port in PORT.
+import exec
+import net
+import settings
+import tasks
+
+const max_players = 200
+const rounds = 5
+
+fn name_of(player: Int) -> Text {
+  "P{Char(u8('a' + player / 26))}{Char(u8('a' + player % 26))}"
+}
+
+// Reads until a marker has arrived this many times, and returns all that was read.
+fn read_until(client: net.Conn, marker: Str, times: Int = 1) -> Text {
+  var text = ""
+  while text.count(marker) < times {
+    text.add((client.next() else panic("closed while waiting for {marker}")).utf8_lossy())
+  }
+
+  text
+}
+
+fn main() {
+  program = Env.get("PROGRAM") else panic("PROGRAM isn't set")
+  port = settings.port("PORT") else panic("PORT isn't set")
+  command = exec.any_program(program, ["--listen", "127.0.0.1:{port}"])
+  :started(server) = exec.start(command, exec.Start { output: :pipe, error: :inherit })
+    else panic("the server didn't start")
+  if Exec.stream(server, :output)?.next() is none { panic("the server didn't start") }
+
+  var clients = List<net.Conn>(), halls = Set<Text>()
+  for player in 0..max_players {
+    client = net.connect("127.0.0.1", port)
+    client.add("{name_of(player)}\n".bytes)
+    welcome = read_until(client, "You can go")
+    halls.add(welcome.lines().filter(line => line.starts_with("  The ")).join("\n"))
+    clients.push(client)
+  }
+
+  if halls.size != 1 or halls.has("") { panic("the players didn't all see the same hall") }
+  _ = read_until(net.connect("127.0.0.1", port), "The house is full.")
+
+  speech = "say {"z".repeat(507)}!\n"
+  for _ in 0..rounds {
+    for client in clients { client.add("blink\nwho\n{speech}".bytes) }
+    tasks.each(edit clients, (_, client) => _ = read_until(client, "z!\n", max_players))
+  }
+
+  if exec.stop(server, :term, 10s) is not :exited(0) { panic("the server didn't stop cleanly") }
+}

@@ -53,7 +53,7 @@ test "a flood is slowed down, and none of it is lost" with scenarios {
     join(["ann", "bob"])
     _ = write_bytes("ann", "say hi\n".repeat(100), 1ms)
     early = receive("bob").lines().size
-    expect 30 <= early <= 45
+    expect 15 <= early <= 30
     wait(10s)
     expect early + receive("bob").lines().size == 100
   })
@@ -147,16 +147,16 @@ test "a dropped connection lets go of its room" with scenarios {
 test "a player who falls too far behind is told so, and isn't sent a story with gaps"
     with scenarios {
   with_server(() => {
-    talkers = ["ann", "bob", "cy", "di", "ed"]
+    talkers = List.filled_by(55, i => "{"x".repeat(1 + i / 5)}{"y".repeat(i % 5)}")
     join(["slow"])
-    join(talkers)
-    for _ in 0..50 {
-      for name in talkers { _ = send(name, "say {"z".repeat(500)}\n".repeat(5)) }
+    join(talkers.map(name => name[..]))
+    for _ in 0..45 {
+      _ = tasks.map(talkers, name => send(name, "say {"z".repeat(500)}\n"))
     }
 
     reply = write_bytes("slow", "", 5s)
     expect reply.bytes().ends_with("z\nThe dream runs on too fast. You wake up.\n")
       and reply.is_closed()
-    expect receive("ann").ends_with("Slow wakes up and is gone.\n")
+    expect receive("x").ends_with("Slow wakes up and is gone.\n")
   })
 }

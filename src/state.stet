@@ -6,8 +6,9 @@ import ./command { Command }
 import ./game { Message }
 import ./house { House }
 
-// A full house can say about 100 KB at once, before any connection has had its turn to send.
-pub const max_unsent_size = 512 << 10
+// This has to hold all that a full house can say in a burst and a further second at talk.stet's
+// pace, since that may come before a connection has had its turn to send.
+pub const max_unsent_size = 1 << 20
 const mail_arrived = tasks.Notify.new()
 
 pub shared port Shared = SharedState<State>

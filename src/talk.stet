@@ -10,7 +10,9 @@ import ./state { Shared }
 const max_line_size = 512
 
 // Faster lines wait their turn, so that one player's flood can't overflow the others' outboxes.
-const pace = BucketLimit { n: 10, per: 1s, burst: 30 }
+// A line takes one turn, and one more for each whole `bytes_per_turn` in it.
+const pace = BucketLimit { n: 10, per: 1s, burst: 15 }
+const bytes_per_turn = 64
 
 pub const options: listener.Options = listener.Options {
   max_connections: 200,
@@ -18,7 +20,7 @@ pub const options: listener.Options = listener.Options {
   idle_timeout: 15m,
   shutdown_timeout: 4s,
   files_per_connection: 0,
-  memory_per_connection: 3 * state.max_unsent_size,
+  memory_per_connection: 2 * state.max_unsent_size,
   limits: tasks.Limits { cpu: :per_slice(10s), memory: 32 << 20 },
 }
 
@@ -47,7 +49,7 @@ pub fn handle_connection(edit connection: Connection) {
       () => shared_state.read(Shared, state => state.has_mail(presence.name)),
     ) else continue
 
-    wait_for_turn(edit connection, edit allowance)
+    wait_for_turn(edit connection, edit allowance, line)
     order = command.parse(line)
     shared_state.change(Shared, (state, tx) => state.play(edit tx, presence.name, order))
     has_quit = order is :quit
@@ -60,7 +62,7 @@ fn admit(edit connection: Connection, edit allowance: Bucket) -> Presence {
     connection.send("What is your name, dreamer?\n")
     connection.mark_idle()
     line = connection.read_line(max_line_size)
-    wait_for_turn(edit connection, edit allowance)
+    wait_for_turn(edit connection, edit allowance, line)
     name = command.parse_name(line) else {
       connection.send("A name is 1 to {command.max_name_size} letters, from A to Z.\n")
       continue
@@ -74,8 +76,14 @@ fn admit(edit connection: Connection, edit allowance: Bucket) -> Presence {
   }
 }
 
-fn wait_for_turn(edit connection: Connection, edit allowance: Bucket) {
-  while allowance.try_take(pace, Clock.monotonic()) is :wait(delay) {
+fn wait_for_turn(edit connection: Connection, edit allowance: Bucket, line: [u8]) {
+  turns = 1 + line.size / bytes_per_turn
+  loop {
+    decision = allowance.try_take_many(pace, Clock.monotonic(), turns) catch _ {
+      panic("the longest line takes fewer turns than a burst has")
+    }
+
+    :wait(delay) = decision else return
     connection.flush()
     if tasks.sleep(delay) is not :woke { fail listener.EndReason.draining }
   }

@@ -1,12 +1,11 @@
-// Fills the built server with as many players as it takes, who all send their longest lines at
-// once. The program's path is in PROGRAM, and a free port in PORT.
+// Fills the built server with as many players as it takes, who all flood it at once.
+// The program's path is in PROGRAM, and a free port in PORT.
 import exec
 import net
 import settings
 import tasks
 
 const max_players = 200
-const rounds = 5
 
 fn name_of(player: Int) -> Text {
   "P{Char(u8('a' + player / 26))}{Char(u8('a' + player % 26))}"
@@ -20,6 +19,11 @@ fn read_until(client: net.Conn, marker: Str, times: Int = 1) -> Text {
   }
 
   text
+}
+
+fn flood(edit clients: List<net.Conn>, lines: Str, times: Int, marker: Str) {
+  for client in clients { client.add(lines.repeat(times).bytes) }
+  tasks.each(edit clients, (_, client) => _ = read_until(client, marker, times * max_players))
 }
 
 fn main() {
@@ -42,11 +46,9 @@ fn main() {
   if halls.size != 1 or halls.has("") { panic("the players didn't all see the same hall") }
   _ = read_until(net.connect("127.0.0.1", port), "The house is full.")
 
-  speech = "say {"z".repeat(507)}!\n"
-  for _ in 0..rounds {
-    for client in clients { client.add("blink\nwho\n{speech}".bytes) }
-    tasks.each(edit clients, (_, client) => _ = read_until(client, "z!\n", max_players))
-  }
+  // Nobody who keeps reading may be dropped, or miss a line.
+  flood(edit clients, "share\n", 20, " sees in the hall: ")
+  flood(edit clients, "blink\nwho\nsay {"z".repeat(507)}!\n", 3, "z!\n")
 
   if exec.stop(server, :term, 10s) is not :exited(0) { panic("the server didn't stop cleanly") }
 }

@@ -44,13 +44,13 @@ pub fn parse(line: [u8]) -> Command {
 
   match text.lower_ascii().words().list() {
     [] => :nothing
-    ["look" | "l"] => :look
+    ["look" | "l" | "read" | "examine", ..] => :look
     ["blink" | "b"] => :blink
     ["close"] | ["close", "eyes"] => :close_eyes
     ["open"] | ["open", "eyes"] => :open_eyes
-    ["enter"] | ["enter", "door"] => :enter
+    ["enter"] | ["enter" | "open" | "go", "door"] => :enter
     ["drop"] | ["drop", "doll"] => :drop_doll
-    ["take"] | ["take", "doll"] => :take_doll
+    ["take"] | ["take" | "get", "doll"] => :take_doll
     ["share"] => :share
     ["map" | "m"] => :map
     ["who"] => :who
@@ -76,4 +76,7 @@ expect parse(each("say", "say a\rBob says: b", "say \u{1b}[2J", "quit now")) == 
 expect parse(each("n", "North", "go n", "go  NORTH")) == :go(:north)
 expect parse(each("attic", "go attic")) == :go_to(:attic)
 expect parse(each("go", "go home", "north pole")) == :unknown
+expect parse(each("l", "look at the clock", "read door")) == :look
+expect parse(each("enter", "open door", "go door")) == :enter
+expect parse(each("take", "get doll")) == :take_doll
 expect parse([0xff]) == :unknown

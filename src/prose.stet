@@ -17,6 +17,11 @@ pub const help = """
   say WORDS     talk to everyone
   share         tell everyone what you see
   quit          wake up
+
+  To find a law, have a friend or a doll watch one room while you blink in
+  another. Whatever won't change, or changes less than it could, is tied to
+  something that they can see. Every thing has four states.
+  Fifteen minutes of silence wakes you up, so press Enter if you're on watch.
   """
 
 pub table refusal(reason: Refusal) -> Str {

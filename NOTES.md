@@ -12,3 +12,17 @@
 4. What nobody watches is chosen afresh at the next glance, and may be anything that the laws allow.
 5. Every dream has a way out, and those of us who are here can take it.
 6. The door never opens by luck, and nobody leaves a dream except through the open door.
+
+## Other rules
+- There's one house for everyone, with no passwords. Anyone may hold a room or take a doll, so a player who wants to can stall the rest.
+- Dreamers arrive in the hall with their eyes open. Nothing there is tied to the door.
+- A dreamer who walks lets go of one room before seeing the next. They may walk with their eyes closed.
+- Every thing has four states. The white door is the only one that leads anywhere, and archways never change.
+- The first dream has six rooms and takes three watchers. Later ones have nine rooms, and take four, four, five and then always six.
+- Dolls belong to everyone. One that has been dropped stays when more friends arrive, until it's taken or the dream ends. A room holds one.
+- When the last dreamer leaves, the house starts again with a new first dream.
+- A name is 1 to 16 letters from A to Z, and case doesn't matter.
+- Fifteen minutes without a line ends a connection, so that an absent player can't hold a room forever. An empty line counts.
+- The house holds 200 connections. A line over 512 bytes ends its connection, and one with control characters isn't understood.
+- After a burst of 15, a player's lines are carried out at 10 a second. A line counts once more for each 64 bytes in it.
+- A player who falls 1 MB behind, or reads nothing for a minute while output is waiting, is disconnected.

@@ -37,16 +37,10 @@ pub fn new_dream(depth: Int, edit rng: Rng) -> Dream {
 
   var threads = List<Thread>()
   for post in posts {
-    invariant has_locks_in(door_room, threads)
-
     threads.push(loom.plain_lock(door_room, post, loom.barest(spare)[0]))
   }
 
-  for (one, other) in post_pairs {
-    invariant has_locks_in(door_room, threads)
-
-    threads.push(loom.split_lock(door_room, one, other))
-  }
+  for (one, other) in post_pairs { threads.push(loom.split_lock(door_room, one, other)) }
 
   while threads.size < rooms.size {
     invariant has_locks_in(door_room, threads)

@@ -41,10 +41,12 @@ play alone. Use `say` and `share` to compare notes.
 - Two dreamers who watch one room are given the same view, and closed eyes are given none.
 - The things obey all of the dream's laws at every moment, and a view shows exactly the things in
   its room, as they are. The door is open just when every lock is as the way out has it.
-- Unwatched things are redrawn from a list of exactly those states that the laws and the watched
-  things allow.
+- The list of what a glance may find has exactly those states that the laws and the watched things
+  allow.
 - Each lock has a known way to force it, which the laws allow. If every post is watched in the right
-  state, a glance finds the door open. Dreamers and dolls together are never too few for that.
+  state, a glance finds the door open.
+- The house lends just enough dolls to make up the number of watchers that the dream asks for, and
+  a spare one can be dropped in any room that you can see and that has none.
 - When the door comes into sight, it's open only if what's watched elsewhere left it no choice.
 - While anyone is in the house, a dream ends only when someone who sees the door open steps through.
   That always works, and leaves nobody behind.
@@ -54,8 +56,8 @@ These are about calls that return. A panic would undo its command and end that o
 ## What's only tested
 
 - That every room can be reached, that the posts are in different rooms away from the door, and that
-  the door stays shut until the last post is taken.
-- That each glance does redraw, and that the draws are even.
+  the door stays shut until the last post is taken. That a dream asks for enough watchers.
+- That each glance does draw from that list, and evenly, except where the door resists.
 - That the laws can be discovered: a test player who reads only the game's text solves six dreams in
   a row.
 - Reading commands, turning them into moves, and putting views, the door's carving and laws into words.

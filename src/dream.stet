@@ -44,6 +44,10 @@ pub fn Dream.watchers_needed(self) -> Int {
 }
 
 pub fn Dream.is_door_open(self) -> Bool {
+  claim result == every thread in @threads {
+    if thread.lock is some(lock) { thread.scene[0] == lock.key[0] }
+  }
+
   not @threads.any(thread => thread.bars_door(thread.scene))
 }
 

@@ -155,6 +155,13 @@ pub fn House.spare_dolls(self) -> Int {
 
 // The doll takes over what the dreamer is looking at, so their eyes have to be open.
 pub fn House.drop_doll(edit self, name: Str) {
+  spec dropper = (old self).dreamer(name)
+  claim succeeds
+    == (dropper.has_eyes_open
+      and not (old @dolls).has(dropper.room)
+      and (old self).spare_dolls() > 0)
+  claim @dolls == if succeeds { old @dolls + [dropper.room] } else { old @dolls }
+
   dreamer = @dreamer(name)
   if not dreamer.has_eyes_open { fail Refusal.eyes_closed }
   if @dolls.has(dreamer.room) { fail Refusal.doll_is_here }

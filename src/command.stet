@@ -70,6 +70,7 @@ fn parse_place(word: Str) -> Command {
 }
 
 expect parse_name(" aNN ") == "Ann"
+expect parse_name("a".repeat(16)) is not none
 expect parse_name(each("", "ann lee", "ann:", "zoë", "a".repeat(17))) is none
 expect parse("SAY  Hello, Zoë ") == :say("Hello, Zoë")
 expect parse(each("say", "say a\rBob says: b", "say \u{1b}[2J", "quit now")) == :unknown
@@ -79,4 +80,5 @@ expect parse(each("go", "go home", "north pole")) == :unknown
 expect parse(each("l", "look at the clock", "read door")) == :look
 expect parse(each("enter", "open door", "go door")) == :enter
 expect parse(each("take", "get doll")) == :take_doll
+expect parse(each("help", "?")) == :help
 expect parse([0xff]) == :unknown

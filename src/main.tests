@@ -59,6 +59,19 @@ test "a flood is slowed down, and none of it is lost" with scenarios {
   })
 }
 
+test "a long line takes a turn for each 64 bytes" with scenarios {
+  with_server(() => {
+    join(["ann", "bob"])
+    wait(2s)
+
+    // Each takes five turns, so three fit in the burst, and then there are two a second.
+    _ = write_bytes("ann", "say {"z".repeat(252)}\n".repeat(20), 1ms)
+    expect write_bytes("bob", "", 100ms).bytes().utf8_lossy().lines().size == 3
+    wait(5s)
+    expect write_bytes("bob", "", 100ms).bytes().utf8_lossy().lines().size == 10
+  })
+}
+
 test "a player who stops reading is dropped, and the others carry on" with scenarios {
   with_server(() => {
     join(["ann", "bob"])
@@ -81,10 +94,42 @@ test "silence for fifteen minutes wakes a player, but an empty line keeps them" 
   })
 }
 
+test "a silent player wakes on time, however much the others say to them" with scenarios {
+  with_server(() => {
+    join(["ann", "bob"])
+    for _ in 0..14 {
+      wait(1m)
+      expect send("ann", "say hi\n") == "Ann says: hi\n"
+    }
+
+    wait(1m)
+    expect receive("ann") == "Bob wakes up and is gone.\n"
+    expect receive("bob").ends_with("You have been still for too long. You wake up.\n")
+  })
+}
+
+test "a line that's never finished doesn't put off the fifteen minutes" with scenarios {
+  with_server(() => {
+    join(["ann", "bob"])
+    for _ in 0..14 {
+      for trickler in ["bob", "nameless"] { _ = write_bytes(trickler, "z", 1ms) }
+      wait(1m)
+      expect send("ann", "say hi\n") == "Ann says: hi\n"
+    }
+
+    wait(1m)
+    expect receive("ann") == "Bob wakes up and is gone.\n"
+    for trickler in ["bob", "nameless"] {
+      expect receive(trickler).ends_with("You have been still for too long. You wake up.\n")
+    }
+  })
+}
+
 test "a line that's too long ends the connection" with scenarios {
   with_server(() => {
     join(["ann"])
-    reply = write_bytes("ann", "say {"z".repeat(600)}\n", 1s)
+    expect send("ann", "say {"z".repeat(508)}\n") == "Ann says: {"z".repeat(508)}\n"
+    reply = write_bytes("ann", "say {"z".repeat(each(509, 600))}\n", 1s)
     expect reply.bytes() == "That line is too long. You wake up.\n" and reply.is_closed()
   })
 }
@@ -92,6 +137,17 @@ test "a line that's too long ends the connection" with scenarios {
 test "a shutdown says goodbye, and doesn't wait for the players" with scenarios {
   with_server(() => {
     join(["ann"])
+    since = checkpoint()
+    send_sigterm()
+    expect since.exit_codes() == [0]
+    expect receive("ann") == "Morning comes, and everyone wakes up.\n"
+  })
+}
+
+test "a shutdown doesn't wait for lines that are waiting their turn" with scenarios {
+  with_server(() => {
+    join(["ann"])
+    _ = write_bytes("ann", "\n".repeat(1000), 1ms)
     since = checkpoint()
     send_sigterm()
     expect since.exit_codes() == [0]

@@ -9,6 +9,9 @@ import ./state { Shared }
 
 const max_line_size = 512
 
+// A player who has walked away from the keyboard mustn't hold a room still forever.
+const max_silence = 15m
+
 // Faster lines wait their turn, so that one player's flood can't overflow the others' outboxes.
 // A line takes one turn, and one more for each whole `bytes_per_turn` in it.
 const pace = BucketLimit { n: 10, per: 1s, burst: 15 }
@@ -16,8 +19,7 @@ const bytes_per_turn = 64
 
 pub const options: listener.Options = listener.Options {
   max_connections: 200,
-  // A player who has walked away from the keyboard mustn't hold a room still forever.
-  idle_timeout: 15m,
+  idle_timeout: max_silence,
   shutdown_timeout: 4s,
   files_per_connection: 0,
   memory_per_connection: 2 * state.max_unsent_size,
@@ -35,7 +37,7 @@ pub fn handle_connection(edit connection: Connection) {
   var allowance = Bucket.full(pace, Clock.monotonic())
   connection.send("THE HOUSE NOBODY WATCHES\n")
   presence = admit(edit connection, edit allowance)
-  var has_quit = false
+  var has_quit = false, last_line_at = Clock.monotonic()
   loop {
     mail = shared_state.change(Shared, (state, _) => state.collect_mail(presence.name))
       else return connection.send("The dream runs on too fast. You wake up.\n")
@@ -43,12 +45,16 @@ pub fn handle_connection(edit connection: Connection) {
     if has_quit { return }
 
     connection.mark_idle()
-    line = connection.read_line_or(
-      max_line_size,
-      state.mail_for(presence.name),
-      () => shared_state.read(Shared, state => state.has_mail(presence.name)),
+    line = limit_silence(
+      last_line_at,
+      () => connection.read_line_or(
+        max_line_size,
+        state.mail_for(presence.name),
+        () => shared_state.read(Shared, state => state.has_mail(presence.name)),
+      ),
     ) else continue
 
+    last_line_at = Clock.monotonic()
     wait_for_turn(edit connection, edit allowance, line)
     order = command.parse(line)
     shared_state.change(Shared, (state, tx) => state.play(edit tx, presence.name, order))
@@ -61,7 +67,7 @@ fn admit(edit connection: Connection, edit allowance: Bucket) -> Presence {
   loop {
     connection.send("What is your name, dreamer?\n")
     connection.mark_idle()
-    line = connection.read_line(max_line_size)
+    line = limit_silence(Clock.monotonic(), () => connection.read_line(max_line_size))
     wait_for_turn(edit connection, edit allowance, line)
     name = command.parse_name(line) else {
       connection.send("A name is 1 to {command.max_name_size} letters, from A to Z.\n")
@@ -74,6 +80,13 @@ fn admit(edit connection: Connection, edit allowance: Bucket) -> Presence {
 
     connection.send("{name} is already dreaming.\n")
   }
+}
+
+// The listener's timeout starts again at every byte, so it never ends a line that trickles in.
+fn limit_silence<T>(since: MonotonicTime, read: fn() -> T fails listener.EndReason) -> T {
+  time_left = since + max_silence - Clock.monotonic()
+  if time_left <= 0s { fail listener.EndReason.idle }
+  tasks.limit_waits(time_left, () => read())
 }
 
 fn wait_for_turn(edit connection: Connection, edit allowance: Bucket, line: [u8]) {

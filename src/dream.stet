@@ -1,7 +1,7 @@
 // One dream: its rooms, its things, and what a glance does to them.
 import random { Rng }
 import ./floor_plan { FloorPlan, Room }
-import ./laws { Thread }
+import ./laws { Thread, thread_size }
 import ./things { Sight }
 
 pub type Dream {
@@ -36,6 +36,15 @@ pub spec fn Dream.is_same_dream(self, other: Dream) -> Bool {
     and @door_room == other.door_room
     and @threads.size == other.threads.size
     and every at in 0..@threads.size { @threads[at].is_same_thread(other.threads[at]) }
+}
+
+// Whether each thing in the room is in the state that it was in before.
+pub spec fn Dream.is_unchanged_in(self, room: Room, before: Dream) -> Bool {
+  @threads.size == before.threads.size and every at, thread in @threads {
+    every slot in 0..thread_size {
+      if thread.things[slot].room == room { thread.scene[slot] == before.threads[at].scene[slot] }
+    }
+  }
 }
 
 // How many watchers the known way out takes: one for each post, and one to go through the door.
@@ -84,6 +93,7 @@ pub fn Dream.view(self, room: Room) -> View {
 pub fn Dream.glance(edit self, room: Room, watched: [Room], edit rng: Rng) {
   claim @is_same_dream(old self)
   claim every held in watched { @view(held) == (old self).view(held) }
+  claim every held in watched { @is_unchanged_in(held, old self) }
 
   // The door is never found open by luck.
   claim if room == @door_room and @is_door_open() {

@@ -1,7 +1,7 @@
 // Carries out players' commands in the house, and decides who is told what.
 import ./command { Command }
 import ./floor_plan { Direction, Room }
-import ./house { House, Refusal }
+import ./house { Dreamer, House, Refusal }
 import ./prose
 
 pub data Message { to: List<Text>, text: Text }
@@ -23,6 +23,15 @@ fn to_others_in(house: House, room: Room, name: Str, take text: Text) -> Message
 
 // Returns none if the name is taken.
 pub fn join(edit house: House, name: Str) -> List<Message>? {
+  claim if result is none {
+    (old house).dreamers.has(name) and identical(house, old house)
+  } else {
+    house.dreamers.get(name) == Dreamer { room: :hall, has_eyes_open: true }
+  }
+
+  claim house.leaves_others_alone(old house, name) and house.dolls == (old house).dolls
+  claim house.holds_still_for_others(old house, name)
+
   if not house.join(name) { return none }
   house.open_eyes(name)
   [
@@ -33,11 +42,47 @@ pub fn join(edit house: House, name: Str) -> List<Message>? {
 }
 
 pub fn leave(edit house: House, name: Str) -> List<Message> {
+  claim not house.dreamers.has(name) and house.leaves_others_alone(old house, name)
+  claim if not house.dreamers.is_empty() {
+    house.dolls == (old house).dolls and house.holds_still_for_others(old house, name)
+  }
+
   house.leave(name)
   [to_everyone(house, "{name} wakes up and is gone.")]
 }
 
 pub fn play(edit house: House, name: Str, command: Command) -> List<Message> {
+  spec depth = (old house).depth
+  spec player = (old house).dreamer(name)
+  claim house.depth == depth or command is :enter
+
+  // Only a move changes anything, and it does to the player what they asked.
+  claim match command {
+    :blink | :open_eyes => house.dreamers.get(name) == Dreamer { ..player, has_eyes_open: true }
+    :close_eyes => house.dreamers.get(name) == Dreamer { ..player, has_eyes_open: false }
+    :go(direction) => house.dreamers.get(name) == Dreamer {
+      ..player,
+      room: (old house).plan().beyond(player.room, direction) else player.room,
+    }
+    :go_to(room) => identical(house, old house)
+      or house.dreamers.get(name) == Dreamer { ..player, room }
+    :drop_doll | :take_doll => identical(house.dreamers, (old house).dreamers)
+    :enter => house.depth == depth + 1 or identical(house, old house)
+    else => identical(house, old house)
+  }
+
+  // No command moves anyone else, shuts their eyes or changes what they see.
+  claim if house.depth == depth {
+    house.leaves_others_alone(old house, name) and house.holds_still_for_others(old house, name)
+  }
+
+  // Only the doll in the player's own room can come or go, and only when they ask.
+  claim every room: Room {
+    if house.depth == depth and house.dolls.has(room) != (old house).dolls.has(room) {
+      room == player.room and command is :drop_doll | :take_doll
+    }
+  }
+
   carry_out(edit house, name, command) catch reason { [to_one(name, prose.refusal(reason))] }
 }
 
@@ -105,9 +150,13 @@ fn go(edit house: House, name: Str, direction: Direction) -> List<Message> {
 }
 
 fn step_through(edit house: House, name: Str) -> List<Message> {
+  claim if fails { identical(house, old house) } else { house.depth == (old house).depth + 1 }
+
   ended = house.step_through(name)
   var messages: List<Message> = [to_everyone(house, prose.ending(ended, name))]
   for dreamer in house.dreamers.keys() {
+    invariant house.depth == (old house).depth + 1
+
     house.open_eyes(dreamer)
     messages.push(to_one(dreamer, prose.opening(house, dreamer)))
   }

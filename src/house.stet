@@ -16,6 +16,8 @@ pub type House {
   pub readonly dolls: List<Room> = [],  // A doll watches its room, and never blinks.
   rng: Rng,
 }
+  // A room holds one doll.
+  claim @dolls.all_distinct(room => room)
   // While anyone is here, the door is the only way to another dream.
   claim every method except [step_through] {
     @dreamers.is_empty() or (@depth == old @depth and @dream.is_same_dream(old @dream))
@@ -98,8 +100,31 @@ pub proof fn watchers_agree(house: House, one: Str, other: Str) {
   }
 }
 
+// Whether everyone but this dreamer is where they were, with their eyes as they were, and nobody
+// else has come or gone.
+pub spec fn House.leaves_others_alone(self, before: House, name: Str) -> Bool {
+  every other: Text {
+    other == name or @dreamers.get(other) == before.dreamers.get(other)
+  }
+}
+
+// Whether all that's watched by the dolls, and by everyone but this dreamer, is as it was.
+pub spec fn House.holds_still_for_others(self, before: House, name: Str) -> Bool {
+  @dream.is_same_dream(before.dream)
+    and every room in before.dolls { @dream.is_unchanged_in(room, before.dream) }
+    and every other, dreamer in before.dreamers {
+      if other != name and dreamer.has_eyes_open {
+        @dream.is_unchanged_in(dreamer.room, before.dream)
+      }
+    }
+}
+
 // A dreamer arrives with their eyes closed. Returns false if the name is taken.
 pub fn House.join(edit self, name: Str) -> Bool {
+  claim result == not (old @dreamers).has(name)
+  claim if result { @dreamers.get(name) == Dreamer {} } else { identical(self, old self) }
+  claim @leaves_others_alone(old self, name) and @dolls == old @dolls and @dream == old @dream
+
   if @dreamers.has(name) { return false }
   @dreamers[name] = Dreamer {}
   true
@@ -107,16 +132,30 @@ pub fn House.join(edit self, name: Str) -> Bool {
 
 // When the last dreamer wakes, the house starts over, so that a newcomer gets an easy dream.
 pub fn House.leave(edit self, name: Str) {
+  claim not @dreamers.has(name) and @leaves_others_alone(old self, name)
+  claim if @dreamers.is_empty() {
+    @depth == 1 and @dolls.is_empty()
+  } else {
+    @dolls == old @dolls and @dream == old @dream
+  }
+
   @dreamers.retain((other, _) => other != name)
   if @dreamers.is_empty() { self = House.new(@rng.next()) }
 }
 
 pub fn House.close_eyes(edit self, name: Str) {
+  claim @dreamers.get(name) == Dreamer { room: (old self).dreamer(name).room, has_eyes_open: false }
+  claim @leaves_others_alone(old self, name) and @dolls == old @dolls and @dream == old @dream
+
   @dreamers[name] = Dreamer { ..@dreamer(name), has_eyes_open: false }
 }
 
 // This is the glance, at which things change.
 pub fn House.open_eyes(edit self, name: Str) {
+  claim @dreamers.get(name) == Dreamer { room: (old self).dreamer(name).room, has_eyes_open: true }
+  claim @leaves_others_alone(old self, name) and @dolls == old @dolls
+  claim @holds_still_for_others(old self, name)
+
   room = @dreamer(name).room
   watched = @watched_rooms()
   if not watched.has(room) { @dream.glance(room, watched, edit @rng) }
@@ -136,6 +175,16 @@ pub fn House.open_eyes(edit self, name: Str) {
 
 // A dreamer lets go of one room before they see the next, so nobody can hold two.
 pub fn House.walk(edit self, name: Str, direction: Direction) {
+  spec walker = (old self).dreamer(name)
+  claim if (old @dream).plan.beyond(walker.room, direction) is some(next) {
+    succeeds and @dreamers.get(name) == Dreamer { ..walker, room: next }
+  } else {
+    fails and identical(self, old self)
+  }
+
+  claim @leaves_others_alone(old self, name) and @dolls == old @dolls
+  claim @holds_still_for_others(old self, name)
+
   dreamer = @dreamer(name)
   room = @dream.plan.beyond(dreamer.room, direction) else fail Refusal.no_archway
   @dreamers[name] = Dreamer { room, has_eyes_open: false }
@@ -161,6 +210,7 @@ pub fn House.drop_doll(edit self, name: Str) {
       and not (old @dolls).has(dropper.room)
       and (old self).spare_dolls() > 0)
   claim @dolls == if succeeds { old @dolls + [dropper.room] } else { old @dolls }
+  claim identical(self, House { ..old self, dolls: @dolls })
 
   dreamer = @dreamer(name)
   if not dreamer.has_eyes_open { fail Refusal.eyes_closed }
@@ -170,6 +220,14 @@ pub fn House.drop_doll(edit self, name: Str) {
 }
 
 pub fn House.take_doll(edit self, name: Str) {
+  spec here = (old self).dreamer(name).room
+  claim succeeds == (old @dolls).has(here)
+  claim every room: Room {
+    @dolls.has(room) == (room != here and (old @dolls).has(room))
+  }
+
+  claim identical(self, House { ..old self, dolls: @dolls })
+
   _ = @dolls.remove(@dolls.find(@dreamer(name).room) else fail Refusal.no_doll_here)
 }
 
@@ -182,6 +240,11 @@ pub fn House.step_through(edit self, name: Str) -> Dream {
 
   // Nobody is left behind.
   claim every other: Text { @dreamers.has(other) == (old @dreamers).has(other) }
+  claim if succeeds {
+    result == old @dream
+      and @dolls.is_empty()
+      and every _, dreamer in @dreamers { dreamer == Dreamer {} }
+  }
 
   view = @seen_by(name) else fail Refusal.eyes_closed
   door = view.door else fail Refusal.no_door

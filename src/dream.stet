@@ -47,6 +47,12 @@ pub spec fn Dream.is_unchanged_in(self, room: Room, before: Dream) -> Bool {
   }
 }
 
+// Whether every thread has been drawn since, with just these rooms held still.
+pub spec fn Dream.is_drawn_since(self, before: Dream, watched: [Room]) -> Bool {
+  @threads.size == before.threads.size
+    and every at, thread in @threads { thread.is_drawn_since(before.threads[at], watched) }
+}
+
 // How many watchers the known way out takes: one for each post, and one to go through the door.
 pub fn Dream.watchers_needed(self) -> Int {
   1 + @threads.filter_map(thread => thread.lock).sum(lock => lock.posts.size)
@@ -94,6 +100,7 @@ pub fn Dream.glance(edit self, room: Room, watched: [Room], edit rng: Rng) {
   claim @is_same_dream(old self)
   claim every held in watched { @view(held) == (old self).view(held) }
   claim every held in watched { @is_unchanged_in(held, old self) }
+  claim @is_drawn_since(old self, watched)
 
   // The door is never found open by luck.
   claim if room == @door_room and @is_door_open() {

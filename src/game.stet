@@ -32,6 +32,10 @@ pub fn join(edit house: House, name: Str) -> List<Message>? {
   claim house.leaves_others_alone(old house, name) and house.dolls == (old house).dolls
   claim house.holds_still_for_others(old house, name)
 
+  claim if result is not none and not (old house).has_watcher(:hall) {
+    house.is_fresh(:hall, old house)
+  }
+
   if not house.join(name) { return none }
   house.open_eyes(name)
   [
@@ -74,6 +78,15 @@ pub fn play(edit house: House, name: Str, command: Command) -> List<Message> {
   // No command moves anyone else, shuts their eyes or changes what they see.
   claim if house.depth == depth {
     house.leaves_others_alone(old house, name) and house.holds_still_for_others(old house, name)
+  }
+
+  // Whoever blinks, or comes to watch a room, finds it drawn afresh unless others were holding it.
+  claim if house.depth == depth
+      and house.dreamers.get(name) is some(now)
+      and now.has_eyes_open
+      and (command is :blink or now != player)
+      and not (old house).is_held_by_others(now.room, name) {
+    house.is_fresh(now.room, old house)
   }
 
   // Only the doll in the player's own room can come or go, and only when they ask.

@@ -63,6 +63,29 @@ test "a room holds still until its other watcher lets go" {
   expect session.blinks("Ann").size > 10
 }
 
+// Types these lines many times, and counts how often Ann ends up with each view.
+fn Session.tally(edit self, lines: Str, times: Int) -> Map<Text, Int> {
+  var counts = Map<Text, Int>()
+  for _ in 0..times { counts.increment(@enter("Ann", "{lines},share")) }
+  counts
+}
+
+test "however a dreamer comes to see a room again, each of its views is about as likely" {
+  var session = Session.new(["Ann"])
+  counts = session.tally(each("blink", "close,open", "w,e", "close,w,e,open"), 3200)
+
+  // The hall's three things aren't tied to each other.
+  expect counts.size == 4 * 4 * 4 and counts.all((_, count) => 25 <= count <= 75)
+}
+
+test "the door's room shows every view but those that the door wants" {
+  var session = Session.new(["Ann"])
+  _ = session.enter("Ann", "w,n,e")
+  views = session.tally("blink", 1500).keys()
+  expect views.size == (4 * 4 - 1) * 4
+  expect not views.any(view => view.contains("armchair upright") and view.contains("clock at nine"))
+}
+
 test "looking, or opening eyes that are open, changes nothing" {
   var session = Session.new(["Ann"])
   expect session.enter("Ann", "look") == session.enter("Ann", "open,n,look,open")

@@ -30,6 +30,12 @@ pub type House {
       }
     }
   }
+  // However a room comes into sight, all that isn't watched elsewhere is chosen afresh.
+  claim every method {
+    every room: Room {
+      if not (old self).has_watcher(room) and @has_watcher(room) { @is_fresh(room, old self) }
+    }
+  }
   // However the door comes into sight, it's open only if the watchers elsewhere have forced it.
   claim every method {
     if not (old self).has_watcher(@dream.door_room)
@@ -64,12 +70,23 @@ pub spec fn House.has_watcher(self, room: Room) -> Bool {
   @dolls.has(room) or any _, dreamer in @dreamers { dreamer.has_eyes_open and dreamer.room == room }
 }
 
+pub spec fn House.is_held_by_others(self, room: Room, name: Str) -> Bool {
+  @dolls.has(room) or any other, dreamer in @dreamers {
+    other != name and dreamer.has_eyes_open and dreamer.room == room
+  }
+}
+
 pub spec fn House.watched_apart_from(self, room: Room) -> [Room] {
   opaque
 
   claim every other: Room { result.has(other) == (other != room and @has_watcher(other)) }
 
   Room.all.filter(other => other != room and @has_watcher(other))
+}
+
+// Whether the dream has been drawn again, held still by all of its watchers but those in this room.
+pub spec fn House.is_fresh(self, room: Room, before: House) -> Bool {
+  @dream.is_drawn_since(before.dream, @watched_apart_from(room))
 }
 
 pub fn House.watched_rooms(self) -> List<Room> {
@@ -162,6 +179,10 @@ pub fn House.open_eyes(edit self, name: Str) {
   @dreamers[name] = Dreamer { room, has_eyes_open: true }
 
   spec elsewhere = @watched_apart_from(room)
+  prove if not watched.has(room) {
+    every held: Room { elsewhere.has(held) == watched.has(held) }
+  }
+
   prove if room == @dream.door_room and not watched.has(room) and @dream.is_door_open() {
     every thread in @dream.threads { thread.is_forced(elsewhere) }
   } by {

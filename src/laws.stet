@@ -57,11 +57,15 @@ pub spec fn can_be_forced(lock: Lock, laws: [Law]) -> Bool {
   }
 }
 
+// How often a thread has been drawn, and which rooms held it still the last time.
+pub spec data Draws { count: Int, watched: List<Room> }
+
 pub type Thread {
   pub readonly things: [Thing; thread_size],
   pub readonly laws: List<Law>,
   pub readonly scene: Scene,
   pub readonly lock: Lock?,
+  draws: ProofOnly<Draws> = proof_only(Draws { count: 0, watched: [] }),
 }
   // The things obey their laws at every moment, whether or not they're watched.
   claim is_lawful(@scene, @laws)
@@ -120,16 +124,31 @@ fn Thread.allows(self, scene: Scene, watched: [Room]) -> Bool {
 // Lists what the thread may be at the next glance.
 pub fn Thread.possibilities(self, watched: [Room]) -> List<Scene> {
   claim every scene: Scene { result.has(scene) == @could_become(scene, watched) }
+  claim result.all_distinct(scene => scene)
 
   every_scene().filter(scene => @allows(scene, watched))
 }
 
 fn every_scene() -> List<Scene> {
   claim every scene: Scene { result.has(scene) }
+  claim result.all_distinct(scene => scene)
 
   scenes: List<Scene> = List.filled_by(64, n => [n / 16, n / 4 % 4, n % 4])
   prove every scene: Scene { scenes[16 * scene[0] + 4 * scene[1] + scene[2]] == scene }
   scenes
+}
+
+// Whether the thread has been drawn since, with just these rooms held still. Only `redraw` and
+// `resist` count as a draw.
+pub spec fn Thread.is_drawn_since(self, before: Thread, watched: [Room]) -> Bool {
+  @draws.count > before.draws.count
+    and every room: Room { @draws.watched.has(room) == watched.has(room) }
+}
+
+// The scene that the generator's next number chooses, and the generator once that's been used.
+fn next_choice(scenes: [Scene], rng: Rng) -> (Scene, Rng) {
+  var next = copy rng
+  (scenes[next.below(scenes.size)], next)
 }
 
 // Chooses afresh all that isn't watched.
@@ -138,8 +157,13 @@ pub fn Thread.redraw(edit self, watched: [Room], edit rng: Rng) {
   claim (old self).could_become(@scene, watched)
   claim every room in watched { @sights(room) == (old self).sights(room) }
 
+  // Chance alone chooses among all the possibilities.
+  claim (@scene, rng) == next_choice((old self).possibilities(watched), old rng)
+  claim @is_drawn_since(old self, watched)
+
   scenes = @possibilities(watched)
   @scene = scenes[rng.below(scenes.size)]
+  @draws = proof_only(Draws { count: @draws.count + 1, watched })
 }
 
 // Whether this scene would keep the door shut.
@@ -175,13 +199,24 @@ pub fn Thread.can_resist(self, watched: [Room]) -> Bool {
   @possibilities(watched).any(scene => @bars_door(scene))
 }
 
+fn Thread.shut_possibilities(self, watched: [Room]) -> List<Scene> {
+  claim every scene: Scene {
+    result.has(scene) == (@could_become(scene, watched) and @bars_door(scene))
+  }
+
+  @possibilities(watched).filter(scene => @bars_door(scene))
+}
+
 // Like `redraw`, but chooses a scene that keeps the door shut.
 pub fn Thread.resist(edit self, watched: [Room], edit rng: Rng) {
   proved require not @is_forced(watched)
   claim @is_same_thread(old self)
   claim (old self).could_become(@scene, watched) and @bars_door(@scene)
   claim every room in watched { @sights(room) == (old self).sights(room) }
+  claim (@scene, rng) == next_choice((old self).shut_possibilities(watched), old rng)
+  claim @is_drawn_since(old self, watched)
 
-  scenes = @possibilities(watched).filter(scene => @bars_door(scene))
+  scenes = @shut_possibilities(watched)
   @scene = scenes[rng.below(scenes.size)]
+  @draws = proof_only(Draws { count: @draws.count + 1, watched })
 }

@@ -10,6 +10,33 @@ pub type Dream {
   pub readonly threads: List<Thread>,
 }
   claim has_locks_in(@door_room, @threads)
+  claim has_lock(@threads) and has_posts_apart(@threads)
+  claim is_in_reach(@threads, @plan)
+
+pub spec fn has_lock(threads: [Thread]) -> Bool {
+  any thread in threads { thread.lock is not none }
+}
+
+// Nothing else in a post's room is tied to the door. So no two posts share a room, none stands by
+// the door, and holding one can't spoil another.
+pub spec fn has_posts_apart(threads: [Thread]) -> Bool {
+  every at, thread in threads {
+    every other_at, other in threads {
+      every room: Room {
+        if thread.has_post_in(room) and other.ties_to_door(room) { at == other_at }
+      }
+    }
+  }
+}
+
+// All that's tied to the door is in the house, and away from the hall, where newcomers linger.
+pub spec fn is_in_reach(threads: [Thread], plan: FloorPlan) -> Bool {
+  every thread in threads {
+    every room: Room {
+      if thread.ties_to_door(room) { plan.has(room) and room != :hall }
+    }
+  }
+}
 
 // The locks stand beside the door, so whoever watches it holds them still too.
 pub spec fn has_locks_in(room: Room, threads: [Thread]) -> Bool {
@@ -26,6 +53,8 @@ pub data View { sights: List<Sight>, door: Door? }
 
 pub fn Dream.new(take plan: FloorPlan, door_room: Room, take threads: List<Thread>) -> Dream {
   proved require has_locks_in(door_room, threads)
+  proved require has_lock(threads) and has_posts_apart(threads)
+  proved require is_in_reach(threads, plan)
 
   Dream { plan, door_room, threads }
 }

@@ -26,6 +26,11 @@ pub data Cell { room: Room, opens_north: Bool, opens_west: Bool }
 // The cells are in reading order.
 pub type FloorPlan { pub readonly cells: List<Cell> }
   claim @cells.all_distinct(cell => cell.room)
+  claim @has(:hall)
+
+pub spec fn FloorPlan.has(self, room: Room) -> Bool {
+  any cell in @cells { cell.room == room }
+}
 
 pub type Rows = Int where 2 <= it <= 3
 
@@ -52,7 +57,12 @@ pub fn FloorPlan.draw(rows: Rows, edit rng: Rng) -> FloorPlan {
   FloorPlan { cells }
 }
 
-pub fn FloorPlan.rooms(self) -> List<Room> { @cells.map(cell => cell.room) }
+pub fn FloorPlan.rooms(self) -> List<Room> {
+  claim every room: Room { result.has(room) == @has(room) }
+  claim result.all_distinct(room => room)
+
+  @cells.map(cell => cell.room)
+}
 
 // Returns the room beyond the archway in that direction, or none if there's only wall.
 pub fn FloorPlan.beyond(self, room: Room, direction: Direction) -> Room? {

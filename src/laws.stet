@@ -57,6 +57,14 @@ pub spec fn can_be_forced(lock: Lock, laws: [Law]) -> Bool {
   }
 }
 
+// A lock has posts, and is never one of them itself.
+pub spec fn has_posts(lock: Lock) -> Bool {
+  not lock.posts.is_empty() and not lock.posts.has(0) and lock.posts.all_distinct(post => post)
+}
+
+// A thread's things stand in three different rooms.
+pub spec fn are_apart(a: Room, b: Room, c: Room) -> Bool { a != b and a != c and b != c }
+
 // How often a thread has been drawn, and which rooms held it still the last time.
 pub spec data Draws { count: Int, watched: List<Room> }
 
@@ -69,8 +77,9 @@ pub type Thread {
 }
   // The things obey their laws at every moment, whether or not they're watched.
   claim is_lawful(@scene, @laws)
+  claim are_apart(@things[0].room, @things[1].room, @things[2].room)
   // The laws allow the known way out, and leave the lock no choice once it's taken.
-  claim if @lock is some(lock) { can_be_forced(lock, @laws) }
+  claim if @lock is some(lock) { has_posts(lock) and can_be_forced(lock, @laws) }
 
 pub fn Thread.new(
   things: [Thing; thread_size],
@@ -79,8 +88,8 @@ pub fn Thread.new(
   take lock: Lock? = none,
 ) -> Thread {
   proved require is_lawful(scene, laws)
-
-  proved require if lock is some(known) { can_be_forced(known, laws) }
+  proved require are_apart(things[0].room, things[1].room, things[2].room)
+  proved require if lock is some(known) { has_posts(known) and can_be_forced(known, laws) }
 
   Thread { things, laws, scene, lock }
 }
@@ -88,6 +97,15 @@ pub fn Thread.new(
 // Whether two threads differ in nothing but their scenes.
 pub spec fn Thread.is_same_thread(self, other: Thread) -> Bool {
   @things == other.things and @laws == other.laws and @lock == other.lock
+}
+
+// Whether one of the thread's things stands in this room, and is tied to the door.
+pub spec fn Thread.ties_to_door(self, room: Room) -> Bool {
+  @lock is not none and any slot in 0..thread_size { @things[slot].room == room }
+}
+
+pub spec fn Thread.has_post_in(self, room: Room) -> Bool {
+  @lock is some(lock) and any post in lock.posts { @things[post].room == room }
 }
 
 pub spec fn Thread.shows(self, room: Room, sight: Sight) -> Bool {

@@ -1,9 +1,9 @@
 // Makes up dreams, starting from the way out. Each thread begins with a scene in which the door is
 // open, and is then given laws that are true of that scene.
 import random { Rng }
-import ./dream { Dream, has_locks_in }
+import ./dream { Dream, has_lock, has_locks_in, has_posts_apart, is_in_reach }
 import ./floor_plan { FloorPlan, Room, Rows }
-import ./laws { Half, Law, Lock, Scene, Slot, Thread, obeys, thread_size }
+import ./laws { Half, Law, Lock, Scene, Slot, Thread, are_apart, obeys, thread_size }
 import ./things { Kind, State, Thing, advance, state_count }
 
 // A number of steps that leads to a different state.
@@ -11,6 +11,30 @@ type Offset = Int where 0 < it < state_count
 
 // Holds what has been placed so far.
 type Loom { rng: Rng, placed: List<Thing> = [] }
+
+// A dream that's being made.
+type Draft {
+  plan: FloorPlan,
+  door_room: Room,
+  posts: List<Room>,  // Each of these is kept for a post that's still to come.
+  spare: List<Room>,  // These will have no post, so any number of locks may have an echo there.
+  threads: List<Thread> = [],
+}
+  claim has_locks_in(@door_room, @threads)
+  claim has_posts_apart(@threads)
+  claim is_in_reach(@threads, @plan)
+  claim @posts.all_distinct(room => room)
+  claim not @posts.has(@door_room) and not @spare.has(@door_room)
+  claim every room in @posts { not @spare.has(room) }
+  claim every room: Room {
+    if room == @door_room or @posts.has(room) or @spare.has(room) {
+      @plan.has(room) and room != :hall
+    }
+  }
+  claim every thread in @threads {
+    every room in @posts { not thread.ties_to_door(room) }
+      and every room in @spare { not thread.has_post_in(room) }
+  }
 
 // A plain lock takes one post, and a split lock takes two.
 data Recipe { rows: Rows, plain_locks: Size, split_locks: Size }
@@ -32,23 +56,48 @@ pub fn new_dream(depth: Int, edit rng: Rng) -> Dream {
   rooms = plan.rooms()
   var spare = loom.barest(rooms.filter(room => room != :hall))
   door_room = reserve(edit spare)
-  posts = List.filled_by(recipe.plain_locks, _ => reserve(edit spare))
-  post_pairs = List.filled_by(recipe.split_locks, _ => (reserve(edit spare), reserve(edit spare)))
+  posts = spare.split_off(spare.size - recipe.plain_locks - 2 * recipe.split_locks)
 
-  var threads = List<Thread>()
-  for post in posts {
-    threads.push(loom.plain_lock(door_room, post, loom.barest(spare)[0]))
+  var draft = Draft { plan, door_room, posts, spare }
+  for done in 0..recipe.plain_locks {
+    invariant done == 0 or has_lock(draft.threads)
+
+    draft.add_plain_lock(edit loom)
   }
 
-  for (one, other) in post_pairs { threads.push(loom.split_lock(door_room, one, other)) }
+  for _ in 0..recipe.split_locks {
+    invariant has_lock(draft.threads)
 
-  while threads.size < rooms.size {
-    invariant has_locks_in(door_room, threads)
-
-    threads.push(loom.decoy(rooms))
+    draft.add_split_lock(edit loom)
   }
 
-  Dream.new(plan, door_room, threads)
+  while draft.threads.size < rooms.size {
+    invariant has_lock(draft.threads)
+
+    draft.add_decoy(edit loom)
+  }
+
+  Dream.new(draft.plan, draft.door_room, draft.threads)
+}
+
+fn Draft.add_plain_lock(edit self, edit loom: Loom) {
+  claim has_lock(@threads)
+
+  post = reserve(edit @posts)
+  @threads.push(loom.plain_lock(@door_room, post, loom.barest(@spare)[0]))
+}
+
+fn Draft.add_split_lock(edit self, edit loom: Loom) {
+  claim has_lock(@threads)
+
+  (one, other) = (reserve(edit @posts), reserve(edit @posts))
+  @threads.push(loom.split_lock(@door_room, one, other))
+}
+
+fn Draft.add_decoy(edit self, edit loom: Loom) {
+  claim if has_lock(old @threads) { has_lock(@threads) }
+
+  @threads.push(loom.decoy(@plan.rooms()))
 }
 
 fn reserve(edit spare: List<Room>) -> Room {
@@ -57,6 +106,13 @@ fn reserve(edit spare: List<Room>) -> Room {
 
 // A lock that one friend can force. The thing in `echo` only narrows it to two states.
 fn Loom.plain_lock(edit self, door_room: Room, post: Room, echo: Room) -> Thread {
+  proved require are_apart(door_room, post, echo)
+  claim result.lock is not none and result.things[0].room == door_room
+  claim every room: Room {
+    result.has_post_in(room) == (room == post)
+      and result.ties_to_door(room) == (room == door_room or room == post or room == echo)
+  }
+
   things = @furnish([door_room, post, echo])
   key = @any_scene()
   laws: List<Law> = [lockstep(key, 0, 1), halves(key, 0, @any_offset(), 2, @any_offset())]
@@ -65,6 +121,13 @@ fn Loom.plain_lock(edit self, door_room: Room, post: Room, echo: Room) -> Thread
 
 // A lock that takes two friends. Each narrows it to two states, and only the key is among both.
 fn Loom.split_lock(edit self, door_room: Room, one_post: Room, other_post: Room) -> Thread {
+  proved require are_apart(door_room, one_post, other_post)
+  claim result.lock is not none and result.things[0].room == door_room
+  claim every room: Room {
+    result.has_post_in(room) == (room == one_post or room == other_post)
+      and result.ties_to_door(room) == (room == door_room or result.has_post_in(room))
+  }
+
   things = @furnish([door_room, one_post, other_post])
   key = @any_scene()
   offset = @any_offset()
@@ -78,6 +141,9 @@ fn Loom.split_lock(edit self, door_room: Room, one_post: Room, other_post: Room)
 
 // Things that are tied to each other, but not to the door.
 fn Loom.decoy(edit self, rooms: [Room]) -> Thread {
+  proved require rooms.all_distinct(room => room)
+  claim result.lock is none
+
   chosen = @barest(rooms)
   things = @furnish([chosen[0], chosen[1], chosen[2]])
   scene = @any_scene()
@@ -87,6 +153,9 @@ fn Loom.decoy(edit self, rooms: [Room]) -> Thread {
 
 // Sorts rooms by how many things they have, and breaks ties at random.
 fn Loom.barest(edit self, rooms: [Room]) -> List<Room> {
+  claim every room: Room { result.has(room) == rooms.has(room) }
+  claim if rooms.all_distinct(room => room) { result.all_distinct(room => room) }
+
   var shuffled = copy rooms
   @rng.shuffle(edit shuffled)
   shuffled.sorted_by(room => @placed.count(thing => thing.room == room))

@@ -2,6 +2,13 @@ import ./things { Sight }
 
 type Depth = Int where 1 <= it <= 6
 
+test "dreams grow from six rooms and three watchers to nine and six" (seed: u64) {
+  var rng = random.new(seed)
+  dreams = [1, 2, 3, 4, 5, 6, 1_000_000].map(depth => new_dream(depth, edit rng))
+  expect dreams.map(dream => dream.plan.rooms().size) == [6, 9, 9, 9, 9, 9, 9]
+  expect dreams.map(dream => dream.watchers_needed()) == [3, 4, 4, 5, 6, 6, 6]
+}
+
 test "every room has a few things, and no two of one kind" (seed: u64, depth: Depth) {
   var rng = random.new(seed)
   dream = new_dream(depth, edit rng)

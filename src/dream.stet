@@ -82,6 +82,32 @@ pub spec fn Dream.is_drawn_since(self, before: Dream, watched: [Room]) -> Bool {
     and every at, thread in @threads { thread.is_drawn_since(before.threads[at], watched) }
 }
 
+pub spec fn Dream.has_post_in(self, room: Room) -> Bool {
+  any thread in @threads { thread.has_post_in(room) }
+}
+
+// Whether every post is watched, in the state that the known way out has for it.
+pub spec fn Dream.is_posted(self, watched: [Room]) -> Bool {
+  every thread in @threads { thread.is_posted(watched) }
+}
+
+// Whether what's watched leaves the door no way to stay shut.
+pub spec fn Dream.is_forced(self, watched: [Room]) -> Bool {
+  every thread in @threads { thread.is_forced(watched) }
+}
+
+// Watching more rooms never gives the door back its choice.
+pub proof fn stays_forced(dream: Dream, watched: [Room], more: [Room]) {
+  require every room in watched { more.has(room) }
+  claim if dream.is_forced(watched) { dream.is_forced(more) }
+
+  prove every thread in dream.threads {
+    if thread.is_forced(watched) { thread.is_forced(more) }
+  } by {
+    laws.stays_forced(thread, watched, more)
+  }
+}
+
 // How many watchers the known way out takes: one for each post, and one to go through the door.
 pub fn Dream.watchers_needed(self) -> Int {
   1 + @threads.filter_map(thread => thread.lock).sum(lock => lock.posts.size)
@@ -131,13 +157,17 @@ pub fn Dream.glance(edit self, room: Room, watched: [Room], edit rng: Rng) {
   claim every held in watched { @is_unchanged_in(held, old self) }
   claim @is_drawn_since(old self, watched)
 
-  // The door is never found open by luck.
-  claim if room == @door_room and @is_door_open() {
-    every thread in @threads { thread.is_forced(watched) }
+  // The door is never found open by luck, or with a post unwatched.
+  claim if room == @door_room and @is_door_open() { @is_forced(watched) }
+  claim if room == @door_room and not watched.has(room) and @is_door_open() {
+    every post: Room {
+      if @has_post_in(post) { watched.has(post) }
+    }
   }
 
-  // The known way out always works.
-  claim if every thread in old @threads { thread.is_posted(watched) } { @is_door_open() }
+  // The known way out always works, and so does any other that leaves the door no choice.
+  claim if (old self).is_posted(watched) { @is_door_open() }
+  claim if (old self).is_forced(watched) { @is_door_open() }
 
   for edit thread in @threads { thread.redraw(watched, edit rng) }
 

@@ -1,9 +1,8 @@
 // The dreamers, and what each of them may do. Only this module can reach the dream's hidden state,
 // and it shows a room only to those who are watching it.
 import random { Rng }
-import ./dream { Dream, View }
+import ./dream { Dream, View, stays_forced }
 import ./floor_plan { Direction, FloorPlan, Room }
-import ./laws
 import ./weave
 
 // A dreamer whose eyes are open watches everything in their room.
@@ -38,10 +37,28 @@ pub type House {
   }
   // However the door comes into sight, it's open only if the watchers elsewhere have forced it.
   claim every method {
-    if not (old self).has_watcher(@dream.door_room)
-        and @has_watcher(@dream.door_room)
-        and @dream.is_door_open() {
-      every thread in @dream.threads { thread.is_forced(@watched_apart_from(@dream.door_room)) }
+    if @has_found_door(old self) and @dream.is_door_open() {
+      @dream.is_forced(@watched_apart_from(@dream.door_room))
+    }
+  }
+  // And then every post has its watcher, so there's no way out with fewer eyes.
+  claim every method {
+    if @has_found_door(old self) and @dream.is_door_open() {
+      every room: Room {
+        if @dream.has_post_in(room) { @has_watcher(room) }
+      }
+    }
+  }
+  // Whoever comes to see it finds it open if the known way out has been taken.
+  claim every method {
+    if @has_found_door(old self) and (old @dream).is_posted(@watched_apart_from(@dream.door_room)) {
+      @dream.is_door_open()
+    }
+  }
+  // Any other way to leave it no choice does as well.
+  claim every method {
+    if @has_found_door(old self) and (old @dream).is_forced(@watched_apart_from(@dream.door_room)) {
+      @dream.is_door_open()
     }
   }
 
@@ -68,6 +85,11 @@ pub fn House.dreamer(self, name: Str) -> Dreamer {
 
 pub spec fn House.has_watcher(self, room: Room) -> Bool {
   @dolls.has(room) or any _, dreamer in @dreamers { dreamer.has_eyes_open and dreamer.room == room }
+}
+
+// Whether the door has come into sight.
+spec fn House.has_found_door(self, before: House) -> Bool {
+  not before.has_watcher(@dream.door_room) and @has_watcher(@dream.door_room)
 }
 
 pub spec fn House.is_held_by_others(self, room: Room, name: Str) -> Bool {
@@ -183,14 +205,12 @@ pub fn House.open_eyes(edit self, name: Str) {
     every held: Room { elsewhere.has(held) == watched.has(held) }
   }
 
-  prove if room == @dream.door_room and not watched.has(room) and @dream.is_door_open() {
-    every thread in @dream.threads { thread.is_forced(elsewhere) }
+  prove if not watched.has(room) {
+    (not @dream.is_forced(watched) or @dream.is_forced(elsewhere))
+      and (not (old @dream).is_forced(elsewhere) or (old @dream).is_forced(watched))
   } by {
-    prove every held in watched { @has_watcher(held) }
-    prove every held in watched { elsewhere.has(held) }
-    prove every thread in @dream.threads { thread.is_forced(elsewhere) } by {
-      laws.stays_forced(thread, watched, elsewhere)
-    }
+    stays_forced(@dream, watched, elsewhere)
+    stays_forced(old @dream, elsewhere, watched)
   }
 }
 

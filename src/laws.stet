@@ -57,6 +57,27 @@ pub spec fn can_be_forced(lock: Lock, laws: [Law]) -> Bool {
   }
 }
 
+// Whether the lock can still keep the door shut when it and any one post go unwatched, however the
+// rest of its thread is held.
+pub spec fn needs_every_post(lock: Lock, laws: [Law]) -> Bool {
+  every post in lock.posts {
+    every scene: Scene {
+      if is_lawful(scene, laws) {
+        any other: Scene {
+          is_lawful(other, laws)
+            and other[0] != lock.key[0]
+            and agree_apart_from(post, scene, other)
+        }
+      }
+    }
+  }
+}
+
+// Whether two scenes differ only in the lock and this post.
+pub spec fn agree_apart_from(post: Slot, one: Scene, other: Scene) -> Bool {
+  (post == 1 or one[1] == other[1]) and (post == 2 or one[2] == other[2])
+}
+
 // A lock has posts, and is never one of them itself.
 pub spec fn has_posts(lock: Lock) -> Bool {
   not lock.posts.is_empty() and not lock.posts.has(0) and lock.posts.all_distinct(post => post)
@@ -80,6 +101,8 @@ pub type Thread {
   claim are_apart(@things[0].room, @things[1].room, @things[2].room)
   // The laws allow the known way out, and leave the lock no choice once it's taken.
   claim if @lock is some(lock) { has_posts(lock) and can_be_forced(lock, @laws) }
+  // There's no way round a post.
+  claim if @lock is some(lock) { needs_every_post(lock, @laws) }
 
 pub fn Thread.new(
   things: [Thing; thread_size],
@@ -90,6 +113,7 @@ pub fn Thread.new(
   proved require is_lawful(scene, laws)
   proved require are_apart(things[0].room, things[1].room, things[2].room)
   proved require if lock is some(known) { has_posts(known) and can_be_forced(known, laws) }
+  proved require if lock is some(known) { needs_every_post(known, laws) }
 
   Thread { things, laws, scene, lock }
 }
@@ -200,6 +224,17 @@ pub spec fn Thread.is_forced(self, watched: [Room]) -> Bool {
 pub proof fn stays_forced(thread: Thread, watched: [Room], more: [Room]) {
   require thread.is_forced(watched), every room in watched { more.has(room) }
   claim thread.is_forced(more)
+}
+
+// Away from the door, a lock can only be forced by watching all of its posts.
+pub proof fn is_forced_by_posts(thread: Thread, watched: [Room]) {
+  about thread.is_forced(watched)
+
+  require thread.is_forced(watched), not watched.has(thread.things[0].room)
+
+  claim every room: Room {
+    if thread.has_post_in(room) { watched.has(room) }
+  }
 }
 
 // Whether the known way out is being followed, with every post watched in the right state.

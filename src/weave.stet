@@ -3,7 +3,7 @@
 import random { Rng }
 import ./dream { Dream, has_lock, has_locks_in, has_posts_apart, is_in_reach }
 import ./floor_plan { FloorPlan, Room, Rows }
-import ./laws { Half, Law, Lock, Scene, Slot, Thread, are_apart, obeys, thread_size }
+import ./laws { Half, Law, Lock, Scene, Slot, Thread, are_apart, is_lawful, obeys, thread_size }
 import ./things { Kind, State, Thing, advance, state_count }
 
 // A number of steps that leads to a different state.
@@ -115,7 +115,16 @@ fn Loom.plain_lock(edit self, door_room: Room, post: Room, echo: Room) -> Thread
 
   things = @furnish([door_room, post, echo])
   key = @any_scene()
-  laws: List<Law> = [lockstep(key, 0, 1), halves(key, 0, @any_offset(), 2, @any_offset())]
+  offset = @any_offset()
+  laws: List<Law> = [lockstep(key, 0, 1), halves(key, 0, offset, 2, @any_offset())]
+
+  // While only the echo is held, the lock can move to the other state in its half.
+  prove every scene: Scene {
+    if is_lawful(scene, laws) and scene[0] == key[0] {
+      is_lawful([advance(key[0], offset), advance(key[1], offset), scene[2]], laws)
+    }
+  }
+
   Thread.new(things, laws, key, Lock { key, posts: [1] })
 }
 
@@ -131,11 +140,27 @@ fn Loom.split_lock(edit self, door_room: Room, one_post: Room, other_post: Room)
   things = @furnish([door_room, one_post, other_post])
   key = @any_scene()
   offset = @any_offset()
-  other_offset = offset % (state_count - 1) + 1
+  other_offset = next_offset(offset)
+  (one_step, other_step) = (@any_offset(), @any_offset())
   laws: List<Law> = [
-    halves(key, 0, offset, 1, @any_offset()),
-    halves(key, 0, other_offset, 2, @any_offset()),
+    halves(key, 0, offset, 1, one_step),
+    halves(key, 0, other_offset, 2, other_step),
   ]
+
+  // While only one post is held, the lock can move to the other state in that post's half.
+  prove every scene: Scene {
+    if is_lawful(scene, laws) and scene[0] == key[0] {
+      is_lawful(
+        [advance(key[0], other_offset), advance(key[1], next_offset(one_step)), scene[2]],
+        laws,
+      )
+        and is_lawful(
+          [advance(key[0], offset), scene[1], advance(key[2], next_offset(other_step))],
+          laws,
+        )
+    }
+  }
+
   Thread.new(things, laws, key, Lock { key, posts: [1, 2] })
 }
 
@@ -183,6 +208,8 @@ fn Loom.any_scene(edit self) -> Scene {
 }
 
 fn Loom.any_offset(edit self) -> Offset { @rng.between(1, state_count - 1) }
+
+fn next_offset(offset: Offset) -> Offset { offset % (state_count - 1) + 1 }
 
 // A law by which either thing settles the other.
 fn lockstep(scene: Scene, first: Slot, second: Slot) -> Law {

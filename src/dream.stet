@@ -2,7 +2,7 @@
 import random { Rng }
 import ./floor_plan { FloorPlan, Room }
 import ./laws { Thread, thread_size }
-import ./things { Sight }
+import ./things { Sight, Thing }
 
 pub type Dream {
   pub readonly plan: FloorPlan,
@@ -12,6 +12,7 @@ pub type Dream {
   claim has_locks_in(@door_room, @threads)
   claim has_lock(@threads) and has_posts_apart(@threads)
   claim is_in_reach(@threads, @plan)
+  claim can_tell_apart(@threads)
 
 pub spec fn has_lock(threads: [Thread]) -> Bool {
   any thread in threads { thread.lock is not none }
@@ -38,6 +39,17 @@ pub spec fn is_in_reach(threads: [Thread], plan: FloorPlan) -> Bool {
   }
 }
 
+// No room has two things of one kind, so "the clock" is never in doubt.
+pub spec fn can_tell_apart(threads: [Thread]) -> Bool {
+  every at, thread in threads {
+    every other_at, other in threads {
+      every thing: Thing {
+        if thread.holds(thing) and other.holds(thing) { at == other_at }
+      }
+    }
+  }
+}
+
 // The locks stand beside the door, so whoever watches it holds them still too.
 pub spec fn has_locks_in(room: Room, threads: [Thread]) -> Bool {
   every thread in threads {
@@ -55,6 +67,7 @@ pub fn Dream.new(take plan: FloorPlan, door_room: Room, take threads: List<Threa
   proved require has_locks_in(door_room, threads)
   proved require has_lock(threads) and has_posts_apart(threads)
   proved require is_in_reach(threads, plan)
+  proved require can_tell_apart(threads)
 
   Dream { plan, door_room, threads }
 }
@@ -122,6 +135,10 @@ pub fn Dream.is_door_open(self) -> Bool {
 }
 
 fn Dream.inscription(self) -> List<Sight> {
+  claim every wish: Sight {
+    result.has(wish) == any thread in @threads { thread.wishes_for(wish) }
+  }
+
   @threads.filter_map(thread => Sight {
     kind: thread.things[0].kind,
     state: (try thread.lock).key[0],
@@ -141,10 +158,31 @@ pub fn Dream.view(self, room: Room) -> View {
   claim (result.door is not none) == (room == @door_room)
   claim if result.door is some(door) { door.is_open == @is_door_open() }
 
+  // The carving names each lock in the state that undoes it, and nothing else.
+  claim if result.door is some(door) {
+    every wish: Sight {
+      door.inscription.has(wish) == any thread in @threads { thread.wishes_for(wish) }
+    }
+  }
+
+  // And it never lies: the door is open just when all that it asks for can be seen beside it.
+  claim if result.door is some(door) {
+    not door.inscription.is_empty()
+      and door.is_open == every wish in door.inscription { result.sights.has(wish) }
+  }
+
   door: Door? = if room == @door_room {
     Door { is_open: @is_door_open(), inscription: @inscription() }
   } else {
     none
+  }
+
+  // No other thing in the room can pass for a lock that's in the wrong state.
+  prove every thread in @threads {
+    if thread.lock is some(lock) and thread.bars_door(thread.scene) {
+      wish = Sight { kind: thread.things[0].kind, state: lock.key[0] }
+      thread.wishes_for(wish) and every other in @threads { not other.shows(@door_room, wish) }
+    }
   }
 
   View { sights: @sights(room), door }
@@ -170,6 +208,8 @@ pub fn Dream.glance(edit self, room: Room, watched: [Room], edit rng: Rng) {
   claim if (old self).is_forced(watched) { @is_door_open() }
 
   for edit thread in @threads { thread.redraw(watched, edit rng) }
+  prove if (old self).is_posted(watched) or (old self).is_forced(watched) { @is_forced(watched) }
+  prove if @is_forced(watched) { @is_door_open() }
 
   if room == @door_room and @is_door_open() {
     unforced =

@@ -132,6 +132,15 @@ pub spec fn Thread.has_post_in(self, room: Room) -> Bool {
   @lock is some(lock) and any post in lock.posts { @things[post].room == room }
 }
 
+pub spec fn Thread.holds(self, thing: Thing) -> Bool {
+  any slot in 0..thread_size { @things[slot] == thing }
+}
+
+// Whether this is how the thread's lock has to look.
+pub spec fn Thread.wishes_for(self, sight: Sight) -> Bool {
+  @lock is some(lock) and sight.kind == @things[0].kind and sight.state == lock.key[0]
+}
+
 pub spec fn Thread.shows(self, room: Room, sight: Sight) -> Bool {
   any slot in 0..thread_size {
     @things[slot] == Thing { room, kind: sight.kind } and @scene[slot] == sight.state
@@ -197,6 +206,7 @@ fn next_choice(scenes: [Scene], rng: Rng) -> (Scene, Rng) {
 pub fn Thread.redraw(edit self, watched: [Room], edit rng: Rng) {
   claim @is_same_thread(old self)
   claim (old self).could_become(@scene, watched)
+  claim if (old self).is_posted(watched) or (old self).is_forced(watched) { @is_forced(watched) }
   claim every room in watched { @sights(room) == (old self).sights(room) }
 
   // Chance alone chooses among all the possibilities.

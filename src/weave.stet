@@ -1,7 +1,7 @@
 // Makes up dreams, starting from the way out. Each thread begins with a scene in which the door is
 // open, and is then given laws that are true of that scene.
 import random { Rng }
-import ./dream { Dream, has_lock, has_locks_in, has_posts_apart, is_in_reach }
+import ./dream { Dream, can_tell_apart, has_lock, has_locks_in, has_posts_apart, is_in_reach }
 import ./floor_plan { FloorPlan, Room, Rows }
 import ./laws { Half, Law, Lock, Scene, Slot, Thread, are_apart, is_lawful, obeys, thread_size }
 import ./things { Kind, State, Thing, advance, state_count }
@@ -14,6 +14,7 @@ type Loom { rng: Rng, placed: List<Thing> = [] }
 
 // A dream that's being made.
 type Draft {
+  loom: Loom,
   plan: FloorPlan,
   door_room: Room,
   posts: List<Room>,  // Each of these is kept for a post that's still to come.
@@ -23,6 +24,12 @@ type Draft {
   claim has_locks_in(@door_room, @threads)
   claim has_posts_apart(@threads)
   claim is_in_reach(@threads, @plan)
+  claim can_tell_apart(@threads)
+  claim every thread in @threads {
+    every thing: Thing {
+      if thread.holds(thing) { @loom.placed.has(thing) }
+    }
+  }
   claim @posts.all_distinct(room => room)
   claim not @posts.has(@door_room) and not @spare.has(@door_room)
   claim every room in @posts { not @spare.has(room) }
@@ -58,55 +65,62 @@ pub fn new_dream(depth: Int, edit rng: Rng) -> Dream {
   door_room = reserve(edit spare)
   posts = spare.split_off(spare.size - recipe.plain_locks - 2 * recipe.split_locks)
 
-  var draft = Draft { plan, door_room, posts, spare }
+  var draft = Draft { loom, plan, door_room, posts, spare }
   for done in 0..recipe.plain_locks {
     invariant done == 0 or has_lock(draft.threads)
 
-    draft.add_plain_lock(edit loom)
+    draft.add_plain_lock()
   }
 
   for _ in 0..recipe.split_locks {
     invariant has_lock(draft.threads)
 
-    draft.add_split_lock(edit loom)
+    draft.add_split_lock()
   }
 
   while draft.threads.size < rooms.size {
     invariant has_lock(draft.threads)
 
-    draft.add_decoy(edit loom)
+    draft.add_decoy()
   }
 
   Dream.new(draft.plan, draft.door_room, draft.threads)
 }
 
-fn Draft.add_plain_lock(edit self, edit loom: Loom) {
+fn Draft.add_plain_lock(edit self) {
   claim has_lock(@threads)
 
   post = reserve(edit @posts)
-  @threads.push(loom.plain_lock(@door_room, post, loom.barest(@spare)[0]))
+  @threads.push(@loom.plain_lock(@door_room, post, @loom.barest(@spare)[0]))
 }
 
-fn Draft.add_split_lock(edit self, edit loom: Loom) {
+fn Draft.add_split_lock(edit self) {
   claim has_lock(@threads)
 
   (one, other) = (reserve(edit @posts), reserve(edit @posts))
-  @threads.push(loom.split_lock(@door_room, one, other))
+  @threads.push(@loom.split_lock(@door_room, one, other))
 }
 
-fn Draft.add_decoy(edit self, edit loom: Loom) {
+fn Draft.add_decoy(edit self) {
   claim if has_lock(old @threads) { has_lock(@threads) }
 
-  @threads.push(loom.decoy(@plan.rooms()))
+  @threads.push(@loom.decoy(@plan.rooms()))
 }
 
 fn reserve(edit spare: List<Room>) -> Room {
   spare.pop() else panic("a dream has more rooms than posts")
 }
 
+// Whether these things are new, and are all that's been placed since.
+spec fn Loom.has_added(self, things: [Thing; thread_size], before: Loom) -> Bool {
+  every slot in 0..thread_size { not before.placed.has(things[slot]) }
+    and @placed == before.placed + [things[0], things[1], things[2]]
+}
+
 // A lock that one friend can force. The thing in `echo` only narrows it to two states.
 fn Loom.plain_lock(edit self, door_room: Room, post: Room, echo: Room) -> Thread {
   proved require are_apart(door_room, post, echo)
+  claim @has_added(result.things, old self)
   claim result.lock is not none and result.things[0].room == door_room
   claim every room: Room {
     result.has_post_in(room) == (room == post)
@@ -131,6 +145,7 @@ fn Loom.plain_lock(edit self, door_room: Room, post: Room, echo: Room) -> Thread
 // A lock that takes two friends. Each narrows it to two states, and only the key is among both.
 fn Loom.split_lock(edit self, door_room: Room, one_post: Room, other_post: Room) -> Thread {
   proved require are_apart(door_room, one_post, other_post)
+  claim @has_added(result.things, old self)
   claim result.lock is not none and result.things[0].room == door_room
   claim every room: Room {
     result.has_post_in(room) == (room == one_post or room == other_post)
@@ -167,7 +182,7 @@ fn Loom.split_lock(edit self, door_room: Room, one_post: Room, other_post: Room)
 // Things that are tied to each other, but not to the door.
 fn Loom.decoy(edit self, rooms: [Room]) -> Thread {
   proved require rooms.all_distinct(room => room)
-  claim result.lock is none
+  claim @has_added(result.things, old self) and result.lock is none
 
   chosen = @barest(rooms)
   things = @furnish([chosen[0], chosen[1], chosen[2]])
@@ -178,6 +193,7 @@ fn Loom.decoy(edit self, rooms: [Room]) -> Thread {
 
 // Sorts rooms by how many things they have, and breaks ties at random.
 fn Loom.barest(edit self, rooms: [Room]) -> List<Room> {
+  claim @placed == old @placed
   claim every room: Room { result.has(room) == rooms.has(room) }
   claim if rooms.all_distinct(room => room) { result.all_distinct(room => room) }
 
@@ -190,12 +206,15 @@ fn Loom.barest(edit self, rooms: [Room]) -> List<Room> {
 // only to clocks, and the dream's first thread is always made of them.
 fn Loom.furnish(edit self, rooms: [Room; thread_size]) -> [Thing; thread_size] {
   claim every slot in 0..thread_size { result[slot].room == rooms[slot] }
+  claim @has_added(result, old self)
 
   are_clocks = rooms.all(room => not @placed.has(Thing { room, kind: :clock }))
   [@place(rooms[0], are_clocks), @place(rooms[1], are_clocks), @place(rooms[2], are_clocks)]
 }
 
 fn Loom.place(edit self, room: Room, is_clock: Bool) -> Thing {
+  claim result.room == room and not (old @placed).has(result) and @placed == old @placed + [result]
+
   kinds =
     Kind.all.filter(kind => (kind == :clock) == is_clock and not @placed.has(Thing { room, kind }))
   kind = @rng.choice(kinds) else panic("a room holds fewer things than there are kinds")

@@ -27,6 +27,14 @@ pub data Cell { room: Room, opens_north: Bool, opens_west: Bool }
 pub type FloorPlan { pub readonly cells: List<Cell> }
   claim @cells.all_distinct(cell => cell.room)
   claim @has(:hall)
+  claim every at, cell in @cells { is_joined(cell, at) }
+
+// Every cell but the first opens to an earlier one, and no archway leads out of the house.
+spec fn is_joined(cell: Cell, at: Int) -> Bool {
+  (at == 0 or cell.opens_north or cell.opens_west)
+    and (at >= columns or not cell.opens_north)
+    and (at % columns > 0 or not cell.opens_west)
+}
 
 pub spec fn FloorPlan.has(self, room: Room) -> Bool {
   any cell in @cells { cell.room == room }
@@ -34,7 +42,6 @@ pub spec fn FloorPlan.has(self, room: Room) -> Bool {
 
 pub type Rows = Int where 2 <= it <= 3
 
-// Every cell but the first opens to the north or the west, so every room is joined to that one.
 pub fn FloorPlan.draw(rows: Rows, edit rng: Rng) -> FloorPlan {
   var rooms = rng.sample(Room.all.filter(room => room != :hall), rows * columns - 1)
   rooms.push(:hall)
@@ -46,6 +53,7 @@ pub fn FloorPlan.draw(rows: Rows, edit rng: Rng) -> FloorPlan {
   var cells = List<Cell>()
   for at, room in rooms {
     invariant cells.size == at and every i in 0..at { cells[i].room == rooms[i] }
+    invariant every i, cell in cells { is_joined(cell, i) }
 
     has_north = at >= columns
     has_west = at % columns > 0
@@ -67,6 +75,7 @@ pub fn FloorPlan.rooms(self) -> List<Room> {
 // Returns the room beyond the archway in that direction, or none if there's only wall.
 pub fn FloorPlan.beyond(self, room: Room, direction: Direction) -> Room? {
   claim result != room
+  claim if result is some(next) { @has(next) }
 
   at = try @cells.find_where(cell => cell.room == room)
   (next, is_open) = match direction {

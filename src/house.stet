@@ -15,12 +15,16 @@ pub type House {
   pub readonly dolls: List<Room> = [],  // A doll watches its room, and never blinks.
   rng: Rng,
 }
+  // Every dreamer and every doll is in one of the dream's rooms.
+  claim every _, dreamer in @dreamers { @dream.plan.has(dreamer.room) }
+  claim every room in @dolls { @dream.plan.has(room) }
   // A room holds one doll.
   claim @dolls.all_distinct(room => room)
   // While anyone is here, the door is the only way to another dream.
   claim every method except [step_through] {
     @dreamers.is_empty() or (@depth == old @depth and @dream.is_same_dream(old @dream))
   }
+  claim every method except [join, leave] { @dreamers.size == (old @dreamers).size }
   // Nothing changes while anyone is watching it.
   claim every method {
     every room: Room {
@@ -78,6 +82,9 @@ pub fn House.new(seed: u64) -> House {
 }
 
 pub fn House.plan(self) -> read FloorPlan { @dream.plan }
+
+// Only claims can call this, so it gives nothing away.
+pub spec fn House.hidden_dream(self) -> Dream { @dream }
 
 pub fn House.dreamer(self, name: Str) -> Dreamer {
   @dreamers.get(name) else panic("only a dreamer who has joined can act")
@@ -162,7 +169,9 @@ pub spec fn House.holds_still_for_others(self, before: House, name: Str) -> Bool
 pub fn House.join(edit self, name: Str) -> Bool {
   claim result == not (old @dreamers).has(name)
   claim if result { @dreamers.get(name) == Dreamer {} } else { identical(self, old self) }
-  claim @leaves_others_alone(old self, name) and @dolls == old @dolls and @dream == old @dream
+  claim @leaves_others_alone(old self, name)
+    and @dolls == old @dolls
+    and identical(@dream, old @dream)
 
   if @dreamers.has(name) { return false }
   @dreamers[name] = Dreamer {}
@@ -175,7 +184,7 @@ pub fn House.leave(edit self, name: Str) {
   claim if @dreamers.is_empty() {
     @depth == 1 and @dolls.is_empty()
   } else {
-    @dolls == old @dolls and @dream == old @dream
+    @dolls == old @dolls and identical(@dream, old @dream)
   }
 
   @dreamers.retain((other, _) => other != name)
@@ -183,14 +192,20 @@ pub fn House.leave(edit self, name: Str) {
 }
 
 pub fn House.close_eyes(edit self, name: Str) {
+  require @dreamers.has(name)
+  claim never panics
   claim @dreamers.get(name) == Dreamer { room: (old self).dreamer(name).room, has_eyes_open: false }
-  claim @leaves_others_alone(old self, name) and @dolls == old @dolls and @dream == old @dream
+  claim @leaves_others_alone(old self, name)
+    and @dolls == old @dolls
+    and identical(@dream, old @dream)
 
   @dreamers[name] = Dreamer { ..@dreamer(name), has_eyes_open: false }
 }
 
 // This is the glance, at which things change.
 pub fn House.open_eyes(edit self, name: Str) {
+  require @dreamers.has(name)
+  claim never panics
   claim @dreamers.get(name) == Dreamer { room: (old self).dreamer(name).room, has_eyes_open: true }
   claim @leaves_others_alone(old self, name) and @dolls == old @dolls
   claim @holds_still_for_others(old self, name)
@@ -216,6 +231,8 @@ pub fn House.open_eyes(edit self, name: Str) {
 
 // A dreamer lets go of one room before they see the next, so nobody can hold two.
 pub fn House.walk(edit self, name: Str, direction: Direction) {
+  require @dreamers.has(name)
+  claim never panics
   spec walker = (old self).dreamer(name)
   claim if (old @dream).plan.beyond(walker.room, direction) is some(next) {
     succeeds and @dreamers.get(name) == Dreamer { ..walker, room: next }
@@ -224,6 +241,7 @@ pub fn House.walk(edit self, name: Str, direction: Direction) {
   }
 
   claim @leaves_others_alone(old self, name) and @dolls == old @dolls
+  claim walker.has_eyes_open or identical(@dream, old @dream)
   claim @holds_still_for_others(old self, name)
 
   dreamer = @dreamer(name)
@@ -261,6 +279,8 @@ pub fn House.drop_doll(edit self, name: Str) {
 }
 
 pub fn House.take_doll(edit self, name: Str) {
+  require @dreamers.has(name)
+  claim never panics
   spec here = (old self).dreamer(name).room
   claim succeeds == (old @dolls).has(here)
   claim every room: Room {

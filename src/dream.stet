@@ -1,7 +1,7 @@
 // One dream: its rooms, its things, and what a glance does to them.
 import random { Rng }
 import ./floor_plan { FloorPlan, Room }
-import ./laws { Thread, thread_size }
+import ./laws { Post, Thread, thread_size }
 import ./things { Sight, Thing }
 
 pub type Dream {
@@ -121,9 +121,47 @@ pub proof fn stays_forced(dream: Dream, watched: [Room], more: [Room]) {
   }
 }
 
+pub spec fn Dream.has_post(self, post: Post) -> Bool {
+  any thread in @threads { thread.has_post(post) }
+}
+
+pub spec fn Dream.post_count(self) -> Int { @threads.sum(thread => thread.post_count()) }
+
+// Lists the posts of the known way out.
+pub fn Dream.way_out(self) -> List<Post> {
+  claim every post: Post { result.has(post) == @has_post(post) }
+  claim every room: Room {
+    @has_post_in(room) == any post in result { post.room == room }
+  }
+
+  claim result.all_distinct(post => post.room)
+  claim result.size == @post_count()
+
+  var posts = List<Post>()
+  for at, thread in @threads {
+    invariant every post: Post {
+      posts.has(post) == any done in @threads[..at] { done.has_post(post) }
+    }
+
+    invariant every room: Room {
+      (any done in @threads[..at] { done.has_post_in(room) })
+        == any post in posts { post.room == room }
+    }
+
+    invariant posts.all_distinct(post => post.room)
+    invariant posts.size == @threads[..at].sum(done => done.post_count())
+
+    posts.append(thread.posts())
+  }
+
+  posts
+}
+
 // How many watchers the known way out takes: one for each post, and one to go through the door.
 pub fn Dream.watchers_needed(self) -> Int {
-  1 + @threads.filter_map(thread => thread.lock).sum(lock => lock.posts.size)
+  claim result == @post_count() + 1
+
+  @way_out().size + 1
 }
 
 pub fn Dream.is_door_open(self) -> Bool {

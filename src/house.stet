@@ -263,6 +263,8 @@ pub fn House.spare_dolls(self) -> Int {
 
 // The doll takes over what the dreamer is looking at, so their eyes have to be open.
 pub fn House.drop_doll(edit self, name: Str) {
+  require @dreamers.has(name)
+  claim never panics
   spec dropper = (old self).dreamer(name)
   claim succeeds
     == (dropper.has_eyes_open

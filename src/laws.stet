@@ -45,6 +45,9 @@ fn Law.allows(self, scene: Scene) -> Bool {
   }
 }
 
+// A room of the known way out, with what has to be seen there.
+pub data Post { room: Room, sight: Sight }
+
 // Makes a thread's first thing one of the door's locks. The lock is undone when that thing is as it
 // is in `key`, and holding the things at `posts` as they are in `key` is the known way to force it.
 pub data Lock { key: Scene, posts: List<Slot> }
@@ -145,6 +148,33 @@ pub spec fn Thread.shows(self, room: Room, sight: Sight) -> Bool {
   any slot in 0..thread_size {
     @things[slot] == Thing { room, kind: sight.kind } and @scene[slot] == sight.state
   }
+}
+
+pub spec fn Thread.has_post(self, post: Post) -> Bool {
+  @lock is some(lock) and any slot in lock.posts {
+    @things[slot] == Thing { room: post.room, kind: post.sight.kind }
+      and post.sight.state == lock.key[slot]
+  }
+}
+
+pub spec fn Thread.post_count(self) -> Int {
+  if @lock is some(lock) { lock.posts.size } else { 0 }
+}
+
+pub fn Thread.posts(self) -> List<Post> {
+  claim every post: Post { result.has(post) == @has_post(post) }
+  claim every room: Room {
+    @has_post_in(room) == any post in result { post.room == room }
+  }
+
+  claim result.all_distinct(post => post.room)
+  claim result.size == @post_count()
+
+  lock = @lock else return []
+  lock.posts.map(slot => Post {
+    room: @things[slot].room,
+    sight: Sight { kind: @things[slot].kind, state: lock.key[slot] },
+  })
 }
 
 pub fn Thread.sights(self, room: Room) -> List<Sight> {

@@ -1,4 +1,4 @@
-import ./things { Sight }
+import ./laws { Post }
 
 type Depth = Int where 1 <= it <= 6
 
@@ -30,26 +30,13 @@ test "glances change other rooms, but not the watched one" (seed: u64, depth: De
   expect not changed.has(:hall) and changed.size >= 3
 }
 
-// The rooms of the known way out, with what has to be seen in each.
-fn way_out(dream: Dream) -> List<(Room, Sight)> {
-  var posts = List<(Room, Sight)>()
-  for thread in dream.threads {
-    lock = thread.lock else continue
-    for slot in lock.posts {
-      Thing { room, kind } = thread.things[slot]
-      posts.push((room, Sight { kind, state: lock.key[slot] }))
-    }
-  }
-
-  posts
-}
-
 test "the door stays shut until the last post is taken, in any order" (seed: u64, depth: Depth) {
   var rng = random.new(seed)
-  var dream = new_dream(depth, edit rng), posts = way_out(dream), watched: List<Room> = [:hall]
+  var dream = new_dream(depth, edit rng), posts = dream.way_out(), watched: List<Room> = [:hall]
   rng.shuffle(edit posts)
   dream.glance(:hall, [], edit rng)
-  for (room, sight) in posts {
+  for post in posts {
+    Post { room, sight } = post
     for _ in 0..20 {
       dream.glance(dream.door_room, watched, edit rng)
       expect not dream.is_door_open()

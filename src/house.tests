@@ -1,3 +1,5 @@
+import ./command { Command }
+import ./game
 import ./way_out
 
 type Player = ann | bob | cy | di | ed | flo | gus
@@ -29,4 +31,143 @@ test "whatever a party has done, it can get out of six dreams in a row" (seed: u
     way_out.escape(edit house, copy house.dream)
     expect house.depth == depth + 1
   }
+}
+
+// The next test compares the laws that players are told at the end of a dream with what they saw in
+// it. It goes by the game's words alone, and shares no code with those that it checks.
+
+fn House.reply_to(edit self, name: Str, command: Command) -> Text {
+  game.play(edit self, name, command)
+    .filter(message => message.to.has(name))
+    .map(message => message.text)
+    .join("\n")
+}
+
+// All that's seen at one moment, such as "hall clock" and "at six".
+type Snapshot = Map<Text, Text>
+
+// Puts a dreamer in every room, named after it. Many times over, they all blink and then look.
+fn House.take_snapshots(edit self) -> List<Snapshot> {
+  rooms = @plan().rooms()
+  for room in rooms {
+    _ = @join(room.name)
+    way_out.walk_to(edit self, room.name, room)
+  }
+
+  List.filled_by(150, _ => {
+    for room in rooms { @close_eyes(room.name) }
+    for room in rooms { @open_eyes(room.name) }
+    var snapshot = Snapshot()
+    for room in rooms {
+      for line in @reply_to(room.name, :look).lines() {
+        (kind, some(state)) =
+          (line.strip_prefix("  The ") else continue).cut_text(" is ") else continue
+        if kind != "white door" { snapshot["{room.name} {kind}"] = state.trim_suffix(".") }
+      }
+    }
+
+    snapshot
+  })
+}
+
+type Wording =
+  | runs(Text)                         // as in "three hours behind"
+  | follows(List<Text>)                // as in "bolted when toppled"
+  | just_when(List<Text>, List<Text>)  // the two halves
+
+data ToldLaw { thing: Text, other: Text, wording: Wording }
+
+fn split_at(text: Str, words: Str) -> (Text, Text) {
+  (before, some(after)) = text.cut_text(words) else panic("no {words} in {text}")
+  (before, after)
+}
+
+fn read_laws(story: Str) -> List<ToldLaw> {
+  laws = split_at(split_at(story, "you understand it:\n  The ").1, "\n\n").0
+  laws.split_text("\n  The ").map(law => read_law(law.trim_suffix(".")))
+}
+
+fn read_law(law: Str) -> ToldLaw {
+  if law.cut_text(" ran ") is (thing, some(rest)) {
+    (lead, other) = split_at(rest, " the ")
+    ToldLaw { thing, other, wording: :runs(lead) }
+  } else if law.cut_text(" followed the ") is (thing, some(rest)) {
+    (other, rows) = split_at(rest, ":\n")
+    ToldLaw { thing, other, wording: :follows(rows.lines().map(row => copy row.trim())) }
+  } else {
+    (left, right) = split_at(law, "\n    just when the ")
+    (thing, half) = split_at(left, " was ")
+    (other, other_half) = split_at(right, " was ")
+    ToldLaw { thing, other, wording: :just_when(choices(half), choices(other_half)) }
+  }
+}
+
+fn choices(text: Str) -> List<Text> { text.split_text(" or ").map(choice => copy choice) }
+
+const hours: Map<Text, Int> =
+  Map.of_pairs([("at three", 3), ("at six", 6), ("at nine", 9), ("at twelve", 12)])
+
+const leads: Map<Text, Int> = Map.of_pairs([
+  ("level with", 0),
+  ("three hours ahead of", 3),
+  ("six hours ahead of", 6),
+  ("three hours behind", -3),
+])
+
+fn ToldLaw.allows(self, state: Str, other_state: Str) -> Bool {
+  match @wording {
+    :runs(lead) =>
+      (look_up(hours, other_state) + look_up(leads, lead) - look_up(hours, state)) % 12 == 0
+    :follows(rows) => rows.has("{state} when {other_state}")
+    :just_when(half, other_half) => half.has(state) == other_half.has(other_state)
+  }
+}
+
+fn look_up<V: Copy>(map: Map<Text, V>, words: Str) -> V {
+  map.get(words) else panic("{words} means nothing here")
+}
+
+// A law has to allow every pair of states that was seen, and no pair that never was.
+fn ToldLaw.check(self, snapshots: [Snapshot]) {
+  seen =
+    Set.of(snapshots.map(snapshot => (look_up(snapshot, @thing), look_up(snapshot, @other)))).keys()
+  states = Set.of(seen.map(pair => pair.0))
+  other_states = Set.of(seen.map(pair => pair.1))
+  expect states.size == 4 and other_states.size == 4
+  for state in states {
+    for other_state in other_states {
+      expect @allows(state, other_state) == seen.has((state, other_state))
+    }
+  }
+}
+
+// The things that the shut door asks about, as in "library clock".
+fn House.read_carving(edit self) -> List<Text> {
+  room = @dream.door_room.name
+  for name in @dreamers.keys() { @close_eyes(name) }
+  carving = split_at(split_at(@reply_to(room, :open_eyes), "I open when the ").1, ",").0
+  carving.split_text("and the ").map(wish => "{room} {split_at(wish, " is ").0}")
+}
+
+test "the laws told at the end of a dream are just those that its dreamers saw at work" {
+  set_time_limit(120s)
+  var leads_told = Set<Text>()
+  for seed in 1..=4 {
+    var house = House.new(u64(seed))
+    for _ in 0..5 {
+      snapshots = house.take_snapshots()
+      locks = house.read_carving()
+      leader = way_out.force_door(edit house, copy house.dream)
+      laws = read_laws(house.reply_to(leader, :enter))
+      for law in laws {
+        law.check(snapshots)
+        if law.wording is :runs(lead) { leads_told.add(lead) }
+      }
+
+      // Each lock has two laws, and none is left out.
+      expect laws.map(law => law.other).sorted() == (locks + locks).sorted()
+    }
+  }
+
+  expect leads_told == Set.of(leads.keys())
 }

@@ -11,6 +11,15 @@ pub fn escape(edit house: House, known: Dream) {
   proved require not house.dreamers.is_empty() and house.hidden_dream().is_same_dream(known)
   claim succeeds and house.depth == (old house).depth + 1
 
+  leader = force_door(edit house, known)
+  _ = house.step_through(leader)
+}
+
+// Returns the dreamer who is left looking at the open door.
+pub fn force_door(edit house: House, known: Dream) -> Text {
+  proved require not house.dreamers.is_empty() and house.hidden_dream().is_same_dream(known)
+  claim succeeds and house.depth == (old house).depth and sees_open_door(house, result)
+
   team = house.dreamers.keys()
   leader = team[team.size - 1]
   close_all_eyes(edit house)
@@ -36,7 +45,13 @@ pub fn escape(edit house: House, known: Dream) {
   }
 
   proof has_same_way_out(house.hidden_dream(), known)
-  go_through_door(edit house, leader, known.door_room)
+  look_at_door(edit house, leader, known.door_room)
+  leader
+}
+
+spec fn sees_open_door(house: House, name: Str) -> Bool {
+  house.dreamers.get(name) == Dreamer { room: house.hidden_dream().door_room, has_eyes_open: true }
+    and house.hidden_dream().is_door_open()
 }
 
 // Whether it's still the same dream, with as many dreamers.
@@ -235,7 +250,7 @@ fn leave_doll_at(edit house: House, name: Str, post: Post) {
   house.close_eyes(name)
 }
 
-fn go_through_door(edit house: House, name: Str, door_room: Room) {
+fn look_at_door(edit house: House, name: Str, door_room: Room) {
   proved require is_idle(house, name)
     and is_on_course(house)
     and door_room == house.hidden_dream().door_room
@@ -243,7 +258,7 @@ fn go_through_door(edit house: House, name: Str, door_room: Room) {
     house.has_watcher(room) == house.hidden_dream().has_post_in(room)
   }
 
-  claim succeeds and house.depth == (old house).depth + 1
+  claim succeeds and house.depth == (old house).depth and sees_open_door(house, name)
 
   walk_to(edit house, name, door_room)
   proof adds_own_room(house, old house, name)
@@ -253,7 +268,6 @@ fn go_through_door(edit house: House, name: Str, door_room: Room) {
   proof adds_own_room(house, old house, name)
   proof is_all_posted(before.hidden_dream(), house.watched_apart_from(door_room))
   prove house.hidden_dream().is_door_open()
-  _ = house.step_through(name)
 }
 
 // Whether nothing has happened but that this dreamer is now here, with their eyes closed.

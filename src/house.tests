@@ -1,5 +1,6 @@
 import ./command { Command }
 import ./game
+import ./things { Sight }
 import ./way_out
 
 type Player = ann | bob | cy | di | ed | flo | gus
@@ -33,15 +34,96 @@ test "whatever a party has done, it can get out of six dreams in a row" (seed: u
   }
 }
 
-// The next test compares the laws that players are told at the end of a dream with what they saw in
-// it. It goes by the game's words alone, and shares no code with those that it checks.
-
 fn House.reply_to(edit self, name: Str, command: Command) -> Text {
   game.play(edit self, name, command)
     .filter(message => message.to.has(name))
     .map(message => message.text)
     .join("\n")
 }
+
+type Depth = Int where 1 <= it <= 5
+
+// Ann stands with her eyes closed in the hall of a dream of this depth.
+fn house_at(seed: u64, depth: Depth) -> House {
+  var house = House.new(seed)
+  _ = house.join("Ann")
+  while house.depth < depth { way_out.escape(edit house, copy house.dream) }
+  house
+}
+
+// A house that looks the same to its watchers. Its threads are stored in the opposite order, and
+// all that isn't watched has been drawn again.
+fn House.twin(self) -> House {
+  var dream = Dream.new(@dream.plan, @dream.door_room, @dream.threads.reversed())
+  var rng = random.new(0)
+  dream.glance(:hall, @watched_rooms(), edit rng)
+  House { ..self, dream }
+}
+
+test "no reply or refusal gives away what's unwatched, or which things are tied" (
+  seed: u64,
+  depth: Depth,
+) {
+  var house = house_at(seed, depth)
+  commands: List<Command> = [
+    :look,
+    :share,
+    :map,
+    :who,
+    :enter,
+    :take_doll,
+    :drop_doll,
+    :go_to(:hall),
+    :help,
+    :unknown,
+  ]
+  for room in house.plan().rooms() {
+    way_out.walk_to(edit house, "Ann", room)
+    for has_eyes_open in [false, true] {
+      if has_eyes_open { house.open_eyes("Ann") }
+      for order in commands {
+        // Walking with open eyes is a glance, which may find anything.
+        if has_eyes_open and order is :go_to(_) { continue }
+        var one = copy house, other = house.twin()
+        expect one.reply_to("Ann", order) == other.reply_to("Ann", order)
+      }
+    }
+  }
+}
+
+test "looking and sharing name just what's in the room, and the carving just its locks" (
+  seed: u64,
+  depth: Depth,
+) {
+  var house = house_at(seed, depth)
+  for room in house.plan().rooms() {
+    way_out.walk_to(edit house, "Ann", room)
+    house.open_eyes("Ann")
+    view = house.dream.view(room)
+    look = house.reply_to("Ann", :look)
+    lines =
+      look.lines().filter(line => line.starts_with("  The ") and not line.contains("white door"))
+    expect lines.join("\n")
+      == view.sights.map(sight => "  The {words(sight, " is ")}.").sorted().join("\n")
+
+    var cells = view.sights.map(sight => words(sight, " ")).sorted()
+    if view.door is some(door) {
+      cells.push("door shut")
+      wishes = door.inscription.map(wish => "the {words(wish, " is ")}").sorted()
+      expect look.contains("I open when {wishes.join("\n    and ")},\n")
+    }
+
+    shared = split_at(house.reply_to("Ann", :share), ": ").1
+    expect shared.split('|').map(cell => copy cell.trim()) == cells
+  }
+}
+
+fn words(sight: Sight, between: Str) -> Text {
+  "{sight.kind.name}{between}{sight.kind.states[sight.state]}"
+}
+
+// The next test compares the laws that players are told at the end of a dream with what they saw in
+// it. It goes by the game's words alone, and shares no code with those that it checks.
 
 // All that's seen at one moment, such as "hall clock" and "at six".
 type Snapshot = Map<Text, Text>

@@ -1,7 +1,7 @@
 // Puts what a player may know into words.
 import ./dream { Door, Dream, View }
-import ./floor_plan { Direction, Room, columns }
-import ./house { House, Refusal }
+import ./floor_plan { Direction, FloorPlan, Room, columns }
+import ./house { Dreamer, House, Refusal }
 import ./laws { Half, Law, Thread }
 import ./things { Sight, Thing, advance, state_count }
 
@@ -108,8 +108,23 @@ fn either(thing: Thing, half: Half) -> Text {
 
 pub fn surroundings(house: House, name: Str) -> Text {
   room = house.dreamer(name).room
+  company = others_in(house.dreamers, room, name)
+  describe_room(house.plan(), room, house.seen_by(name), house.dolls.has(room), company)
+}
+
+fn others_in(dreamers: Map<Text, Dreamer>, room: Room, name: Str) -> List<Text> {
+  dreamers.keys().filter(other => other != name and dreamers.get(other)?.room == room)
+}
+
+fn describe_room(
+  plan: FloorPlan,
+  room: Room,
+  seen: View?,
+  has_doll: Bool,
+  company: [Text],
+) -> Text {
   var lines: List<Text> = ["== The {room.name} =="]
-  if house.seen_by(name) is some(view) {
+  if seen is some(view) {
     lines.push(room.mood)
     for sight in in_order(view.sights) { lines.push("  The {statement(sight)}.") }
     if view.door is some(door) { lines.push(describe_door(door)) }
@@ -117,11 +132,9 @@ pub fn surroundings(house: House, name: Str) -> Text {
     lines.push("Your eyes are closed.")
   }
 
-  if house.dolls.has(room) { lines.push("A porcelain doll sits here, watching.") }
-  company =
-    house.dreamers.keys().filter(other => other != name and house.dreamer(other).room == room)
+  if has_doll { lines.push("A porcelain doll sits here, watching.") }
   if not company.is_empty() { lines.push("With you: {listed(company)}.") }
-  lines.push(archways(house, room))
+  lines.push(archways(plan, room))
   lines.join("\n")
 }
 
@@ -159,9 +172,9 @@ pub fn glimpse(view: View) -> Text {
   cells.join(" | ").trim_end()
 }
 
-fn archways(house: House, room: Room) -> Text {
+fn archways(plan: FloorPlan, room: Room) -> Text {
   ways = Direction.all.filter_map(
-    direction => "{direction.name} to the {(try house.plan().beyond(room, direction)).name}"
+    direction => "{direction.name} to the {(try plan.beyond(room, direction)).name}"
   )
   "You can go {listed(ways)}."
 }
@@ -207,4 +220,17 @@ fn label(house: House, name: Str, room: Room) -> Text {
 fn centered(text: Str) -> Text {
   width = 13
   text.pad_start((width + text.size) / 2).pad_end(width)
+}
+
+// What a dreamer is told depends on nothing hidden. Two houses that look alike to them get the same
+// words, whatever their laws are, and whatever is in their other rooms.
+pub proof fn keeps_secrets(one: House, other: House, name: Str) {
+  require one.plan() == other.plan(), one.depth == other.depth
+  require identical(one.dreamers, other.dreamers), one.dolls == other.dolls
+  require one.watchers_needed() == other.watchers_needed()
+  require one.seen_by(name) == other.seen_by(name)
+  claim surroundings(one, name) == surroundings(other, name)
+  claim opening(one, name) == opening(other, name)
+  claim roll_call(one) == roll_call(other)
+  claim map(one, name) == map(other, name)
 }

@@ -22,6 +22,9 @@ pub table Kind | states: [Str; 4] {
   rose         | ["in bud", "in bloom", "withered", "made of glass"]
 }
 
+// Players go by these words, so no two of a kind's may be the same.
+expect Kind.all.all(kind => Set.of(kind.states).size == state_count)
+
 pub data Thing { room: Room, kind: Kind }
 
 // A thing as it's seen by someone in its room.

@@ -75,6 +75,10 @@ pub fn play(edit house: House, name: Str, command: Command) -> List<Message> {
     else => identical(house, old house)
   }
 
+  // Entering works for whoever sees the door open, and everyone arrives in the hall, looking at it.
+  claim if command is :enter { (house.depth != depth) == (old house).sees_open_door(name) }
+  claim if house.depth != depth { has_arrived(house, old house) }
+
   // No command moves anyone else, shuts their eyes or changes what they see.
   claim if house.depth == depth {
     house.leaves_others_alone(old house, name) and house.holds_still_for_others(old house, name)
@@ -162,13 +166,28 @@ fn go(edit house: House, name: Str, direction: Direction) -> List<Message> {
   ]
 }
 
+spec fn has_arrived(after: House, before: House) -> Bool {
+  every name, _ in before.dreamers {
+    after.dreamers.get(name) == Dreamer { room: :hall, has_eyes_open: true }
+  }
+}
+
 fn step_through(edit house: House, name: Str) -> List<Message> {
-  claim if fails { identical(house, old house) } else { house.depth == (old house).depth + 1 }
+  claim if (old house).sees_open_door(name) {
+    succeeds and house.depth == (old house).depth + 1 and has_arrived(house, old house)
+  } else {
+    fails and identical(house, old house)
+  }
 
   ended = house.step_through(name)
   var messages: List<Message> = [to_everyone(house, prose.ending(ended, name))]
-  for dreamer in house.dreamers.keys() {
+  names = house.dreamers.keys()
+  for at, dreamer in names {
     invariant house.depth == (old house).depth + 1
+    invariant every other in names { house.dreamers.get(other) is some(now) and now.room == :hall }
+    invariant every done in names[..at] {
+      house.dreamers.get(done) is some(now) and now.has_eyes_open
+    }
 
     house.open_eyes(dreamer)
     messages.push(to_one(dreamer, prose.opening(house, dreamer)))

@@ -137,6 +137,11 @@ pub fn House.seen_by(self, name: Str) -> View? {
   if dreamer.has_eyes_open { @dream.view(dreamer.room) } else { none }
 }
 
+pub spec fn House.sees_open_door(self, name: Str) -> Bool {
+  @dreamers.get(name) == Dreamer { room: @dream.door_room, has_eyes_open: true }
+    and @dream.is_door_open()
+}
+
 // Two watchers always see the same thing.
 pub proof fn watchers_agree(house: House, one: Str, other: Str) {
   claim if house.dreamer(one).room == house.dreamer(other).room

@@ -18,7 +18,7 @@ pub fn escape(edit house: House, known: Dream) {
 // Returns the dreamer who is left looking at the open door.
 pub fn force_door(edit house: House, known: Dream) -> Text {
   proved require not house.dreamers.is_empty() and house.hidden_dream().is_same_dream(known)
-  claim succeeds and house.depth == (old house).depth and sees_open_door(house, result)
+  claim succeeds and house.depth == (old house).depth and house.sees_open_door(result)
 
   team = house.dreamers.keys()
   leader = team[team.size - 1]
@@ -47,11 +47,6 @@ pub fn force_door(edit house: House, known: Dream) -> Text {
   proof has_same_way_out(house.hidden_dream(), known)
   look_at_door(edit house, leader, known.door_room)
   leader
-}
-
-spec fn sees_open_door(house: House, name: Str) -> Bool {
-  house.dreamers.get(name) == Dreamer { room: house.hidden_dream().door_room, has_eyes_open: true }
-    and house.hidden_dream().is_door_open()
 }
 
 // Whether it's still the same dream, with as many dreamers.
@@ -258,7 +253,7 @@ fn look_at_door(edit house: House, name: Str, door_room: Room) {
     house.has_watcher(room) == house.hidden_dream().has_post_in(room)
   }
 
-  claim succeeds and house.depth == (old house).depth and sees_open_door(house, name)
+  claim succeeds and house.depth == (old house).depth and house.sees_open_door(name)
 
   walk_to(edit house, name, door_room)
   proof adds_own_room(house, old house, name)

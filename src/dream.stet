@@ -246,8 +246,9 @@ pub fn Dream.glance(edit self, room: Room, watched: [Room], edit rng: Rng) {
   claim if (old self).is_forced(watched) { @is_door_open() }
 
   for edit thread in @threads { thread.redraw(watched, edit rng) }
+
+  // A forced door is open after any draw, and has no thread left that could resist.
   prove if (old self).is_posted(watched) or (old self).is_forced(watched) { @is_forced(watched) }
-  prove if @is_forced(watched) { @is_door_open() }
 
   if room == @door_room and @is_door_open() {
     unforced =

@@ -24,6 +24,7 @@ pub type House {
   claim every method except [step_through] {
     @dreamers.is_empty() or (@depth == old @depth and @dream.is_same_dream(old @dream))
   }
+  // No other move adds a dreamer or loses one.
   claim every method except [join, leave] { @dreamers.size == (old @dreamers).size }
   // Nothing changes while anyone is watching it.
   claim every method {

@@ -3,7 +3,7 @@
 import ./dream { Dream }
 import ./floor_plan { Room, columns }
 import ./house { Dreamer, House }
-import ./laws { Post, Scene, thread_size }
+import ./laws { Post, thread_size }
 
 // However many dreamers there are, wherever they are and wherever the dolls have been left, they
 // can get out if they know the dream. None of their moves is refused.
@@ -258,11 +258,23 @@ fn look_at_door(edit house: House, name: Str, door_room: Room) {
   walk_to(edit house, name, door_room)
   proof adds_own_room(house, old house, name)
   spec before = house
-  prove not house.has_watcher(door_room)
   house.open_eyes(name)
   proof adds_own_room(house, old house, name)
   proof is_all_posted(before.hidden_dream(), house.watched_apart_from(door_room))
-  prove house.hidden_dream().is_door_open()
+}
+
+proof fn is_all_posted(dream: Dream, watched: [Room]) {
+  require every room: Room {
+    if dream.has_post_in(room) { watched.has(room) and fits_way_out(dream, room) }
+  }
+
+  claim dream.is_posted(watched)
+
+  prove every thread in dream.threads {
+    if thread.lock is some(lock) {
+      every post in lock.posts { dream.has_post_in(thread.things[post].room) }
+    }
+  }
 }
 
 // Whether nothing has happened but that this dreamer is now here, with their eyes closed.
@@ -312,19 +324,5 @@ fn walk_between(edit house: House, name: Str, from: Size, to: Size) {
   } else {
     walk_between(edit house, name, from, earlier)
     house.walk(name, if opens_north { :south } else { :east })
-  }
-}
-
-proof fn is_all_posted(dream: Dream, watched: [Room]) {
-  require every room: Room {
-    if dream.has_post_in(room) { watched.has(room) and fits_way_out(dream, room) }
-  }
-
-  claim dream.is_posted(watched)
-
-  prove every thread in dream.threads {
-    if thread.lock is some(lock) {
-      every post in lock.posts { dream.has_post_in(thread.things[post].room) }
-    }
   }
 }

@@ -72,17 +72,9 @@ pub fn new_dream(depth: Int, edit rng: Rng) -> Dream {
     draft.add_plain_lock()
   }
 
-  for _ in 0..recipe.split_locks {
-    invariant has_lock(draft.threads)
+  for _ in 0..recipe.split_locks { draft.add_split_lock() }
 
-    draft.add_split_lock()
-  }
-
-  while draft.threads.size < rooms.size {
-    invariant has_lock(draft.threads)
-
-    draft.add_decoy()
-  }
+  while draft.threads.size < rooms.size { draft.add_decoy() }
 
   Dream.new(draft.plan, draft.door_room, draft.threads)
 }

@@ -22,7 +22,7 @@
 - Dolls belong to everyone. One that has been dropped stays when more friends arrive, until it's taken or the dream ends. A room holds one.
 - When the last dreamer leaves, the house starts again with a new first dream.
 - A name is 1 to 16 letters from A to Z, and case doesn't matter.
-- Fifteen minutes without a line ends a connection, so that an absent player can't hold a room forever. An empty line counts.
+- Fifteen minutes without a line ends a connection, so that an absent player can't hold a room forever. An empty line counts, and an unfinished one doesn't.
 - The house holds 200 connections. A line over 512 bytes ends its connection, and one with control characters isn't understood.
 - After a burst of 15, a player's lines are carried out at 10 a second. A line counts once more for each 64 bytes in it.
 - A player who falls 1 MB behind, or reads nothing for a minute while output is waiting, is disconnected.

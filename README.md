@@ -36,35 +36,69 @@ play alone. Use `say` and `share` to compare notes.
 
 ## What's proved
 
+**Watching**
 - Within a dream, a room that's watched before and after any move in the house looks the same, door
   included. (A blink is two moves: closing your eyes, and opening them.)
+- Short of going through the door, nobody's command, arrival or departure moves another dreamer,
+  opens or shuts their eyes, or changes a thing that they or a doll are watching. A doll comes or
+  goes only when someone in its room drops or takes it, or when the dream ends.
 - Two dreamers who watch one room are given the same view, and closed eyes are given none.
 - The things obey all of the dream's laws at every moment, and a view shows exactly the things in
-  its room, as they are. The door is open just when every lock is as the way out has it.
-- The list of what a glance may find has exactly those states that the laws and the watched things
-  allow.
-- Each lock has a known way to force it, which the laws allow. If every post is watched in the right
-  state, a glance finds the door open.
-- The house lends just enough dolls to make up the number of watchers that the dream asks for, and
-  a spare one can be dropped in any room that you can see and that has none.
-- When the door comes into sight, it's open only if what's watched elsewhere left it no choice.
-- While anyone is in the house, a dream ends only when someone who sees the door open steps through.
-  That always works, and leaves nobody behind.
+  its room, as they are.
+- Whenever an unwatched room comes into sight, by blinking, walking, arriving or opening your eyes,
+  all that isn't watched elsewhere is drawn again. A random number picks from a list that has each
+  state that the laws and the watched things allow, once. Only the door may then overrule it, with
+  another such draw that keeps it shut.
 
-These are about calls that return. A panic would undo its command and end that one connection.
+**The door**
+- Its carving names each lock in the state that undoes it. The door is open just when all that the
+  carving asks for can be seen beside it.
+- When it comes into sight, it's open if what's watched elsewhere left it no choice, and only then.
+  That takes a watcher at every post.
+- While anyone is in the house, a dream ends only when someone who sees the door open steps through.
+  That's never refused, and brings everyone to the next hall.
+
+**The way out**
+- Every dream has a lock, and every lock has a post. Each post has a room to itself, away from the
+  door, and nothing in the hall is tied to the door. A dreamer can walk from any room to any other.
+- A dream asks for a watcher at each post and one for the door, and the house lends just enough
+  dolls to make up that number.
+- Any number of dreamers who know the way out can take it by ordinary moves, wherever they and the
+  dolls start from, and none of those moves is refused. They have to blink at each post until it
+  looks right. The proof says that every blink has a chance, and not how many it takes.
+
+**Secrets**
+- The text of a room, the map, the list of dreamers and a dream's opening depend only on the
+  dreamer's own view, the floor plan, the dream's number, how many watchers it takes, and who and
+  what is watching where.
+
+These are about calls that return. Walking, closing and opening your eyes, and dropping and taking a
+doll are proved not to panic in the house. Elsewhere, a panic would undo its command and end that one
+connection.
+
+## What's checked as it runs
+
+- That whoever makes a move has joined the house.
+- That making up a dream doesn't run out of rooms or kinds of thing. Tests make many dreams of each
+  size.
 
 ## What's only tested
 
-- That every room can be reached, that the posts are in different rooms away from the door, and that
-  the door stays shut until the last post is taken. That a dream asks for enough watchers.
-- That each glance does draw from that list, and evenly, except where the door resists.
+- That the draws come out evenly over many glances, and that blinking at a post soon finds it right.
+- How many rooms and watchers each dream has.
 - That the laws can be discovered: a test player who reads only the game's text solves six dreams in
   a row.
-- Reading commands, turning them into moves, and putting views, the door's carving and laws into words.
-- The server: races, dropped and slow connections, shutdown, and 200 players who flood it at once.
+- Reading commands, and putting views and the carving into words. That `drop`, `take` and `go ROOM`
+  make the move that's asked for, where the proof only says that they change nothing else.
+- That the laws told at the end of a dream allow just what its dreamers saw, in twenty dreams that
+  have all four ways for clocks to differ.
+- That the other replies, the refusals and the order in which things are listed give nothing away.
+- The server: races, dropped, silent and slow connections, its limits, shutdown, and 200 players who
+  flood it at once.
 
 ## The code
 
 In src/, `laws` has the laws and the redrawing, `dream` the door and the glance, `weave` makes up
 dreams, and `house` has the dreamers. `command`, `game` and `prose` turn lines into moves and back,
-and `state` and `talk` serve the connections.
+and `state` and `talk` serve the connections. `way_out` isn't part of the server. It plays its way
+out of any dream, for the proof that this can be done.

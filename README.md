@@ -69,8 +69,8 @@ play alone. Use `say` and `share` to compare notes.
 
 **Secrets**
 - The text of a room, the map, the list of dreamers and a dream's opening depend only on the
-  dreamer's own view, the floor plan, the dream's number, how many watchers it takes, and who and
-  what is watching where.
+  dreamer's own view, the floor plan, the dream's number, how many watchers it takes, where the
+  dreamers and dolls are, and whose eyes are open.
 
 These are about calls that return. Walking, closing and opening your eyes, and dropping and taking a
 doll are proved not to panic in the house. Elsewhere, a panic would undo its command and end that one

@@ -233,6 +233,11 @@ pub fn Dream.glance(edit self, room: Room, watched: [Room], edit rng: Rng) {
   claim every held in watched { @is_unchanged_in(held, old self) }
   claim @is_drawn_since(old self, watched)
 
+  // Chance is overruled only for someone who would otherwise find the door open.
+  claim before Thread.resist(_, _, _) {
+    room == old @door_room and last Dream.is_door_open returned true
+  }
+
   // The door is never found open by luck, or with a post unwatched.
   claim if room == @door_room and @is_door_open() { @is_forced(watched) }
   claim if room == @door_room and not watched.has(room) and @is_door_open() {

@@ -1,6 +1,8 @@
 // These tests run the real main on a simulated network and clock.
 import tasks
-import server/scenarios { checkpoint, close, send_sigterm, wait, write_bytes }
+import server/scenarios {
+  Reply, checkpoint, close, send_sigterm, wait, write_bytes, write_bytes_until,
+}
 
 fn with_server(scenario: fn()) {
   scenarios.run(main, settings: ["--listen", "127.0.0.1:8090", "--seed", "1"], scenario)
@@ -69,6 +71,19 @@ test "a long line takes a turn for each 64 bytes" with scenarios {
     expect write_bytes("bob", "", 100ms).bytes().utf8_lossy().lines().size == 3
     wait(5s)
     expect write_bytes("bob", "", 100ms).bytes().utf8_lossy().lines().size == 10
+  })
+}
+
+test "a player who keeps leaving and coming back can't flood another out" with scenarios {
+  with_server(() => {
+    join(["ann"])
+    start = Clock.monotonic()
+    while Clock.monotonic() - start < 10s {
+      _ = write_bytes_until("mal", "mal\n{"share\n".repeat(13)}quit\n", 5s, Reply.is_closed)
+      close("mal")
+    }
+
+    expect receive("ann").lines().last() == "Mal wakes up and is gone."
   })
 }
 

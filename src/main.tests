@@ -87,6 +87,54 @@ test "a player who keeps leaving and coming back can't flood another out" with s
   })
 }
 
+type Pause = Int where 0 <= it <= 2000
+type SpeechSize = Int where 1 <= it <= 500
+type Speeches = List<SpeechSize> where it.size <= 20
+type Exit = quit | hang_up | long_line
+
+// A player waits some milliseconds, connects, says all that they have to at once, and goes.
+data Visit { pause: Pause, speeches: Speeches, exit: Exit }
+
+type Visits = List<Visit> where it.size <= 8
+
+// Returns how many turns the visit should take, which includes one for giving a name.
+fn Visit.make(self) -> Int {
+  lines = @speeches.map(size => "say {"z".repeat(size)}")
+  exit = match @exit {
+    :quit => "quit\n"
+    :hang_up => ""
+    :long_line => "{"z".repeat(600)}\n"
+  }
+
+  input = "mal\n{lines.map(line => "{line}\n").join("")}{exit}"
+  reply = write_bytes_until("mal", input, 30s, reply => {
+    text = reply.bytes().utf8_lossy()
+    @exit is :hang_up and text.contains("You can go") and text.count("Mal says") == lines.size
+  })
+
+  close("mal")
+  expect reply.bytes().utf8_lossy().count("Mal says") == lines.size
+  1 + lines.sum(line => 1 + line.size / 64)
+}
+
+test "however a player comes and goes, they get one burst and then ten turns a second" (
+  visits: Visits,
+) with scenarios {
+  with_server(() => {
+    // For each visit so far, when it began and the turns that have been taken since.
+    var spans = List<(MonotonicTime, Int)>()
+    for visit in visits {
+      wait(Duration.from_ms(visit.pause))
+      spans.push((Clock.monotonic(), 0))
+      turns = visit.make()
+      for edit span in spans {
+        span.1 += turns
+        expect span.1 <= 15 + (Clock.monotonic() - span.0).ms() / 100
+      }
+    }
+  })
+}
+
 test "a player who stops reading is dropped, and the others carry on" with scenarios {
   with_server(() => {
     join(["ann", "bob"])

@@ -24,5 +24,5 @@
 - A name is 1 to 16 letters from A to Z, and case doesn't matter.
 - Fifteen minutes without a line ends a connection, so that an absent player can't hold a room forever. An empty line counts, and an unfinished one doesn't.
 - The house holds 200 connections. A line over 512 bytes ends its connection, and one with control characters isn't understood.
-- After a burst of 15, a player's lines are carried out at 10 a second. A line counts once more for each 64 bytes in it.
+- A player's lines, their name included, are carried out at 10 a second. Up to 15 unused turns are saved for a burst, and a new connection starts with none. A line counts once more for each 64 bytes in it.
 - A player who falls 1 MB behind, or reads nothing for a minute while output is waiting, is disconnected.

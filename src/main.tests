@@ -34,6 +34,7 @@ test "a player is asked for a name until they give one that's free" with scenari
 
 test "of the players who ask for one name at once, just one gets it" with scenarios {
   with_server(() => {
+    for i in 0..3 { _ = receive("client-{i}") }
     replies = simulate(only: [], () => tasks.map_index(3, i => send("client-{i}", "ann\n")))
     expect replies.count(reply => reply.contains("Ann is already dreaming.")) == 2
   })

@@ -34,7 +34,7 @@ fn leave(name: Str) {
 }
 
 pub fn handle_connection(edit connection: Connection) {
-  var allowance = Bucket.full(pace, Clock.monotonic())
+  var allowance = empty_allowance()
   connection.send("THE HOUSE NOBODY WATCHES\n")
   presence = admit(edit connection, edit allowance)
   var has_quit = false, last_line_at = Clock.monotonic()
@@ -87,6 +87,14 @@ fn limit_silence<T>(since: MonotonicTime, read: fn() -> T fails listener.EndReas
   time_left = since + max_silence - Clock.monotonic()
   if time_left <= 0s { fail listener.EndReason.idle }
   tasks.limit_waits(time_left, () => read())
+}
+
+// A connection has to earn its burst, or a player could get a new one just by reconnecting.
+fn empty_allowance() -> Bucket {
+  now = Clock.monotonic()
+  var allowance = Bucket.full(pace, now)
+  _ = allowance.try_take_many(pace, now, pace.burst) catch _ { panic("a full bucket has a burst") }
+  allowance
 }
 
 fn wait_for_turn(edit connection: Connection, edit allowance: Bucket, line: [u8]) {

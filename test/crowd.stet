@@ -22,6 +22,7 @@ fn read_until(client: net.Conn, marker: Str, times: Int = 1) -> Text {
 }
 
 fn flood(edit clients: List<net.Conn>, lines: Str, times: Int, marker: Str) {
+  _ = tasks.sleep(1.5s)  // Everyone earns a whole burst first.
   for client in clients { client.add(lines.repeat(times).bytes) }
   tasks.each(edit clients, (_, client) => _ = read_until(client, marker, times * max_players))
 }
@@ -38,9 +39,12 @@ fn main() {
   for player in 0..max_players {
     client = net.connect("127.0.0.1", port)
     client.add("{name_of(player)}\n".bytes)
+    clients.push(client)
+  }
+
+  for client in clients {
     welcome = read_until(client, "You can go")
     halls.add(welcome.lines().filter(line => line.starts_with("  The ")).join("\n"))
-    clients.push(client)
   }
 
   if halls.size != 1 or halls.has("") { panic("the players didn't all see the same hall") }

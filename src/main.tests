@@ -202,8 +202,10 @@ test "a shutdown says goodbye, and doesn't wait for the players" with scenarios 
   with_server(() => {
     join(["ann"])
     since = checkpoint()
+    start = Clock.monotonic()
     send_sigterm()
     expect since.exit_codes() == [0]
+    expect Clock.monotonic() - start < 1s
     expect receive("ann") == "Morning comes, and everyone wakes up.\n"
   })
 }
@@ -213,8 +215,10 @@ test "a shutdown doesn't wait for lines that are waiting their turn" with scenar
     join(["ann"])
     _ = write_bytes("ann", "\n".repeat(1000), 1ms)
     since = checkpoint()
+    start = Clock.monotonic()
     send_sigterm()
     expect since.exit_codes() == [0]
+    expect Clock.monotonic() - start < 1s
     expect receive("ann") == "Morning comes, and everyone wakes up.\n"
   })
 }

@@ -106,7 +106,9 @@ fn wait_for_turn(edit connection: Connection, edit allowance: Bucket, line: [u8]
 
     :wait(delay) = decision else return
     connection.flush()
-    if tasks.sleep(delay) is not :woke { fail listener.EndReason.draining }
+    if listener.is_draining() or tasks.sleep(delay) is not :woke {
+      fail listener.EndReason.draining
+    }
   }
 }
 

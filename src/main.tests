@@ -189,6 +189,28 @@ test "a line that's never finished doesn't put off the fifteen minutes" with sce
   })
 }
 
+test "output that's waiting to be read doesn't put off the fifteen minutes" with scenarios {
+  with_server(() => {
+    join(["slow"])
+    deadline = Clock.monotonic() + 15m
+    wait(14m + 30s)
+
+    // They say more than Slow's connection can hold.
+    talkers = List.filled_by(20, i => "{"x".repeat(1 + i / 5)}{"y".repeat(i % 5)}")
+    _ = tasks.map(talkers, name => send(name, "{name}\n"))
+    for _ in 0..10 {
+      _ = tasks.map(talkers, name => send(name, "say {"z".repeat(500)}\n"))
+    }
+
+    join(["ann"])
+
+    wait(deadline - 5s - Clock.monotonic())
+    expect not receive("ann").contains("Slow wakes up")
+    wait(deadline - Clock.monotonic())
+    expect receive("ann") == "Slow wakes up and is gone.\n"
+  })
+}
+
 test "a line that's too long ends the connection" with scenarios {
   with_server(() => {
     join(["ann"])

@@ -3,9 +3,15 @@
 import cli
 import net
 import tasks
-import server/listener
+import server/listener { Connection }
 import ./state { Shared }
 import ./talk
+
+// However slowly a client sends or reads, no wait for it escapes the limit on silence.
+claim before Connection.send(_, _) inside talk.limit_silence { true }
+claim before Connection.flush(_) inside talk.limit_silence { true }
+claim before Connection.read_line(_, _) inside talk.limit_silence { true }
+claim before Connection.read_line_or(_, _, _, _) inside talk.limit_silence { true }
 
 data Options is cli.Cli {
   listen: net.Address,  // where players connect

@@ -34,6 +34,14 @@ fn leave(name: Str) {
 }
 
 pub fn handle_connection(edit connection: Connection) {
+  // These are its only ways to wait for the client. main.stet claims that each has a time limit.
+  claim never uses network.io except [
+    Connection.send,
+    Connection.flush,
+    Connection.read_line,
+    Connection.read_line_or,
+  ]
+
   var allowance = empty_allowance()
   connection.send("THE HOUSE NOBODY WATCHES\n")
   presence = admit(edit connection, edit allowance)

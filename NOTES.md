@@ -22,7 +22,7 @@
 - Dolls belong to everyone. One that has been dropped stays when more friends arrive, until it's taken or the dream ends. A room holds one.
 - When the last dreamer leaves, the house starts again with a new first dream.
 - A name is 1 to 16 letters from A to Z, and case doesn't matter.
-- Fifteen minutes without a line ends a connection, so that an absent player can't hold a room forever. An empty line counts, and an unfinished one doesn't.
+- Fifteen minutes without a line ends a connection, so that an absent player can't hold a room forever. An empty line counts, and an unfinished one doesn't. The time runs from when the server last read a line, even while output is waiting.
 - The house holds 200 connections. A line over 512 bytes ends its connection, and one with control characters isn't understood.
 - A player's lines, their name included, are carried out at 10 a second. Up to 15 unused turns are saved for a burst, and a new connection starts with none. A line counts once more for each 64 bytes in it.
 - A player who falls 1 MB behind, or reads nothing for a minute while output is waiting, is disconnected.

@@ -33,28 +33,40 @@ fn leave(name: Str) {
   shared_state.change(Shared, (state, tx) => state.leave(edit tx, name))
 }
 
+// Keeps a connection from sending lines too often, or too seldom.
+type Timing { allowance: Bucket, last_line_at: MonotonicTime }
+
+// A connection has to earn its burst, or a player could get a new one just by reconnecting.
+fn Timing.new() -> Timing {
+  now = Clock.monotonic()
+  var allowance = Bucket.full(pace, now)
+  _ = allowance.try_take_many(pace, now, pace.burst) catch _ { panic("a full bucket has a burst") }
+  Timing { allowance, last_line_at: now }
+}
+
 pub fn handle_connection(edit connection: Connection) {
-  // These are its only ways to wait for the client. main.stet claims that each has a time limit.
+  // These are its only ways to wait for the client. `flush` is under the limit on silence, and
+  // main.stet claims that the others are.
   claim never uses network.io except [
     Connection.send,
-    Connection.flush,
+    flush,
     Connection.read_line,
     Connection.read_line_or,
   ]
 
-  var allowance = empty_allowance()
-  connection.send("THE HOUSE NOBODY WATCHES\n")
-  presence = admit(edit connection, edit allowance)
-  var has_quit = false, last_line_at = Clock.monotonic()
+  var timing = Timing.new()
+  send(edit connection, timing, "THE HOUSE NOBODY WATCHES\n")
+  presence = admit(edit connection, edit timing)
+  var has_quit = false
   loop {
     mail = shared_state.change(Shared, (state, _) => state.collect_mail(presence.name))
-      else return connection.send("The dream runs on too fast. You wake up.\n")
-    connection.send(mail)
+      else return send(edit connection, timing, "The dream runs on too fast. You wake up.\n")
+    send(edit connection, timing, mail)
     if has_quit { return }
 
     connection.mark_idle()
     line = limit_silence(
-      last_line_at,
+      timing,
       () => connection.read_line_or(
         max_line_size,
         state.mail_for(presence.name),
@@ -62,8 +74,7 @@ pub fn handle_connection(edit connection: Connection) {
       ),
     ) else continue
 
-    last_line_at = Clock.monotonic()
-    wait_for_turn(edit connection, edit allowance, line)
+    wait_for_turn(edit connection, edit timing, line)
     order = command.parse(line)
     shared_state.change(Shared, (state, tx) => state.play(edit tx, presence.name, order))
     has_quit = order is :quit
@@ -71,14 +82,18 @@ pub fn handle_connection(edit connection: Connection) {
 }
 
 // Asks for a name until it gets one that's free.
-fn admit(edit connection: Connection, edit allowance: Bucket) -> Presence {
+fn admit(edit connection: Connection, edit timing: Timing) -> Presence {
   loop {
-    connection.send("What is your name, dreamer?\n")
+    send(edit connection, timing, "What is your name, dreamer?\n")
     connection.mark_idle()
-    line = limit_silence(Clock.monotonic(), () => connection.read_line(max_line_size))
-    wait_for_turn(edit connection, edit allowance, line)
+    line = limit_silence(timing, () => connection.read_line(max_line_size))
+    wait_for_turn(edit connection, edit timing, line)
     name = command.parse_name(line) else {
-      connection.send("A name is 1 to {command.max_name_size} letters, from A to Z.\n")
+      send(
+        edit connection,
+        timing,
+        "A name is 1 to {command.max_name_size} letters, from A to Z.\n",
+      )
       continue
     }
 
@@ -86,34 +101,37 @@ fn admit(edit connection: Connection, edit allowance: Bucket) -> Presence {
       return Presence { name }
     }
 
-    connection.send("{name} is already dreaming.\n")
+    send(edit connection, timing, "{name} is already dreaming.\n")
   }
 }
 
-// The listener's timeout starts again at every byte, so it never ends a line that trickles in.
-fn limit_silence<T>(since: MonotonicTime, read: fn() -> T fails listener.EndReason) -> T {
-  time_left = since + max_silence - Clock.monotonic()
+fn send(edit connection: Connection, timing: Timing, text: Str) {
+  limit_silence(timing, () => connection.send(text))
+}
+
+fn flush(edit connection: Connection, timing: Timing) {
+  limit_silence(timing, () => connection.flush())
+}
+
+// The listener's timeouts start again at every byte, so they never end a line that trickles in, or
+// output that trickles out.
+fn limit_silence<T>(timing: Timing, wait: fn() -> T fails listener.EndReason) -> T {
+  time_left = timing.last_line_at + max_silence - Clock.monotonic()
   if time_left <= 0s { fail listener.EndReason.idle }
-  tasks.limit_waits(time_left, () => read())
+  tasks.limit_waits(time_left, () => wait())
 }
 
-// A connection has to earn its burst, or a player could get a new one just by reconnecting.
-fn empty_allowance() -> Bucket {
-  now = Clock.monotonic()
-  var allowance = Bucket.full(pace, now)
-  _ = allowance.try_take_many(pace, now, pace.burst) catch _ { panic("a full bucket has a burst") }
-  allowance
-}
-
-fn wait_for_turn(edit connection: Connection, edit allowance: Bucket, line: [u8]) {
+// Notes that a line has been read, and waits until it may be carried out.
+fn wait_for_turn(edit connection: Connection, edit timing: Timing, line: [u8]) {
+  timing.last_line_at = Clock.monotonic()
   turns = 1 + line.size / bytes_per_turn
   loop {
-    decision = allowance.try_take_many(pace, Clock.monotonic(), turns) catch _ {
+    decision = timing.allowance.try_take_many(pace, Clock.monotonic(), turns) catch _ {
       panic("the longest line takes fewer turns than a burst has")
     }
 
     :wait(delay) = decision else return
-    connection.flush()
+    flush(edit connection, timing)
     if listener.is_draining() or tasks.sleep(delay) is not :woke {
       fail listener.EndReason.draining
     }

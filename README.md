@@ -38,7 +38,8 @@ play alone. Use `say` and `share` to compare notes.
 
 **Watching**
 - Within a dream, a room that's watched before and after any move in the house looks the same, door
-  included. (A blink is two moves: closing your eyes, and opening them.)
+  included. (A blink is two moves: closing your eyes, and opening them.) No command but `blink`
+  changes the room of a player who keeps watching it.
 - Short of going through the door, nobody's command, arrival or departure moves another dreamer,
   opens or shuts their eyes, or changes a thing that they or a doll are watching. A doll comes or
   goes only when someone in its room drops or takes it, or when the dream ends.
@@ -67,6 +68,10 @@ play alone. Use `say` and `share` to compare notes.
   dolls start from, and none of those moves is refused. They have to blink at each post until it
   looks right. The proof says that every blink has a chance, and not how many it takes.
 
+**Commands**
+- `go` leads to the next room whenever an archway does, and otherwise leaves you where you are.
+- `drop` leaves a doll if your eyes are open and there's one to spare. After `take`, your room has none.
+
 **Secrets**
 - The text of a room, the map, the list of dreamers and a dream's opening depend only on the
   dreamer's own view, the floor plan, the dream's number, how many watchers it takes, where the
@@ -88,8 +93,7 @@ connection.
 - How many rooms and watchers each dream has.
 - That the laws can be discovered: a test player who reads only the game's text solves six dreams in
   a row.
-- Reading commands, and putting views and the carving into words. That `drop`, `take` and `go ROOM`
-  make the move that's asked for, where the proof only says that they change nothing else.
+- Reading commands, putting views and the carving into words, and who is sent each message.
 - That the laws told at the end of a dream allow just what its dreamers saw, in twenty dreams that
   have all four ways for clocks to differ.
 - That the other replies, the refusals and the order in which things are listed give nothing away.

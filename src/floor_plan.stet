@@ -88,7 +88,17 @@ pub fn FloorPlan.beyond(self, room: Room, direction: Direction) -> Room? {
   if is_open { @cells[next].room } else { none }
 }
 
+pub spec fn FloorPlan.leads_to(self, from: Room, to: Room) -> Bool {
+  any direction: Direction { @beyond(from, direction) == to }
+}
+
 pub fn FloorPlan.direction_to(self, from: Room, to: Room) -> Direction? {
+  claim if result is some(direction) {
+    @beyond(from, direction) == to
+  } else {
+    not @leads_to(from, to)
+  }
+
   for direction in Direction.all {
     if @beyond(from, direction) == to { return direction }
   }

@@ -68,8 +68,11 @@ pub fn play(edit house: House, name: Str, command: Command) -> List<Message> {
       ..player,
       room: (old house).plan().beyond(player.room, direction) else player.room,
     }
-    :go_to(room) => identical(house, old house)
-      or house.dreamers.get(name) == Dreamer { ..player, room }
+    :go_to(room) => if (old house).plan().leads_to(player.room, room) {
+      house.dreamers.get(name) == Dreamer { ..player, room }
+    } else {
+      identical(house, old house)
+    }
     :drop_doll | :take_doll => identical(house.dreamers, (old house).dreamers)
     :enter => house.depth == depth + 1 or identical(house, old house)
     else => identical(house, old house)
@@ -92,6 +95,24 @@ pub fn play(edit house: House, name: Str, command: Command) -> List<Message> {
       and not (old house).is_held_by_others(now.room, name) {
     house.is_fresh(now.room, old house)
   }
+
+  // A player who keeps watching their room, and doesn't blink, never sees it change.
+  claim if house.depth == depth
+      and command is not :blink
+      and player.has_eyes_open
+      and house.dreamers.get(name) == player {
+    house.seen_by(name) == (old house).seen_by(name)
+  }
+
+  // Dropping leaves a doll if the player is looking and there's one to spare, and taking leaves
+  // none.
+  claim if command is :drop_doll {
+    house.dolls.has(player.room)
+      == ((old house).dolls.has(player.room)
+        or (player.has_eyes_open and (old house).spare_dolls() > 0))
+  }
+
+  claim if command is :take_doll { not house.dolls.has(player.room) }
 
   // Only the doll in the player's own room can come or go, and only when they ask.
   claim every room: Room {

@@ -89,7 +89,7 @@ pub spec fn Dream.is_unchanged_in(self, room: Room, before: Dream) -> Bool {
   }
 }
 
-// Whether every thread has been drawn since, with just these rooms held still.
+// Whether every thread has been drawn once since, with just these rooms held still.
 pub spec fn Dream.is_drawn_since(self, before: Dream, watched: [Room]) -> Bool {
   @threads.size == before.threads.size
     and every at, thread in @threads { thread.is_drawn_since(before.threads[at], watched) }

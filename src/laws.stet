@@ -219,10 +219,11 @@ fn every_scene() -> List<Scene> {
   scenes
 }
 
-// Whether the thread has been drawn since, with just these rooms held still. Only `redraw` and
-// `resist` count as a draw.
+// Whether the thread has been drawn once since, with just these rooms held still. A second try
+// could favor some scenes. Only `redraw` counts as a draw, and `resist` takes the place of the last
+// one.
 pub spec fn Thread.is_drawn_since(self, before: Thread, watched: [Room]) -> Bool {
-  @draws.count > before.draws.count
+  @draws.count == before.draws.count + 1
     and every room: Room { @draws.watched.has(room) == watched.has(room) }
 }
 
@@ -307,9 +308,9 @@ pub fn Thread.resist(edit self, watched: [Room], edit rng: Rng) {
   claim (old self).could_become(@scene, watched) and @bars_door(@scene)
   claim every room in watched { @sights(room) == (old self).sights(room) }
   claim (@scene, rng) == next_choice((old self).shut_possibilities(watched), old rng)
-  claim @is_drawn_since(old self, watched)
+  claim @draws.count == (old self).draws.count and @draws.watched == watched
 
   scenes = @shut_possibilities(watched)
   @scene = scenes[rng.below(scenes.size)]
-  @draws = proof_only(Draws { count: @draws.count + 1, watched })
+  @draws = proof_only(Draws { count: @draws.count, watched })
 }

@@ -4,6 +4,8 @@
 - **May the door open by luck?** The spec has players *force* it open. If it were drawn at random like everything else, anyone could stand there and blink. So a glance finds it shut whenever the laws allow that.
 - **What if there aren't enough friends?** The spec doesn't say. The house lends dolls, which watch a room as a friend would, and only as many as make up the shortfall.
 - **Who goes through the door?** Everyone does, as soon as one dreamer steps through, so that the friends who held it open aren't left behind.
+- **Should a dreamer who doesn't help still count as a pair of eyes?** They do, so each one who idles in the hall costs the others a doll, and one is enough to leave a lone player without a way out. While the house has more eyes than it needs, a doll that's taken can't be dropped again, although the refusal says to take one back. The house could count only those who have moved lately, or always lend a doll for each post.
+- **Should one person be able to spoil the house?** With no passwords they can: by watching the door's room, taking the dolls, or filling the connections, even without giving a name. The pace is for each connection, so a full house can send everyone about 200 KB a second, and a player on a slower link is dropped. Lines that are sent ahead count as they're read, so 50,000 empty ones hold a room for over an hour. A cure would take a limit for each address, a password or a way to vote someone out.
 
 ## What must always hold
 1. Nothing changes while anyone is watching it.

@@ -47,7 +47,7 @@ play alone. Use `say` and `share` to compare notes.
 - The things obey all of the dream's laws at every moment, and a view shows exactly the things in
   its room, as they are.
 - Whenever an unwatched room comes into sight, by blinking, walking, arriving or opening your eyes,
-  all that isn't watched elsewhere is drawn again. A random number picks from a list that has each
+  all that isn't watched elsewhere is drawn, once. A random number picks from a list that has each
   state that the laws and the watched things allow, once. Only the door may then overrule it, with
   another such draw that keeps it shut.
 
@@ -65,12 +65,14 @@ play alone. Use `say` and `share` to compare notes.
 - A dream asks for a watcher at each post and one for the door, and the house lends just enough
   dolls to make up that number.
 - Any number of dreamers who know the way out can take it by ordinary moves, wherever they and the
-  dolls start from, and none of those moves is refused. They have to blink at each post until it
-  looks right. The proof says that every blink has a chance, and not how many it takes.
+  dolls start from, and none of those moves is refused. Everyone in the house has to help, and they
+  have to blink at each post until it looks right. The proof says that every blink has a chance, and
+  not how many it takes.
 
 **Commands**
 - `go` leads to the next room whenever an archway does, and otherwise leaves you where you are.
-- `drop` leaves a doll if your eyes are open and there's one to spare. After `take`, your room has none.
+- `drop` leaves a doll if your eyes are open and there's one to spare. After `take`, your room has
+  no doll.
 
 **Secrets**
 - The text of a room, the map, the list of dreamers and a dream's opening depend only on the
@@ -97,8 +99,8 @@ connection.
 - That the laws told at the end of a dream allow just what its dreamers saw, in twenty dreams that
   have all four ways for clocks to differ.
 - That the other replies, the refusals and the order in which things are listed give nothing away.
-- The server: races, dropped, silent and slow connections, its limits, shutdown, and 200 players who
-  flood it at once.
+- The server: races, dropped, silent and slow connections, its limits, shutdown, 200 players who
+  flood it at once, and one who floods it by reconnecting.
 
 ## The code
 

@@ -59,7 +59,7 @@ pub fn new_dream(depth: Int, edit rng: Rng) -> Dream {
   plan = FloorPlan.draw(recipe.rows, edit rng)
   var loom = Loom { rng: random.new(rng.next()) }
 
-  // The hall has nothing to do with the door, so newcomers who linger there get in nobody's way.
+  // The hall has nothing to do with the door, so newcomers who linger there can't hold a lock.
   rooms = plan.rooms()
   var spare = loom.barest(rooms.filter(room => room != :hall))
   door_room = reserve(edit spare)

@@ -210,6 +210,17 @@ test "dolls make up for missing friends, and anyone may take one back" {
   expect session.house.spare_dolls() == 1 and session.blinks("Bob").size > 10
 }
 
+test "a doll that's taken back can be dropped again, though a newcomer has arrived" {
+  var session = Session.new(["Ann"])
+  _ = session.enter("Ann", "e,drop,w,drop")
+  _ = join(edit session.house, "Bob")
+  expect session.enter("Ann", "take,who")
+    .ends_with("The way out takes 3 pairs of eyes. You have 1 doll to drop.")
+  expect session.enter("Ann", "w,drop") == "Ann leaves a doll to watch the study."
+  expect session.enter("Ann", "n,drop")
+    == "There's no doll to spare. Take one back, or ask a friend to watch."
+}
+
 type Player = ann | bob | cy
 type Move = n | e | s | w | look | blink | open | close | drop | take_doll | enter
 

@@ -26,6 +26,12 @@ pub type House {
   }
   // No other move adds a dreamer or loses one.
   claim every method except [join, leave] { @dreamers.size == (old @dreamers).size }
+  // No move costs the dreamers a doll: until the dream ends, each is in a room or can be dropped.
+  claim every method {
+    if @is_still_dreaming(old self) {
+      @dolls.size + @spare_dolls() >= (old @dolls).size + (old self).spare_dolls()
+    }
+  }
   // Nothing changes while anyone is watching it.
   claim every method {
     every room: Room {
@@ -93,6 +99,11 @@ pub fn House.dreamer(self, name: Str) -> Dreamer {
 
 pub spec fn House.has_watcher(self, room: Room) -> Bool {
   @dolls.has(room) or any _, dreamer in @dreamers { dreamer.has_eyes_open and dreamer.room == room }
+}
+
+// Whether a dream was under way before, and hasn't ended.
+spec fn House.is_still_dreaming(self, before: House) -> Bool {
+  not before.dreamers.is_empty() and not @dreamers.is_empty() and @depth == before.depth
 }
 
 // Whether the door has come into sight.
@@ -296,6 +307,9 @@ pub fn House.take_doll(edit self, name: Str) {
   }
 
   claim identical(self, House { ..old self, dolls: @dolls })
+
+  // A doll that's taken back can be dropped again.
+  claim if succeeds { @spare_dolls() == (old self).spare_dolls() + 1 }
 
   _ = @dolls.remove(@dolls.find(@dreamer(name).room) else fail Refusal.no_doll_here)
 }

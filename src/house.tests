@@ -41,6 +41,39 @@ fn House.reply_to(edit self, name: Str, command: Command) -> Text {
     .join("\n")
 }
 
+// How many dolls `who` lists in rooms, plus how many it says there are to drop.
+fn House.count_dolls(edit self) -> Int {
+  who = @reply_to(@dreamers.keys()[0], :who)
+  in_rooms = who.count("A doll is watching")
+  rest = who.cut_text("You have ").1 else return in_rooms
+  in_rooms + (split_at(rest, " doll").0.to_int() else panic("no number in {rest}"))
+}
+
+test "whoever comes and goes, the dolls match the greatest shortfall that this dream has had" (
+  seed: u64,
+  moves: Moves,
+) {
+  var house = House.new(seed)
+  for _ in 0..3 {
+    var head_counts: List<Int> = if house.dreamers.is_empty() { [] } else { [house.dreamers.size] }
+    for (player, move) in moves {
+      house.attempt(player.name, move)
+      if house.dreamers.is_empty() {
+        head_counts.clear()
+      } else {
+        head_counts.push(house.dreamers.size)
+      }
+
+      if head_counts.min() is some(fewest) {
+        expect house.count_dolls() == max(house.watchers_needed() - fewest, 0)
+      }
+    }
+
+    if house.dreamers.is_empty() { _ = house.join("ann") }
+    way_out.escape(edit house, copy house.dream)
+  }
+}
+
 type Depth = Int where 1 <= it <= 5
 
 // Ann stands with her eyes closed in the hall of a dream of this depth.

@@ -1,11 +1,7 @@
 # Notes
 
 ## Open questions
-- **May the door open by luck?** The spec has players *force* it open. If it were drawn at random like everything else, anyone could stand there and blink. So a glance finds it shut whenever the laws allow that.
-- **What if there aren't enough friends?** The spec doesn't say. The house lends dolls, which watch a room as a friend would, and only as many as make up the shortfall.
-- **Who goes through the door?** Everyone does, as soon as one dreamer steps through, so that the friends who held it open aren't left behind.
-- **Should a dreamer who doesn't help still count as a pair of eyes?** They do, so each one who idles in the hall costs the others a doll, and one is enough to leave a lone player without a way out. While the house has more eyes than it needs, a doll that's taken can't be dropped again, although the refusal says to take one back. The house could count only those who have moved lately, or always lend a doll for each post.
-- **Should one person be able to spoil the house?** With no passwords they can: by watching the door's room, taking the dolls, or filling the connections, even without giving a name. The pace is for each connection, so a full house can send everyone about 200 KB a second, and a player on a slower link is dropped. Lines that are sent ahead count as they're read, so 50,000 empty ones hold a room for over an hour. A cure would take a limit for each address, a password or a way to vote someone out.
+- **Should a newcomer count when someone else leaves?** They do, as one of the remaining dreamers. Say that Ann and Bob begin a dream that takes four watchers, with two dolls, and Cy joins and idles. If Bob leaves, no third doll is lent, so Ann needs Cy to help or go. No doll was taken from her, but she'd have been lent one if Cy hadn't come. Lending it anyway would exceed the dream's greatest shortfall.
 
 ## What must always hold
 1. Nothing changes while anyone is watching it.
@@ -14,14 +10,21 @@
 4. What nobody watches is chosen afresh at the next glance, and may be anything that the laws allow.
 5. Every dream has a way out, and those of us who are here can take it.
 6. The door never opens by luck, and nobody leaves a dream except through the open door.
+7. A doll that I take back can be dropped again, and nobody's arrival costs us a doll.
+8. The dreamers and the dolls are always enough for the way out, and the house lends no more than the greatest shortfall that this dream has had.
 
 ## Other rules
-- There's one house for everyone, with no passwords. Anyone may hold a room or take a doll, so a player who wants to can stall the rest.
+- There's one house for everyone, with no passwords, votes or limits by address. One person may spoil it, in the ways that README.md lists.
+- A glance finds the door shut whenever the laws allow that.
+- Everyone goes through the door together, as soon as one dreamer steps through.
 - Dreamers arrive in the hall with their eyes open. Nothing there is tied to the door.
 - A dreamer who walks lets go of one room before seeing the next. They may walk with their eyes closed.
 - Every thing has four states. The white door is the only one that leads anywhere, and archways never change.
 - The first dream has six rooms and takes three watchers. Later ones have nine rooms, and take four, four, five and then always six.
-- Dolls belong to everyone. One that has been dropped stays when more friends arrive, until it's taken or the dream ends. A room holds one.
+- When a dream begins, the house lends a doll for each missing dreamer. Whoever is there counts as a pair of eyes, whether or not they help. A first dream begins when its first dreamer arrives, so it always has two dolls.
+- A doll stays lent until the dream ends. When someone leaves, the house lends another only if the remaining dreamers and the dolls already lent are too few. None carries over through the door, or past the house emptying.
+- Dolls belong to everyone. One that has been dropped stays until it's taken or the dream ends. A room holds one.
+- The dolls to spare are those lent, less those in rooms, and `who` and a dream's opening give that number. With none to spare, `drop` says to take one back only if the house has lent any.
 - When the last dreamer leaves, the house starts again with a new first dream.
 - A name is 1 to 16 letters from A to Z, and case doesn't matter.
 - Fifteen minutes without a line ends a connection, so that an absent player can't hold a room forever. An empty line counts, and an unfinished one doesn't. The time runs from when the server last read a line, even while output is waiting.

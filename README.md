@@ -9,6 +9,17 @@ within laws that the dreamers must discover. It's a TCP server, for any line-by-
 Each player then connects, as with `nc 127.0.0.1 7411`, gives a name, and types `help`. With
 `--seed 1`, the same commands always lead to the same dreams. Nothing is saved.
 
+**The server is meant for people who trust each other,** so listen only where they alone can reach
+it. It has no passwords, votes or limits by address, and no way to throw anyone out. A stranger who
+can connect could:
+- read all that's said, and speak under any name that's free
+- keep the door shut by watching its room, take your dolls, or be counted as a pair of eyes and
+  never help
+- hold a room for hours without being there, by sending many empty lines ahead
+- fill all 200 connections, even without giving a name, so that nobody else gets in
+- talk on all of those at once, which sends everyone about 200 KB a second, and disconnects a player
+  on a slower link
+
 ## Playing
 
 You watch everything in your room, and it holds still until its last watcher leaves, closes their
@@ -32,7 +43,8 @@ it, and `enter`. Everyone is carried into a new dream, and told the laws that op
 
 Deeper dreams are larger, and some of their locks take two friends, who each rule out half of the
 states. If there are too few of you, the house lends dolls to `drop` in their place, so you can
-play alone. Use `say` and `share` to compare notes.
+play alone. They stay lent until the dream ends, whoever arrives. Use `say` and `share` to compare
+notes.
 
 ## What's proved
 
@@ -62,12 +74,19 @@ play alone. Use `say` and `share` to compare notes.
 **The way out**
 - Every dream has a lock, and every lock has a post. Each post has a room to itself, away from the
   door, and nothing in the hall is tied to the door. A dreamer can walk from any room to any other.
-- A dream asks for a watcher at each post and one for the door, and the house lends just enough
-  dolls to make up that number.
+- A dream asks for a watcher at each post and one for the door, and the dreamers and the dolls are
+  always enough for that.
 - Any number of dreamers who know the way out can take it by ordinary moves, wherever they and the
-  dolls start from, and none of those moves is refused. Everyone in the house has to help, and they
-  have to blink at each post until it looks right. The proof says that every blink has a chance, and
+  dolls start from, and none of those moves is refused. The proof counts on everyone in the house to
+  help, and to blink at each post until it looks right. It says that every blink has a chance, and
   not how many it takes.
+
+**Dolls**
+- A dream begins with just enough dolls to make up for the missing dreamers. Another is lent only
+  when a departure leaves the rest short, so there are never more than the dream's greatest
+  shortfall, or than a lone dreamer would get.
+- Until the dream ends, no command, arrival or departure costs a doll. Each is in a room or to
+  spare, so taking one back leaves one more to drop.
 
 **Commands**
 - `go` leads to the next room whenever an archway does, and otherwise leaves you where you are.
@@ -76,8 +95,8 @@ play alone. Use `say` and `share` to compare notes.
 
 **Secrets**
 - The text of a room, the map, the list of dreamers and a dream's opening depend only on the
-  dreamer's own view, the floor plan, the dream's number, how many watchers it takes, where the
-  dreamers and dolls are, and whose eyes are open.
+  dreamer's own view, the floor plan, the dream's number, how many watchers it takes, how many dolls
+  are lent, where the dreamers and dolls are, and whose eyes are open.
 
 These are about calls that return. Walking, closing and opening your eyes, and dropping and taking a
 doll are proved not to panic in the house. Elsewhere, a panic would undo its command and end that one

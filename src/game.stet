@@ -31,6 +31,7 @@ pub fn join(edit house: House, name: Str) -> List<Message>? {
 
   claim house.leaves_others_alone(old house, name) and house.dolls == (old house).dolls
   claim house.holds_still_for_others(old house, name)
+  claim (old house).dreamers.is_empty() or house.spare_dolls() == (old house).spare_dolls()
 
   claim if result is not none and not (old house).has_watcher(:hall) {
     house.is_fresh(:hall, old house)
@@ -49,6 +50,11 @@ pub fn leave(edit house: House, name: Str) -> List<Message> {
   claim not house.dreamers.has(name) and house.leaves_others_alone(old house, name)
   claim if not house.dreamers.is_empty() {
     house.dolls == (old house).dolls and house.holds_still_for_others(old house, name)
+  }
+
+  // The house lends another doll only if those who remain would be short of eyes.
+  claim if not house.dreamers.is_empty() {
+    house.lent_dolls == max((old house).lent_dolls, house.watchers_needed() - house.dreamers.size)
   }
 
   house.leave(name)
@@ -113,6 +119,9 @@ pub fn play(edit house: House, name: Str, command: Command) -> List<Message> {
   }
 
   claim if command is :take_doll { not house.dolls.has(player.room) }
+
+  // No command gains or loses a doll, so one that's taken back can be dropped again.
+  claim if house.depth == depth { house.lent_dolls == (old house).lent_dolls }
 
   // Only the doll in the player's own room can come or go, and only when they ask.
   claim every room: Room {

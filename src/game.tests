@@ -200,14 +200,12 @@ test "a lone dreamer gets out with dolls, which stay behind" {
   expect session.house.dolls.is_empty()
 }
 
-test "dolls make up for missing friends, and anyone may take one back" {
-  var session = Session.new(["Ann", "Bob", "Cy"])
-  expect session.enter("Ann", "e,drop").starts_with("There's no doll to spare.")
-  _ = leave(edit session.house, "Cy")
-  _ = session.enter("Ann", "drop,w")
+test "anyone may take a doll back" {
+  var session = Session.new(["Ann", "Bob"])
+  _ = session.enter("Ann", "e,drop,w")
   expect session.enter("Bob", "take") == "There's no doll here."
   expect session.enter("Bob", "e,take") == "Bob takes the doll from the gallery."
-  expect session.house.spare_dolls() == 1 and session.blinks("Bob").size > 10
+  expect session.house.spare_dolls() == 2 and session.blinks("Bob").size > 10
 }
 
 test "a doll that's taken back can be dropped again, though a newcomer has arrived" {

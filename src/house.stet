@@ -13,6 +13,7 @@ pub type House {
   pub readonly depth: Int = 1,
   pub readonly dreamers: Map<Text, Dreamer> = Map(),
   pub readonly dolls: List<Room> = [],  // A doll watches its room, and never blinks.
+  pub readonly lent_dolls: Size = 0,  // This counts those in rooms, and those still to be dropped.
   rng: Rng,
 }
   // Every dreamer and every doll is in one of the dream's rooms.
@@ -20,6 +21,14 @@ pub type House {
   claim every room in @dolls { @dream.plan.has(room) }
   // A room holds one doll.
   claim @dolls.all_distinct(room => room)
+  // Every doll has been lent, and never more than a lone dreamer would need.
+  claim @dolls.size <= @lent_dolls <= @dream.post_count()
+  // The dreamers and the dolls are always enough for the way out, and an empty house has lent none.
+  claim if @dreamers.is_empty() {
+    @lent_dolls == 0
+  } else {
+    @dreamers.size + @lent_dolls > @dream.post_count()
+  }
   // While anyone is here, the door is the only way to another dream.
   claim every method except [step_through] {
     @dreamers.is_empty() or (@depth == old @depth and @dream.is_same_dream(old @dream))
@@ -31,6 +40,13 @@ pub type House {
     if @is_still_dreaming(old self) {
       @dolls.size + @spare_dolls() >= (old @dolls).size + (old self).spare_dolls()
     }
+  }
+  // Whenever the house lends, it's just what's missing then. So it has never lent more than the
+  // greatest shortfall that this dream has had.
+  claim every method {
+    @dreamers.is_empty()
+      or (@is_still_dreaming(old self) and @lent_dolls == old @lent_dolls)
+      or @lent_dolls == max(@dream.post_count() + 1 - @dreamers.size, 0)
   }
   // Nothing changes while anyone is watching it.
   claim every method {
@@ -78,6 +94,7 @@ pub type Refusal =
   | eyes_closed
   | no_door
   | door_shut
+  | no_doll_lent
   | no_spare_doll
   | doll_is_here
   | no_doll_here
@@ -182,7 +199,13 @@ pub spec fn House.holds_still_for_others(self, before: House, name: Str) -> Bool
     }
 }
 
-// A dreamer arrives with their eyes closed. Returns false if the name is taken.
+// How many more watchers the way out takes than there are dreamers.
+fn shortfall(dream: Dream, dreamer_count: Size) -> Size {
+  max(dream.watchers_needed() - dreamer_count, 0)
+}
+
+// A dreamer arrives with their eyes closed, and the first to arrive begins the dream. Returns false
+// if the name is taken.
 pub fn House.join(edit self, name: Str) -> Bool {
   claim result == not (old @dreamers).has(name)
   claim if result { @dreamers.get(name) == Dreamer {} } else { identical(self, old self) }
@@ -192,6 +215,7 @@ pub fn House.join(edit self, name: Str) -> Bool {
 
   if @dreamers.has(name) { return false }
   @dreamers[name] = Dreamer {}
+  if @dreamers.size == 1 { @lent_dolls = shortfall(@dream, @dreamers.size) }
   true
 }
 
@@ -205,7 +229,11 @@ pub fn House.leave(edit self, name: Str) {
   }
 
   @dreamers.retain((other, _) => other != name)
-  if @dreamers.is_empty() { self = House.new(@rng.next()) }
+  if @dreamers.is_empty() {
+    self = House.new(@rng.next())
+  } else {
+    @lent_dolls = max(@lent_dolls, shortfall(@dream, @dreamers.size))
+  }
 }
 
 pub fn House.close_eyes(edit self, name: Str) {
@@ -269,13 +297,12 @@ pub fn House.walk(edit self, name: Str, direction: Direction) {
 
 pub fn House.watchers_needed(self) -> Int { @dream.watchers_needed() }
 
-// The house lends dolls only to make up for missing friends.
 pub fn House.spare_dolls(self) -> Int {
   // There are always enough eyes for the way out, however many dreamers leave.
-  claim @dreamers.size + @dolls.size + result >= @dream.watchers_needed()
-  claim result == 0 or @dreamers.size + @dolls.size + result == @dream.watchers_needed()
+  claim @dreamers.is_empty() or @dreamers.size + @dolls.size + result >= @dream.watchers_needed()
+  claim @dolls.size + result == @lent_dolls
 
-  max(@watchers_needed() - @dreamers.size - @dolls.size, 0)
+  @lent_dolls - @dolls.size
 }
 
 // The doll takes over what the dreamer is looking at, so their eyes have to be open.
@@ -293,6 +320,7 @@ pub fn House.drop_doll(edit self, name: Str) {
   dreamer = @dreamer(name)
   if not dreamer.has_eyes_open { fail Refusal.eyes_closed }
   if @dolls.has(dreamer.room) { fail Refusal.doll_is_here }
+  if @lent_dolls == 0 { fail Refusal.no_doll_lent }
   if @spare_dolls() == 0 { fail Refusal.no_spare_doll }
   @dolls.push(dreamer.room)
 }
@@ -337,5 +365,6 @@ pub fn House.step_through(edit self, name: Str) -> Dream {
   @dolls.clear()
   @depth += 1
   next = weave.new_dream(@depth, edit @rng)
+  @lent_dolls = shortfall(next, @dreamers.size)
   replace(edit @dream, next)
 }

@@ -280,6 +280,84 @@ test "when two step through the door at once, everyone goes just one dream deepe
   })
 }
 
+// Ann opens the first dream's door with two dolls, while everyone else stays in the hall.
+fn open_door_alone() {
+  _ = send("ann", "e\n")
+  blink_until("ann", "clock at six")
+  _ = send("ann", "drop\nw\nw\nn\n")
+  blink_until("ann", "trapdoor painted on")
+  expect send("ann", "drop\ne\n").contains("The white door stands OPEN.")
+}
+
+// Connects a player, and returns their welcome. There's a pause between the greeting and that.
+fn arrive(name: Str) -> Text {
+  _ = receive(name)
+  send(name, "{name}\n")
+}
+
+// Returns the last line of Ann's `who`.
+fn eyes_and_dolls() -> Text {
+  copy send("ann", "who\n").lines().last() else panic("no reply")
+}
+
+test "dolls stay lent whoever comes and goes, until the dream ends" with scenarios {
+  with_server(() => {
+    join(["ann"])
+    expect arrive("bob").contains("You have 2 dolls to drop.")
+    open_door_alone()
+
+    two_dolls = "The way out takes 4 pairs of eyes. You have 2 dolls to drop."
+    expect send("ann", "enter\n").contains(two_dolls) and receive("bob").contains(two_dolls)
+    join(["cy"])
+    expect eyes_and_dolls() == two_dolls
+    _ = send("cy", "quit\n")
+    close("cy")
+    expect eyes_and_dolls() == two_dolls
+
+    three_dolls = "The way out takes 4 pairs of eyes. You have 3 dolls to drop."
+    close("bob")
+    expect receive("ann") == "Bob wakes up and is gone.\n"
+    expect eyes_and_dolls() == three_dolls
+    for _ in 0..5 {
+      expect arrive("bob").contains(three_dolls)
+      expect eyes_and_dolls() == three_dolls
+      _ = send("bob", "quit\n")
+      close("bob")
+      expect eyes_and_dolls() == three_dolls
+    }
+
+    _ = send("ann", "quit\n")
+    expect arrive("cy").contains("The way out takes 3 pairs of eyes. You have 2 dolls to drop.")
+  })
+}
+
+test "a dream that begins with enough dreamers lends no doll until one of them leaves"
+    with scenarios {
+  with_server(() => {
+    join(["ann", "bob", "cy", "di"])
+    open_door_alone()
+    expect send("ann", "enter\n")
+      .contains("~~~ Dream 2 ~~~\nThe way out takes 4 pairs of eyes.\n\n")
+    expect send("ann", "drop\n") == "There's no doll to spare. Ask a friend to watch.\n"
+    _ = send("di", "quit\n")
+    expect receive("ann") == "Di wakes up and is gone.\n"
+    expect send("ann", "drop\n") == "Ann leaves a doll to watch the hall.\n"
+  })
+}
+
+test "a doll can be taken and dropped again just as others arrive and leave" with scenarios {
+  with_server(() => {
+    join(["ann", "bob"])
+    _ = send("ann", "e\ndrop\nw\ndrop\n")
+    _ = receive("cy")
+    inputs = [("ann", "take\nw\ndrop\n"), ("bob", "quit\n"), ("cy", "cy\n")]
+    _ = simulate(only: [], () => tasks.map(inputs, ((name, lines)) => send(name, lines)))
+    _ = receive("ann")
+    expect send("ann", "who\n")
+      .contains("A doll is watching the gallery.\nA doll is watching the study.\n")
+  })
+}
+
 test "a dropped connection lets go of its room" with scenarios {
   with_server(() => {
     join(["ann", "bob"])

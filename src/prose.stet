@@ -29,6 +29,7 @@ pub table refusal(reason: Refusal) -> Str {
   :eyes_closed   => "Your eyes are closed. Type open to open them."
   :no_door       => "The white door isn't in this room."
   :door_shut     => "The white door is shut, and has no handle."
+  :no_doll_lent  => "There's no doll to spare. Ask a friend to watch."
   :no_spare_doll => "There's no doll to spare. Take one back, or ask a friend to watch."
   :doll_is_here  => "A doll is already watching this room."
   :no_doll_here  => "There's no doll here."
@@ -227,7 +228,7 @@ fn centered(text: Str) -> Text {
 pub proof fn keeps_secrets(one: House, other: House, name: Str) {
   require one.plan() == other.plan(), one.depth == other.depth
   require identical(one.dreamers, other.dreamers), one.dolls == other.dolls
-  require one.watchers_needed() == other.watchers_needed()
+  require one.watchers_needed() == other.watchers_needed(), one.lent_dolls == other.lent_dolls
   require one.seen_by(name) == other.seen_by(name)
   claim surroundings(one, name) == surroundings(other, name)
   claim opening(one, name) == opening(other, name)

@@ -1,8 +1,10 @@
 // These tests run the real main on a simulated network and clock.
+import net
 import tasks
 import server/scenarios {
   Reply, checkpoint, close, send_sigterm, wait, write_bytes, write_bytes_until,
 }
+import ./prose
 
 fn with_server(scenario: fn()) {
   scenarios.run(main, settings: ["--listen", "127.0.0.1:8090", "--seed", "1"], scenario)
@@ -208,6 +210,66 @@ test "output that's waiting to be read doesn't put off the fifteen minutes" with
     expect not receive("ann").contains("Slow wakes up")
     wait(deadline - Clock.monotonic())
     expect receive("ann") == "Slow wakes up and is gone.\n"
+  })
+}
+
+// On a real network, each byte that a client reads starts the listener's write timeout again, so a
+// trickle never meets it. The simulated one doesn't do that, so this server has no write timeout.
+fn with_patient_server(scenario: fn()) { scenarios.run(serve_patiently, scenario) }
+
+fn serve_patiently() -> u8 {
+  with Shared = state.new(1) {
+    has_listened = listener.serve(
+      "127.0.0.1",
+      scenarios.port,
+      listener.Options { ..talk.options, write_timeout: forever },
+      _ => {},
+      connection => talk.handle_connection(edit connection),
+      talk.send_goodbye,
+    )
+    if has_listened { 0 } else { 1 }
+  }
+}
+
+// Slow joins Ann, leaves unread nearly all the 64 KB that a connection holds, and earns a burst.
+fn fall_behind() -> net.Conn {
+  join(["ann"])
+  slow = net.connect("127.0.0.1", scenarios.port)
+  slow.add("slow\n{"help\n".repeat(63_000 / prose.help.size)}".bytes)
+  wait(20s)
+  expect receive("ann") == "Slow falls asleep and joins the dream.\n"
+  slow
+}
+
+// Returns false if the connection has ended.
+fn read_a_little(client: net.Conn) -> Bool {
+  var bytes = List<u8>()
+  Net.read(client, edit bytes, 10) is :ok(_)
+}
+
+// Reads in a trickle until this time. Returns what Ann, who stays awake, is told meanwhile.
+fn trickle_until(client: net.Conn, end: MonotonicTime) -> Text {
+  var heard = ""
+  while Clock.monotonic() < end {
+    expect read_a_little(client)
+    wait(min(30s, end - Clock.monotonic()))
+    heard.add(send("ann", "\n"))
+  }
+
+  heard
+}
+
+test "a line that waits its turn behind trickling output doesn't put off the fifteen minutes"
+    with scenarios {
+  with_patient_server(() => {
+    slow = fall_behind()
+
+    // The server reads a burst and one more line, and then has to send the burst's replies.
+    slow.add("help\n".repeat(200).bytes)
+    expect trickle_until(slow, Clock.monotonic() + 15m - 2s) == ""
+    wait(1s)
+    expect receive("ann") == "Slow wakes up and is gone.\n"
+    expect not read_a_little(slow)
   })
 }
 

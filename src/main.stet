@@ -9,6 +9,7 @@ import ./talk
 
 // However slowly a client sends or reads, no wait for it escapes the limit on silence.
 claim before Connection.send(_, _) inside talk.limit_silence { true }
+claim before talk.flush_without_limit(_) inside talk.limit_silence { true }
 claim before Connection.read_line(_, _) inside talk.limit_silence { true }
 claim before Connection.read_line_or(_, _, _, _) inside talk.limit_silence { true }
 

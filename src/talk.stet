@@ -45,11 +45,11 @@ fn Timing.new() -> Timing {
 }
 
 pub fn handle_connection(edit connection: Connection) {
-  // These are its only ways to wait for the client. `flush` is under the limit on silence, and
-  // main.stet claims that the others are.
+  // These are its only ways to wait for the client, and main.stet claims that each is under the
+  // limit on silence.
   claim never uses network.io except [
     Connection.send,
-    flush,
+    flush_without_limit,
     Connection.read_line,
     Connection.read_line_or,
   ]
@@ -110,8 +110,11 @@ fn send(edit connection: Connection, timing: Timing, text: Str) {
 }
 
 fn flush(edit connection: Connection, timing: Timing) {
-  limit_silence(timing, () => connection.flush())
+  limit_silence(timing, () => flush_without_limit(edit connection))
 }
+
+// This gives claims a name for our own flushes, as the listener calls `Connection.flush` too.
+fn flush_without_limit(edit connection: Connection) { connection.flush() }
 
 // The listener's timeouts start again at every byte, so they never end a line that trickles in, or
 // output that trickles out.

@@ -273,6 +273,16 @@ test "a line that waits its turn behind trickling output doesn't put off the fif
   })
 }
 
+test "the replies that are left after a quit don't put off the fifteen minutes" with scenarios {
+  with_patient_server(() => {
+    slow = fall_behind()
+    slow.add("{"help\n".repeat(10)}quit\n\n".bytes)
+    expect receive("ann") == "Slow wakes up and is gone.\n"
+    expect trickle_until(slow, Clock.monotonic() + 15m) == ""
+    expect not read_a_little(slow)
+  })
+}
+
 test "a line that's too long ends the connection" with scenarios {
   with_server(() => {
     join(["ann"])

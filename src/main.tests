@@ -283,6 +283,20 @@ test "the replies that are left after a quit don't put off the fifteen minutes" 
   })
 }
 
+test "whatever a slow reader sends last, their connection ends within fifteen minutes"
+    with scenarios {
+  long_line = "z".repeat(600)
+  last = each("", "zz", "quit\n", "quit\nzz", long_line, "{long_line}\n", "\n".repeat(20))
+  stops_sending = each(false, true)
+  with_patient_server(() => {
+    slow = fall_behind()
+    slow.add("{"help\n".repeat(10)}{last}".bytes)
+    if stops_sending { Net.shutdown(slow) }
+    expect trickle_until(slow, Clock.monotonic() + 15m) == "Slow wakes up and is gone.\n"
+    expect not read_a_little(slow)
+  })
+}
+
 test "a line that's too long ends the connection" with scenarios {
   with_server(() => {
     join(["ann"])

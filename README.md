@@ -98,6 +98,10 @@ notes.
   dreamer's own view, the floor plan, the dream's number, how many watchers it takes, how many dolls
   are lent, where the dreamers and dolls are, and whose eyes are open.
 
+**Connections**
+- Each read, send and flush that serves a player goes through the limit on silence. A goodbye has the
+  listener's own time limit instead.
+
 These are about calls that return. Walking, closing and opening your eyes, and dropping and taking a
 doll are proved not to panic in the house. Elsewhere, a panic would undo its command and end that one
 connection.
@@ -118,6 +122,9 @@ connection.
 - That the laws told at the end of a dream allow just what its dreamers saw, in twenty dreams that
   have all four ways for clocks to differ.
 - That the other replies, the refusals and the order in which things are listed give nothing away.
+- That a lone dreamer can still get out while newcomers idle in the hall.
+- That the limit on silence ends a connection after fifteen minutes, however its input ends and
+  however slowly it reads.
 - The server: races, dropped, silent and slow connections, its limits, shutdown, 200 players who
   flood it at once, and one who floods it by reconnecting.
 

@@ -54,7 +54,19 @@ pub fn handle_connection(edit connection: Connection) {
     Connection.read_line_or,
   ]
 
+  // When the talk ends with input unread, replies may still be held back. The listener would send
+  // those with no limit on silence, so they're sent here.
   var timing = Timing.new()
+  converse(edit connection, edit timing) catch :too_long {
+    flush(edit connection, timing)
+    fail listener.EndReason.too_long
+  }
+
+  flush(edit connection, timing)
+}
+
+// The player has left the dream by the time this ends.
+fn converse(edit connection: Connection, edit timing: Timing) {
   send(edit connection, timing, "THE HOUSE NOBODY WATCHES\n")
   presence = admit(edit connection, edit timing)
   var has_quit = false

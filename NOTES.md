@@ -1,7 +1,7 @@
 # Notes
 
 ## Open questions
-- **Should a newcomer count when someone else leaves?** They do, as one of the remaining dreamers. Say that Ann and Bob begin a dream that takes four watchers, with two dolls, and Cy joins and idles. If Bob leaves, no third doll is lent, so Ann needs Cy to help or go. No doll was taken from her, but she'd have been lent one if Cy hadn't come. Lending it anyway would exceed the dream's greatest shortfall.
+None.
 
 ## What must always hold
 1. Nothing changes while anyone is watching it.
@@ -12,6 +12,9 @@
 6. The door never opens by luck, and nobody leaves a dream except through the open door.
 7. A doll that I take back can be dropped again, and nobody's arrival costs us a doll.
 8. The dreamers and the dolls are always enough for the way out, and the house lends no more than the greatest shortfall that this dream has had.
+9. The notebook has everything that we've seen together in this dream, and nothing else.
+10. Until the dream ends, nothing said about the notebook or a guess depends on anything that none of us has seen.
+11. No standing guess contradicts the notebook, and a guess that the laws make right is never broken.
 
 ## Other rules
 - There's one house for everyone, with no passwords, votes or limits by address. One person may spoil it, in the ways that README.md lists.
@@ -23,9 +26,19 @@
 - The first dream has six rooms and takes three watchers. Later ones have nine rooms, and take four, four, five and then always six.
 - When a dream begins, the house lends a doll for each missing dreamer. Whoever is there counts as a pair of eyes, whether or not they help. A first dream begins when its first dreamer arrives, so it always has two dolls.
 - A doll stays lent until the dream ends. When someone leaves, the house lends another only if the remaining dreamers and the dolls already lent are too few. None carries over through the door, or past the house emptying.
+- A newcomer counts as one of the remaining dreamers when someone else leaves, even if they only idle.
 - Dolls belong to everyone. One that has been dropped stays until it's taken or the dream ends. A room holds one.
 - The dolls to spare are those lent, less those in rooms, and `who` and a dream's opening give that number. With none to spare, `drop` says to take one back only if the house has lent any.
 - When the last dreamer leaves, the house starts again with a new first dream.
+- Each dream has one notebook. It outlasts anyone's departure, and starts blank through the door or once the house empties. Its commands work anywhere, even with closed eyes, and change nothing else in the house, nor what a seed will show.
+- Whenever an unwatched room comes into sight, its sights are noted, and each is counted once with each sight in every other watched room, however many watch it. A pair has one count, whichever way round it's read.
+- The carving is noted once anyone has seen the door shut. Reading it doesn't count as seeing the sights that it asks for.
+- The notebook gives rooms, things and states in alphabetical order, and guesses by number. They're numbered from 1 in each dream, no number is used twice, and a refused guess takes none.
+- A guess gets the first refusal that applies: it names a sight that hasn't been seen in this dream, both are in one room, a noted pair contradicts it, it stands already (whoever made it, and in either order of its states), or twenty stand.
+- The state after `or` names a sight too, so it has to have been seen. The same state twice counts once. Words that name no sight, such as a second `or`, are refused as an unseen sight is.
+- A guess without `means`, or `forget` without just one whole number, isn't understood. Any whole number that isn't standing, however large, gets "There's no such guess."
+- A guess is struck out as soon as a pair contradicts it. Everyone is told after the usual messages of that move or arrival.
+- Through the door, each standing guess gets a verdict, even if its maker has left. It's right just when the dream's laws allow no exception, including the laws that have nothing to do with the door.
 - A name is 1 to 16 letters from A to Z, and case doesn't matter.
 - Fifteen minutes without a line ends a connection, so that an absent player can't hold a room forever. An empty line counts, and an unfinished one doesn't. The time runs from when the server last read a line, even while output is waiting.
 - The house holds 200 connections. A line over 512 bytes ends its connection, and one with control characters isn't understood.

@@ -17,6 +17,7 @@ pub type Command =
   | who
   | say(Text)
   | share
+  | notes
   | help
   | quit
   | nothing
@@ -52,6 +53,7 @@ pub fn parse(line: [u8]) -> Command {
     ["drop"] | ["drop", "doll"] => :drop_doll
     ["take"] | ["take" | "get", "doll"] => :take_doll
     ["share"] => :share
+    ["notes"] => :notes
     ["map" | "m"] => :map
     ["who"] => :who
     ["help" | "?"] => :help

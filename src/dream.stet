@@ -2,7 +2,7 @@
 import random { Rng }
 import ./floor_plan { FloorPlan, Room }
 import ./laws { Post, Thread, thread_size }
-import ./things { Sight, Thing }
+import ./things { Sight, Sighting, Thing }
 
 pub type Dream {
   pub readonly plan: FloorPlan,
@@ -224,6 +224,16 @@ pub fn Dream.view(self, room: Room) -> View {
   }
 
   View { sights: @sights(room), door }
+}
+
+pub fn Dream.sightings(self, room: Room) -> List<Sighting> {
+  @sights(room).map(sight => sight.in_room(room))
+}
+
+// What can be read above the door in this room. An open door shows no carving.
+pub fn Dream.carving(self, room: Room) -> List<Sighting> {
+  if room != @door_room or @is_door_open() { return [] }
+  @inscription().map(wish => wish.in_room(room))
 }
 
 // Someone glances into a room, and all that's outside the watched rooms is chosen afresh.

@@ -166,6 +166,7 @@ fn carry_out(edit house: House, name: Str, command: Command) -> List<Message> {
       room = house.dreamer(name).room
       [to_everyone(house, "{name} sees in the {room.name}: {glimpse(house, name)}")]
     }
+    :notes => [to_one(name, prose.notes(house.notebook))]
     :help => [to_one(name, prose.help)]
     :quit => [to_one(name, "You wake up.")]
     :unknown => [to_one(name, "The dream doesn't understand. Try help.")]

@@ -15,11 +15,23 @@ fn Session.new(names: [Str]) -> Session {
 fn Session.enter(edit self, name: Str, lines: Str) -> Text {
   for line in lines.split(',') {
     _ = @heard_by(name)
-    for message in play(edit @house, name, command.parse(line)) {
-      for receiver in message.to { @unread.get_or_insert(receiver, []).push(message.text) }
-    }
+    messages = play(edit @house, name, command.parse(line))
+    @deliver(messages)
   }
 
+  @heard_by(name)
+}
+
+fn Session.deliver(edit self, messages: [Message]) {
+  for message in messages {
+    for receiver in message.to { @unread.get_or_insert(receiver, []).push(message.text) }
+  }
+}
+
+// Returns what the newcomer is told.
+fn Session.admit(edit self, name: Str) -> Text {
+  messages = join(edit @house, name) else panic("{name} is here already")
+  @deliver(messages)
   @heard_by(name)
 }
 
@@ -217,6 +229,30 @@ test "a doll that's taken back can be dropped again, though a newcomer has arriv
   expect session.enter("Ann", "w,drop") == "Ann leaves a doll to watch the study."
   expect session.enter("Ann", "n,drop")
     == "There's no doll to spare. Take one back, or ask a friend to watch."
+}
+
+test "the notebook has only what open eyes saw, and starts blank once the house empties" {
+  var session = Session.new(["Ann"])
+  expect session.enter("Ann", "close,w,n,e,notes")
+    == "== The notebook ==\nhall: mirror, trapdoor, window"
+
+  _ = leave(edit session.house, "Ann")
+  welcome = session.admit("Cy")
+  things = welcome.lines().filter_map(line => text_between(line, "  The ", " is "))
+  expect things.size == 3 and welcome.contains("Type notes")
+  expect session.enter("Cy", "notes") == "== The notebook ==\nhall: {things.join(", ")}"
+}
+
+test "the carving isn't noted until someone has seen the door shut" {
+  var session = Session.posted()
+  expect session.enter("Cy", "n,e").contains("The white door stands OPEN.")
+  expect session.enter("Ann", "notes").ends_with("study: piano, portrait, rose")
+  _ = session.enter("Bob", "close")
+  expect session.enter("Cy", "b").ends_with("door shut")
+  _ = leave(edit session.house, "Cy")
+  expect session.enter("Bob", "notes")
+    .ends_with("rose\nThe door wants: library armchair upright, library clock at nine.")
+  expect session.heard_by("Ann") == ""
 }
 
 type Player = ann | bob | cy

@@ -3,6 +3,7 @@
 import random { Rng }
 import ./dream { Dream, View, stays_forced }
 import ./floor_plan { Direction, FloorPlan, Room }
+import ./notebook { Notebook }
 import ./weave
 
 // A dreamer whose eyes are open watches everything in their room.
@@ -14,6 +15,8 @@ pub type House {
   pub readonly dreamers: Map<Text, Dreamer> = Map(),
   pub readonly dolls: List<Room> = [],  // A doll watches its room, and never blinks.
   pub readonly lent_dolls: Size = 0,  // This counts those in rooms, and those still to be dropped.
+  // The server copies the house at every change, and most changes leave the notebook alone.
+  pub readonly notebook: Frozen<Notebook> = Frozen.of(Notebook.new()),
   rng: Rng,
 }
   // Every dreamer and every doll is in one of the dream's rooms.
@@ -257,7 +260,11 @@ pub fn House.open_eyes(edit self, name: Str) {
 
   room = @dreamer(name).room
   watched = @watched_rooms()
-  if not watched.has(room) { @dream.glance(room, watched, edit @rng) }
+  if not watched.has(room) {
+    @dream.glance(room, watched, edit @rng)
+    note_glance(edit @notebook, @dream, room)
+  }
+
   @dreamers[name] = Dreamer { room, has_eyes_open: true }
 
   spec elsewhere = @watched_apart_from(room)
@@ -272,6 +279,10 @@ pub fn House.open_eyes(edit self, name: Str) {
     stays_forced(@dream, watched, elsewhere)
     stays_forced(old @dream, elsewhere, watched)
   }
+}
+
+fn note_glance(edit notebook: Frozen<Notebook>, dream: Dream, room: Room) {
+  notebook.edit_value(pages => pages.note(dream.sightings(room), dream.carving(room)))
 }
 
 // A dreamer lets go of one room before they see the next, so nobody can hold two.

@@ -3,7 +3,8 @@ import ./dream { Door, Dream, View }
 import ./floor_plan { Direction, FloorPlan, Room, columns }
 import ./house { Dreamer, House, Refusal }
 import ./laws { Half, Law, Thread }
-import ./things { Sight, Thing, advance, state_count }
+import ./notebook { Notebook }
+import ./things { Kind, Sight, Sighting, Thing, advance, state_count }
 
 pub const help = """
   look          describe your room
@@ -16,6 +17,7 @@ pub const help = """
   who           list the dreamers and the dolls
   say WORDS     talk to everyone
   share         tell everyone what you see
+  notes         read the notebook that you all share, which writes itself
   quit          wake up
 
   To find a law, have a friend or a doll watch one room while you blink in
@@ -51,7 +53,7 @@ pub fn welcome(name: Str) -> Text {
     glance, though hidden laws tie things in one room to things in others.
     Somewhere there is a white door, which stays shut for as long as it can.
     Learn the laws, and watch the right rooms until it has no choice.
-    Type help for the commands.
+    Type notes for what you have all seen, and help for the commands.
     """
 }
 
@@ -221,6 +223,29 @@ fn label(house: House, name: Str, room: Room) -> Text {
 fn centered(text: Str) -> Text {
   width = 13
   text.pad_start((width + text.size) / 2).pad_end(width)
+}
+
+fn state_name(sighting: Sighting) -> Str { sighting.thing.kind.states[sighting.state] }
+
+fn caption(sighting: Sighting) -> Text { "{title(sighting.thing)} {state_name(sighting)}" }
+
+// All that any dream could show, in the alphabetical order in which the notebook is read.
+const all_sightings: List<Sighting> = Room.all
+  .flat_map(room => Kind.all.flat_map(kind => Thing { room, kind }.sightings()))
+  .sorted_by(sighting => caption(sighting))
+
+pub fn notes(notebook: Notebook) -> Text {
+  var lines: List<Text> = ["== The notebook =="]
+  seen = all_sightings.filter(sighting => notebook.has_seen(sighting))
+  for in_room in seen.chunks_by(sighting => sighting.thing.room) {
+    var kinds = in_room.map(sighting => sighting.thing.kind.name)
+    kinds.dedup()
+    lines.push("{in_room[0].thing.room.name}: {kinds.join(", ")}")
+  }
+
+  wishes = all_sightings.filter(wish => notebook.door_wants(wish)).map(wish => caption(wish))
+  if not wishes.is_empty() { lines.push("The door wants: {wishes.join(", ")}.") }
+  lines.join("\n")
 }
 
 // What a dreamer is told depends on nothing hidden. Two houses that look alike to them get the same

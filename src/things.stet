@@ -30,5 +30,17 @@ pub data Thing { room: Room, kind: Kind }
 // A thing as it's seen by someone in its room.
 pub data Sight { kind: Kind, state: State }
 
+// A sight along with its room, as in "gallery clock at six".
+pub data Sighting { thing: Thing, state: State }
+
+pub fn Sight.in_room(self, room: Room) -> Sighting {
+  Sighting { thing: Thing { room, kind: @kind }, state: @state }
+}
+
+// The thing in each of its states.
+pub fn Thing.sightings(self) -> List<Sighting> {
+  List.filled_by(state_count, state => Sighting { thing: self, state })
+}
+
 // Counts on from a state, going round as a clock does.
 pub fn advance(state: State, steps: State) -> State { (state + steps) % state_count }

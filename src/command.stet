@@ -1,5 +1,6 @@
 // Reads what players type.
 import ./floor_plan { Direction, Room }
+import ./things { Kind, Sighting, State, Thing }
 
 pub const max_name_size = 16
 
@@ -18,6 +19,7 @@ pub type Command =
   | say(Text)
   | share
   | notes
+  | notes_on(Sighting?)  // This is none if no dream could have such a sight.
   | help
   | quit
   | nothing
@@ -43,7 +45,9 @@ pub fn parse(line: [u8]) -> Command {
     return :say(words.trim())
   }
 
-  match text.lower_ascii().words().list() {
+  lowered = text.lower_ascii()
+  words = lowered.words().list()
+  match words {
     [] => :nothing
     ["look" | "l" | "read" | "examine", ..] => :look
     ["blink" | "b"] => :blink
@@ -54,6 +58,7 @@ pub fn parse(line: [u8]) -> Command {
     ["take"] | ["take" | "get", "doll"] => :take_doll
     ["share"] => :share
     ["notes"] => :notes
+    ["notes", ..] => :notes_on(parse_sighting(words[1..]))
     ["map" | "m"] => :map
     ["who"] => :who
     ["help" | "?"] => :help
@@ -71,6 +76,14 @@ fn parse_place(word: Str) -> Command {
   :go_to(Room.from_name(word) else return :unknown)
 }
 
+fn parse_sighting(words: [Str]) -> Sighting? {
+  [room, kind, ..] = words else return none
+  thing = Thing { room: try Room.from_name(room), kind: try Kind.from_name(kind) }
+  Sighting { thing, state: try parse_state(thing.kind, words[2..]) }
+}
+
+fn parse_state(kind: Kind, words: [Str]) -> State? { try kind.states.find(words.join(" ")) }
+
 expect parse_name(" aNN ") == "Ann"
 expect parse_name("a".repeat(16)) is not none
 expect parse_name(each("", "ann lee", "ann:", "zoë", "a".repeat(17))) is none
@@ -84,3 +97,10 @@ expect parse(each("enter", "open door", "go door")) == :enter
 expect parse(each("take", "get doll")) == :take_doll
 expect parse(each("help", "?")) == :help
 expect parse([0xff]) == :unknown
+
+expect parse(
+  each("notes hall", "notes hall clock", "notes hall clock lit", "notes hall rose in bud now")
+) == :notes_on(none)
+
+expect parse("NOTES Hall  clock AT  six")
+  == :notes_on(Sighting { thing: Thing { room: :hall, kind: :clock }, state: 2 })

@@ -2,6 +2,7 @@
 import ./command { Command }
 import ./floor_plan { Direction, Room }
 import ./house { Dreamer, House, Refusal }
+import ./notebook { Objection }
 import ./prose
 
 pub data Message { to: List<Text>, text: Text }
@@ -130,7 +131,12 @@ pub fn play(edit house: House, name: Str, command: Command) -> List<Message> {
     }
   }
 
-  carry_out(edit house, name, command) catch reason { [to_one(name, prose.refusal(reason))] }
+  carry_out(edit house, name, command) catch failure {
+    match failure {
+      Refusal(reason) => [to_one(name, prose.refusal(reason))]
+      Objection(reason) => [to_one(name, prose.objection(reason))]
+    }
+  }
 }
 
 fn carry_out(edit house: House, name: Str, command: Command) -> List<Message> {
@@ -167,6 +173,10 @@ fn carry_out(edit house: House, name: Str, command: Command) -> List<Message> {
       [to_everyone(house, "{name} sees in the {room.name}: {glimpse(house, name)}")]
     }
     :notes => [to_one(name, prose.notes(house.notebook))]
+    :notes_on(some(sighting)) if house.notebook.has_seen(sighting) => [
+      to_one(name, prose.notes_on(house.notebook, sighting)),
+    ]
+    :notes_on(_) => fail Objection.no_such_sight
     :help => [to_one(name, prose.help)]
     :quit => [to_one(name, "You wake up.")]
     :unknown => [to_one(name, "The dream doesn't understand. Try help.")]

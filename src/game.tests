@@ -255,6 +255,87 @@ test "the carving isn't noted until someone has seen the door shut" {
   expect session.heard_by("Ann") == ""
 }
 
+const no_such_sight = "The notebook has no such sight. Name a room, a thing and a state."
+
+test "a lone dreamer's notebook has just the sights that she saw, and none of them together" {
+  var session = Session.new(["Ann"])
+  expect session.enter("Ann", "notes") == "== The notebook ==\nhall: mirror, trapdoor, window"
+  for sight in [
+    "library armchair upright",
+    "attic clock at six",
+    "hall mirror cracked",
+    "hall mirror",
+  ] {
+    expect session.enter("Ann", "notes {sight}") == no_such_sight
+  }
+
+  expect session.enter("Ann", "e,notes Gallery CLOCK at nine")
+    == "Seen with gallery clock at nine:\n  nothing yet"
+}
+
+// A doll holds the gallery, while Ann has walked to the library and blinked there.
+fn Session.explored() -> Session {
+  var session = Session.new(["Ann"])
+  _ = session.enter("Ann", "e,drop,w,w,n,e,b,b,b,b,b")
+  session
+}
+
+test "each glance is counted with what a doll is watching, and looking again counts nothing" {
+  var session = Session.explored()
+  for line in ["", "look", "open", "share"] {
+    expect session.enter("Ann", "{line},notes gallery clock at nine") == """
+      Seen with gallery clock at nine:
+        greenhouse birdcage: empty 1
+        greenhouse trapdoor: bolted 1
+        greenhouse wardrobe: locked 1
+        hall mirror: clear 1
+        hall trapdoor: rattling 1
+        hall window: moonlit 1
+        library armchair: shrouded 2, toppled 2, upright 2
+        library candle: burning blue 3, guttering 1, snuffed 2
+        library clock: at twelve 6
+        study piano: toothless 1
+        study portrait: turned away 1
+        study rose: withered 1
+      """
+  }
+}
+
+const explored_notes = """
+  == The notebook ==
+  gallery: clock, piano, window
+  greenhouse: birdcage, trapdoor, wardrobe
+  hall: mirror, trapdoor, window
+  library: armchair, candle, clock
+  study: piano, portrait, rose
+  The door wants: library armchair upright, library clock at nine.
+  """
+
+test "a latecomer reads what was seen before they came, and adds to it" {
+  var session = Session.explored()
+  _ = session.admit("Bob")
+  expect session.enter("Bob", "notes") == explored_notes
+  notes = session.enter("Bob", "w,b,b,b,b,b,b,b,b,notes library armchair upright")
+  expect notes.lines().size == 1 + 9
+  for line in [
+    "gallery clock: at nine 2",
+    "hall mirror: fogged 1",
+    "study piano: playing 6, silent 3",
+  ] {
+    expect notes.lines().has("  {line}")
+  }
+
+  expect session.heard_by("Ann") == "Bob falls asleep and joins the dream."
+}
+
+test "a room with several watchers is counted once" {
+  var session = Session.new(["Ann", "Bob", "Cy"])
+  shared = session.enter("Ann", "drop,share")
+  mirror = text_between(shared, "hall: ", " |") else panic("no mirror")
+  notes = session.enter("Ann", "e,notes hall {mirror}")
+  expect notes.lines().size == 1 + 3 and notes.lines()[1..].all(line => line.ends_with(" 1"))
+}
+
 type Player = ann | bob | cy
 type Move = n | e | s | w | look | blink | open | close | drop | take_doll | enter
 

@@ -262,7 +262,7 @@ pub fn House.open_eyes(edit self, name: Str) {
   watched = @watched_rooms()
   if not watched.has(room) {
     @dream.glance(room, watched, edit @rng)
-    note_glance(edit @notebook, @dream, room)
+    note_glance(edit @notebook, @dream, room, watched)
   }
 
   @dreamers[name] = Dreamer { room, has_eyes_open: true }
@@ -281,8 +281,10 @@ pub fn House.open_eyes(edit self, name: Str) {
   }
 }
 
-fn note_glance(edit notebook: Frozen<Notebook>, dream: Dream, room: Room) {
-  notebook.edit_value(pages => pages.note(dream.sightings(room), dream.carving(room)))
+fn note_glance(edit notebook: Frozen<Notebook>, dream: Dream, room: Room, watched: [Room]) {
+  // `watched` has a room once for each of its watchers.
+  held = Room.all.filter(other => watched.has(other)).flat_map(other => dream.sightings(other))
+  notebook.edit_value(pages => pages.note(dream.sightings(room), held, dream.carving(room)))
 }
 
 // A dreamer lets go of one room before they see the next, so nobody can hold two.

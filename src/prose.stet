@@ -3,7 +3,7 @@ import ./dream { Door, Dream, View }
 import ./floor_plan { Direction, FloorPlan, Room, columns }
 import ./house { Dreamer, House, Refusal }
 import ./laws { Half, Law, Thread }
-import ./notebook { Notebook }
+import ./notebook { Notebook, Objection }
 import ./things { Kind, Sight, Sighting, Thing, advance, state_count }
 
 pub const help = """
@@ -18,6 +18,7 @@ pub const help = """
   say WORDS     talk to everyone
   share         tell everyone what you see
   notes         read the notebook that you all share, which writes itself
+  notes SIGHT   list what was seen with a sight, as in notes hall clock at six
   quit          wake up
 
   To find a law, have a friend or a doll watch one room while you blink in
@@ -35,6 +36,10 @@ pub table refusal(reason: Refusal) -> Str {
   :no_spare_doll => "There's no doll to spare. Take one back, or ask a friend to watch."
   :doll_is_here  => "A doll is already watching this room."
   :no_doll_here  => "There's no doll here."
+}
+
+pub table objection(reason: Objection) -> Text {
+  :no_such_sight => "The notebook has no such sight. Name a room, a thing and a state."
 }
 
 // Joins words as in "a, b and c".
@@ -245,6 +250,18 @@ pub fn notes(notebook: Notebook) -> Text {
 
   wishes = all_sightings.filter(wish => notebook.door_wants(wish)).map(wish => caption(wish))
   if not wishes.is_empty() { lines.push("The door wants: {wishes.join(", ")}.") }
+  lines.join("\n")
+}
+
+pub fn notes_on(notebook: Notebook, sighting: Sighting) -> Text {
+  var lines: List<Text> = ["Seen with {caption(sighting)}:"]
+  seen = all_sightings.filter(other => notebook.times_together(sighting, other) > 0)
+  for of_thing in seen.chunks_by(other => other.thing) {
+    counts = of_thing.map(other => "{state_name(other)} {notebook.times_together(sighting, other)}")
+    lines.push("  {title(of_thing[0].thing)}: {counts.join(", ")}")
+  }
+
+  if seen.is_empty() { lines.push("  nothing yet") }
   lines.join("\n")
 }
 

@@ -1,5 +1,6 @@
 // Reads what players type.
 import ./floor_plan { Direction, Room }
+import ./notebook { Hunch }
 import ./things { Kind, Sighting, State, Thing }
 
 pub const max_name_size = 16
@@ -20,6 +21,8 @@ pub type Command =
   | share
   | notes
   | notes_on(Sighting?)  // This is none if no dream could have such a sight.
+  | guess(Hunch?)        // So is this.
+  | forget(Int?)         // This is none if the number is too large for any guess to have.
   | help
   | quit
   | nothing
@@ -59,6 +62,9 @@ pub fn parse(line: [u8]) -> Command {
     ["share"] => :share
     ["notes"] => :notes
     ["notes", ..] => :notes_on(parse_sighting(words[1..]))
+    ["guess", ..] if words.find("means") is some(at) =>
+      :guess(parse_hunch(words[1..at], words[at + 1..]))
+    ["forget", number] if is_whole_number(number) => :forget(number.to_int())
     ["map" | "m"] => :map
     ["who"] => :who
     ["help" | "?"] => :help
@@ -84,6 +90,19 @@ fn parse_sighting(words: [Str]) -> Sighting? {
 
 fn parse_state(kind: Kind, words: [Str]) -> State? { try kind.states.find(words.join(" ")) }
 
+// Takes the words before `means`, and those after it.
+fn parse_hunch(first: [Str], second: [Str]) -> Hunch? {
+  or_at = second.find("or")
+  Sighting { thing, state } = try parse_sighting(second[..(or_at else second.size)])
+  other = if or_at is some(at) { try parse_state(thing.kind, second[at + 1..]) } else { state }
+  Hunch { given: try parse_sighting(first), thing, low: min(state, other), high: max(state, other) }
+}
+
+fn is_whole_number(word: Str) -> Bool {
+  digits = word.trim_prefix("-")
+  not digits.is_empty() and digits.bytes.all(byte => byte.is_digit())
+}
+
 expect parse_name(" aNN ") == "Ann"
 expect parse_name("a".repeat(16)) is not none
 expect parse_name(each("", "ann lee", "ann:", "zoë", "a".repeat(17))) is none
@@ -104,3 +123,15 @@ expect parse(
 
 expect parse("NOTES Hall  clock AT  six")
   == :notes_on(Sighting { thing: Thing { room: :hall, kind: :clock }, state: 2 })
+
+expect parse(
+  each("guess", "guess hall clock at six", "forget", "forget it", "forget -", "forget 1 2")
+) == :unknown
+
+expect parse("guess means") == :guess(none)
+
+expect parse(
+  "guess hall rose in bud means attic candle {each("", "or lit", "lit or", "lit or ajar", "lit or lit or lit")}"
+) == :guess(none)
+
+expect parse("Forget 07") == :forget(7) and parse("forget {"9".repeat(30)}") == :forget(none)

@@ -176,7 +176,16 @@ fn carry_out(edit house: House, name: Str, command: Command) -> List<Message> {
     :notes_on(some(sighting)) if house.notebook.has_seen(sighting) => [
       to_one(name, prose.notes_on(house.notebook, sighting)),
     ]
-    :notes_on(_) => fail Objection.no_such_sight
+    :guess(some(hunch)) => {
+      guess = house.guess(name, hunch)
+      [to_everyone(house, prose.standing(house.notebook, guess))]
+    }
+    :notes_on(_) | :guess(none) => fail Objection.no_such_sight
+    :forget(some(number)) => {
+      house.forget(number)
+      [to_everyone(house, "{name} strikes out guess {number}.")]
+    }
+    :forget(none) => fail Objection.no_such_guess
     :help => [to_one(name, prose.help)]
     :quit => [to_one(name, "You wake up.")]
     :unknown => [to_one(name, "The dream doesn't understand. Try help.")]

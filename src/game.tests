@@ -336,6 +336,84 @@ test "a room with several watchers is counted once" {
   expect notes.lines().size == 1 + 3 and notes.lines()[1..].all(line => line.ends_with(" 1"))
 }
 
+const four_guesses = [
+  "Guess 1 (Ann): gallery clock at nine means library clock at twelve (seen 6).",
+  "Guess 2 (Bob): library armchair upright means study piano playing or silent (seen 9).",
+  "Guess 3 (Bob): library armchair upright means gallery window sunlit (seen 2).",
+  "Guess 4 (Ann): library armchair shrouded means gallery piano playing (seen 2).",
+]
+
+// Bob has joined Ann and blinked in the study, and both have read each guess as it was made.
+fn Session.guessed() -> Session {
+  var session = Session.explored()
+  _ = session.admit("Bob")
+  _ = session.enter("Bob", "w,b,b,b,b,b,b,b,b")
+  for at, (name, other, words) in [
+    ("Ann", "Bob", "gallery clock at nine means library clock at twelve"),
+    ("Bob", "Ann", "library armchair upright means study piano silent or playing"),
+    ("Bob", "Ann", "library armchair upright means gallery window sunlit"),
+    ("Ann", "Bob", "library armchair shrouded means gallery piano playing"),
+  ] {
+    expect session.enter(name, "guess {words}") == four_guesses[at]
+    expect session.heard_by(other) == four_guesses[at]
+  }
+
+  session
+}
+
+test "a guess gets the first refusal that applies, which only the guesser hears" {
+  var session = Session.guessed()
+  for (words, refusal) in [
+    ("library armchair upright means study piano playing or silent", "That's guess 2 already."),
+    ("library armchair upright means gallery window sunlit or sunlit", "That's guess 3 already."),
+    ("gallery clock at six means library clock at nine", no_such_sight),
+    ("gallery clock at nine means library clock at twelve or at nine", no_such_sight),
+    ("library armchair upright means library clock at nine", no_such_sight),
+    ("this means that", no_such_sight),
+    (
+      "library armchair upright means library clock at twelve",
+      "Laws tie things in different rooms.",
+    ),
+    ("gallery clock at nine means library armchair upright", "The notebook says otherwise."),
+  ] {
+    expect session.enter("Ann", "guess {words}") == refusal
+  }
+
+  expect session.heard_by("Bob") == ""
+  expect session.enter("Bob", "notes") == "{explored_notes}\n{four_guesses.join("\n")}"
+}
+
+test "twenty guesses fill the notebook, and a forgotten one's number isn't used again" {
+  var session = Session.guessed()
+  sights = session.sights_seen_with("library clock at twelve")
+    + session.sights_seen_with("gallery clock at nine")
+  guesses = Set.of(sights)
+    .keys()
+    .filter(sight => not sight.starts_with("hall"))
+    .map(sight => "guess hall window underwater means {sight}")
+  for at, line in guesses[..16] {
+    reply = session.enter("Ann", line)
+    expect reply.starts_with("Guess {5 + at} (Ann): ") and reply.ends_with("(seen 0).")
+  }
+
+  expect session.enter("Ann", guesses[16]) == "The notebook is full. Forget a guess first."
+  expect session.enter("Ann", guesses[0]) == "That's guess 5 already."
+  expect session.enter("Bob", "close,forget 4") == "Bob strikes out guess 4."
+  expect session.heard_by("Ann") == "Bob strikes out guess 4."
+  for number in ["4", "0", "-1", "21", "18446744073709551617"] {
+    expect session.enter("Bob", "forget {number}") == "There's no such guess."
+  }
+
+  expect session.enter("Ann", "close,{guesses[16]}").starts_with("Guess 21 (Ann): ")
+}
+
+fn Session.sights_seen_with(edit self, sight: Str) -> List<Text> {
+  @enter("Ann", "notes {sight}").lines()[1..].flat_map(line => {
+    (thing, some(counts)) = line.trim().cut_text(": ") else panic("no counts in {line}")
+    counts.split_text(", ").map(count => "{thing} {count.cut_last(' ').0}")
+  })
+}
+
 type Player = ann | bob | cy
 type Move = n | e | s | w | look | blink | open | close | drop | take_doll | enter
 

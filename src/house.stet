@@ -3,7 +3,7 @@
 import random { Rng }
 import ./dream { Dream, View, stays_forced }
 import ./floor_plan { Direction, FloorPlan, Room }
-import ./notebook { Notebook }
+import ./notebook { Guess, Hunch, Notebook }
 import ./weave
 
 // A dreamer whose eyes are open watches everything in their room.
@@ -354,6 +354,12 @@ pub fn House.take_doll(edit self, name: Str) {
 
   _ = @dolls.remove(@dolls.find(@dreamer(name).room) else fail Refusal.no_doll_here)
 }
+
+pub fn House.guess(edit self, name: Str, hunch: Hunch) -> Guess {
+  @notebook.edit_value(pages => pages.add_guess(name, hunch))
+}
+
+pub fn House.forget(edit self, number: Int) { @notebook.edit_value(pages => pages.forget(number)) }
 
 // Takes everyone to the hall of a new dream, with their eyes closed. Returns the dream that they've
 // left, which is no longer a secret.

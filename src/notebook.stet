@@ -1,6 +1,21 @@
 // The notebook that a dream's dreamers share. It's only ever given what they see. It answers
 // questions and lists no sights, since the order in which they were noted would give laws away.
-import ./things { Sighting }
+import ./things { Sighting, State, Thing, state_count }
+
+const max_guesses = 20
+
+// Says that whenever `given` is so, `thing` is in one of two states, which may be the same. They're
+// kept in order, so two hunches that say the same are equal.
+pub data Hunch { given: Sighting, thing: Thing, low: State, high: State } where low <= high
+
+pub fn Hunch.allows(self, state: State) -> Bool { state == @low or state == @high }
+
+// The sights that would bear it out.
+pub fn Hunch.outcomes(self) -> List<Sighting> {
+  @thing.sightings().filter(outcome => @allows(outcome.state))
+}
+
+pub data Guess { number: Int, author: Text, hunch: Hunch }
 
 // Sights in two different rooms.
 data Pair { first: Sighting, second: Sighting }
@@ -18,10 +33,18 @@ pub type Notebook {
   seen: Set<Sighting> = Set(),
   counts: Map<Pair, Int> = Map(),
   carving: Set<Sighting> = Set(),
+  pub readonly guesses: List<Guess> = [],  // These are the ones that stand.
+  pub readonly guesses_made: Int = 0,
 }
 
 // Why the notebook refuses a request.
-pub type Objection = | no_such_sight
+pub type Objection =
+  | no_such_sight
+  | one_room
+  | contradicted
+  | stands_already(Int)
+  | full
+  | no_such_guess
 
 pub fn Notebook.new() -> Notebook { Notebook {} }
 
@@ -33,6 +56,20 @@ pub fn Notebook.times_together(self, one: Sighting, other: Sighting) -> Int {
 
 pub fn Notebook.door_wants(self, sighting: Sighting) -> Bool { @carving.has(sighting) }
 
+pub fn Notebook.times_borne_out(self, hunch: Hunch) -> Int {
+  hunch.outcomes().sum(outcome => @times_together(hunch.given, outcome))
+}
+
+// Finds a sight that the hunch rules out, and that was seen anyway.
+pub fn Notebook.exception_to(self, hunch: Hunch) -> Sighting? {
+  for state in 0..state_count {
+    other = Sighting { thing: hunch.thing, state }
+    if not hunch.allows(state) and @times_together(hunch.given, other) > 0 { return other }
+  }
+
+  none
+}
+
 // Notes a room that has just come into sight, and any carving that can be read there. `held` is
 // what's being watched in the other rooms.
 pub fn Notebook.note(edit self, fresh: [Sighting], held: [Sighting], carving: [Sighting]) {
@@ -40,4 +77,27 @@ pub fn Notebook.note(edit self, fresh: [Sighting], held: [Sighting], carving: [S
   @carving.extend(carving)
   pairs = Set.of(fresh.flat_map(one => held.map(other => pair_of(one, other))))
   for pair in pairs { @counts.increment(pair) }
+}
+
+pub fn Notebook.add_guess(edit self, author: Str, hunch: Hunch) -> Guess {
+  if not (@has_seen(hunch.given) and hunch.outcomes().all(outcome => @has_seen(outcome))) {
+    fail Objection.no_such_sight
+  }
+
+  if hunch.given.thing.room == hunch.thing.room { fail Objection.one_room }
+  if @exception_to(hunch) is not none { fail Objection.contradicted }
+  if @guesses.first_where(guess => guess.hunch == hunch) is some(same) {
+    fail Objection.stands_already(same.number)
+  }
+
+  if @guesses.size == max_guesses { fail Objection.full }
+  @guesses_made += 1
+  guess = Guess { number: @guesses_made, author, hunch }
+  @guesses.push(guess)
+  guess
+}
+
+pub fn Notebook.forget(edit self, number: Int) {
+  if not @guesses.any(guess => guess.number == number) { fail Objection.no_such_guess }
+  @guesses.retain(guess => guess.number != number)
 }

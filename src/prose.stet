@@ -3,7 +3,7 @@ import ./dream { Door, Dream, View }
 import ./floor_plan { Direction, FloorPlan, Room, columns }
 import ./house { Dreamer, House, Refusal }
 import ./laws { Half, Law, Thread }
-import ./notebook { Notebook, Objection }
+import ./notebook { Guess, Hunch, Notebook, Objection }
 import ./things { Kind, Sight, Sighting, Thing, advance, state_count }
 
 pub const help = """
@@ -19,6 +19,10 @@ pub const help = """
   share         tell everyone what you see
   notes         read the notebook that you all share, which writes itself
   notes SIGHT   list what was seen with a sight, as in notes hall clock at six
+  guess SIGHT means SIGHT
+                guess that whenever the first is so, the second is too
+                (end with or STATE to allow the second thing one more state)
+  forget N      strike out guess N
   quit          wake up
 
   To find a law, have a friend or a doll watch one room while you blink in
@@ -39,7 +43,12 @@ pub table refusal(reason: Refusal) -> Str {
 }
 
 pub table objection(reason: Objection) -> Text {
-  :no_such_sight => "The notebook has no such sight. Name a room, a thing and a state."
+  :no_such_sight          => "The notebook has no such sight. Name a room, a thing and a state."
+  :one_room               => "Laws tie things in different rooms."
+  :contradicted           => "The notebook says otherwise."
+  :stands_already(number) => "That's guess {number} already."
+  :full                   => "The notebook is full. Forget a guess first."
+  :no_such_guess          => "There's no such guess."
 }
 
 // Joins words as in "a, b and c".
@@ -250,6 +259,7 @@ pub fn notes(notebook: Notebook) -> Text {
 
   wishes = all_sightings.filter(wish => notebook.door_wants(wish)).map(wish => caption(wish))
   if not wishes.is_empty() { lines.push("The door wants: {wishes.join(", ")}.") }
+  for guess in notebook.guesses { lines.push(standing(notebook, guess)) }
   lines.join("\n")
 }
 
@@ -263,6 +273,16 @@ pub fn notes_on(notebook: Notebook, sighting: Sighting) -> Text {
 
   if seen.is_empty() { lines.push("  nothing yet") }
   lines.join("\n")
+}
+
+fn describe_hunch(hunch: Hunch) -> Text {
+  states = hunch.outcomes().map(outcome => state_name(outcome)).sorted()
+  "{caption(hunch.given)} means {title(hunch.thing)} {states.join(" or ")}"
+}
+
+pub fn standing(notebook: Notebook, guess: Guess) -> Text {
+  times = notebook.times_borne_out(guess.hunch)
+  "Guess {guess.number} ({guess.author}): {describe_hunch(guess.hunch)} (seen {times})."
 }
 
 // What a dreamer is told depends on nothing hidden. Two houses that look alike to them get the same

@@ -2,7 +2,7 @@
 import ./command { Command }
 import ./floor_plan { Direction, Room }
 import ./house { Dreamer, House, Refusal }
-import ./notebook { Objection }
+import ./notebook { Guess, Objection }
 import ./prose
 
 pub data Message { to: List<Text>, text: Text }
@@ -39,12 +39,14 @@ pub fn join(edit house: House, name: Str) -> List<Message>? {
   }
 
   if not house.join(name) { return none }
+  guesses = copy house.notebook.guesses
   house.open_eyes(name)
-  [
+  messages: List<Message> = [
     to_others(house, name, "{name} falls asleep and joins the dream."),
     to_one(name, prose.welcome(name)),
     to_one(name, prose.opening(house, name)),
   ]
+  messages + report_broken(house, guesses)
 }
 
 pub fn leave(edit house: House, name: Str) -> List<Message> {
@@ -131,12 +133,23 @@ pub fn play(edit house: House, name: Str, command: Command) -> List<Message> {
     }
   }
 
-  carry_out(edit house, name, command) catch failure {
+  guesses = copy house.notebook.guesses
+  messages = carry_out(edit house, name, command) catch failure {
     match failure {
       Refusal(reason) => [to_one(name, prose.refusal(reason))]
       Objection(reason) => [to_one(name, prose.objection(reason))]
     }
   }
+
+  messages + report_broken(house, guesses)
+}
+
+// Takes the guesses that stood before a move, and tells everyone of those that it has contradicted.
+fn report_broken(house: House, guesses: [Guess]) -> List<Message> {
+  guesses.filter_map(guess => {
+    exception = try house.notebook.exception_to(guess.hunch)
+    to_everyone(house, prose.broken(guess, exception))
+  })
 }
 
 fn carry_out(edit house: House, name: Str, command: Command) -> List<Message> {

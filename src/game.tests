@@ -414,6 +414,48 @@ fn Session.sights_seen_with(edit self, sight: Str) -> List<Text> {
   })
 }
 
+// Bob and a doll hold the two posts, and Ann is one step from the door.
+fn Session.nearly_out() -> Session {
+  var session = Session.guessed()
+  _ = session.enter("Bob", "n,b,b")
+  _ = session.enter("Ann", "w,s,e,e,take,b,drop,w,w,n")
+  expect not session.heard_by("Bob").contains("broken")
+  session
+}
+
+test "a guess is struck out by the first pair that contradicts it, and everyone is told" {
+  var session = Session.nearly_out()
+  broken = "Guess 3 is broken: library armchair upright was seen with gallery window underwater."
+  reply = session.enter("Ann", "e")
+  expect reply.contains("stands OPEN") and reply == "{session.enter("Ann", "look")}\n{broken}"
+  expect session.heard_by("Bob") == "Ann leaves for the library.\n{broken}"
+  expect session.enter("Ann", "notes").lines().filter_map(line => text_between(line, "Guess ", " "))
+    == ["1", "2", "4"]
+
+  // Walking into a room that was already watched counted nothing.
+  notes = session.enter("Ann", "notes greenhouse trapdoor painted on")
+  expect notes.lines().has("  library armchair: upright 4")
+  expect notes.lines().has("  gallery clock: at nine 3, at six 1")
+}
+
+test "an arrival can break several guesses, which are told in order after its usual messages" {
+  var session = Session.new(["Ann"])
+  hall = session.enter("Ann", "share")
+    .trim_prefix("Ann sees in the hall: ")
+    .split('|')
+    .map(cell => copy cell.trim())
+  _ = session.enter("Ann", "e")
+  for sight in hall.reversed() {
+    _ = session.enter("Ann", "guess gallery clock at nine means hall {sight}")
+  }
+
+  welcome = session.admit("Bob")
+  broken = session.heard_by("Ann").trim_prefix("Bob falls asleep and joins the dream.\n")
+  expect welcome.ends_with("{session.enter("Bob", "look")}\n{broken}")
+  numbers = broken.lines().filter_map(line => text_between(line, "Guess ", " is broken: "))
+  expect numbers.size >= 2 and numbers.is_sorted()
+}
+
 type Player = ann | bob | cy
 type Move = n | e | s | w | look | blink | open | close | drop | take_doll | enter
 

@@ -71,12 +71,13 @@ pub fn Notebook.exception_to(self, hunch: Hunch) -> Sighting? {
 }
 
 // Notes a room that has just come into sight, and any carving that can be read there. `held` is
-// what's being watched in the other rooms.
+// what's being watched in the other rooms. Any guess that this contradicts is struck out.
 pub fn Notebook.note(edit self, fresh: [Sighting], held: [Sighting], carving: [Sighting]) {
   @seen.extend(fresh)
   @carving.extend(carving)
   pairs = Set.of(fresh.flat_map(one => held.map(other => pair_of(one, other))))
   for pair in pairs { @counts.increment(pair) }
+  @guesses = @guesses.filter(guess => @exception_to(guess.hunch) is none)
 }
 
 pub fn Notebook.add_guess(edit self, author: Str, hunch: Hunch) -> Guess {

@@ -285,6 +285,10 @@ pub fn standing(notebook: Notebook, guess: Guess) -> Text {
   "Guess {guess.number} ({guess.author}): {describe_hunch(guess.hunch)} (seen {times})."
 }
 
+pub fn broken(guess: Guess, exception: Sighting) -> Text {
+  "Guess {guess.number} is broken: {caption(guess.hunch.given)} was seen with {caption(exception)}."
+}
+
 // What a dreamer is told depends on nothing hidden. Two houses that look alike to them get the same
 // words, whatever their laws are, and whatever is in their other rooms.
 pub proof fn keeps_secrets(one: House, other: House, name: Str) {

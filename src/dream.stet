@@ -2,6 +2,7 @@
 import random { Rng }
 import ./floor_plan { FloorPlan, Room }
 import ./laws { Post, Thread, thread_size }
+import ./notebook { Hunch }
 import ./things { Sight, Sighting, Thing }
 
 pub type Dream {
@@ -234,6 +235,14 @@ pub fn Dream.sightings(self, room: Room) -> List<Sighting> {
 pub fn Dream.carving(self, room: Room) -> List<Sighting> {
   if room != @door_room or @is_door_open() { return [] }
   @inscription().map(wish => wish.in_room(room))
+}
+
+// Whether the laws allow no exception to a hunch.
+pub fn Dream.bears_out(self, hunch: Hunch) -> Bool {
+  hunch.thing.sightings().all(
+    other => hunch.allows(other.state)
+      or not @threads.all(thread => thread.allows_both(hunch.given, other))
+  )
 }
 
 // Someone glances into a room, and all that's outside the watched rooms is chosen afresh.

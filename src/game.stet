@@ -242,8 +242,10 @@ fn step_through(edit house: House, name: Str) -> List<Message> {
     fails and identical(house, old house)
   }
 
+  guesses = copy house.notebook.guesses
   ended = house.step_through(name)
   var messages: List<Message> = [to_everyone(house, prose.ending(ended, name))]
+  messages.append(guesses.map(guess => to_everyone(house, prose.verdict(ended, guess))))
   names = house.dreamers.keys()
   for at, dreamer in names {
     invariant house.depth == (old house).depth + 1

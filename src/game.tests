@@ -456,6 +456,22 @@ test "an arrival can break several guesses, which are told in order after its us
   expect numbers.size >= 2 and numbers.is_sorted()
 }
 
+test "standing guesses get their verdicts at the door, and the next notebook starts blank" {
+  var session = Session.nearly_out()
+  _ = session.enter("Ann", "e")
+  _ = leave(edit session.house, "Bob")
+  expect session.enter("Ann", "enter").contains("""
+        just when the library armchair was upright or floating.
+    Ann was right: gallery clock at nine means library clock at twelve.
+    Bob was right: library armchair upright means study piano playing or silent.
+    Ann was wrong: library armchair shrouded means gallery piano playing.
+
+    ~~~ Dream 2 ~~~
+    """)
+  expect session.enter("Ann", "notes") == "== The notebook ==\nhall: clock, portrait, teapot"
+  expect session.enter("Ann", "forget 1") == "There's no such guess."
+}
+
 type Player = ann | bob | cy
 type Move = n | e | s | w | look | blink | open | close | drop | take_doll | enter
 

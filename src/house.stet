@@ -382,6 +382,7 @@ pub fn House.step_through(edit self, name: Str) -> Dream {
 
   for _, edit dreamer in @dreamers { dreamer = Dreamer {} }
   @dolls.clear()
+  @notebook = Frozen.of(Notebook.new())
   @depth += 1
   next = weave.new_dream(@depth, edit @rng)
   @lent_dolls = shortfall(next, @dreamers.size)

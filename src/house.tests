@@ -1,6 +1,6 @@
 import ./command { Command }
 import ./game
-import ./things { Sight }
+import ./things { Sight, Sighting, Thing }
 import ./way_out
 
 type Player = ann | bob | cy | di | ed | flo | gus
@@ -285,4 +285,36 @@ test "the laws told at the end of a dream are just those that its dreamers saw a
   }
 
   expect leads_told == Set.of(leads.keys())
+}
+
+fn title(thing: Thing) -> Text { "{thing.room.name} {thing.kind.name}" }
+
+fn shows(snapshot: Snapshot, sighting: Sighting) -> Bool {
+  look_up(snapshot, title(sighting.thing)) == sighting.thing.kind.states[sighting.state]
+}
+
+test "a hunch is right just when long watching finds no exception to it" {
+  set_time_limit(120s)
+  var house = house_at(7, each(1, 5))
+  snapshots = house.take_snapshots()
+  things = house.dream.threads.flat_map(thread => copy thread.things[..])
+  for given in things.flat_map(thing => thing.sightings()) {
+    moments = snapshots.filter(snapshot => shows(snapshot, given))
+    for thing in things.filter(thing => thing.room != given.thing.room) {
+      seen = thing.sightings().filter(other => moments.any(moment => shows(moment, other)))
+      (low, high) = (seen[0].state, seen[seen.size - 1].state)
+      hunch = Hunch { given, thing, low, high }
+      expect house.dream.bears_out(hunch) == (seen.size <= 2)
+      expect house.dream.bears_out(Hunch { ..hunch, high: low }) == (seen.size == 1)
+
+      // These are by laws that have nothing to do with the door.
+      if seen.size <= 2 and given.thing.room == :hall and given.state == 0 {
+        _ = house.guess("Ann", hunch)
+      }
+    }
+  }
+
+  guess_count = house.notebook.guesses.size
+  leader = way_out.force_door(edit house, copy house.dream)
+  expect guess_count > 0 and house.reply_to(leader, :enter).count("Ann was right") == guess_count
 }

@@ -2,7 +2,7 @@
 // So a thread is small enough to list all that its laws allow, and no thread affects another.
 import random { Rng }
 import ./floor_plan { Room }
-import ./things { Sight, State, Thing, advance, state_count }
+import ./things { Sight, Sighting, State, Thing, advance, state_count }
 
 pub const thread_size = 3
 
@@ -208,6 +208,20 @@ pub fn Thread.possibilities(self, watched: [Room]) -> List<Scene> {
   claim result.all_distinct(scene => scene)
 
   every_scene().filter(scene => @allows(scene, watched))
+}
+
+// Whether this scene leaves the sight possible. Any scene does, if the thing is another thread's.
+pub fn Thread.agrees(self, scene: Scene, sighting: Sighting) -> Bool {
+  for slot, thing in @things {
+    if thing == sighting.thing and scene[slot] != sighting.state { return false }
+  }
+
+  true
+}
+
+// Whether the thread's laws let both sights be so at once.
+pub fn Thread.allows_both(self, one: Sighting, other: Sighting) -> Bool {
+  @possibilities([]).any(scene => @agrees(scene, one) and @agrees(scene, other))
 }
 
 fn every_scene() -> List<Scene> {

@@ -289,6 +289,11 @@ pub fn broken(guess: Guess, exception: Sighting) -> Text {
   "Guess {guess.number} is broken: {caption(guess.hunch.given)} was seen with {caption(exception)}."
 }
 
+pub fn verdict(ended: Dream, guess: Guess) -> Text {
+  outcome = if ended.bears_out(guess.hunch) { "right" } else { "wrong" }
+  "{guess.author} was {outcome}: {describe_hunch(guess.hunch)}."
+}
+
 // What a dreamer is told depends on nothing hidden. Two houses that look alike to them get the same
 // words, whatever their laws are, and whatever is in their other rooms.
 pub proof fn keeps_secrets(one: House, other: House, name: Str) {

@@ -107,6 +107,7 @@ test "no reply or refusal gives away what's unwatched, or which things are tied"
     :take_doll,
     :drop_doll,
     :go_to(:hall),
+    :notes,
     :help,
     :unknown,
   ]
@@ -122,6 +123,32 @@ test "no reply or refusal gives away what's unwatched, or which things are tied"
       }
     }
   }
+}
+
+test "what's said of a guess gives away nothing about the laws or what's unwatched" (seed: u64) {
+  var house = house_at(seed, 1), seen = List<Sighting>()
+  for room in house.plan().rooms()[..3] {
+    way_out.walk_to(edit house, "Ann", room)
+    house.open_eyes("Ann")
+    if house.dolls.is_empty() { house.drop_doll("Ann") }
+    seen.append(house.dream.sightings(room))
+  }
+
+  // This house has the same notebook, and another dream altogether.
+  var other = House { ..house_at(seed +% 1, 1), notebook: house.notebook }
+  for given in seen {
+    for outcome in seen {
+      hunch = Hunch { given, thing: outcome.thing, low: outcome.state, high: outcome.state }
+      expect house.reply_to("Ann", :guess(hunch)) == other.reply_to("Ann", :guess(hunch))
+    }
+
+    for sighting in given.thing.sightings() {
+      expect house.reply_to("Ann", :notes_on(sighting))
+        == other.reply_to("Ann", :notes_on(sighting))
+    }
+  }
+
+  expect house.reply_to("Ann", :notes) == other.reply_to("Ann", :notes)
 }
 
 test "looking and sharing name just what's in the room, and the carving just its locks" (

@@ -444,6 +444,22 @@ test "a doll can be taken and dropped again just as others arrive and leave" wit
   })
 }
 
+test "of the dreamers who make one guess at once, or forget it, just one does" with scenarios {
+  with_server(() => {
+    names = ["ann", "bob", "cy"]
+    join(names)
+    _ = send("ann", "e\n")
+    guess = "guess gallery clock at nine means hall window underwater\n"
+    made = simulate(only: [], () => tasks.map(names, name => send(name, guess)))
+    expect made.all(reply => reply.count("Guess ") == 1)
+    expect made.count(reply => reply.ends_with("That's guess 1 already.\n")) == 2
+
+    struck = simulate(only: [], () => tasks.map(names, name => send(name, "forget 1\n")))
+    expect struck.all(reply => reply.count("strikes out guess 1.") == 1)
+    expect struck.count(reply => reply.ends_with("There's no such guess.\n")) == 2
+  })
+}
+
 test "a dropped connection lets go of its room" with scenarios {
   with_server(() => {
     join(["ann", "bob"])

@@ -54,5 +54,8 @@ fn main() {
   flood(edit clients, "share\n", 20, " sees in the hall: ")
   flood(edit clients, "blink\nwho\nsay {"z".repeat(507)}!\n", 3, "z!\n")
 
+  // Nor while they all fill the notebook, and read it.
+  flood(edit clients, "e\nb\nw\nw\nb\nn\nb\ns\nnotes\nsay noted!\n", 2, "noted!\n")
+
   if exec.stop(server, :term, 10s) is not :exited(0) { panic("the server didn't stop cleanly") }
 }

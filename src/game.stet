@@ -69,7 +69,7 @@ pub fn play(edit house: House, name: Str, command: Command) -> List<Message> {
   spec player = (old house).dreamer(name)
   claim house.depth == depth or command is :enter
 
-  // Only a move changes anything, and it does to the player what they asked.
+  // Only a move changes anything but the guesses, and it does to the player what they asked.
   claim match command {
     :blink | :open_eyes => house.dreamers.get(name) == Dreamer { ..player, has_eyes_open: true }
     :close_eyes => house.dreamers.get(name) == Dreamer { ..player, has_eyes_open: false }
@@ -84,6 +84,7 @@ pub fn play(edit house: House, name: Str, command: Command) -> List<Message> {
     }
     :drop_doll | :take_doll => identical(house.dreamers, (old house).dreamers)
     :enter => house.depth == depth + 1 or identical(house, old house)
+    :guess(_) | :forget(_) => house.differs_only_in_guesses(old house)
     else => identical(house, old house)
   }
 

@@ -355,11 +355,27 @@ pub fn House.take_doll(edit self, name: Str) {
   _ = @dolls.remove(@dolls.find(@dreamer(name).room) else fail Refusal.no_doll_here)
 }
 
+pub spec fn House.differs_only_in_guesses(self, before: House) -> Bool {
+  identical(@dream, before.dream)
+    and @rng == before.rng
+    and @depth == before.depth
+    and identical(@dreamers, before.dreamers)
+    and @dolls == before.dolls
+    and @lent_dolls == before.lent_dolls
+    and @notebook.has_same_record(before.notebook)
+}
+
 pub fn House.guess(edit self, name: Str, hunch: Hunch) -> Guess {
+  claim @differs_only_in_guesses(old self)
+
   @notebook.edit_value(pages => pages.add_guess(name, hunch))
 }
 
-pub fn House.forget(edit self, number: Int) { @notebook.edit_value(pages => pages.forget(number)) }
+pub fn House.forget(edit self, number: Int) {
+  claim @differs_only_in_guesses(old self)
+
+  @notebook.edit_value(pages => pages.forget(number))
+}
 
 // Takes everyone to the hall of a new dream, with their eyes closed. Returns the dream that they've
 // left, which is no longer a secret.

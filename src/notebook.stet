@@ -36,6 +36,33 @@ pub type Notebook {
   pub readonly guesses: List<Guess> = [],  // These are the ones that stand.
   pub readonly guesses_made: Int = 0,
 }
+  claim every _, count in @counts { count > 0 }
+  // No standing guess contradicts the notebook.
+  claim every guess in @guesses { not contradicts(@counts, guess.hunch) }
+  // The guesses are in order of their numbers, and the next number has never been used.
+  claim every guess in @guesses { 1 <= guess.number <= @guesses_made } and @guesses_made >= 0
+  claim every at, guess in @guesses {
+    every earlier in 0..at { @guesses[earlier].number < guess.number }
+  }
+  claim @guesses.size <= 20
+
+spec fn contradicts(counts: Map<Pair, Int>, hunch: Hunch) -> Bool {
+  any state: State {
+    state != hunch.low
+      and state != hunch.high
+      and counts.has(pair_of(hunch.given, Sighting { thing: hunch.thing, state }))
+  }
+}
+
+// Whether a pair has been noted that the hunch rules out.
+pub spec fn Notebook.contradicts(self, hunch: Hunch) -> Bool { contradicts(@counts, hunch) }
+
+// Whether two notebooks differ in nothing but their guesses.
+pub spec fn Notebook.has_same_record(self, other: Notebook) -> Bool {
+  identical(@seen, other.seen)
+    and identical(@counts, other.counts)
+    and identical(@carving, other.carving)
+}
 
 // Why the notebook refuses a request.
 pub type Objection =
@@ -62,9 +89,20 @@ pub fn Notebook.times_borne_out(self, hunch: Hunch) -> Int {
 
 // Finds a sight that the hunch rules out, and that was seen anyway.
 pub fn Notebook.exception_to(self, hunch: Hunch) -> Sighting? {
+  claim (result is not none) == @contradicts(hunch)
+  claim if result is some(other) {
+    other.thing == hunch.thing
+      and not hunch.allows(other.state)
+      and @times_together(hunch.given, other) > 0
+  }
+
+  find_exception(@counts, hunch)
+}
+
+fn find_exception(counts: Map<Pair, Int>, hunch: Hunch) -> Sighting? {
   for state in 0..state_count {
     other = Sighting { thing: hunch.thing, state }
-    if not hunch.allows(state) and @times_together(hunch.given, other) > 0 { return other }
+    if not hunch.allows(state) and counts.has(pair_of(hunch.given, other)) { return other }
   }
 
   none
@@ -73,14 +111,28 @@ pub fn Notebook.exception_to(self, hunch: Hunch) -> Sighting? {
 // Notes a room that has just come into sight, and any carving that can be read there. `held` is
 // what's being watched in the other rooms. Any guess that this contradicts is struck out.
 pub fn Notebook.note(edit self, fresh: [Sighting], held: [Sighting], carving: [Sighting]) {
+  claim never panics
+  claim every guess: Guess {
+    @guesses.has(guess) == ((old @guesses).has(guess) and not @contradicts(guess.hunch))
+  }
+
   @seen.extend(fresh)
   @carving.extend(carving)
   pairs = Set.of(fresh.flat_map(one => held.map(other => pair_of(one, other))))
   for pair in pairs { @counts.increment(pair) }
-  @guesses = @guesses.filter(guess => @exception_to(guess.hunch) is none)
+  @guesses.retain(guess => find_exception(@counts, guess.hunch) is none)
 }
 
 pub fn Notebook.add_guess(edit self, author: Str, hunch: Hunch) -> Guess {
+  claim @has_same_record(old self)
+  claim if succeeds {
+    result.number == old @guesses_made + 1
+      and result.hunch == hunch
+      and @guesses == old @guesses + [result]
+  } else {
+    identical(self, old self)
+  }
+
   if not (@has_seen(hunch.given) and hunch.outcomes().all(outcome => @has_seen(outcome))) {
     fail Objection.no_such_sight
   }
@@ -99,6 +151,11 @@ pub fn Notebook.add_guess(edit self, author: Str, hunch: Hunch) -> Guess {
 }
 
 pub fn Notebook.forget(edit self, number: Int) {
+  claim @has_same_record(old self)
+  claim every guess: Guess {
+    @guesses.has(guess) == ((old @guesses).has(guess) and guess.number != number)
+  }
+
   if not @guesses.any(guess => guess.number == number) { fail Objection.no_such_guess }
   @guesses.retain(guess => guess.number != number)
 }

@@ -3,7 +3,7 @@ import random { Rng }
 import ./floor_plan { FloorPlan, Room }
 import ./laws { Post, Thread, thread_size }
 import ./notebook { Hunch }
-import ./things { Sight, Sighting, Thing }
+import ./things { Sight, Sighting, Thing, seen_in }
 
 pub type Dream {
   pub readonly plan: FloorPlan,
@@ -185,6 +185,10 @@ fn Dream.inscription(self) -> List<Sight> {
 }
 
 fn Dream.sights(self, room: Room) -> List<Sight> {
+  claim every sight: Sight {
+    result.has(sight) == any thread in @threads { thread.shows(room, sight) }
+  }
+
   @threads.flat_map(thread => thread.sights(room))
 }
 
@@ -227,14 +231,45 @@ pub fn Dream.view(self, room: Room) -> View {
   View { sights: @sights(room), door }
 }
 
-pub fn Dream.sightings(self, room: Room) -> List<Sighting> {
-  @sights(room).map(sight => sight.in_room(room))
+// Whether the thing is in the dream, and in that state now.
+pub spec fn Dream.shows(self, sighting: Sighting) -> Bool {
+  any thread in @threads { thread.shows(sighting.thing.room, sighting.sight()) }
+}
+
+// Whether the door is shut now, and its carving asks for this.
+pub spec fn Dream.shows_wish(self, sighting: Sighting) -> Bool {
+  sighting.thing.room == @door_room
+    and not @is_door_open()
+    and any thread in @threads { thread.wishes_for(sighting.sight()) }
+}
+
+// Lists what's in these rooms, looking at each once however often it's named.
+pub fn Dream.sightings(self, rooms: [Room]) -> List<Sighting> {
+  claim every sighting: Sighting {
+    result.has(sighting) == (rooms.has(sighting.thing.room) and @shows(sighting))
+  }
+
+  var all = List<Sighting>()
+  distinct = Room.all.filter(room => rooms.has(room))
+  for at, room in distinct {
+    invariant every sighting: Sighting {
+      all.has(sighting) == (distinct[..at].has(sighting.thing.room) and @shows(sighting))
+    }
+
+    all.append(seen_in(room, @sights(room)))
+  }
+
+  all
 }
 
 // What can be read above the door in this room. An open door shows no carving.
 pub fn Dream.carving(self, room: Room) -> List<Sighting> {
+  claim every wish: Sighting {
+    result.has(wish) == (wish.thing.room == room and @shows_wish(wish))
+  }
+
   if room != @door_room or @is_door_open() { return [] }
-  @inscription().map(wish => wish.in_room(room))
+  seen_in(room, @inscription())
 }
 
 // Whether the laws allow no exception to a hunch.

@@ -211,7 +211,24 @@ fn glimpse(house: House, name: Str) -> Text {
   prose.glimpse(house.seen_by(name) else fail Refusal.eyes_closed)
 }
 
+// Whether this dreamer has let go of their room and is now like this, and nothing else has
+// happened.
+spec fn has_moved(after: House, before: House, name: Str, now: Dreamer) -> Bool {
+  after.dreamers.get(name) == now
+    and after.depth == before.depth
+    and after.dolls == before.dolls
+    and after.lent_dolls == before.lent_dolls
+    and after.leaves_others_alone(before, name)
+    and after.holds_still_for_others(before, name)
+    and if now.has_eyes_open and not before.is_held_by_others(now.room, name) {
+      after.is_fresh(now.room, before)
+    }
+}
+
 fn blink(edit house: House, name: Str) -> Text {
+  spec blinker = (old house).dreamer(name)
+  claim succeeds and has_moved(house, old house, name, Dreamer { ..blinker, has_eyes_open: true })
+
   house.close_eyes(name)
   is_held = house.watched_rooms().has(house.dreamer(name).room)
   house.open_eyes(name)
@@ -220,6 +237,13 @@ fn blink(edit house: House, name: Str) -> Text {
 }
 
 fn go(edit house: House, name: Str, direction: Direction) -> List<Message> {
+  spec walker = (old house).dreamer(name)
+  claim if (old house).plan().beyond(walker.room, direction) is some(room) {
+    succeeds and has_moved(house, old house, name, Dreamer { ..walker, room })
+  } else {
+    fails and identical(house, old house)
+  }
+
   from = house.dreamer(name).room
   house.walk(name, direction)
   to = house.dreamer(name).room

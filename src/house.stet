@@ -3,7 +3,8 @@
 import random { Rng }
 import ./dream { Dream, View, stays_forced }
 import ./floor_plan { Direction, FloorPlan, Room }
-import ./notebook { Guess, Hunch, Notebook }
+import ./notebook { Guess, Hunch, Notebook, counted }
+import ./things { Sighting }
 import ./weave
 
 // A dreamer whose eyes are open watches everything in their room.
@@ -91,6 +92,11 @@ pub type House {
       @dream.is_door_open()
     }
   }
+  // The notebook gains all that comes into sight and nothing else, until it starts again blank.
+  claim if @dreamers.is_empty() { @notebook.is_blank() }
+  claim every method {
+    if @is_still_dreaming(old self) { @has_noted_since(old self) } else { @notebook.is_blank() }
+  }
 
 pub type Refusal =
   | no_archway
@@ -148,6 +154,38 @@ pub spec fn House.watched_apart_from(self, room: Room) -> [Room] {
 // Whether the dream has been drawn again, held still by all of its watchers but those in this room.
 pub spec fn House.is_fresh(self, room: Room, before: House) -> Bool {
   @dream.is_drawn_since(before.dream, @watched_apart_from(room))
+}
+
+spec fn House.has_found(self, room: Room, before: House) -> Bool {
+  not before.has_watcher(room) and @has_watcher(room)
+}
+
+spec fn House.is_in_sight(self, sighting: Sighting) -> Bool {
+  @has_watcher(sighting.thing.room) and @dream.shows(sighting)
+}
+
+// Whether the notebook has gained just the sights, the carving and the pairs that have come into
+// sight.
+spec fn House.has_noted_since(self, before: House) -> Bool {
+  opaque
+
+  (every sighting: Sighting {
+    is_found = @has_found(sighting.thing.room, before)
+    @notebook.has_seen(sighting)
+        == (before.notebook.has_seen(sighting) or (is_found and @dream.shows(sighting)))
+      and @notebook.door_wants(sighting)
+        == (before.notebook.door_wants(sighting) or (is_found and @dream.shows_wish(sighting)))
+  })
+    and every one: Sighting {
+      every other: Sighting {
+        is_new = @is_in_sight(one)
+          and @is_in_sight(other)
+          and one.thing.room != other.thing.room
+          and (@has_found(one.thing.room, before) or @has_found(other.thing.room, before))
+        @notebook.times_together(one, other)
+          == counted(before.notebook.times_together(one, other), is_new)
+      }
+    }
 }
 
 pub fn House.watched_rooms(self) -> List<Room> {
@@ -262,7 +300,9 @@ pub fn House.open_eyes(edit self, name: Str) {
   watched = @watched_rooms()
   if not watched.has(room) {
     @dream.glance(room, watched, edit @rng)
-    note_glance(edit @notebook, @dream, room, watched)
+    (fresh, held, carving) =
+      (@dream.sightings([room]), @dream.sightings(watched), @dream.carving(room))
+    @notebook.edit_value(pages => pages.note(fresh, held, carving))
   }
 
   @dreamers[name] = Dreamer { room, has_eyes_open: true }
@@ -279,12 +319,6 @@ pub fn House.open_eyes(edit self, name: Str) {
     stays_forced(@dream, watched, elsewhere)
     stays_forced(old @dream, elsewhere, watched)
   }
-}
-
-fn note_glance(edit notebook: Frozen<Notebook>, dream: Dream, room: Room, watched: [Room]) {
-  // `watched` has a room once for each of its watchers.
-  held = Room.all.filter(other => watched.has(other)).flat_map(other => dream.sightings(other))
-  notebook.edit_value(pages => pages.note(dream.sightings(room), held, dream.carving(room)))
 }
 
 // A dreamer lets go of one room before they see the next, so nobody can hold two.
@@ -305,7 +339,13 @@ pub fn House.walk(edit self, name: Str, direction: Direction) {
   dreamer = @dreamer(name)
   room = @dream.plan.beyond(dreamer.room, direction) else fail Refusal.no_archway
   @dreamers[name] = Dreamer { room, has_eyes_open: false }
+  spec midway = self
   if dreamer.has_eyes_open { @open_eyes(name) }
+
+  // Letting go made no difference to any room that's watched now.
+  prove every held: Room {
+    if @has_watcher(held) { midway.has_watcher(held) == (old self).has_watcher(held) }
+  }
 }
 
 pub fn House.watchers_needed(self) -> Int { @dream.watchers_needed() }

@@ -131,7 +131,7 @@ test "what's said of a guess gives away nothing about the laws or what's unwatch
     way_out.walk_to(edit house, "Ann", room)
     house.open_eyes("Ann")
     if house.dolls.is_empty() { house.drop_doll("Ann") }
-    seen.append(house.dream.sightings(room))
+    seen.append(house.dream.sightings([room]))
   }
 
   // This house has the same notebook, and another dream altogether.

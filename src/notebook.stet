@@ -57,6 +57,14 @@ spec fn contradicts(counts: Map<Pair, Int>, hunch: Hunch) -> Bool {
 // Whether a pair has been noted that the hunch rules out.
 pub spec fn Notebook.contradicts(self, hunch: Hunch) -> Bool { contradicts(@counts, hunch) }
 
+pub spec fn Notebook.is_blank(self) -> Bool {
+  @seen.is_empty()
+    and @counts.is_empty()
+    and @carving.is_empty()
+    and @guesses.is_empty()
+    and @guesses_made == 0
+}
+
 // Whether two notebooks differ in nothing but their guesses.
 pub spec fn Notebook.has_same_record(self, other: Notebook) -> Bool {
   identical(@seen, other.seen)
@@ -108,19 +116,61 @@ fn find_exception(counts: Map<Pair, Int>, hunch: Hunch) -> Sighting? {
   none
 }
 
+// A count goes up by one for a new sight, and only stops at the largest Int.
+pub spec fn counted(count: Int, is_new: Bool) -> Int {
+  if is_new { min(count + 1, Int.max_value()) } else { count }
+}
+
 // Notes a room that has just come into sight, and any carving that can be read there. `held` is
 // what's being watched in the other rooms. Any guess that this contradicts is struck out.
 pub fn Notebook.note(edit self, fresh: [Sighting], held: [Sighting], carving: [Sighting]) {
+  proved require every one in fresh {
+    every other in held { one.thing.room != other.thing.room }
+  }
+
   claim never panics
+  claim every sighting: Sighting {
+    @has_seen(sighting) == ((old self).has_seen(sighting) or fresh.has(sighting))
+      and @door_wants(sighting) == ((old self).door_wants(sighting) or carving.has(sighting))
+  }
+
+  claim every one: Sighting {
+    every other: Sighting {
+      is_new = (fresh.has(one) and held.has(other)) or (fresh.has(other) and held.has(one))
+      @times_together(one, other) == counted((old self).times_together(one, other), is_new)
+    }
+  }
+
   claim every guess: Guess {
     @guesses.has(guess) == ((old @guesses).has(guess) and not @contradicts(guess.hunch))
   }
 
   @seen.extend(fresh)
   @carving.extend(carving)
-  pairs = Set.of(fresh.flat_map(one => held.map(other => pair_of(one, other))))
-  for pair in pairs { @counts.increment(pair) }
+  count_once(edit @counts, pairs_between(fresh, held))
   @guesses.retain(guess => find_exception(@counts, guess.hunch) is none)
+}
+
+fn pairs_between(fresh: [Sighting], held: [Sighting]) -> Set<Pair> {
+  claim every pair: Pair {
+    result.has(pair) == any one in fresh {
+      any other in held { pair == pair_of(one, other) }
+    }
+  }
+
+  Set.of(fresh.flat_map(one => held.map(other => pair_of(one, other))))
+}
+
+fn count_once(edit counts: Map<Pair, Int>, pairs: Set<Pair>) {
+  claim every pair: Pair {
+    if pairs.has(pair) {
+      counts.get(pair) is some(count) and count == counted((old counts).get(pair) else 0, true)
+    } else {
+      counts.get(pair) == (old counts).get(pair)
+    }
+  }
+
+  for pair in pairs { counts.increment(pair) }
 }
 
 pub fn Notebook.add_guess(edit self, author: Str, hunch: Hunch) -> Guess {

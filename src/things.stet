@@ -33,8 +33,14 @@ pub data Sight { kind: Kind, state: State }
 // A sight along with its room, as in "gallery clock at six".
 pub data Sighting { thing: Thing, state: State }
 
-pub fn Sight.in_room(self, room: Room) -> Sighting {
-  Sighting { thing: Thing { room, kind: @kind }, state: @state }
+pub spec fn Sighting.sight(self) -> Sight { Sight { kind: @thing.kind, state: @state } }
+
+pub fn seen_in(room: Room, sights: [Sight]) -> List<Sighting> {
+  claim every sighting: Sighting {
+    result.has(sighting) == (sighting.thing.room == room and sights.has(sighting.sight()))
+  }
+
+  sights.map(sight => Sighting { thing: Thing { room, kind: sight.kind }, state: sight.state })
 }
 
 // The thing in each of its states.

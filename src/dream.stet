@@ -3,7 +3,7 @@ import random { Rng }
 import ./floor_plan { FloorPlan, Room }
 import ./laws { Post, Thread, thread_size }
 import ./notebook { Hunch }
-import ./things { Sight, Sighting, Thing, seen_in }
+import ./things { Sight, Sighting, State, Thing, seen_in }
 
 pub type Dream {
   pub readonly plan: FloorPlan,
@@ -272,8 +272,43 @@ pub fn Dream.carving(self, room: Room) -> List<Sighting> {
   seen_in(room, @inscription())
 }
 
+// Whether the laws let both sights be so at once. No thread affects another.
+pub spec fn Dream.could_show(self, one: Sighting, other: Sighting) -> Bool {
+  opaque
+
+  every thread in @threads { thread.could_show(one, other) }
+}
+
+// What a dream shows is lawful, and no glance changes what is.
+pub proof fn shows_what_it_could(dream: Dream, before: Dream) {
+  require dream.is_same_dream(before)
+  claim every one: Sighting {
+    every other: Sighting {
+      if before.could_show(one, other) or (dream.shows(one) and dream.shows(other)) {
+        dream.could_show(one, other)
+      }
+    }
+  }
+
+  prove every sighting: Sighting {
+    if dream.shows(sighting) {
+      every thread in dream.threads { thread.fits(thread.scene, sighting) }
+    }
+  }
+}
+
 // Whether the laws allow no exception to a hunch.
+pub spec fn Dream.makes_right(self, hunch: Hunch) -> Bool {
+  every state: State {
+    if @could_show(hunch.given, Sighting { thing: hunch.thing, state }) {
+      state == hunch.low or state == hunch.high
+    }
+  }
+}
+
 pub fn Dream.bears_out(self, hunch: Hunch) -> Bool {
+  claim result == @makes_right(hunch)
+
   hunch.thing.sightings().all(
     other => hunch.allows(other.state)
       or not @threads.all(thread => thread.allows_both(hunch.given, other))

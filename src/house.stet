@@ -1,7 +1,7 @@
 // The dreamers, and what each of them may do. Only this module can reach the dream's hidden state,
 // and it shows a room only to those who are watching it.
 import random { Rng }
-import ./dream { Dream, View, stays_forced }
+import ./dream { Dream, View, shows_what_it_could, stays_forced }
 import ./floor_plan { Direction, FloorPlan, Room }
 import ./notebook { Guess, Hunch, Notebook, counted }
 import ./things { Sighting }
@@ -97,6 +97,42 @@ pub type House {
   claim every method {
     if @is_still_dreaming(old self) { @has_noted_since(old self) } else { @notebook.is_blank() }
   }
+  // The laws allow every pair in the notebook.
+  claim has_lawful_pairs(@notebook, @dream)
+  // A guess stands until it's forgotten or contradicted, and one that the laws make right is never
+  // broken.
+  claim every method except [forget] {
+    if @is_still_dreaming(old self) {
+      has_broken_only_wrong_guesses(@notebook, old @notebook, @dream)
+    }
+  }
+
+spec fn has_broken_only_wrong_guesses(after: Notebook, before: Notebook, dream: Dream) -> Bool {
+  opaque
+
+  every guess: Guess {
+    if before.guesses.has(guess) and not after.guesses.has(guess) {
+      after.contradicts(guess.hunch) and not dream.makes_right(guess.hunch)
+    }
+  }
+}
+
+spec fn has_lawful_pairs(notebook: Notebook, dream: Dream) -> Bool {
+  opaque
+
+  every one: Sighting {
+    every other: Sighting {
+      if notebook.times_together(one, other) > 0 { dream.could_show(one, other) }
+    }
+  }
+}
+
+proof fn contradicts_only_wrong_hunches(notebook: Notebook, dream: Dream) {
+  require has_lawful_pairs(notebook, dream)
+  claim every hunch: Hunch {
+    if notebook.contradicts(hunch) { not dream.makes_right(hunch) }
+  }
+}
 
 pub type Refusal =
   | no_archway
@@ -300,9 +336,12 @@ pub fn House.open_eyes(edit self, name: Str) {
   watched = @watched_rooms()
   if not watched.has(room) {
     @dream.glance(room, watched, edit @rng)
+    proof shows_what_it_could(@dream, old @dream)
     (fresh, held, carving) =
       (@dream.sightings([room]), @dream.sightings(watched), @dream.carving(room))
     @notebook.edit_value(pages => pages.note(fresh, held, carving))
+    proof contradicts_only_wrong_hunches(@notebook, @dream)
+    prove has_broken_only_wrong_guesses(@notebook, old @notebook, @dream)
   }
 
   @dreamers[name] = Dreamer { room, has_eyes_open: true }
@@ -319,6 +358,8 @@ pub fn House.open_eyes(edit self, name: Str) {
     stays_forced(@dream, watched, elsewhere)
     stays_forced(old @dream, elsewhere, watched)
   }
+
+  prove @has_noted_since(old self)
 }
 
 // A dreamer lets go of one room before they see the next, so nobody can hold two.
@@ -341,11 +382,16 @@ pub fn House.walk(edit self, name: Str, direction: Direction) {
   @dreamers[name] = Dreamer { room, has_eyes_open: false }
   spec midway = self
   if dreamer.has_eyes_open { @open_eyes(name) }
+  proof letting_go_notes_nothing(self, midway, old self)
+}
 
-  // Letting go made no difference to any room that's watched now.
-  prove every held: Room {
-    if @has_watcher(held) { midway.has_watcher(held) == (old self).has_watcher(held) }
+proof fn letting_go_notes_nothing(after: House, midway: House, before: House) {
+  require after.has_noted_since(midway), identical(midway.notebook, before.notebook)
+  require every room: Room {
+    if after.has_watcher(room) { midway.has_watcher(room) == before.has_watcher(room) }
   }
+
+  claim after.has_noted_since(before)
 }
 
 pub fn House.watchers_needed(self) -> Int { @dream.watchers_needed() }

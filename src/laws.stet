@@ -211,7 +211,15 @@ pub fn Thread.possibilities(self, watched: [Room]) -> List<Scene> {
 }
 
 // Whether this scene leaves the sight possible. Any scene does, if the thing is another thread's.
-pub fn Thread.agrees(self, scene: Scene, sighting: Sighting) -> Bool {
+pub spec fn Thread.fits(self, scene: Scene, sighting: Sighting) -> Bool {
+  every slot in 0..thread_size {
+    if @things[slot] == sighting.thing { scene[slot] == sighting.state }
+  }
+}
+
+fn Thread.agrees(self, scene: Scene, sighting: Sighting) -> Bool {
+  claim result == @fits(scene, sighting)
+
   for slot, thing in @things {
     if thing == sighting.thing and scene[slot] != sighting.state { return false }
   }
@@ -220,7 +228,15 @@ pub fn Thread.agrees(self, scene: Scene, sighting: Sighting) -> Bool {
 }
 
 // Whether the thread's laws let both sights be so at once.
+pub spec fn Thread.could_show(self, one: Sighting, other: Sighting) -> Bool {
+  any scene: Scene {
+    is_lawful(scene, @laws) and @fits(scene, one) and @fits(scene, other)
+  }
+}
+
 pub fn Thread.allows_both(self, one: Sighting, other: Sighting) -> Bool {
+  claim result == @could_show(one, other)
+
   @possibilities([]).any(scene => @agrees(scene, one) and @agrees(scene, other))
 }
 

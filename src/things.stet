@@ -45,6 +45,8 @@ pub fn seen_in(room: Room, sights: [Sight]) -> List<Sighting> {
 
 // The thing in each of its states.
 pub fn Thing.sightings(self) -> List<Sighting> {
+  claim every sighting: Sighting { result.has(sighting) == (sighting.thing == self) }
+
   List.filled_by(state_count, state => Sighting { thing: self, state })
 }
 

@@ -91,8 +91,10 @@ pub fn Notebook.times_together(self, one: Sighting, other: Sighting) -> Int {
 
 pub fn Notebook.door_wants(self, sighting: Sighting) -> Bool { @carving.has(sighting) }
 
-pub fn Notebook.times_borne_out(self, hunch: Hunch) -> Int {
-  hunch.outcomes().sum(outcome => @times_together(hunch.given, outcome))
+pub fn Notebook.times_borne_out(self, hunch: Hunch) -> i128 {
+  low = @times_together(hunch.given, Sighting { thing: hunch.thing, state: hunch.low })
+  high = @times_together(hunch.given, Sighting { thing: hunch.thing, state: hunch.high })
+  if hunch.low == hunch.high { low } else { i128(low) + high }
 }
 
 // Finds a sight that the hunch rules out, and that was seen anyway.

@@ -249,26 +249,51 @@ const all_sightings: List<Sighting> = Room.all
   .sorted_by(sighting => caption(sighting))
 
 pub fn notes(notebook: Notebook) -> Text {
+  describe_notebook(
+    all_sightings.filter(sighting => notebook.has_seen(sighting)),
+    all_sightings.filter(sighting => notebook.door_wants(sighting)),
+    notebook.guesses,
+    notebook.guesses.map(guess => notebook.times_borne_out(guess.hunch)),
+  )
+}
+
+fn describe_notebook(
+  seen: [Sighting],
+  wishes: [Sighting],
+  guesses: [Guess],
+  times: [i128],
+) -> Text {
   var lines: List<Text> = ["== The notebook =="]
-  seen = all_sightings.filter(sighting => notebook.has_seen(sighting))
   for in_room in seen.chunks_by(sighting => sighting.thing.room) {
     var kinds = in_room.map(sighting => sighting.thing.kind.name)
     kinds.dedup()
     lines.push("{in_room[0].thing.room.name}: {kinds.join(", ")}")
   }
 
-  wishes = all_sightings.filter(wish => notebook.door_wants(wish)).map(wish => caption(wish))
-  if not wishes.is_empty() { lines.push("The door wants: {wishes.join(", ")}.") }
-  for guess in notebook.guesses { lines.push(standing(notebook, guess)) }
+  if not wishes.is_empty() {
+    lines.push("The door wants: {wishes.map(wish => caption(wish)).join(", ")}.")
+  }
+
+  for at, guess in guesses { lines.push(describe_guess(guess, times[at])) }
   lines.join("\n")
 }
 
-pub fn notes_on(notebook: Notebook, sighting: Sighting) -> Text {
-  var lines: List<Text> = ["Seen with {caption(sighting)}:"]
-  seen = all_sightings.filter(other => notebook.times_together(sighting, other) > 0)
-  for of_thing in seen.chunks_by(other => other.thing) {
-    counts = of_thing.map(other => "{state_name(other)} {notebook.times_together(sighting, other)}")
-    lines.push("  {title(of_thing[0].thing)}: {counts.join(", ")}")
+// A sight, and how often it has been seen with the one that was asked about.
+data Partner { sighting: Sighting, times: Int }
+
+pub fn notes_on(notebook: Notebook, asked: Sighting) -> Text {
+  describe_partners(asked, all_sightings.map(sighting => Partner {
+    sighting,
+    times: notebook.times_together(asked, sighting),
+  }))
+}
+
+fn describe_partners(asked: Sighting, partners: [Partner]) -> Text {
+  var lines: List<Text> = ["Seen with {caption(asked)}:"]
+  seen = partners.filter(partner => partner.times > 0)
+  for of_thing in seen.chunks_by(partner => partner.sighting.thing) {
+    counts = of_thing.map(partner => "{state_name(partner.sighting)} {partner.times}")
+    lines.push("  {title(of_thing[0].sighting.thing)}: {counts.join(", ")}")
   }
 
   if seen.is_empty() { lines.push("  nothing yet") }
@@ -281,7 +306,10 @@ fn describe_hunch(hunch: Hunch) -> Text {
 }
 
 pub fn standing(notebook: Notebook, guess: Guess) -> Text {
-  times = notebook.times_borne_out(guess.hunch)
+  describe_guess(guess, notebook.times_borne_out(guess.hunch))
+}
+
+fn describe_guess(guess: Guess, times: i128) -> Text {
   "Guess {guess.number} ({guess.author}): {describe_hunch(guess.hunch)} (seen {times})."
 }
 
@@ -305,4 +333,22 @@ pub proof fn keeps_secrets(one: House, other: House, name: Str) {
   claim opening(one, name) == opening(other, name)
   claim roll_call(one) == roll_call(other)
   claim map(one, name) == map(other, name)
+}
+
+// What's said of the notebook depends only on what was seen and guessed, and not on the order in
+// which a dream stores its things.
+pub proof fn notes_keep_secrets(one: Notebook, other: Notebook, asked: Sighting, guess: Guess) {
+  require one.guesses == other.guesses
+  require every sighting: Sighting {
+    one.has_seen(sighting) == other.has_seen(sighting)
+      and one.door_wants(sighting) == other.door_wants(sighting)
+      and every partner: Sighting {
+        one.times_together(sighting, partner) == other.times_together(sighting, partner)
+      }
+  }
+
+  claim notes(one) == notes(other)
+  claim notes_on(one, asked) == notes_on(other, asked)
+  claim standing(one, guess) == standing(other, guess)
+  claim one.exception_to(guess.hunch) == other.exception_to(guess.hunch)
 }

@@ -13,6 +13,7 @@ Each player then connects, as with `nc 127.0.0.1 7411`, gives a name, and types 
 it. It has no passwords, votes or limits by address, and no way to throw anyone out. A stranger who
 can connect could:
 - read all that's said, and speak under any name that's free
+- strike out your guesses, or fill the notebook with their own
 - keep the door shut by watching its room, take your dolls, or be counted as a pair of eyes and
   never help
 - hold a room for hours without being there, by sending many empty lines ahead
@@ -43,8 +44,29 @@ it, and `enter`. Everyone is carried into a new dream, and told the laws that op
 
 Deeper dreams are larger, and some of their locks take two friends, who each rule out half of the
 states. If there are too few of you, the house lends dolls to `drop` in their place, so you can
-play alone. They stay lent until the dream ends, whoever arrives. Use `say` and `share` to compare
-notes.
+play alone. They stay lent until the dream ends, whoever arrives. Use `say` to talk, and `share` to
+show everyone your room.
+
+## The notebook
+
+Each dream has one notebook, which you all share and which writes itself. A sight is a room, a thing
+and a state, such as `gallery clock at six`. Whenever an unwatched room comes into sight, its sights
+are noted, and each is counted once with each sight that a dreamer or a doll is watching elsewhere.
+These commands work anywhere, even with closed eyes:
+- `notes` lists the rooms and things seen, the carving once anyone has read it, and the guesses.
+- `notes SIGHT` lists what has been seen together with that sight, and how often.
+- `guess SIGHT means SIGHT` tells everyone your hunch that whenever the first is so, the second is
+  too. End it with `or STATE` to allow the second thing one more state. The sights must have been
+  seen, in different rooms, and the notebook mustn't say otherwise. Twenty guesses may stand.
+- `forget N` strikes out a guess, whoever made it.
+
+A guess is told with how often it has been borne out, and stands until something contradicts it:
+
+    Guess 3 (Bob): library armchair upright means gallery window sunlit (seen 2).
+    Guess 3 is broken: library armchair upright was seen with gallery window underwater.
+
+As you step through the door, you hear whether the laws made each standing guess right. The next
+dream's notebook starts blank, as it does once the house empties.
 
 ## What's proved
 
@@ -93,10 +115,25 @@ notes.
 - `drop` leaves a doll if your eyes are open and there's one to spare. After `take`, your room has
   no doll.
 
+**The notebook**
+- Each move in the house adds just the sights that it brought into view, and the carving if it found
+  the door shut. It counts once each pair that it brought into view together, whichever way round
+  that's read. Nothing else changes those, until the notebook starts blank through the door or in an
+  empty house.
+- No standing guess contradicts a noted pair. Within a dream, a guess stands until it's forgotten or
+  contradicted, and one that the laws make right is never contradicted.
+- At most twenty guesses stand, in order of their numbers.
+- A guess is judged right just when the laws allow no exception to it.
+- `notes` changes nothing, and `guess` and `forget` change only the guesses, so none of them affects
+  what a seed will show.
+
 **Secrets**
 - The text of a room, the map, the list of dreamers and a dream's opening depend only on the
   dreamer's own view, the floor plan, the dream's number, how many watchers it takes, how many dolls
   are lent, where the dreamers and dolls are, and whose eyes are open.
+- The text of `notes`, of `notes SIGHT` and of a standing guess, and the sight that's said to break
+  one, depend only on the notebook's sights, carving, counts and guesses, and not on the order in
+  which things are stored.
 
 **Connections**
 - Each read, send and flush that serves a player goes through the limit on silence. A goodbye has the
@@ -121,6 +158,9 @@ connection.
 - Reading commands, putting views and the carving into words, and who is sent each message.
 - That the laws told at the end of a dream allow just what its dreamers saw, in twenty dreams that
   have all four ways for clocks to differ.
+- Putting the notebook into words, a guess's number and count, which refusal it gets, and telling
+  everyone of broken guesses. Random games compare all of those with a plain notebook.
+- That each standing guess gets its verdict at the door, by the laws of the dream that has ended.
 - That the other replies, the refusals and the order in which things are listed give nothing away.
 - That a lone dreamer can still get out while newcomers idle in the hall.
 - That the limit on silence ends a connection after fifteen minutes, however its input ends and
@@ -131,6 +171,6 @@ connection.
 ## The code
 
 In src/, `laws` has the laws and the redrawing, `dream` the door and the glance, `weave` makes up
-dreams, and `house` has the dreamers. `command`, `game` and `prose` turn lines into moves and back,
-and `state` and `talk` serve the connections. `way_out` isn't part of the server. It plays its way
-out of any dream, for the proof that this can be done.
+dreams, `house` has the dreamers, and `notebook` what they've seen and guessed. `command`, `game` and
+`prose` turn lines into moves and back, and `state` and `talk` serve the connections. `way_out` isn't
+part of the server. It plays its way out of any dream, for the proof that this can be done.

@@ -15,13 +15,19 @@ None.
 9. The notebook has everything that we've seen together in this dream, and nothing else.
 10. Until the dream ends, nothing said about the notebook or a guess depends on anything that none of us has seen.
 11. No standing guess contradicts the notebook, and a guess that the laws make right is never broken.
+12. One `go` takes me to any room of the dream, by a shortest way through its archways.
+13. My walk moves nobody else, and no doll.
 
 ## Other rules
 - There's one house for everyone, with no passwords, votes or limits by address. One person may spoil it, in the ways that README.md lists.
 - A glance finds the door shut whenever the laws allow that.
 - Everyone goes through the door together, as soon as one dreamer steps through.
 - Dreamers arrive in the hall with their eyes open. Nothing there is tied to the door.
-- A dreamer who walks lets go of one room before seeing the next. They may walk with their eyes closed.
+- A dreamer who walks lets go of their room before seeing the one where they arrive, with their eyes open or closed as they set out. They see nothing of the rooms between, so those aren't drawn or noted, and break no guess.
+- Of several equally short ways, a walk leaves each room by the first of north, east, south and west that lies on one. It's one command, however long.
+- Each of the others along a walk reads one line, even with closed eyes. It names where the walker is going, or in the last room, the one just before.
+- Naming your own room gets "You're there already.", and one that only other dreams have gets "This dream has no such room." Neither changes anything, or is told to anyone else.
+- Only a room can follow `go to` or `go to the`, so `go to north` and `go to the door` aren't understood. Nor is `go the library`.
 - Every thing has four states. The white door is the only one that leads anywhere, and archways never change.
 - The first dream has six rooms and takes three watchers. Later ones have nine rooms, and take four, four, five and then always six.
 - When a dream begins, the house lends a doll for each missing dreamer. Whoever is there counts as a pair of eyes, whether or not they help. A first dream begins when its first dreamer arrives, so it always has two dolls.

@@ -105,3 +105,33 @@ pub fn FloorPlan.direction_to(self, from: Room, to: Room) -> Direction? {
 
   none
 }
+
+// Lists the rooms along the way with the fewest archways, including both ends. Of equally short
+// ways, it leaves each room by the first direction that lies on one.
+pub fn FloorPlan.route(self, from: Room, to: Room) -> List<Room> {
+  proved require @has(from) and @has(to)
+
+  // Work back from the end. Ring n has the rooms from which n archways can lead there.
+  var rings = List<List<Room>>(), outer: List<Room> = [to]
+  while not outer.has(from) {
+    wider = @rooms().filter(room => @first_step(room, outer) is not none)
+    rings.push(replace(edit outer, wider))
+  }
+
+  var way: List<Room> = [from], here = from
+  for ring in reverse rings {
+    here = @first_step(here, ring) else panic("each ring opens to the one inside it")
+    way.push(here)
+  }
+
+  way
+}
+
+// Returns the first of these rooms that lies beyond an archway, trying north, east, south and west.
+fn FloorPlan.first_step(self, from: Room, goals: [Room]) -> Room? {
+  for direction in Direction.all {
+    if @beyond(from, direction) is some(next) and goals.has(next) { return next }
+  }
+
+  none
+}

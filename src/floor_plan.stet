@@ -92,20 +92,6 @@ pub spec fn FloorPlan.leads_to(self, from: Room, to: Room) -> Bool {
   any direction: Direction { @beyond(from, direction) == to }
 }
 
-pub fn FloorPlan.direction_to(self, from: Room, to: Room) -> Direction? {
-  claim if result is some(direction) {
-    @beyond(from, direction) == to
-  } else {
-    not @leads_to(from, to)
-  }
-
-  for direction in Direction.all {
-    if @beyond(from, direction) == to { return direction }
-  }
-
-  none
-}
-
 // Lists the rooms along the way with the fewest archways, including both ends. Of equally short
 // ways, it leaves each room by the first direction that lies on one.
 pub fn FloorPlan.route(self, from: Room, to: Room) -> List<Room> {

@@ -8,7 +8,7 @@ test "every room can be reached from the hall, and every archway leads back" (
   while reached.get(visited) is some(room) {
     for direction in Direction.all {
       next = plan.beyond(room, direction) else continue
-      expect plan.direction_to(next, room) is not none
+      expect Direction.all.any(back => plan.beyond(next, back) == room)
       reached.push_unique(next)
     }
 

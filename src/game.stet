@@ -1,6 +1,6 @@
 // Carries out players' commands in the house, and decides who is told what.
 import ./command { Command }
-import ./floor_plan { Direction, Room }
+import ./floor_plan { Room }
 import ./house { Dreamer, House, Refusal }
 import ./notebook { Guess, Objection }
 import ./prose
@@ -77,7 +77,7 @@ pub fn play(edit house: House, name: Str, command: Command) -> List<Message> {
       ..player,
       room: (old house).plan().beyond(player.room, direction) else player.room,
     }
-    :go_to(room) => if (old house).plan().leads_to(player.room, room) {
+    :go_to(room) => if (old house).plan().has(room) and room != player.room {
       house.dreamers.get(name) == Dreamer { ..player, room }
     } else {
       identical(house, old house)
@@ -165,11 +165,11 @@ fn carry_out(edit house: House, name: Str, command: Command) -> List<Message> {
       house.open_eyes(name)
       [to_one(name, prose.surroundings(house, name))]
     }
-    :go(direction) => go(edit house, name, direction)
-    :go_to(room) => {
+    :go(direction) => {
       here = house.dreamer(name).room
-      go(edit house, name, house.plan().direction_to(here, room) else fail Refusal.no_archway)
+      go(edit house, name, house.plan().beyond(here, direction) else fail Refusal.no_archway)
     }
+    :go_to(room) => go(edit house, name, room)
     :enter => step_through(edit house, name)
     :drop_doll => {
       house.drop_doll(name)
@@ -236,22 +236,29 @@ fn blink(edit house: House, name: Str) -> Text {
   if is_held { "{seen}\n(Other eyes are holding this room still.)" } else { seen }
 }
 
-fn go(edit house: House, name: Str, direction: Direction) -> List<Message> {
+fn go(edit house: House, name: Str, room: Room) -> List<Message> {
   spec walker = (old house).dreamer(name)
-  claim if (old house).plan().beyond(walker.room, direction) is some(room) {
+  claim if (old house).plan().has(room) and room != walker.room {
     succeeds and has_moved(house, old house, name, Dreamer { ..walker, room })
   } else {
     fails and identical(house, old house)
   }
 
-  from = house.dreamer(name).room
-  house.walk(name, direction)
-  to = house.dreamer(name).room
-  [
-    to_others_in(house, from, name, "{name} leaves for the {to.name}."),
-    to_others_in(house, to, name, "{name} comes in from the {from.name}."),
-    to_one(name, prose.surroundings(house, name)),
-  ]
+  way = house.walk(name, room)
+  var messages = List<Message>()
+  for at, place in way {
+    news = if at == 0 {
+      "{name} leaves for the {room.name}."
+    } else if place == room {
+      "{name} comes in from the {way[at - 1].name}."
+    } else {
+      "{name} passes through on the way to the {room.name}."
+    }
+
+    messages.push(to_others_in(house, place, name, news))
+  }
+
+  messages + [to_one(name, prose.surroundings(house, name))]
 }
 
 spec fn has_arrived(after: House, before: House) -> Bool {

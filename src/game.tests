@@ -4,9 +4,9 @@ import ./command
 // A house with what each of its players has been told.
 type Session { house: House, unread: Map<Text, List<Text>> = Map() }
 
-// Starts the dream of seed 1 with these players, who have read their welcome.
-fn Session.new(names: [Str]) -> Session {
-  var house = House.new(1)
+// Starts a seed's first dream with these players, who have read their welcome.
+fn Session.new(names: [Str], seed: u64 = 1) -> Session {
+  var house = House.new(seed)
   for name in names { _ = join(edit house, name) }
   Session { house }
 }
@@ -49,13 +49,82 @@ test "the map shows the rooms, the archways and where you are" {
 
 test "dreamers walk through archways, and those in both rooms are told" {
   var session = Session.new(["Ann", "Bob", "Cy"])
-  expect session.enter("Ann", each("north", "go kitchen", "go hall"))
-    == "No archway leads there from here."
+  expect session.enter("Ann", "north") == "No archway leads there from here."
   expect session.enter("Ann", "w").ends_with("north to the greenhouse and east to the hall.")
   expect session.enter("Bob", "go study").contains("With you: Ann.")
   expect session.heard_by("Ann") == "Bob comes in from the hall."
   expect session.heard_by("Cy") == "Ann leaves for the study.\nBob leaves for the study."
   expect session.enter("Cy", "who").starts_with("Ann is watching the study")
+}
+
+// Returns all that's unread, as in "Bob: Ann leaves for the study.", in order of who was told.
+fn Session.news(edit self) -> List<Text> {
+  @unread.keys().sorted().map(name => "{name}: {@heard_by(name)}")
+}
+
+// Ann and Ed are in the hall, Bob is in the study, Cy in the greenhouse and Di in the library.
+fn Session.spread_out() -> Session {
+  var session = Session.new(["Ann", "Bob", "Cy", "Di", "Ed"])
+  _ = session.enter("Bob", "w")
+  _ = session.enter("Cy", "w,n")
+  _ = session.enter("Di", "w,n,e")
+  _ = session.news()
+  session
+}
+
+const library_view = """
+  == The library ==
+  All the books have your name on the spine.
+    The armchair is toppled.
+    The candle is lit.
+    The clock is at nine.
+    The white door is shut. Words are carved above it:
+      I open when the armchair is upright
+      and the clock is at nine,
+      but never while I have a choice.
+  """
+
+const library_archways = "You can go east to the kitchen and west to the greenhouse."
+
+test "a long walk shows only where it ends, and the others along the way each read one line" {
+  var session = Session.spread_out()
+  expect session.enter("Ann", each("go library", "LIBRARY"))
+    == "{library_view}\nWith you: Di.\n{library_archways}"
+  expect session.news() == [
+    "Bob: Ann passes through on the way to the library.",
+    "Cy: Ann passes through on the way to the library.",
+    "Di: Ann comes in from the greenhouse.",
+    "Ed: Ann leaves for the library.",
+  ]
+}
+
+test "naming your own room, or one that this dream lacks, changes nothing and tells nobody" {
+  var session = Session.spread_out(), untouched = Session.spread_out()
+  expect session.enter("Ann", each("go hall", "hall")) == "You're there already."
+  expect session.enter("Ann", each("go attic", "attic")) == "This dream has no such room."
+  expect session.news().is_empty()
+  for line in ["who", "look", "notes", "e"] {
+    expect session.enter("Ann", line) == untouched.enter("Ann", line)
+  }
+}
+
+test "a dreamer who sets out with closed eyes arrives with them closed" {
+  var session = Session.new(["Ann"])
+  expect session.enter("Ann", "close,library")
+    == "== The library ==\nYour eyes are closed.\n{library_archways}"
+  expect session.enter("Ann", "open")
+    .contains("The armchair is toppled.\n  The candle is guttering.\n  The clock is at twelve.")
+}
+
+test "of two equally short ways, a walk takes the first of north, east, south and west" {
+  var session = Session.new(["Ann", "Bob", "Cy"], seed: 5)
+  _ = session.enter("Cy", "s,e")
+  _ = session.enter("Ann", "close,s")
+  _ = session.news()
+  _ = session.enter("Ann", "go gallery")
+  expect session.news() == ["Bob: Ann passes through on the way to the gallery."]
+  _ = session.enter("Ann", "go ballroom")
+  expect session.news() == ["Cy: Ann passes through on the way to the ballroom."]
 }
 
 // Returns the different things that the player sees in many blinks.

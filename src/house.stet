@@ -2,7 +2,7 @@
 // and it shows a room only to those who are watching it.
 import random { Rng }
 import ./dream { Dream, View, shows_what_it_could, stays_forced }
-import ./floor_plan { Direction, FloorPlan, Room }
+import ./floor_plan { FloorPlan, Room }
 import ./notebook { Guess, Hunch, Notebook, counted }
 import ./things { Sighting }
 import ./weave
@@ -136,6 +136,8 @@ proof fn contradicts_only_wrong_hunches(notebook: Notebook, dream: Dream) {
 
 pub type Refusal =
   | no_archway
+  | no_such_room
+  | there_already
   | eyes_closed
   | no_door
   | door_shut
@@ -362,13 +364,14 @@ pub fn House.open_eyes(edit self, name: Str) {
   prove @has_noted_since(old self)
 }
 
-// A dreamer lets go of one room before they see the next, so nobody can hold two.
-pub fn House.walk(edit self, name: Str, direction: Direction) {
+// A dreamer lets go of their room before they see where they arrive, so nobody can hold two. They
+// see nothing of the rooms between. Returns the rooms along their way, including both ends.
+pub fn House.walk(edit self, name: Str, room: Room) -> List<Room> {
   require @dreamers.has(name)
   claim never panics
   spec walker = (old self).dreamer(name)
-  claim if (old @dream).plan.beyond(walker.room, direction) is some(next) {
-    succeeds and @dreamers.get(name) == Dreamer { ..walker, room: next }
+  claim if (old @dream).plan.has(room) and room != walker.room {
+    succeeds and @dreamers.get(name) == Dreamer { ..walker, room }
   } else {
     fails and identical(self, old self)
   }
@@ -378,11 +381,14 @@ pub fn House.walk(edit self, name: Str, direction: Direction) {
   claim @holds_still_for_others(old self, name)
 
   dreamer = @dreamer(name)
-  room = @dream.plan.beyond(dreamer.room, direction) else fail Refusal.no_archway
+  if room == dreamer.room { fail Refusal.there_already }
+  if not @dream.plan.rooms().has(room) { fail Refusal.no_such_room }
+  way = @dream.plan.route(dreamer.room, room)
   @dreamers[name] = Dreamer { room, has_eyes_open: false }
   spec midway = self
   if dreamer.has_eyes_open { @open_eyes(name) }
   proof letting_go_notes_nothing(self, midway, old self)
+  way
 }
 
 proof fn letting_go_notes_nothing(after: House, midway: House, before: House) {

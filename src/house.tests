@@ -4,7 +4,7 @@ import ./things { Sight, Sighting, Thing }
 import ./way_out
 
 type Player = ann | bob | cy | di | ed | flo | gus
-type Move = join | leave | walk(Direction) | open_eyes | close_eyes | drop_doll | take_doll
+type Move = join | leave | walk(Room) | open_eyes | close_eyes | drop_doll | take_doll
 type Moves = List<(Player, Move)> where it.size <= 60
 
 // Makes a move, if the dreamer is there to make it and it isn't refused.
@@ -13,7 +13,7 @@ fn House.attempt(edit self, name: Str, move: Move) {
   match move {
     :join => _ = @join(name)
     :leave => @leave(name)
-    :walk(direction) => @walk(name, direction) catch _ {}
+    :walk(room) => _ = @walk(name, room) catch _ {}
     :open_eyes => @open_eyes(name)
     :close_eyes => @close_eyes(name)
     :drop_doll => @drop_doll(name) catch _ {}

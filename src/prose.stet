@@ -10,7 +10,8 @@ pub const help = """
   look          describe your room
   blink         let your room change, and look again (or just b)
   close, open   close your eyes to let your room go, or open them
-  go ROOM       walk to the next room (or just n, e, s, w)
+  go ROOM       walk to any room by the shortest way (or just name the room)
+  n, e, s, w    take one step north, east, south or west
   drop, take    leave a doll to watch your room, or pick it up
   enter         step through the white door, once it's open
   map           draw the house
@@ -33,6 +34,8 @@ pub const help = """
 
 pub table refusal(reason: Refusal) -> Str {
   :no_archway    => "No archway leads there from here."
+  :no_such_room  => "This dream has no such room."
+  :there_already => "You're there already."
   :eyes_closed   => "Your eyes are closed. Type open to open them."
   :no_door       => "The white door isn't in this room."
   :door_shut     => "The white door is shut, and has no handle."

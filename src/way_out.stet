@@ -1,7 +1,7 @@
 // Takes the way out of a dream, by nothing but the moves that dreamers have. The server never calls
 // this. It's here for its claims, which say that those moves are enough.
 import ./dream { Dream }
-import ./floor_plan { Room, columns }
+import ./floor_plan { Room }
 import ./house { Dreamer, House }
 import ./laws { Post, thread_size }
 
@@ -133,7 +133,7 @@ fn gather_dolls(edit house: House, name: Str) {
     and is_idle(house, name)
     and house.leaves_others_alone(old house, name)
   claim terminates
-  claim never panics except ["deep recursion"]
+  claim never panics
 
   while house.dolls.first() is some(room) {
     invariant is_same_game(house, old house)
@@ -169,7 +169,7 @@ fn hold_post(edit house: House, name: Str, post: Post) {
   proved require can_take(house, name, post)
   claim succeeds and has_taken(house, old house, name, post) and house.dolls == (old house).dolls
   claim house.dreamers.get(name) == Dreamer { room: post.room, has_eyes_open: true }
-  claim never panics except ["deep recursion"]
+  claim never panics
 
   walk_to(edit house, name, post.room)
   loop {
@@ -237,7 +237,7 @@ fn leave_doll_at(edit house: House, name: Str, post: Post) {
   proved require house.dreamers.size + house.dolls.size <= house.hidden_dream().post_count()
   claim succeeds and has_taken(house, old house, name, post)
   claim is_idle(house, name) and house.dolls.size == (old house).dolls.size + 1
-  claim never panics except ["deep recursion"]
+  claim never panics
 
   hold_post(edit house, name, post)
   proof has_same_way_out(house.hidden_dream(), (old house).hidden_dream())
@@ -292,37 +292,8 @@ pub fn walk_to(edit house: House, name: Str, room: Room) {
   proved require house.dreamers.has(name) and house.plan().has(room)
   claim succeeds and has_only_moved(house, old house, name, room)
   claim terminates
-  claim never panics except ["deep recursion"]
+  claim never panics
 
   house.close_eyes(name)
-  walk_between(edit house, name, position(house, house.dreamer(name).room), position(house, room))
-}
-
-fn position(house: House, room: Room) -> Size {
-  proved require house.plan().has(room)
-  claim result < house.plan().cells.size and house.plan().cells[result].room == room
-
-  house.plan().cells.find_where(cell => cell.room == room) else panic("the room is in the plan")
-}
-
-// Every cell has an archway to an earlier one, so this works in from whichever end is later.
-fn walk_between(edit house: House, name: Str, from: Size, to: Size) {
-  spec cells = (old house).plan().cells
-  proved require from < cells.size and to < cells.size
-  proved require house.dreamers.get(name)
-    == Dreamer { room: cells[from].room, has_eyes_open: false }
-  claim succeeds and has_only_moved(house, old house, name, cells[to].room)
-  decreases from + to
-
-  if from == to { return }
-  later = max(from, to)
-  opens_north = house.plan().cells[later].opens_north
-  earlier = if opens_north { later - columns } else { later - 1 }
-  if later == from {
-    house.walk(name, if opens_north { :north } else { :west })
-    walk_between(edit house, name, earlier, to)
-  } else {
-    walk_between(edit house, name, from, earlier)
-    house.walk(name, if opens_north { :south } else { :east })
-  }
+  if house.dreamer(name).room != room { _ = house.walk(name, room) }
 }

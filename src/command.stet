@@ -70,6 +70,7 @@ pub fn parse(line: [u8]) -> Command {
     ["help" | "?"] => :help
     ["quit"] => :quit
     ["go", place] | [place] => parse_place(place)
+    ["go", "to", room] | ["go", "to", "the", room] => parse_room(room)
     else => :unknown
   }
 }
@@ -79,8 +80,10 @@ fn parse_place(word: Str) -> Command {
     if word == direction.name or word == direction.name[..1] { return :go(direction) }
   }
 
-  :go_to(Room.from_name(word) else return :unknown)
+  parse_room(word)
 }
+
+fn parse_room(word: Str) -> Command { :go_to(Room.from_name(word) else return :unknown) }
 
 fn parse_sighting(words: [Str]) -> Sighting? {
   [room, kind, ..] = words else return none
@@ -109,8 +112,9 @@ expect parse_name(each("", "ann lee", "ann:", "zoë", "a".repeat(17))) is none
 expect parse("SAY  Hello, Zoë ") == :say("Hello, Zoë")
 expect parse(each("say", "say a\rBob says: b", "say \u{1b}[2J", "quit now")) == :unknown
 expect parse(each("n", "North", "go n", "go  NORTH")) == :go(:north)
-expect parse(each("attic", "go attic")) == :go_to(:attic)
+expect parse(each("attic", "go attic", "go to attic", "Go  To The ATTIC")) == :go_to(:attic)
 expect parse(each("go", "go home", "north pole")) == :unknown
+expect parse("go {each("to", "to the", "to north", "to the door", "the attic")}") == :unknown
 expect parse(each("l", "look at the clock", "read door")) == :look
 expect parse(each("enter", "open door", "go door")) == :enter
 expect parse(each("take", "get doll")) == :take_doll

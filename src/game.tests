@@ -88,7 +88,7 @@ const library_archways = "You can go east to the kitchen and west to the greenho
 
 test "a long walk shows only where it ends, and the others along the way each read one line" {
   var session = Session.spread_out()
-  expect session.enter("Ann", each("go library", "LIBRARY"))
+  expect session.enter("Ann", each("go library", "go to library", "go to the library", "LIBRARY"))
     == "{library_view}\nWith you: Di.\n{library_archways}"
   expect session.news() == [
     "Bob: Ann passes through on the way to the library.",
@@ -96,6 +96,41 @@ test "a long walk shows only where it ends, and the others along the way each re
     "Di: Ann comes in from the greenhouse.",
     "Ed: Ann leaves for the library.",
   ]
+}
+
+test "closed eyes along the way are told of a walk too, and those elsewhere aren't" {
+  var session = Session.spread_out()
+  _ = session.enter("Ann", "go library")
+  _ = session.enter("Cy", "close")
+  _ = session.news()
+  expect session.enter("Di", "close,Go To The STUDY") == """
+    == The study ==
+    Your eyes are closed.
+    With you: Bob.
+    You can go north to the greenhouse and east to the hall.
+    """
+  expect session.news() == [
+    "Ann: Di leaves for the study.",
+    "Bob: Di comes in from the greenhouse.",
+    "Cy: Di passes through on the way to the study.",
+  ]
+
+  // None of these goes anywhere, or is told to anyone else.
+  for (line, reply) in [
+    ("go library", "You're there already."),
+    ("library", "You're there already."),
+    ("go attic", "This dream has no such room."),
+    ("go to attic", "This dream has no such room."),
+    ("go home", "The dream doesn't understand. Try help."),
+    ("go to", "The dream doesn't understand. Try help."),
+    ("go to the", "The dream doesn't understand. Try help."),
+    ("n", "No archway leads there from here."),
+  ] {
+    expect session.enter("Ann", line) == reply
+  }
+
+  expect session.news().is_empty()
+  expect session.enter("Ann", "look") == "{library_view}\n{library_archways}"
 }
 
 test "naming your own room, or one that this dream lacks, changes nothing and tells nobody" {
@@ -114,6 +149,19 @@ test "a dreamer who sets out with closed eyes arrives with them closed" {
     == "== The library ==\nYour eyes are closed.\n{library_archways}"
   expect session.enter("Ann", "open")
     .contains("The armchair is toppled.\n  The candle is guttering.\n  The clock is at twelve.")
+}
+
+test "a step by name shows what it always did, and a long walk can find the door open" {
+  var session = Session.new(["Ann"])
+  expect session.enter("Ann", "go gallery")
+    .contains("The clock is at nine.\n  The piano is playing.\n  The window is sunlit.")
+  expect session.enter("Ann", "b,b,drop,close,go to greenhouse,open,b,b,drop,s,go library")
+    .contains("""
+        The armchair is upright.
+        The candle is snuffed.
+        The clock is at nine.
+        The white door stands OPEN.
+      """)
 }
 
 test "of two equally short ways, a walk takes the first of north, east, south and west" {

@@ -84,6 +84,57 @@ fn house_at(seed: u64, depth: Depth) -> House {
   house
 }
 
+// So the rooms between aren't drawn or noted.
+test "a walk leaves the house as it would be after taking its steps with closed eyes" (
+  seed: u64,
+  depth: Depth,
+  moves: Moves,
+) {
+  var house = house_at(seed, depth)
+  for (player, move) in moves { house.attempt(player.name, move) }
+  house.open_eyes("Ann")
+  for room in house.plan().rooms().filter(room => room != :hall) {
+    var stepped = copy house, walked = copy house
+    stepped.close_eyes("Ann")
+    for next in house.plan().route(:hall, room)[1..] { _ = stepped.walk("Ann", next) }
+    expect walked.reply_to("Ann", :go_to(room)) == stepped.reply_to("Ann", :open_eyes)
+    for order in [Command.who, :notes, :blink] {
+      expect walked.reply_to("Ann", order) == stepped.reply_to("Ann", order)
+    }
+  }
+}
+
+test "with a dreamer in every room, just those along a walk are told, once each" (
+  seed: u64,
+  depth: Depth,
+) {
+  var house = house_at(seed, depth)
+  rooms = house.plan().rooms()
+  for room in rooms {
+    _ = house.join(room.name)
+    way_out.walk_to(edit house, room.name, room)
+  }
+
+  for to in rooms {
+    way = house.plan().route(house.dreamer("Ann").room, to)
+    messages = game.play(edit house, "Ann", :go_to(to))
+    for room in rooms {
+      expected: List<Text> = if way.size == 1 or not way.has(room) {
+        []
+      } else if room == to {
+        ["Ann comes in from the {way[way.size - 2].name}."]
+      } else if room == way[0] {
+        ["Ann leaves for the {to.name}."]
+      } else {
+        ["Ann passes through on the way to the {to.name}."]
+      }
+
+      expect messages.filter(message => message.to.has(room.name)).map(message => message.text)
+        == expected
+    }
+  }
+}
+
 // A house that looks the same to its watchers. Its threads are stored in the opposite order, and
 // all that isn't watched has been drawn again.
 fn House.twin(self) -> House {

@@ -195,6 +195,10 @@ test "all that's said of the notebook agrees with a plain one" (seed: u64) {
   for _ in 0..80 {
     name = ["Ann", "Bob", "Cy"][rng.below(3)]
     trial.move(name, moves[rng.below(moves.size)])
+    if rng.below(4) == 0 {
+      trial.move(name, "go {Room.all[rng.below(Room.all.size)].name}")
+    }
+
     trial.use_notebook(name, edit rng)
     if rng.below(8) == 0 { _ = game.leave(edit trial.house, name) }
     if trial.house.dreamers.is_empty() { trial.plain = PlainNotebook {} }

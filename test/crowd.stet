@@ -4,6 +4,7 @@ import exec
 import net
 import settings
 import tasks
+import /src/floor_plan { Room }
 
 const max_players = 200
 
@@ -56,6 +57,10 @@ fn main() {
 
   // Nor while they all fill the notebook, and read it.
   flood(edit clients, "e\nb\nw\nw\nb\nn\nb\ns\nnotes\nsay noted!\n", 2, "noted!\n")
+
+  // Nor while they all walk through each other's rooms.
+  tour = Room.all.map(room => "go to the {room.name}\n").join("")
+  flood(edit clients, "{tour}say walked!\n", 2, "walked!\n")
 
   if exec.stop(server, :term, 10s) is not :exited(0) { panic("the server didn't stop cleanly") }
 }

@@ -92,20 +92,49 @@ pub spec fn FloorPlan.leads_to(self, from: Room, to: Room) -> Bool {
   any direction: Direction { @beyond(from, direction) == to }
 }
 
+// Whether these rooms lead from one to the other, with an archway between each and the next.
+pub spec fn FloorPlan.is_way(self, way: [Room], from: Room, to: Room) -> Bool {
+  way.size > 0
+    and way[0] == from
+    and way[way.size - 1] == to
+    and every at in 1..way.size { @leads_to(way[at - 1], way[at]) }
+}
+
+// Whether just this many archways can lead from one room to the other.
+spec fn FloorPlan.reaches(self, from: Room, to: Room, steps: Int) -> Bool {
+  decreases max(steps, 0)
+
+  if steps <= 0 { return from == to }
+  any next: Room { @leads_to(from, next) and @reaches(next, to, steps - 1) }
+}
+
 // Lists the rooms along the way with the fewest archways, including both ends. Of equally short
 // ways, it leaves each room by the first direction that lies on one.
 pub fn FloorPlan.route(self, from: Room, to: Room) -> List<Room> {
   proved require @has(from) and @has(to)
+  claim @is_way(result, from, to)
+  claim terminates
+  claim never panics
+
+  spec enough = @detour(@position(from), @position(to))
+  proof detour_arrives(self, @position(from), @position(to))
 
   // Work back from the end. Ring n has the rooms from which n archways can lead there.
   var rings = List<List<Room>>(), outer: List<Room> = [to]
   while not outer.has(from) {
+    invariant @is_ring(outer, to, rings.size) and every n, ring in rings { @is_ring(ring, to, n) }
+    invariant rings.size <= enough
+    decreases enough - rings.size
+
     wider = @rooms().filter(room => @first_step(room, outer) is not none)
     rings.push(replace(edit outer, wider))
   }
 
   var way: List<Room> = [from], here = from
-  for ring in reverse rings {
+  for left, ring in reverse rings {
+    invariant @is_way(way, from, here) and @reaches(here, to, left)
+    invariant way.size + left == rings.size + 1
+
     here = @first_step(here, ring) else panic("each ring opens to the one inside it")
     way.push(here)
   }
@@ -113,11 +142,93 @@ pub fn FloorPlan.route(self, from: Room, to: Room) -> List<Room> {
   way
 }
 
+spec fn FloorPlan.is_ring(self, ring: [Room], to: Room, steps: Int) -> Bool {
+  every room: Room { ring.has(room) == @reaches(room, to, steps) }
+}
+
 // Returns the first of these rooms that lies beyond an archway, trying north, east, south and west.
 fn FloorPlan.first_step(self, from: Room, goals: [Room]) -> Room? {
+  claim if result is some(next) {
+    @leads_to(from, next) and goals.has(next)
+  } else {
+    every goal in goals { not @leads_to(from, goal) }
+  }
+
   for direction in Direction.all {
     if @beyond(from, direction) is some(next) and goals.has(next) { return next }
   }
 
   none
+}
+
+// The rest of this file proves that there's always a way, so that the search for one ends.
+
+spec fn FloorPlan.position(self, room: Room) -> Size {
+  @cells.find_where(cell => cell.room == room) else 0
+}
+
+// The earlier cell that this one opens to.
+spec fn FloorPlan.earlier(self, at: Int) -> Int {
+  if @cells.get(at) is some(cell) and cell.opens_north { at - columns } else { at - 1 }
+}
+
+// The length of a way between two cells, which works in from whichever end is later.
+spec fn FloorPlan.detour(self, from: Int, to: Int) -> Int {
+  claim result >= 0
+  decreases max(from + to, 0)
+
+  if from == to or from < 0 or to < 0 { return 0 }
+  1 + if from > to { @detour(@earlier(from), to) } else { @detour(from, @earlier(to)) }
+}
+
+proof fn detour_arrives(plan: FloorPlan, from: Int, to: Int) {
+  require 0 <= from < plan.cells.size, 0 <= to < plan.cells.size
+  claim plan.reaches(plan.cells[from].room, plan.cells[to].room, plan.detour(from, to))
+  decreases from + to
+
+  if from > to {
+    opens_both_ways(plan, from)
+    detour_arrives(plan, plan.earlier(from), to)
+  } else if from < to {
+    before = plan.earlier(to)
+    opens_both_ways(plan, to)
+    detour_arrives(plan, from, before)
+    reaches_one_more(
+      plan,
+      plan.cells[from].room,
+      plan.cells[before].room,
+      plan.cells[to].room,
+      plan.detour(from, before),
+    )
+  }
+}
+
+proof fn opens_both_ways(plan: FloorPlan, at: Int) {
+  require 0 < at < plan.cells.size
+  claim 0 <= plan.earlier(at) < at
+  claim plan.leads_to(plan.cells[at].room, plan.cells[plan.earlier(at)].room)
+  claim plan.leads_to(plan.cells[plan.earlier(at)].room, plan.cells[at].room)
+
+  (room, other) = (plan.cells[at].room, plan.cells[plan.earlier(at)].room)
+  if plan.cells[at].opens_north {
+    prove plan.beyond(room, :north) == other and plan.beyond(other, :south) == room
+  } else {
+    prove plan.beyond(room, :west) == other and plan.beyond(other, :east) == room
+  }
+}
+
+proof fn reaches_one_more(plan: FloorPlan, from: Room, via: Room, to: Room, steps: Int) {
+  require steps >= 0, plan.reaches(from, via, steps), plan.leads_to(via, to)
+  claim plan.reaches(from, to, steps + 1)
+  decreases steps
+
+  if steps > 0 {
+    prove every next: Room {
+      if plan.reaches(next, via, steps - 1) { plan.reaches(next, to, steps) }
+    } by {
+      if plan.reaches(next, via, steps - 1) { reaches_one_more(plan, next, via, to, steps - 1) }
+    }
+  } else {
+    prove plan.reaches(to, to, 0)
+  }
 }

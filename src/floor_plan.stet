@@ -100,6 +100,14 @@ pub spec fn FloorPlan.is_way(self, way: [Room], from: Room, to: Room) -> Bool {
     and every at in 1..way.size { @leads_to(way[at - 1], way[at]) }
 }
 
+pub spec fn FloorPlan.is_shortest_way(self, way: [Room], from: Room, to: Room) -> Bool {
+  opaque
+
+  @is_way(way, from, to) and every other: List<Room> {
+    if @is_way(other, from, to) { other.size >= way.size }
+  }
+}
+
 // Whether just this many archways can lead from one room to the other.
 spec fn FloorPlan.reaches(self, from: Room, to: Room, steps: Int) -> Bool {
   decreases max(steps, 0)
@@ -112,7 +120,7 @@ spec fn FloorPlan.reaches(self, from: Room, to: Room, steps: Int) -> Bool {
 // ways, it leaves each room by the first direction that lies on one.
 pub fn FloorPlan.route(self, from: Room, to: Room) -> List<Room> {
   proved require @has(from) and @has(to)
-  claim @is_way(result, from, to)
+  claim @is_shortest_way(result, from, to)
   claim terminates
   claim never panics
 
@@ -123,7 +131,7 @@ pub fn FloorPlan.route(self, from: Room, to: Room) -> List<Room> {
   var rings = List<List<Room>>(), outer: List<Room> = [to]
   while not outer.has(from) {
     invariant @is_ring(outer, to, rings.size) and every n, ring in rings { @is_ring(ring, to, n) }
-    invariant rings.size <= enough
+    invariant rings.size <= enough and every n in 0..rings.size { not @reaches(from, to, n) }
     decreases enough - rings.size
 
     wider = @rooms().filter(room => @first_step(room, outer) is not none)
@@ -139,6 +147,7 @@ pub fn FloorPlan.route(self, from: Room, to: Room) -> List<Room> {
     way.push(here)
   }
 
+  proof none_is_shorter(self, way, from, to)
   way
 }
 
@@ -159,6 +168,24 @@ fn FloorPlan.first_step(self, from: Room, goals: [Room]) -> Room? {
   }
 
   none
+}
+
+proof fn none_is_shorter(plan: FloorPlan, way: [Room], from: Room, to: Room) {
+  require plan.is_way(way, from, to), every n in 0..way.size - 1 { not plan.reaches(from, to, n) }
+  claim plan.is_shortest_way(way, from, to)
+
+  prove every other: List<Room> {
+    if plan.is_way(other, from, to) { plan.reaches(from, to, other.size - 1) }
+  } by {
+    if plan.is_way(other, from, to) { way_reaches(plan, other, from, to) }
+  }
+}
+
+proof fn way_reaches(plan: FloorPlan, way: [Room], from: Room, to: Room) {
+  require plan.is_way(way, from, to)
+  claim plan.reaches(from, to, way.size - 1)
+
+  if way.size > 1 { way_reaches(plan, way[1..], way[1], to) }
 }
 
 // The rest of this file proves that there's always a way, so that the search for one ends.

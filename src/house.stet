@@ -376,6 +376,7 @@ pub fn House.walk(edit self, name: Str, room: Room) -> List<Room> {
     fails and identical(self, old self)
   }
 
+  claim if succeeds { (old @dream).plan.is_shortest_way(result, walker.room, room) }
   claim @leaves_others_alone(old self, name) and @dolls == old @dolls
   claim walker.has_eyes_open or identical(@dream, old @dream)
   claim @holds_still_for_others(old self, name)

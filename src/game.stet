@@ -73,9 +73,10 @@ pub fn play(edit house: House, name: Str, command: Command) -> List<Message> {
   claim match command {
     :blink | :open_eyes => house.dreamers.get(name) == Dreamer { ..player, has_eyes_open: true }
     :close_eyes => house.dreamers.get(name) == Dreamer { ..player, has_eyes_open: false }
-    :go(direction) => house.dreamers.get(name) == Dreamer {
-      ..player,
-      room: (old house).plan().beyond(player.room, direction) else player.room,
+    :go(direction) => if (old house).plan().beyond(player.room, direction) is some(room) {
+      house.dreamers.get(name) == Dreamer { ..player, room }
+    } else {
+      identical(house, old house)
     }
     :go_to(room) => if (old house).plan().has(room) and room != player.room {
       house.dreamers.get(name) == Dreamer { ..player, room }

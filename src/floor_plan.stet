@@ -124,6 +124,7 @@ pub fn FloorPlan.route(self, from: Room, to: Room) -> List<Room> {
   claim terminates
   claim never panics
 
+  // Some way gets there, so its length bounds the search.
   spec enough = @detour(@position(from), @position(to))
   proof detour_arrives(self, @position(from), @position(to))
 
@@ -135,6 +136,12 @@ pub fn FloorPlan.route(self, from: Room, to: Room) -> List<Room> {
     decreases enough - rings.size
 
     wider = @rooms().filter(room => @first_step(room, outer) is not none)
+
+    // The next ring has just the rooms that open to this one.
+    prove every room: Room {
+      wider.has(room) == any next in outer { @leads_to(room, next) }
+    }
+
     rings.push(replace(edit outer, wider))
   }
 
@@ -214,11 +221,9 @@ proof fn detour_arrives(plan: FloorPlan, from: Int, to: Int) {
   decreases from + to
 
   if from > to {
-    opens_both_ways(plan, from)
     detour_arrives(plan, plan.earlier(from), to)
   } else if from < to {
     before = plan.earlier(to)
-    opens_both_ways(plan, to)
     detour_arrives(plan, from, before)
     reaches_one_more(
       plan,
@@ -227,20 +232,6 @@ proof fn detour_arrives(plan: FloorPlan, from: Int, to: Int) {
       plan.cells[to].room,
       plan.detour(from, before),
     )
-  }
-}
-
-proof fn opens_both_ways(plan: FloorPlan, at: Int) {
-  require 0 < at < plan.cells.size
-  claim 0 <= plan.earlier(at) < at
-  claim plan.leads_to(plan.cells[at].room, plan.cells[plan.earlier(at)].room)
-  claim plan.leads_to(plan.cells[plan.earlier(at)].room, plan.cells[at].room)
-
-  (room, other) = (plan.cells[at].room, plan.cells[plan.earlier(at)].room)
-  if plan.cells[at].opens_north {
-    prove plan.beyond(room, :north) == other and plan.beyond(other, :south) == room
-  } else {
-    prove plan.beyond(room, :west) == other and plan.beyond(other, :east) == room
   }
 }
 
@@ -255,7 +246,5 @@ proof fn reaches_one_more(plan: FloorPlan, from: Room, via: Room, to: Room, step
     } by {
       if plan.reaches(next, via, steps - 1) { reaches_one_more(plan, next, via, to, steps - 1) }
     }
-  } else {
-    prove plan.reaches(to, to, 0)
   }
 }

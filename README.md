@@ -47,6 +47,13 @@ states. If there are too few of you, the house lends dolls to `drop` in their pl
 play alone. They stay lent until the dream ends, whoever arrives. Use `say` to talk, and `share` to
 show everyone your room.
 
+`n`, `e`, `s` and `w` take one step, and `map` draws the house. To reach any room at once, type
+`go library`, `go to the library` or just `library`. You take the way with the fewest archways, and
+see only the room where you arrive, with your eyes open or closed as they were. Those along the way
+are told as you pass:
+
+    Ann passes through on the way to the library.
+
 ## The notebook
 
 Each dream has one notebook, which you all share and which writes itself. A sight is a room, a thing
@@ -111,7 +118,11 @@ dream's notebook starts blank, as it does once the house empties.
   spare, so taking one back leaves one more to drop.
 
 **Commands**
-- `go` leads to the next room whenever an archway does, and otherwise leaves you where you are.
+- One `go` takes you to any other room of the dream, with your eyes as they were, and moves nobody
+  else and no doll. The house always finds a way there through the archways, and no way is shorter.
+  Telling those along that way is only tested.
+- A direction leads to the next room whenever an archway does. If none does, or you name your own
+  room or one that the dream lacks, nothing changes.
 - `drop` leaves a doll if your eyes are open and there's one to spare. After `take`, your room has
   no doll.
 
@@ -155,6 +166,8 @@ connection.
 - How many rooms and watchers each dream has.
 - That the laws can be discovered: a test player who reads only the game's text solves six dreams in
   a row.
+- Which of several equally short ways a walk takes. Tests compare it with a list of every way, for
+  each pair of rooms in many floor plans.
 - Reading commands, putting views and the carving into words, and who is sent each message.
 - That the laws told at the end of a dream allow just what its dreamers saw, in twenty dreams that
   have all four ways for clocks to differ.
@@ -170,7 +183,8 @@ connection.
 
 ## The code
 
-In src/, `laws` has the laws and the redrawing, `dream` the door and the glance, `weave` makes up
-dreams, `house` has the dreamers, and `notebook` what they've seen and guessed. `command`, `game` and
-`prose` turn lines into moves and back, and `state` and `talk` serve the connections. `way_out` isn't
-part of the server. It plays its way out of any dream, for the proof that this can be done.
+In src/, `floor_plan` has the rooms and the ways between them, `laws` the laws and the redrawing,
+`dream` the door and the glance, `weave` makes up dreams, `house` has the dreamers, and `notebook`
+what they've seen and guessed. `command`, `game` and `prose` turn lines into moves and back, and
+`state` and `talk` serve the connections. `way_out` isn't part of the server. It plays its way out
+of any dream, for the proof that this can be done.

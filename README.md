@@ -77,10 +77,13 @@ dream's notebook starts blank, as it does once the house empties.
 
 ## What's proved
 
+A *lock* is a thing that the door's carving names. A *post* is a thing in another room that has to
+be watched, in the right state, to hold a lock as the door wants it.
+
 **Watching**
-- Within a dream, a room that's watched before and after any move in the house looks the same, door
-  included. (A blink is two moves: closing your eyes, and opening them.) No command but `blink`
-  changes the room of a player who keeps watching it.
+- Within a dream, nothing in a room changes while anyone is watching it, not even the door. A
+  `blink` lets go of your room for a moment, but no other command changes it while you stay there
+  with your eyes open.
 - Short of going through the door, nobody's command, arrival or departure moves another dreamer,
   opens or shuts their eyes, or changes a thing that they or a doll are watching. A doll comes or
   goes only when someone in its room drops or takes it, or when the dream ends.
@@ -88,21 +91,20 @@ dream's notebook starts blank, as it does once the house empties.
 - The things obey all of the dream's laws at every moment, and a view shows exactly the things in
   its room, as they are.
 - Whenever an unwatched room comes into sight, by blinking, walking, arriving or opening your eyes,
-  all that isn't watched elsewhere is drawn, once. A random number picks from a list that has each
-  state that the laws and the watched things allow, once. Only the door may then overrule it, with
-  another such draw that keeps it shut.
+  all that isn't watched elsewhere is drawn afresh, once. The draw is from all that the laws and the
+  watched things allow, with no outcome listed twice. Only the door may overrule it, with another
+  draw that keeps it shut.
 
 **The door**
-- Its carving names each lock in the state that undoes it. The door is open just when all that the
-  carving asks for can be seen beside it.
+- The carving never lies: the door is open just when all that it asks for can be seen beside it.
 - When it comes into sight, it's open if what's watched elsewhere left it no choice, and only then.
   That takes a watcher at every post.
 - While anyone is in the house, a dream ends only when someone who sees the door open steps through.
   That's never refused, and brings everyone to the next hall.
 
 **The way out**
-- Every dream has a lock, and every lock has a post. Each post has a room to itself, away from the
-  door, and nothing in the hall is tied to the door. A dreamer can walk from any room to any other.
+- Every dream has a lock, and every lock has a post. No two posts share a room, none is in the
+  door's room, and nothing in the hall is tied to the door.
 - A dream asks for a watcher at each post and one for the door, and the dreamers and the dolls are
   always enough for that.
 - Any number of dreamers who know the way out can take it by ordinary moves, wherever they and the
@@ -112,27 +114,29 @@ dream's notebook starts blank, as it does once the house empties.
 
 **Dolls**
 - A dream begins with just enough dolls to make up for the missing dreamers. Another is lent only
-  when a departure leaves the rest short, so there are never more than the dream's greatest
-  shortfall, or than a lone dreamer would get.
+  when a departure leaves the rest short of watchers, and there are never more than a lone dreamer
+  would get.
 - Until the dream ends, no command, arrival or departure costs a doll. Each is in a room or to
   spare, so taking one back leaves one more to drop.
 
 **Commands**
 - One `go` takes you to any other room of the dream, with your eyes as they were, and moves nobody
   else and no doll. The house always finds a way there through the archways, and no way is shorter.
-  Telling those along that way is only tested.
 - A direction leads to the next room whenever an archway does. If none does, or you name your own
   room or one that the dream lacks, nothing changes.
+- Both of those rules take the house's word for where its archways are. That they match the map, so
+  that nobody walks through a wall, is only tested.
 - `drop` leaves a doll if your eyes are open and there's one to spare. After `take`, your room has
   no doll.
 
 **The notebook**
-- Each move in the house adds just the sights that it brought into view, and the carving if it found
-  the door shut. It counts once each pair that it brought into view together, whichever way round
-  that's read. Nothing else changes those, until the notebook starts blank through the door or in an
-  empty house.
-- No standing guess contradicts a noted pair. Within a dream, a guess stands until it's forgotten or
-  contradicted, and one that the laws make right is never contradicted.
+- When an unwatched room comes into sight, the notebook gains its sights, and the carving if the
+  door is there and shut. Each of those sights is counted once with each that's watched elsewhere.
+  Nothing else changes the sights, the carving or the counts, until the notebook starts blank
+  through the door or in an empty house.
+- No standing guess contradicts what's been seen together, and one that the laws make right is never
+  broken. Within a dream, a guess stands until it's broken or forgotten. That `forget N` strikes out
+  just guess N, and that no other command forgets one, is only tested.
 - At most twenty guesses stand, in order of their numbers.
 - A guess is judged right just when the laws allow no exception to it.
 - `notes` changes nothing, and `guess` and `forget` change only the guesses, so none of them affects
@@ -147,12 +151,12 @@ dream's notebook starts blank, as it does once the house empties.
   which things are stored.
 
 **Connections**
-- Each read, send and flush that serves a player goes through the limit on silence. A goodbye has the
-  listener's own time limit instead.
+- Whenever the server waits for a player to send or to read, the limit on silence applies. A goodbye
+  has a short time limit of its own instead.
 
-These are about calls that return. Walking, closing and opening your eyes, and dropping and taking a
-doll are proved not to panic in the house. Elsewhere, a panic would undo its command and end that one
-connection.
+These rules cover commands that finish. A command that hit a bug and panicked would be undone, and
+would end that one connection. Walking, closing and opening your eyes, and dropping and taking a doll
+are proved not to panic, apart from writing their replies.
 
 ## What's checked as it runs
 
@@ -168,7 +172,8 @@ connection.
   a row.
 - Which of several equally short ways a walk takes. Tests compare it with a list of every way, for
   each pair of rooms in many floor plans.
-- Reading commands, putting views and the carving into words, and who is sent each message.
+- Reading commands, putting views and the carving into words, and who is sent each message,
+  including those along a walk.
 - That the laws told at the end of a dream allow just what its dreamers saw, in twenty dreams that
   have all four ways for clocks to differ.
 - Putting the notebook into words, a guess's number and count, which refusal it gets, and telling

@@ -40,3 +40,42 @@ out.
   the archways are, and nothing proved ties it to the map.
 - Having `forget N` strike out a different guess. `Notebook.forget` is proved to strike out the
   right one, but its callers only claim that nothing but the guesses changes.
+
+## 2027-01-07, again, at a047ca4
+
+**No bug found.** This looked where the review above didn't, on the built server unless it says
+otherwise.
+
+- **Verdicts and deep dreams.** A party of 27 went through ten dreams on each of four seeds. Each
+  dream was replayed on a second server, which showed the same sights, and there the whole house was
+  viewed 400 times to learn what its laws allow. All 800 verdicts agreed with that, including those
+  on laws that have nothing to do with the door. So did the counts from one `notes SIGHT` a dream.
+- **Single steps.** Over 4,800 random commands on eight seeds, six players read just what the build
+  from before the longer walk (c3bb19e) tells them.
+- **Making dreams.** In a scratch test, none of 50,000 dreams panicked, and every room had two to
+  five things.
+- **A long run.** For 15 minutes, 150 players sent 1.2 million commands while 6,000 visitors came
+  and went. No player was dropped, and memory stayed at 13 MB.
+- **Lines in pieces.** A line typed a byte at a time while others talked, one of 512 bytes split
+  between its CR and LF, a reply with half a line behind it, and a client that stops sending but
+  reads on. Also telnet's opening bytes, and Unicode controls and separators in `say`.
+- **Limits.** The burst is 15 lines, and then ten a second. A player who read nothing was dropped
+  after 68 s of talk. A full house turned away a newcomer from another address, and kept a player
+  who had half typed a line. A browser's POST couldn't join or speak, with a short URL or a long one.
+- **Starting and stopping.** The least and greatest seeds, bad options, IPv6, SIGINT, a goodbye for
+  each of 200 players, and a restart on the same port at once.
+
+### More gaps that could hurt a player, for the owner to decide
+1. **A lone player loses everything with their connection.** NOTES.md has both rules behind this: a
+   line over 512 bytes ends its connection, and an empty house starts again. With `--seed 1`, Ann
+   typed `gallery`, `b`, `b`, `drop`, and then `say` with 170 Chinese characters (514 bytes). She got
+   "That line is too long. You wake up." and came straight back to a new house, without her notes or
+   her doll's post. Reconnecting from dream 2 likewise led to dream 1. Neither `help` nor README.md
+   warns of the limit on a line.
+2. **Anyone can undo the others' work.** Eve joined, struck out Ann's guess, took her doll and held
+   the door's room. README.md names all three, and an earlier ticket accepted that one person may
+   spoil the house.
+3. **The house doesn't always hold 200.** It held 32 with `STET_MEMORY=128M`, and 160 with 256 file
+   descriptors. The server logs that as it starts. By `stet doc listener.Options.max_per_address`,
+   the listener also refuses an Internet address that holds 100 connections once 150 are taken,
+   though NOTES.md says that there are no limits by address. That one couldn't be tried on loopback.

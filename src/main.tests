@@ -508,3 +508,96 @@ test "a player who falls too far behind is told so, and isn't sent a story with 
     expect receive("x").ends_with("Slow wakes up and is gone.\n")
   })
 }
+
+// Types each of these comma-separated lines, and returns what the last one tells the player.
+fn enter(name: Str, lines: Str) -> Text {
+  var reply = ""
+  for line in lines.split(',') { reply = send(name, "{line}\n") }
+  reply
+}
+
+// Drops a connection, and lets the server notice.
+fn hang_up(name: Str) {
+  close(name)
+  wait(1s)
+}
+
+test "a lone dreamer whose connection drops finds her dream as she left it" with scenarios {
+  with_server(() => {
+    join(["ann"])
+    _ = enter("ann", "gallery,b,b,drop")
+    hang_up("ann")
+
+    welcome = arrive("ann")
+    expect welcome.contains(
+      "~~~ Dream 1 ~~~\nThe way out takes 3 pairs of eyes. You have 1 doll to drop.\n"
+    )
+    expect welcome.ends_with("You can go east to the gallery and west to the study.\n")
+    expect enter("ann", "notes").lines().has("gallery: clock, piano, window")
+    expect enter("ann", "gallery").contains("""
+        The clock is at six.
+        The piano is overgrown.
+        The window is sunlit.
+      A porcelain doll sits here, watching.
+      """)
+  })
+}
+
+test "a dream outlasts a dropped connection and a silence, and ends when the last dreamer quits"
+    with scenarios {
+  with_server(() => {
+    join(["ann"])
+    _ = enter("ann", "gallery,b,b,drop,close,greenhouse,open,b,b,drop")
+    hang_up("ann")
+
+    expect arrive("bob").contains("~~~ Dream 1 ~~~\nThe way out takes 3 pairs of eyes.\n\n")
+    expect enter("bob", "library").contains("The white door stands OPEN.")
+    second = "~~~ Dream 2 ~~~\nThe way out takes 4 pairs of eyes. You have 3 dolls to drop.\n"
+    expect enter("bob", "enter").contains(second)
+
+    wait(15m)
+    expect receive("bob") == "You have been still for too long. You wake up.\n"
+    wait(1h)
+    expect arrive("cy").contains(second)
+
+    expect enter("cy", "quit") == "You wake up.\n"
+    hang_up("cy")
+    expect arrive("cy")
+      .contains("~~~ Dream 1 ~~~\nThe way out takes 3 pairs of eyes. You have 2 dolls to drop.\n")
+    notes = enter("cy", "notes")
+    expect notes.starts_with("== The notebook ==\nhall: ") and notes.lines().size == 2
+  })
+}
+
+test "guesses and their numbering outlast a lone dreamer's connection" with scenarios {
+  with_server(() => {
+    hunch = "gallery clock at six means library clock at nine"
+    join(["ann"])
+    _ = enter("ann", "gallery,b,b,drop,library,guess {hunch}")
+    hang_up("ann")
+
+    join(["ann"])
+    expect enter("ann", "notes").lines().has("Guess 1 (Ann): {hunch} (seen 1).")
+    expect enter("ann", "forget 1,guess {hunch}") == "Guess 2 (Ann): {hunch} (seen 1).\n"
+  })
+}
+
+test "only the way that the last dreamer goes decides whether the dream is kept" with scenarios {
+  is_quit_last = each(false, true)
+  with_server(() => {
+    join(["ann", "bob"])
+    _ = enter("ann", "gallery,drop")
+    if is_quit_last { hang_up("bob") }
+    _ = enter("ann", "quit")
+    if not is_quit_last { hang_up("bob") }
+
+    join(["cy"])
+    dolls = if is_quit_last {
+      "The way out takes 3 pairs of eyes. You have 2 dolls to drop."
+    } else {
+      "A doll is watching the gallery.\nThe way out takes 3 pairs of eyes. You have 1 doll to drop."
+    }
+
+    expect enter("cy", "who") == "Cy is watching the hall.\n{dolls}\n"
+  })
+}

@@ -37,6 +37,8 @@ pub type House {
   claim every method except [step_through] {
     @dreamers.is_empty() or (@depth == old @depth and @dream.is_same_dream(old @dream))
   }
+  // No other move costs the dreamers their dream, even if it leaves the house empty.
+  claim every method except [step_through] { @keeps_dream_of(old self) }
   // No other move adds a dreamer or loses one.
   claim every method except [join, leave] { @dreamers.size == (old @dreamers).size }
   // No move costs the dreamers a doll: until the dream ends, each is in a room or can be dropped.
@@ -168,6 +170,14 @@ pub spec fn House.has_watcher(self, room: Room) -> Bool {
 // Whether a dream was under way before, and hasn't ended.
 spec fn House.is_still_dreaming(self, before: House) -> Bool {
   not before.dreamers.is_empty() and not @dreamers.is_empty() and @depth == before.depth
+}
+
+// Whether it's the same dream, with all the dolls that had been lent and all that had been noted.
+pub spec fn House.keeps_dream_of(self, before: House) -> Bool {
+  @depth == before.depth
+    and @dream.is_same_dream(before.dream)
+    and @lent_dolls >= before.lent_dolls
+    and @has_noted_since(before)
 }
 
 // Whether the door has come into sight.

@@ -601,3 +601,92 @@ test "only the way that the last dreamer goes decides whether the dream is kept"
     expect enter("cy", "who") == "Cy is watching the hall.\n{dolls}\n"
   })
 }
+
+// All that a dreamer in the hall can learn of the dream, whoever else is there.
+fn survey(name: Str) -> List<Text> {
+  hall = enter(name, "share").cut(':').1 else panic("{name} shared nothing")
+  dolls = enter(name, "who").lines().filter(line => line.contains("doll")).join("\n")
+  [copy hall, dolls, enter(name, "map"), enter(name, "notes")]
+}
+
+// Leaves a doll in the hall, and a guess about the next room. Returns a survey of the result.
+fn make_a_start(name: Str) -> List<Text> {
+  ways = enter(name, "look").cut_text("You can go ").1 else panic("the hall has no archway")
+  here = first_sight(name, "drop")
+  there = first_sight(name, ways.cut(' ').0)
+  expect enter(name, "hall,guess {here} means {there}").starts_with("Guess 1 ")
+  survey(name)
+}
+
+// Types a line, and then names something in sight, as in "hall clock at six".
+fn first_sight(name: Str, line: Str) -> Text {
+  shared = enter(name, "{line},share").cut_text(" sees in the ").1 else panic("{name} is blind")
+  shared.cut('|').0.replace(":", "").trim()
+}
+
+type Sleeper = ann | bob | cy
+type Departure = quit | hang_up | hang_up_before_enter | fall_silent | stop_reading
+type Comings = List<(Sleeper, Departure)> where it.size <= 16
+
+fn Departure.make(self, name: Str, others: [Text]) {
+  match self {
+    :quit => _ = enter(name, "quit")
+    :hang_up => {}
+    :hang_up_before_enter => _ = send(name, "quit")
+    :fall_silent => {
+      for _ in 0..2 {
+        for other in others { _ = enter(other, "") }
+        wait(8m)
+      }
+    }
+    :stop_reading => {
+      _ = write_bytes(name, "help\n".repeat(100), 1ms)
+      wait(2m)
+    }
+  }
+
+  hang_up(name)
+  for other in others { _ = enter(other, "") }
+}
+
+// A player who isn't in the house joins it, and one who is goes in the way that was drawn.
+test "however dreamers come and go, a dream is lost only when the last of them quits" (
+  comings: Comings,
+  is_deep: Bool,
+) with scenarios {
+  set_time_limit(120s)
+  with_server(() => {
+    join(["ann"])
+    if is_deep {
+      open_door_alone()
+      expect enter("ann", "enter").contains("~~~ Dream 2 ~~~")
+    }
+
+    var present: List<Text> = ["ann"], depth = if is_deep { 2 } else { 1 }
+    var kept: List<Text>? = make_a_start("ann")
+    for (sleeper, departure) in comings {
+      name = sleeper.name
+      if present.has(name) {
+        present.retain(other => other != name)
+        departure.make(name, present)
+        if departure is :quit and present.is_empty() {
+          kept = none
+          depth = 1
+        }
+
+        continue
+      }
+
+      present.push(name)
+      expect arrive(name).contains("~~~ Dream {depth} ~~~")
+      if kept is some(dream) {
+        expect survey(name) == dream
+      } else {
+        expect enter(name, "who")
+          .ends_with("hall.\nThe way out takes 3 pairs of eyes. You have 2 dolls to drop.\n")
+        expect enter(name, "notes").lines().size == 2
+        kept = make_a_start(name)
+      }
+    }
+  })
+}

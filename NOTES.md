@@ -17,6 +17,7 @@ None.
 11. No standing guess contradicts the notebook, and a guess that the laws make right is never broken.
 12. One `go` takes me to any room of the dream, by a shortest way through its archways.
 13. My walk moves nobody else, and no doll.
+14. We lose our dream, its notebook and its dolls only by going through the door, by the last of us typing `quit`, or when the server stops.
 
 ## Other rules
 - There's one house for everyone, with no passwords, votes or limits by address. One person may spoil it, in the ways that README.md lists.
@@ -31,12 +32,13 @@ None.
 - Every thing has four states. The white door is the only one that leads anywhere, and archways never change.
 - The first dream has six rooms and takes three watchers. Later ones have nine rooms, and take four, four, five and then always six.
 - When a dream begins, the house lends a doll for each missing dreamer. Whoever is there counts as a pair of eyes, whether or not they help. A first dream begins when its first dreamer arrives, so it always has two dolls.
-- A doll stays lent until the dream ends. When someone leaves, the house lends another only if the remaining dreamers and the dolls already lent are too few. None carries over through the door, or past the house emptying.
+- A doll stays lent until the dream ends. When someone leaves, the house lends another only if the remaining dreamers and the dolls already lent are too few. None carries over through the door, or into a house that starts again.
 - A newcomer counts as one of the remaining dreamers when someone else leaves, even if they only idle.
 - Dolls belong to everyone. One that has been dropped stays until it's taken or the dream ends. A room holds one.
 - The dolls to spare are those lent, less those in rooms, and `who` and a dream's opening give that number. With none to spare, `drop` says to take one back only if the house has lent any.
-- When the last dreamer leaves, the house starts again with a new first dream.
-- Each dream has one notebook. It outlasts anyone's departure, and starts blank through the door or once the house empties. Its commands work anywhere, even with closed eyes, and change nothing else in the house, nor what a seed will show.
+- When the last dreamer types `quit`, the house starts again with a new first dream. If they go in any other way, it keeps the dream, with its notebook, its guesses' numbering and its dolls, and a dropped doll goes on watching. Whoever joins next, under any name, arrives in its hall as any newcomer does.
+- A dreamer leaves as their `quit` is carried out, and is the last if no other dreamer is there at that moment. Their name is free once their last replies have been sent.
+- Each dream has one notebook. It outlasts anyone's departure, and starts blank through the door or when the house starts again. Its commands work anywhere, even with closed eyes, and change nothing else in the house, nor what a seed will show.
 - Whenever an unwatched room comes into sight, its sights are noted, and each is counted once with each sight in every other watched room, however many watch it. A pair has one count, whichever way round it's read.
 - The carving is noted once anyone has seen the door shut. Reading it doesn't count as seeing the sights that it asks for.
 - The notebook gives rooms, things and states in alphabetical order, and guesses by number. They're numbered from 1 in each dream, no number is used twice, and a refused guess takes none.

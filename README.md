@@ -14,6 +14,7 @@ it. It has no passwords, votes or limits by address, and no way to throw anyone 
 can connect could:
 - read all that's said, and speak under any name that's free
 - strike out your guesses, or fill the notebook with their own
+- end a dream that's being kept for you, by joining and typing `quit` while you're away
 - keep the door shut by watching its room, take your dolls, or be counted as a pair of eyes and
   never help
 - hold a room for hours without being there, by sending many empty lines ahead
@@ -54,6 +55,11 @@ are told as you pass:
 
     Ann passes through on the way to the library.
 
+The last dreamer to `quit` ends the dream, and the house starts again with a new first one. If the
+last of you goes in any other way, as by a lost connection or fifteen minutes of silence, the dream
+is kept for as long as the server runs, with its notebook and its dolls. Whoever joins next, under
+any name, arrives in its hall.
+
 ## The notebook
 
 Each dream has one notebook, which you all share and which writes itself. A sight is a room, a thing
@@ -73,7 +79,7 @@ A guess is told with how often it has been borne out, and stands until something
     Guess 3 is broken: library armchair upright was seen with gallery window underwater.
 
 As you step through the door, you hear whether the laws made each standing guess right. The next
-dream's notebook starts blank, as it does once the house empties.
+dream's notebook starts blank, as it does when the house starts again.
 
 ## What's proved
 
@@ -99,8 +105,14 @@ be watched, in the right state, to hold a lock as the door wants it.
 - The carving never lies: the door is open just when all that it asks for can be seen beside it.
 - When it comes into sight, it's open if what's watched elsewhere left it no choice, and only then.
   That takes a watcher at every post.
-- While anyone is in the house, a dream ends only when someone who sees the door open steps through.
-  That's never refused, and brings everyone to the next hall.
+- Only someone who sees the door open can step through. That's never refused, and brings everyone to
+  the next hall.
+
+**Keeping the dream**
+- A dream ends only at the door, or when its last dreamer's `quit` is carried out. That `quit`
+  always leaves a first dream with a blank notebook and no doll in any room.
+- Any other departure, even the last, changes nothing but who is there and any doll that's lent to
+  those who remain. That a lost or silent connection is never taken for a `quit` is only tested.
 
 **The way out**
 - Every dream has a lock, and every lock has a post. No two posts share a room, none is in the
@@ -133,7 +145,7 @@ be watched, in the right state, to hold a lock as the door wants it.
 - When an unwatched room comes into sight, the notebook gains its sights, and the carving if the
   door is there and shut. Each of those sights is counted once with each that's watched elsewhere.
   Nothing else changes the sights, the carving or the counts, until the notebook starts blank
-  through the door or in an empty house.
+  through the door or when the house starts again.
 - No standing guess contradicts what's been seen together, and one that the laws make right is never
   broken. Within a dream, a guess stands until it's broken or forgotten. That `forget N` strikes out
   just guess N, and that no other command forgets one, is only tested.

@@ -32,7 +32,7 @@ pub fn join(edit house: House, name: Str) -> List<Message>? {
 
   claim house.leaves_others_alone(old house, name) and house.dolls == (old house).dolls
   claim house.holds_still_for_others(old house, name)
-  claim (old house).dreamers.is_empty() or house.spare_dolls() == (old house).spare_dolls()
+  claim house.depth == (old house).depth and house.spare_dolls() == (old house).spare_dolls()
 
   claim if result is not none and not (old house).has_watcher(:hall) {
     house.is_fresh(:hall, old house)
@@ -51,14 +51,7 @@ pub fn join(edit house: House, name: Str) -> List<Message>? {
 
 pub fn leave(edit house: House, name: Str) -> List<Message> {
   claim not house.dreamers.has(name) and house.leaves_others_alone(old house, name)
-  claim if not house.dreamers.is_empty() {
-    house.dolls == (old house).dolls and house.holds_still_for_others(old house, name)
-  }
-
-  // The house lends another doll only if those who remain would be short of eyes.
-  claim if not house.dreamers.is_empty() {
-    house.lent_dolls == max((old house).lent_dolls, house.watchers_needed() - house.dreamers.size)
-  }
+  claim house.has_only_lost_dreamers(old house) and house.holds_still_for_others(old house, name)
 
   house.leave(name)
   [to_everyone(house, "{name} wakes up and is gone.")]
@@ -67,7 +60,14 @@ pub fn leave(edit house: House, name: Str) -> List<Message> {
 pub fn play(edit house: House, name: Str, command: Command) -> List<Message> {
   spec depth = (old house).depth
   spec player = (old house).dreamer(name)
-  claim house.depth == depth or command is :enter
+
+  // A dream ends only at the door, or when the last dreamer quits. Then the house starts again.
+  spec is_last_to_quit = command is :quit
+    and every other: Text { other == name or not (old house).dreamers.has(other) }
+  spec steps_through = command is :enter and (old house).sees_open_door(name)
+  spec goes_on = not is_last_to_quit and not steps_through
+  claim if goes_on { house.depth == depth }
+  claim if is_last_to_quit { house.is_untouched() }
 
   // Only a move changes anything but the guesses, and it does to the player what they asked.
   claim match command {
@@ -86,20 +86,21 @@ pub fn play(edit house: House, name: Str, command: Command) -> List<Message> {
     :drop_doll | :take_doll => identical(house.dreamers, (old house).dreamers)
     :enter => house.depth == depth + 1 or identical(house, old house)
     :guess(_) | :forget(_) => house.differs_only_in_guesses(old house)
+    :quit =>
+      not house.dreamers.has(name) and (is_last_to_quit or house.has_only_lost_dreamers(old house))
     else => identical(house, old house)
   }
 
   // Entering works for whoever sees the door open, and everyone arrives in the hall, looking at it.
-  claim if command is :enter { (house.depth != depth) == (old house).sees_open_door(name) }
-  claim if house.depth != depth { has_arrived(house, old house) }
+  claim if steps_through { house.depth == depth + 1 and has_arrived(house, old house) }
 
   // No command moves anyone else, shuts their eyes or changes what they see.
-  claim if house.depth == depth {
+  claim if goes_on {
     house.leaves_others_alone(old house, name) and house.holds_still_for_others(old house, name)
   }
 
   // Whoever blinks, or comes to watch a room, finds it drawn afresh unless others were holding it.
-  claim if house.depth == depth
+  claim if goes_on
       and house.dreamers.get(name) is some(now)
       and now.has_eyes_open
       and (command is :blink or now != player)
@@ -108,7 +109,7 @@ pub fn play(edit house: House, name: Str, command: Command) -> List<Message> {
   }
 
   // A player who keeps watching their room, and doesn't blink, never sees it change.
-  claim if house.depth == depth
+  claim if goes_on
       and command is not :blink
       and player.has_eyes_open
       and house.dreamers.get(name) == player {
@@ -125,12 +126,12 @@ pub fn play(edit house: House, name: Str, command: Command) -> List<Message> {
 
   claim if command is :take_doll { not house.dolls.has(player.room) }
 
-  // No command gains or loses a doll, so one that's taken back can be dropped again.
-  claim if house.depth == depth { house.lent_dolls == (old house).lent_dolls }
+  // No other command gains or loses a doll, so one that's taken back can be dropped again.
+  claim if goes_on and command is not :quit { house.lent_dolls == (old house).lent_dolls }
 
   // Only the doll in the player's own room can come or go, and only when they ask.
   claim every room: Room {
-    if house.depth == depth and house.dolls.has(room) != (old house).dolls.has(room) {
+    if goes_on and house.dolls.has(room) != (old house).dolls.has(room) {
       room == player.room and command is :drop_doll | :take_doll
     }
   }
@@ -202,7 +203,11 @@ fn carry_out(edit house: House, name: Str, command: Command) -> List<Message> {
     }
     :forget(none) => fail Objection.no_such_guess
     :help => [to_one(name, prose.help)]
-    :quit => [to_one(name, "You wake up.")]
+    :quit => {
+      news = leave(edit house, name)
+      if house.dreamers.is_empty() { house.start_again() }
+      news + [to_one(name, "You wake up.")]
+    }
     :unknown => [to_one(name, "The dream doesn't understand. Try help.")]
     :nothing => []
   }

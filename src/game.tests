@@ -302,13 +302,21 @@ test "an open door stays open for as long as it's watched" {
   expect session.enter("Cy", "blink").ends_with("door shut")
 }
 
-test "the house starts over once it's empty" {
+test "the house starts over once its last dreamer quits" {
   var session = Session.posted()
   _ = session.enter("Cy", "n,e,enter")
-  for name in ["Ann", "Bob"] { _ = leave(edit session.house, name) }
-  expect session.house.depth == 2
-  _ = leave(edit session.house, "Cy")
+  _ = leave(edit session.house, "Ann")
+  expect session.enter("Bob", "quit") == "You wake up."
+  expect session.house.depth == 2 and session.heard_by("Cy") == "Bob wakes up and is gone."
+  expect session.enter("Cy", "quit") == "You wake up."
   expect session.house.depth == 1
+}
+
+test "help says what ends a dream" {
+  var session = Session.new(["Ann"])
+  help = session.enter("Ann", "help")
+  expect help.contains("the last of you to quit ends the dream")
+  expect help.contains("goes without typing quit, the dream is kept")
 }
 
 test "a lone dreamer gets out with dolls, which stay behind" {
@@ -348,12 +356,12 @@ test "a doll that's taken back can be dropped again, though a newcomer has arriv
     == "There's no doll to spare. Take one back, or ask a friend to watch."
 }
 
-test "the notebook has only what open eyes saw, and starts blank once the house empties" {
+test "the notebook has only what open eyes saw, and starts blank once the last dreamer quits" {
   var session = Session.new(["Ann"])
   expect session.enter("Ann", "close,w,n,e,notes")
     == "== The notebook ==\nhall: mirror, trapdoor, window"
 
-  _ = leave(edit session.house, "Ann")
+  _ = session.enter("Ann", "quit")
   welcome = session.admit("Cy")
   things = welcome.lines().filter_map(line => text_between(line, "  The ", " is "))
   expect things.size == 3 and welcome.contains("Type notes")

@@ -15,7 +15,7 @@ pub type House {
   pub readonly depth: Int = 1,
   pub readonly dreamers: Map<Text, Dreamer> = Map(),
   pub readonly dolls: List<Room> = [],  // A doll watches its room, and never blinks.
-  pub readonly lent_dolls: Size = 0,  // This counts those in rooms, and those still to be dropped.
+  pub readonly lent_dolls: Size,  // This counts those in rooms, and those still to be dropped.
   // The server copies the house at every change, and most changes leave the notebook alone.
   pub readonly notebook: Frozen<Notebook> = Frozen.of(Notebook.new()),
   rng: Rng,
@@ -27,32 +27,24 @@ pub type House {
   claim @dolls.all_distinct(room => room)
   // Every doll has been lent, and never more than a lone dreamer would need.
   claim @dolls.size <= @lent_dolls <= @dream.post_count()
-  // The dreamers and the dolls are always enough for the way out, and an empty house has lent none.
-  claim if @dreamers.is_empty() {
-    @lent_dolls == 0
-  } else {
-    @dreamers.size + @lent_dolls > @dream.post_count()
-  }
-  // While anyone is here, the door is the only way to another dream.
-  claim every method except [step_through] {
-    @dreamers.is_empty() or (@depth == old @depth and @dream.is_same_dream(old @dream))
-  }
-  // No other move costs the dreamers their dream, even if it leaves the house empty.
-  claim every method except [step_through] { @keeps_dream_of(old self) }
+  // The dreamers and the dolls are always enough for the way out, and an empty house has enough
+  // for whoever comes next.
+  claim max(@dreamers.size, 1) + @lent_dolls > @dream.post_count()
+  // Only the door or a new start costs the dreamers their dream, even once the house is empty.
+  claim every method except [step_through, start_again] { @keeps_dream_of(old self) }
   // No other move adds a dreamer or loses one.
   claim every method except [join, leave] { @dreamers.size == (old @dreamers).size }
   // No move costs the dreamers a doll: until the dream ends, each is in a room or can be dropped.
-  claim every method {
-    if @is_still_dreaming(old self) {
+  claim every method except [start_again] {
+    if @depth == old @depth {
       @dolls.size + @spare_dolls() >= (old @dolls).size + (old self).spare_dolls()
     }
   }
   // Whenever the house lends, it's just what's missing then. So it has never lent more than the
   // greatest shortfall that this dream has had.
   claim every method {
-    @dreamers.is_empty()
-      or (@is_still_dreaming(old self) and @lent_dolls == old @lent_dolls)
-      or @lent_dolls == max(@dream.post_count() + 1 - @dreamers.size, 0)
+    (@depth == old @depth and @lent_dolls == old @lent_dolls)
+      or @lent_dolls == max(@dream.post_count() + 1 - max(@dreamers.size, 1), 0)
   }
   // Nothing changes while anyone is watching it.
   claim every method {
@@ -95,16 +87,15 @@ pub type House {
     }
   }
   // The notebook gains all that comes into sight and nothing else, until it starts again blank.
-  claim if @dreamers.is_empty() { @notebook.is_blank() }
-  claim every method {
-    if @is_still_dreaming(old self) { @has_noted_since(old self) } else { @notebook.is_blank() }
+  claim every method except [start_again] {
+    if @depth == old @depth { @has_noted_since(old self) } else { @notebook.is_blank() }
   }
   // The laws allow every pair in the notebook.
   claim has_lawful_pairs(@notebook, @dream)
   // A guess stands until it's forgotten or contradicted, and one that the laws make right is never
   // broken.
-  claim every method except [forget] {
-    if @is_still_dreaming(old self) {
+  claim every method except [forget, start_again] {
+    if @depth == old @depth {
       has_broken_only_wrong_guesses(@notebook, old @notebook, @dream)
     }
   }
@@ -148,10 +139,11 @@ pub type Refusal =
   | doll_is_here
   | no_doll_here
 
+// The dolls are for the first dreamer, who arrives alone.
 pub fn House.new(seed: u64) -> House {
   var rng = random.new(seed)
   dream = weave.new_dream(1, edit rng)
-  House { dream, rng }
+  House { lent_dolls: shortfall(dream, 1), dream, rng }
 }
 
 pub fn House.plan(self) -> read FloorPlan { @dream.plan }
@@ -167,17 +159,17 @@ pub spec fn House.has_watcher(self, room: Room) -> Bool {
   @dolls.has(room) or any _, dreamer in @dreamers { dreamer.has_eyes_open and dreamer.room == room }
 }
 
-// Whether a dream was under way before, and hasn't ended.
-spec fn House.is_still_dreaming(self, before: House) -> Bool {
-  not before.dreamers.is_empty() and not @dreamers.is_empty() and @depth == before.depth
-}
-
 // Whether it's the same dream, with all the dolls that had been lent and all that had been noted.
-pub spec fn House.keeps_dream_of(self, before: House) -> Bool {
+spec fn House.keeps_dream_of(self, before: House) -> Bool {
   @depth == before.depth
     and @dream.is_same_dream(before.dream)
     and @lent_dolls >= before.lent_dolls
     and @has_noted_since(before)
+}
+
+// Whether it's a first dream that nobody has entered yet.
+pub spec fn House.is_untouched(self) -> Bool {
+  @depth == 1 and @dreamers.is_empty() and @dolls.is_empty() and @notebook.is_blank()
 }
 
 // Whether the door has come into sight.
@@ -293,36 +285,41 @@ fn shortfall(dream: Dream, dreamer_count: Size) -> Size {
   max(dream.watchers_needed() - dreamer_count, 0)
 }
 
-// A dreamer arrives with their eyes closed, and the first to arrive begins the dream. Returns false
-// if the name is taken.
+// A dreamer arrives with their eyes closed. Returns false if the name is taken.
 pub fn House.join(edit self, name: Str) -> Bool {
   claim result == not (old @dreamers).has(name)
   claim if result { @dreamers.get(name) == Dreamer {} } else { identical(self, old self) }
   claim @leaves_others_alone(old self, name)
-    and @dolls == old @dolls
-    and identical(@dream, old @dream)
+  claim identical(self, House { ..old self, dreamers: @dreamers })
 
   if @dreamers.has(name) { return false }
   @dreamers[name] = Dreamer {}
-  if @dreamers.size == 1 { @lent_dolls = shortfall(@dream, @dreamers.size) }
   true
 }
 
-// When the last dreamer wakes, the house starts over, so that a newcomer gets an easy dream.
+// Whether nothing has changed but who is here, and any doll that those who remain are short of.
+pub spec fn House.has_only_lost_dreamers(self, before: House) -> Bool {
+  identical(self, House { ..before, dreamers: @dreamers, lent_dolls: @lent_dolls })
+    and @lent_dolls == max(before.lent_dolls, @dream.post_count() + 1 - max(@dreamers.size, 1))
+}
+
+// The dream is kept even if nobody is left, since they may not have meant to go.
 pub fn House.leave(edit self, name: Str) {
   claim not @dreamers.has(name) and @leaves_others_alone(old self, name)
-  claim if @dreamers.is_empty() {
-    @depth == 1 and @dolls.is_empty()
-  } else {
-    @dolls == old @dolls and identical(@dream, old @dream)
-  }
+  claim @has_only_lost_dreamers(old self)
 
   @dreamers.retain((other, _) => other != name)
-  if @dreamers.is_empty() {
-    self = House.new(@rng.next())
-  } else {
+  if not @dreamers.is_empty() {
     @lent_dolls = max(@lent_dolls, shortfall(@dream, @dreamers.size))
   }
+}
+
+// Gives up the dream, so that a newcomer gets an easy one.
+pub fn House.start_again(edit self) {
+  proved require @dreamers.is_empty()
+  claim @is_untouched()
+
+  self = House.new(@rng.next())
 }
 
 pub fn House.close_eyes(edit self, name: Str) {

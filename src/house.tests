@@ -4,7 +4,7 @@ import ./things { Sight, Sighting, Thing }
 import ./way_out
 
 type Player = ann | bob | cy | di | ed | flo | gus
-type Move = join | leave | walk(Room) | open_eyes | close_eyes | drop_doll | take_doll
+type Move = join | leave | quit | walk(Room) | open_eyes | close_eyes | drop_doll | take_doll
 type Moves = List<(Player, Move)> where it.size <= 60
 
 // Makes a move, if the dreamer is there to make it and it isn't refused.
@@ -13,6 +13,7 @@ fn House.attempt(edit self, name: Str, move: Move) {
   match move {
     :join => _ = @join(name)
     :leave => @leave(name)
+    :quit => _ = @reply_to(name, :quit)
     :walk(room) => _ = @walk(name, room) catch _ {}
     :open_eyes => @open_eyes(name)
     :close_eyes => @close_eyes(name)
@@ -57,16 +58,12 @@ test "whoever comes and goes, the dolls match the greatest shortfall that this d
   for _ in 0..3 {
     var head_counts: List<Int> = if house.dreamers.is_empty() { [] } else { [house.dreamers.size] }
     for (player, move) in moves {
+      if move is :quit and house.dreamers.keys() == [player.name] { head_counts.clear() }
       house.attempt(player.name, move)
-      if house.dreamers.is_empty() {
-        head_counts.clear()
-      } else {
-        head_counts.push(house.dreamers.size)
-      }
-
-      if head_counts.min() is some(fewest) {
-        expect house.count_dolls() == max(house.watchers_needed() - fewest, 0)
-      }
+      if house.dreamers.is_empty() { continue }
+      head_counts.push(house.dreamers.size)
+      fewest = head_counts.min() else panic("one was just counted")
+      expect house.count_dolls() == max(house.watchers_needed() - fewest, 0)
     }
 
     if house.dreamers.is_empty() { _ = house.join("ann") }

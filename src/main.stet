@@ -4,6 +4,8 @@ import cli
 import net
 import tasks
 import server/listener { Connection }
+import ./game
+import ./house { House }
 import ./state { Shared }
 import ./talk
 
@@ -12,6 +14,9 @@ claim before Connection.send(_, _) inside talk.limit_silence { true }
 claim before talk.flush_without_limit(_) inside talk.limit_silence { true }
 claim before Connection.read_line(_, _) inside talk.limit_silence { true }
 claim before Connection.read_line_or(_, _, _, _) inside talk.limit_silence { true }
+
+// Only a player's command can put a new house in the place of this one, and `play` says which.
+claim before House.new(_) inside state.new, game.play { true }
 
 data Options is cli.Cli {
   listen: net.Address,  // where players connect

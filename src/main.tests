@@ -690,3 +690,39 @@ test "however dreamers come and go, a dream is lost only when the last of them q
     }
   })
 }
+
+test "when the last dreamers all quit at once, the house starts again" with scenarios {
+  with_server(() => {
+    names = ["ann", "bob", "cy"]
+    join(names)
+    _ = enter("ann", "drop")
+    replies = simulate(only: [], () => tasks.map(names, name => send(name, "quit\n")))
+    expect replies.all(reply => reply.ends_with("You wake up.\n"))
+    expect arrive("di").contains("You have 2 dolls to drop.")
+  })
+}
+
+test "a quit counts from when it's carried out, however late its reply is read" with scenarios {
+  is_last = each(false, true)
+  with_patient_server(() => {
+    slow = fall_behind()
+    _ = enter("ann", "drop")
+    if is_last { hang_up("ann") }
+    slow.add("{"help\n".repeat(10)}quit\n".bytes)
+    wait(1s)
+    if not is_last {
+      expect receive("ann") == "Slow wakes up and is gone.\n"
+      hang_up("ann")
+    }
+
+    // Slow's replies are still waiting, and the end of that connection changes nothing.
+    _ = receive("cy")
+    expect enter("cy", "slow").starts_with("Slow is already dreaming.")
+    dolls = if is_last { "You have 2 dolls to drop." } else { "You have 1 doll to drop." }
+    expect enter("cy", "cy").contains(dolls)
+    Net.close(slow)
+    expect receive("cy") == ""
+    hang_up("cy")
+    expect arrive("slow").contains(dolls)
+  })
+}

@@ -24,12 +24,14 @@ pub const help = """
                 guess that whenever the first is so, the second is too
                 (end with or STATE to allow the second thing one more state)
   forget N      strike out guess N
-  quit          wake up
+  quit          wake up (the last of you to quit ends the dream)
 
   To find a law, have a friend or a doll watch one room while you blink in
   another. Whatever won't change, or changes less than it could, is tied to
   something that they can see. Every thing has four states.
   Fifteen minutes of silence wakes you up, so press Enter if you're on watch.
+  If the last of you goes without typing quit, the dream is kept for whoever
+  comes next.
   """
 
 pub table refusal(reason: Refusal) -> Str {

@@ -34,16 +34,19 @@ pub fn new(seed: u64) -> SharedState<State> {
 // Is woken whenever this player's outbox changes.
 pub fn mail_for(name: Str) -> tasks.Notify { mail_arrived.derive_from_text(name) }
 
-// Returns false if the name is taken.
+// Returns false if the name is taken. One who has quit keeps theirs until their mail has been sent.
 pub fn State.join(edit self, edit tx: Tx, name: Str) -> Bool {
+  if @outboxes.has(name) { return false }
   messages = game.join(edit @house, name) else return false
   @outboxes.put(name, Outbox {})
   @deliver(edit tx, messages)
   true
 }
 
+// Ends a player's connection. If they've quit, they have left the house already.
 pub fn State.leave(edit self, edit tx: Tx, name: Str) {
   @outboxes.remove(name)
+  if not @house.dreamers.has(name) { return }
   messages = game.leave(edit @house, name)
   @deliver(edit tx, messages)
 }

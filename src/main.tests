@@ -726,3 +726,56 @@ test "a quit counts from when it's carried out, however late its reply is read" 
     expect arrive("slow").contains(dolls)
   })
 }
+
+const too_long = "That line is too long. Try a shorter one.\n"
+
+test "a dreamer who says too much is told so, and stays where she is" with scenarios {
+  with_server(() => {
+    join(["ann", "bob"])
+    gallery = enter("ann", "gallery")
+    _ = receive("bob")
+    expect enter("ann", "say {"夢".repeat(170)}") == too_long
+    expect receive("bob") == "" and enter("ann", "look") == gallery
+
+    for ending in ["\n", "\r\n"] {
+      said = "Ann says: {"z".repeat(508)}\n"
+      expect send("ann", "say {"z".repeat(508)}{ending}") == said and receive("bob") == said
+      expect send("ann", "say {"z".repeat(509)}{ending}") == too_long and receive("bob") == ""
+    }
+  })
+}
+
+test "a line of a million bytes is refused once, and the next one works" with scenarios {
+  with_server(() => {
+    join(["ann"])
+    for _ in 0..20 { expect send("ann", " ".repeat(50_000)) == "" }
+    expect send("ann", "quit\nsay hi\n") == "{too_long}Ann says: hi\n"
+  })
+}
+
+test "a line that's too long and never finished doesn't put off the fifteen minutes"
+    with scenarios {
+  with_server(() => {
+    join(["ann", "eve"])
+    _ = write_bytes("eve", "\n{"z".repeat(600)}", 1ms)
+    deadline = Clock.monotonic() + 15m
+    for _ in 0..14 {
+      wait(1m)
+      expect send("eve", "z") == "" and enter("ann", "") == ""
+    }
+
+    wait(deadline - 2s - Clock.monotonic())
+    expect receive("ann") == ""
+    wait(1s)
+    expect receive("ann") == "Eve wakes up and is gone.\n"
+    expect receive("eve") == "You have been still for too long. You wake up.\n"
+  })
+}
+
+test "a name that's too long ends the connection" with scenarios {
+  with_server(() => {
+    _ = receive("ann")
+    reply = write_bytes("ann", "{"z".repeat(each(513, 600))}\n", 1s)
+    expect reply.bytes() == "That line is too long. You wake up.\n" and reply.is_closed()
+  })
+}

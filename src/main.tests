@@ -779,3 +779,50 @@ test "a name that's too long ends the connection" with scenarios {
     expect reply.bytes() == "That line is too long. You wake up.\n" and reply.is_closed()
   })
 }
+
+type NearLimit = Int where 508 <= it <= 516
+type AnyLength = Int where 12 <= it <= 100_000
+type Length = near_limit(NearLimit) | near_twice_limit(NearLimit) | other(AnyLength)
+type Distance = Int where 0 <= it <= 1100
+type Cuts = List<Distance> where it.size <= 3
+
+// A line that would get a reply if either end of it were carried out. It's sent in pieces, which
+// are cut this far from its end.
+data Utterance { length: Length, is_spaced: Bool, has_cr: Bool, cuts: Cuts }
+
+type Utterances = List<Utterance> where it.size <= 5
+
+fn Utterance.line(self) -> Text {
+  size = match @length {
+    :near_limit(size) => size
+    :near_twice_limit(size) => 512 + size
+    :other(size) => size
+  }
+
+  "say a{(if @is_spaced { " " } else { "z" }).repeat(size - 9)}quit"
+}
+
+test "whatever its length and pieces, a line is said whole or refused once, and nothing is missed" (
+  utterances: Utterances,
+) with scenarios {
+  set_time_limit(120s)
+  with_server(() => {
+    join(["ann", "bob"])
+    for utterance in utterances {
+      line = utterance.line()
+      var rest = "{line}{if utterance.has_cr { "\r\n" } else { "\n" }}"
+      for cut in utterance.cuts.sorted().reversed() {
+        at = max(rest.size - 1 - cut, 0)
+        expect send("ann", rest[..at]) == ""
+        expect enter("bob", "say hm") == "Bob says: hm\n" and receive("ann") == "Bob says: hm\n"
+        rest = copy rest[at..]
+      }
+
+      said = if line.size <= 512 { "Ann says: {line[4..]}\n" } else { "" }
+      reply = if line.size <= 512 { said } else { too_long }
+      wait(2s)
+      expect send("ann", "{rest}say next\n") == "{reply}Ann says: next\n"
+      expect receive("bob") == "{said}Ann says: next\n"
+    }
+  })
+}

@@ -18,6 +18,7 @@ None.
 12. One `go` takes me to any room of the dream, by a shortest way through its archways.
 13. My walk moves nobody else, and no doll.
 14. We lose our dream, its notebook and its dolls only by going through the door, by the last of us typing `quit`, or when the server stops.
+15. Once I've joined, no line is so long that it throws me out, and no part of one that's too long is ever carried out.
 
 ## Other rules
 - There's one house for everyone, with no passwords, votes or limits by address. One person may spoil it, in the ways that README.md lists.
@@ -49,6 +50,8 @@ None.
 - Through the door, each standing guess gets a verdict, even if its maker has left. It's right just when the dream's laws allow no exception, including the laws that have nothing to do with the door.
 - A name is 1 to 16 letters from A to Z, and case doesn't matter.
 - Fifteen minutes without a line ends a connection, so that an absent player can't hold a room forever. An empty line counts, and an unfinished one doesn't. The time runs from when the server last read a line, even while output is waiting.
-- The house holds 200 connections. A line over 512 bytes ends its connection, and one with control characters isn't understood.
+- The house holds 200 connections.
+- A line with control characters isn't understood.
+- A dreamer's line of over 512 bytes, without its ending, is refused once, when it ends. Only they are told, and until then they hear all that goes on. It counts as 512 bytes for the pace, and as any line does for the fifteen minutes. At the name prompt, such a line ends the connection.
 - A player's lines, their name included, are carried out at 10 a second. Up to 15 unused turns are saved for a burst, and a new connection starts with none. A line counts once more for each 64 bytes in it.
 - A player who falls 1 MB behind, or reads nothing for a minute while output is waiting, is disconnected.

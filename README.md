@@ -48,6 +48,9 @@ states. If there are too few of you, the house lends dolls to `drop` in their pl
 play alone. They stay lent until the dream ends, whoever arrives. Use `say` to talk, and `share` to
 show everyone your room.
 
+A line can be up to 512 bytes, without its ending, and a Chinese character takes three of those. A
+longer line is refused, and you stay in the dream. At the name prompt, it ends the connection.
+
 `n`, `e`, `s` and `w` take one step, and `map` draws the house. To reach any room at once, type
 `go library`, `go to the library` or just `library`. You take the way with the fewest archways, and
 see only the room where you arrive, with your eyes open or closed as they were. Those along the way
@@ -195,6 +198,8 @@ are proved not to panic, apart from writing their replies.
 - That a lone dreamer can still get out while newcomers idle in the hall.
 - That the limit on silence ends a connection after fifteen minutes, however its input ends and
   however slowly it reads.
+- That a dreamer's line that's too long is refused once, with no part of it carried out, and that
+  they stay and go on hearing the others. One of 200 MB doesn't hold anyone up or fill the memory.
 - The server: races, dropped, silent and slow connections, its limits, shutdown, 200 players who
   flood it at once, and one who floods it by reconnecting.
 

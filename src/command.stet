@@ -4,6 +4,7 @@ import ./notebook { Hunch }
 import ./things { Kind, Sighting, State, Thing }
 
 pub const max_name_size = 16
+pub const max_line_size = 512  // in bytes, without the line ending
 
 pub type Command =
   | look
@@ -27,6 +28,7 @@ pub type Command =
   | quit
   | nothing
   | unknown
+  | too_long  // This stands for a line that was dropped unread.
 
 // A name is letters alone, so it can't pass for a message. "ann" and "ANN" are both Ann.
 pub fn parse_name(line: [u8]) -> Text? {

@@ -312,11 +312,12 @@ test "the house starts over once its last dreamer quits" {
   expect session.house.depth == 1
 }
 
-test "help says what ends a dream" {
+test "help says what ends a dream, and how long a line can be" {
   var session = Session.new(["Ann"])
   help = session.enter("Ann", "help")
   expect help.contains("the last of you to quit ends the dream")
   expect help.contains("goes without typing quit, the dream is kept")
+  expect help.contains("A line can be up to 512 bytes long")
 }
 
 test "a lone dreamer gets out with dolls, which stay behind" {

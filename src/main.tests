@@ -112,12 +112,16 @@ fn Visit.make(self) -> Int {
   input = "mal\n{lines.map(line => "{line}\n").join("")}{exit}"
   reply = write_bytes_until("mal", input, 30s, reply => {
     text = reply.bytes().utf8_lossy()
-    @exit is :hang_up and text.contains("You can go") and text.count("Mal says") == lines.size
+    match @exit {
+      :quit => false
+      :hang_up => text.contains("You can go") and text.count("Mal says") == lines.size
+      :long_line => text.ends_with(too_long)
+    }
   })
 
   close("mal")
   expect reply.bytes().utf8_lossy().count("Mal says") == lines.size
-  1 + lines.sum(line => 1 + line.size / 64)
+  1 + lines.sum(line => 1 + line.size / 64) + if @exit is :long_line { 9 } else { 0 }
 }
 
 test "however a player comes and goes, they get one burst and then ten turns a second" (
@@ -294,15 +298,6 @@ test "whatever a slow reader sends last, their connection ends within fifteen mi
     if stops_sending { Net.shutdown(slow) }
     expect trickle_until(slow, Clock.monotonic() + 15m) == "Slow wakes up and is gone.\n"
     expect not read_a_little(slow)
-  })
-}
-
-test "a line that's too long ends the connection" with scenarios {
-  with_server(() => {
-    join(["ann"])
-    expect send("ann", "say {"z".repeat(508)}\n") == "Ann says: {"z".repeat(508)}\n"
-    reply = write_bytes("ann", "say {"z".repeat(each(509, 600))}\n", 1s)
-    expect reply.bytes() == "That line is too long. You wake up.\n" and reply.is_closed()
   })
 }
 
@@ -769,6 +764,44 @@ test "a line that's too long and never finished doesn't put off the fifteen minu
     wait(1s)
     expect receive("ann") == "Eve wakes up and is gone.\n"
     expect receive("eve") == "You have been still for too long. You wake up.\n"
+  })
+}
+
+test "a line that's too long puts off the fifteen minutes once it's finished" with scenarios {
+  with_server(() => {
+    join(["ann"])
+    _ = send("ann", "z".repeat(600))
+    wait(14m)
+    expect enter("ann", "") == too_long
+    wait(14m)
+    expect enter("ann", "say hi") == "Ann says: hi\n"
+  })
+}
+
+test "a line that's too long takes as many turns as one of 512 bytes" with scenarios {
+  size = each(513, 5000)
+  with_server(() => {
+    join(["ann", "bob"])
+    wait(2s)
+
+    // Ten such lines and one more take 91 turns, of which 15 have been saved.
+    _ = write_bytes("ann", "{"{"z".repeat(size)}\n".repeat(10)}say hi\n", 1ms)
+    start = Clock.monotonic()
+    expect write_bytes("bob", "", 7.5s).bytes().is_empty()
+    expect receive("bob") == "Ann says: hi\n" and Clock.monotonic() - start < 7.8s
+  })
+}
+
+test "a shutdown doesn't wait for the end of a line that's too long" with scenarios {
+  with_server(() => {
+    join(["ann"])
+    _ = send("ann", "z".repeat(600))
+    since = checkpoint()
+    start = Clock.monotonic()
+    send_sigterm()
+    expect since.exit_codes() == [0]
+    expect Clock.monotonic() - start < 1s
+    expect receive("ann") == "Morning comes, and everyone wakes up.\n"
   })
 }
 

@@ -1,4 +1,5 @@
 // Puts what a player may know into words.
+import ./command { max_line_size }
 import ./dream { Door, Dream, View }
 import ./floor_plan { Direction, FloorPlan, Room, columns }
 import ./house { Dreamer, House, Refusal }
@@ -32,6 +33,7 @@ pub const help = """
   Fifteen minutes of silence wakes you up, so press Enter if you're on watch.
   If the last of you goes without typing quit, the dream is kept for whoever
   comes next.
+  A line can be up to {max_line_size} bytes long, and one character may take several.
   """
 
 pub table refusal(reason: Refusal) -> Str {

@@ -4,10 +4,8 @@ import rate_limit { Bucket, BucketLimit }
 import shared_state
 import tasks
 import server/listener { Connection }
-import ./command
+import ./command { Command, max_line_size }
 import ./state { Shared }
-
-const max_line_size = 512
 
 // A player who has walked away from the keyboard mustn't hold a room still forever.
 const max_silence = 15m
@@ -69,7 +67,7 @@ pub fn handle_connection(edit connection: Connection) {
 fn converse(edit connection: Connection, edit timing: Timing) {
   send(edit connection, timing, "THE HOUSE NOBODY WATCHES\n")
   presence = admit(edit connection, edit timing)
-  var has_quit = false
+  var has_quit = false, is_too_long = false
   loop {
     mail = shared_state.change(Shared, (state, _) => state.collect_mail(presence.name))
       else return send(edit connection, timing, "The dream runs on too fast. You wake up.\n")
@@ -77,17 +75,25 @@ fn converse(edit connection: Connection, edit timing: Timing) {
     if has_quit { return }
 
     connection.mark_idle()
-    line = limit_silence(
+    input = limit_silence(
       timing,
       () => connection.read_line_or(
         max_line_size,
         state.mail_for(presence.name),
         () => shared_state.read(Shared, state => state.has_mail(presence.name)),
       ),
-    ) else continue
+    ) catch :too_long {
+      // Drops what has arrived of the line, but not its ending. `skip_line` would wait for that,
+      // and leave the player's mail to pile up.
+      connection.skip(connection.buffered().find_or_end('\n'))
+      is_too_long = true
+      continue
+    }
 
-    wait_for_turn(edit connection, edit timing, line)
-    order = command.parse(line)
+    line = input else continue
+    wait_for_turn(edit connection, edit timing, if is_too_long { max_line_size } else { line.size })
+    order: Command = if is_too_long { :too_long } else { command.parse(line) }
+    is_too_long = false
     shared_state.change(Shared, (state, tx) => state.play(edit tx, presence.name, order))
     has_quit = order is :quit
   }
@@ -99,7 +105,7 @@ fn admit(edit connection: Connection, edit timing: Timing) -> Presence {
     send(edit connection, timing, "What is your name, dreamer?\n")
     connection.mark_idle()
     line = limit_silence(timing, () => connection.read_line(max_line_size))
-    wait_for_turn(edit connection, edit timing, line)
+    wait_for_turn(edit connection, edit timing, line.size)
     name = command.parse_name(line) else {
       send(
         edit connection,
@@ -137,9 +143,9 @@ fn limit_silence<T>(timing: Timing, wait: fn() -> T fails listener.EndReason) ->
 }
 
 // Notes that a line has been read, and waits until it may be carried out.
-fn wait_for_turn(edit connection: Connection, edit timing: Timing, line: [u8]) {
+fn wait_for_turn(edit connection: Connection, edit timing: Timing, line_size: Size) {
   timing.last_line_at = Clock.monotonic()
-  turns = 1 + line.size / bytes_per_turn
+  turns = 1 + line_size / bytes_per_turn
   loop {
     decision = timing.allowance.try_take_many(pace, Clock.monotonic(), turns) catch _ {
       panic("the longest line takes fewer turns than a burst has")

@@ -62,5 +62,19 @@ fn main() {
   tour = Room.all.map(room => "go to the {room.name}\n").join("")
   flood(edit clients, "{tour}say walked!\n", 2, "walked!\n")
 
+  // One sends a line that's far more than a connection may hold, and another is heard meanwhile.
+  (talker, rambler, piece) = (0, 1, "z".repeat(1 << 20))
+  for _ in 0..20 {
+    for _ in 0..10 { clients[rambler].add(piece.bytes) }
+    clients[talker].add("say still here!\n".bytes)
+    for player in [talker, rambler] { _ = read_until(clients[player], "still here!\n") }
+  }
+
+  clients[rambler].add("\n".bytes)
+  _ = read_until(clients[rambler], "Try a shorter one.")
+
+  // Nobody is dropped when they all send lines that are too long.
+  flood(edit clients, "say {piece}\nsay shorter!\n", 1, "shorter!\n")
+
   if exec.stop(server, :term, 10s) is not :exited(0) { panic("the server didn't stop cleanly") }
 }

@@ -21,7 +21,7 @@ None.
 15. Once I've joined, no line is so long that it throws me out, and no part of one that's too long is ever carried out.
 
 ## Other rules
-- There's one house for everyone, with no passwords, votes or limits by address. One person may spoil it, in the ways that README.md lists.
+- There's one house for everyone, with no passwords or votes. One person may spoil it, in the ways that README.md lists.
 - A glance finds the door shut whenever the laws allow that.
 - Everyone goes through the door together, as soon as one dreamer steps through.
 - Dreamers arrive in the hall with their eyes open. Nothing there is tied to the door.
@@ -50,7 +50,8 @@ None.
 - Through the door, each standing guess gets a verdict, even if its maker has left. It's right just when the dream's laws allow no exception, including the laws that have nothing to do with the door.
 - A name is 1 to 16 letters from A to Z, and case doesn't matter.
 - Fifteen minutes without a line ends a connection, so that an absent player can't hold a room forever. An empty line counts, and an unfinished one doesn't. The time runs from when the server last read a line, even while output is waiting.
-- The house holds 200 connections.
+- The house holds 200 connections if the server has a memory limit of 800 MiB and 320 file descriptors, and fewer with less.
+- An Internet address (for IPv6, a /48) is turned away if it holds half of the places once three quarters are taken, or eight places once seven eighths are. Addresses of this machine or a private network have no limit.
 - A line with control characters isn't understood.
 - A dreamer's line of over 512 bytes, without its ending, is refused once, when it ends. Only they are told, and until then they hear all that goes on. It counts as 512 bytes for the pace, and as any line does for the fifteen minutes. At the name prompt, such a line ends the connection.
 - A player's lines, their name included, are carried out at 10 a second. Up to 15 unused turns are saved for a burst, and a new connection starts with none. A line counts once more for each 64 bytes in it.

@@ -10,17 +10,37 @@ Each player then connects, as with `nc 127.0.0.1 7411`, gives a name, and types 
 `--seed 1`, the same commands always lead to the same dreams. Nothing is saved.
 
 **The server is meant for people who trust each other,** so listen only where they alone can reach
-it. It has no passwords, votes or limits by address, and no way to throw anyone out. A stranger who
-can connect could:
+it. It has no passwords or votes, and no way to throw anyone out. A stranger who can connect could:
 - read all that's said, and speak under any name that's free
 - strike out your guesses, or fill the notebook with their own
 - end a dream that's being kept for you, by joining and typing `quit` while you're away
 - keep the door shut by watching its room, take your dolls, or be counted as a pair of eyes and
   never help
 - hold a room for hours without being there, by sending many empty lines ahead
-- fill all 200 connections, even without giving a name, so that nobody else gets in
+- fill all 200 connections, even without giving a name, so that nobody else gets in (from the
+  Internet, that takes a few addresses)
 - talk on all of those at once, which sends everyone about 200 KB a second, and disconnects a player
   on a slower link
+
+## Room for a full house
+
+The house holds at most 200 connections, counting those that haven't given a name. For all 200, the
+server needs both of these:
+- **A memory limit of 800 MiB,** which is 4 MiB for each, though it seldom uses much of that. The
+  limit is `STET_MEMORY`, as in `STET_MEMORY=800M`, or else the container's limit or the machine's
+  memory. With 128 MiB, the house holds 32.
+- **320 file descriptors,** as `ulimit -Hn` gives them. With 256, the house holds 160.
+
+With less, the server still starts, and logs how many it can hold.
+
+**One Internet address can't have them all.** For IPv6, a whole /48 counts as one address. A new
+connection from it is told "The house is full. Try again later." if:
+- 150 places are taken, and that address holds 100 or more
+- 175 places are taken, and that address holds 8 or more
+
+In a smaller house, the first three of those numbers shrink with it, as three quarters, half and
+seven eighths of its places. Players behind one router or proxy share its address. There's no such
+limit on an address of this machine or of a private network.
 
 ## Playing
 
@@ -200,6 +220,8 @@ are proved not to panic, apart from writing their replies.
   however slowly it reads.
 - That a dreamer's line that's too long is refused once, with no part of it carried out, and that
   they stay and go on hearing the others. One of 200 MB doesn't hold anyone up or fill the memory.
+- That 800 MiB and 320 file descriptors are enough for 200 players. The limits by address are tested
+  on a simulated network, in a house of 200.
 - The server: races, dropped, silent and slow connections, its limits, shutdown, 200 players who
   flood it at once, and one who floods it by reconnecting.
 

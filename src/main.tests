@@ -1,4 +1,5 @@
 // These tests run the real main on a simulated network and clock.
+import fake_net
 import net
 import tasks
 import server/scenarios {
@@ -856,6 +857,40 @@ test "whatever its length and pieces, a line is said whole or refused once, and 
       wait(2s)
       expect send("ann", "{rest}say next\n") == "{reply}Ann says: next\n"
       expect receive("bob") == "{said}Ann says: next\n"
+    }
+  })
+}
+
+// Connects from an address until it's turned away, or this many are in. Returns how many got in.
+fn crowd_in(edit clients: List<net.Conn>, address: Str, most: Int) -> Int {
+  fake_net.at(address)
+  for admitted in 0..most {
+    client = net.connect("127.0.0.1", scenarios.port)
+    greeting = (client.next() else panic("no greeting")).utf8_lossy()
+    if greeting == "The house is full. Try again later.\n" { return admitted }
+
+    // One that had sent nothing could be made to give up its place.
+    client.add("\n".bytes)
+    wait(200ms)
+    clients.push(client)
+  }
+
+  most
+}
+
+test "the limits by address are those that README.md gives" with scenarios {
+  // Each row has an address, how many try to connect from it, and how many get in.
+  rows: List<(Text, Int, Int)> = each(
+    [("127.0.0.1", 201, 200)],
+    [("10.0.0.9", 201, 200)],
+    [("192.168.0.9", 60, 60), ("1.0.0.1", 201, 100)],
+    [("1.0.0.1", 201, 150), ("2.0.0.1", 201, 25), ("3.0.0.1", 201, 8), ("10.0.0.9", 201, 17)],
+    [("2600:1:1:1::1", 100, 100), ("2600:1:1:2::1", 201, 50), ("2600:1:2:1::1", 201, 25)],
+  )
+  with_server(() => {
+    var clients = List<net.Conn>()
+    for (address, most, admitted) in rows {
+      expect crowd_in(edit clients, address, most) == admitted
     }
   })
 }

@@ -31,7 +31,11 @@ fn flood(edit clients: List<net.Conn>, lines: Str, times: Int, marker: Str) {
 fn main() {
   program = Env.get("PROGRAM") else panic("PROGRAM isn't set")
   port = settings.port("PORT") else panic("PORT isn't set")
-  command = exec.any_program(program, ["--listen", "127.0.0.1:{port}"])
+
+  // The server gets only what README.md says that a full house needs.
+  launch = `ulimit -n 320 && STET_MEMORY=800M exec "$0" "$@"`
+  command =
+    exec.any_program("/bin/sh", ["-c", launch, copy Str(program), "--listen", "127.0.0.1:{port}"])
   :started(server) = exec.start(command, exec.Start { output: :pipe, error: :inherit })
     else panic("the server didn't start")
   if Exec.stream(server, :output)?.next() is none { panic("the server didn't start") }

@@ -113,7 +113,7 @@ be watched, in the right state, to hold a lock as the door wants it.
 - Within a dream, nothing in a room changes while anyone is watching it, not even the door. A
   `blink` lets go of your room for a moment, but no other command changes it while you stay there
   with your eyes open.
-- Short of going through the door, nobody's command, arrival or departure moves another dreamer,
+- Short of ending the dream, nobody's command, arrival or departure moves another dreamer,
   opens or shuts their eyes, or changes a thing that they or a doll are watching. A doll comes or
   goes only when someone in its room drops or takes it, or when the dream ends.
 - Two dreamers who watch one room are given the same view, and closed eyes are given none.

@@ -183,6 +183,7 @@ fn hold_post(edit house: House, name: Str, post: Post) {
     proof adds_own_room(house, old house, name)
     if is_found { return }
     house.close_eyes(name)
+    proof adds_own_room(house, old house, name)  // This makes the invariant quicker to prove.
   }
 }
 

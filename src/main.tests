@@ -2,61 +2,41 @@
 import fake_net
 import net
 import tasks
-import server/scenarios {
-  Reply, checkpoint, close, send_sigterm, wait, write_bytes, write_bytes_until,
-}
-import ./prose
-
-fn with_server(scenario: fn()) {
-  scenarios.run(main, settings: ["--listen", "127.0.0.1:8090", "--seed", "1"], scenario)
-}
-
-// Sends text on the named connection, which stays open, and returns what arrives within a second.
-fn send(connection: Str, text: Str) -> Text {
-  write_bytes(connection, text, 1s).bytes().utf8_lossy()
-}
-
-fn receive(connection: Str) -> Text { send(connection, "") }
-
-// Connects each of these players, and skips what they're told as they arrive.
-fn join(names: [Str]) {
-  for name in names { _ = send(name, "{name}\n") }
-  for name in names { _ = receive(name) }
+import server/scenarios { Reply, checkpoint, send_sigterm, wait, write_bytes, write_bytes_until }
+import ./tests/helpers/clients {
+  hang_up, join, receive, send_raw, type_in, with_server, with_slow_reader,
 }
 
 test "a player is asked for a name until they give one that's free" with scenarios {
-  with_server(() => {
-    join(["ann"])
+  with_server(["ann"], () => {
     expect receive("bob") == "THE HOUSE NOBODY WATCHES\nWhat is your name, dreamer?\n"
-    expect send("bob", "b0b\n").starts_with("A name is 1 to 16 letters")
-    expect send("bob", "ANN\r\n") == "Ann is already dreaming.\nWhat is your name, dreamer?\n"
-    _ = send("bob", "bob\n")
+    expect type_in("bob", "b0b").starts_with("A name is 1 to 16 letters")
+    expect send_raw("bob", "ANN\r\n") == "Ann is already dreaming.\nWhat is your name, dreamer?\n"
+    _ = type_in("bob", "bob")
     expect receive("ann") == "Bob falls asleep and joins the dream.\n"
   })
 }
 
 test "of the players who ask for one name at once, just one gets it" with scenarios {
-  with_server(() => {
+  with_server([], () => {
     for i in 0..3 { _ = receive("client-{i}") }
-    replies = simulate(only: [], () => tasks.map_index(3, i => send("client-{i}", "ann\n")))
+    replies = simulate(only: [], () => tasks.map_index(3, i => type_in("client-{i}", "ann")))
     expect replies.count(reply => reply.contains("Ann is already dreaming.")) == 2
   })
 }
 
 test "everyone hears what's said, and who leaves" with scenarios {
-  with_server(() => {
-    join(["ann", "bob", "cy"])
-    expect send("ann", "say hello\n") == "Ann says: hello\n"
+  with_server(["ann", "bob", "cy"], () => {
+    expect type_in("ann", "say hello") == "Ann says: hello\n"
     reply = write_bytes("bob", "quit\nsay too late\n", 1s)
     expect reply.bytes() == "Ann says: hello\nYou wake up.\n" and reply.is_closed()
-    close("cy")
+    hang_up("cy")
     expect receive("ann") == "Bob wakes up and is gone.\nCy wakes up and is gone.\n"
   })
 }
 
 test "a flood is slowed down, and none of it is lost" with scenarios {
-  with_server(() => {
-    join(["ann", "bob"])
+  with_server(["ann", "bob"], () => {
     _ = write_bytes("ann", "say hi\n".repeat(100), 1ms)
     early = receive("bob").lines().size
     expect 15 <= early <= 30
@@ -66,8 +46,7 @@ test "a flood is slowed down, and none of it is lost" with scenarios {
 }
 
 test "a long line takes a turn for each 64 bytes" with scenarios {
-  with_server(() => {
-    join(["ann", "bob"])
+  with_server(["ann", "bob"], () => {
     wait(2s)
 
     // Each takes five turns, so three fit in the burst, and then there are two a second.
@@ -79,12 +58,11 @@ test "a long line takes a turn for each 64 bytes" with scenarios {
 }
 
 test "a player who keeps leaving and coming back can't flood another out" with scenarios {
-  with_server(() => {
-    join(["ann"])
+  with_server(["ann"], () => {
     start = Clock.monotonic()
     while Clock.monotonic() - start < 10s {
       _ = write_bytes_until("mal", "mal\n{"share\n".repeat(13)}quit\n", 5s, Reply.is_closed)
-      close("mal")
+      hang_up("mal", pause: 0s)
     }
 
     expect receive("ann").lines().last() == "Mal wakes up and is gone."
@@ -120,7 +98,7 @@ fn Visit.make(self) -> Int {
     }
   })
 
-  close("mal")
+  hang_up("mal", pause: 0s)
   expect reply.bytes().utf8_lossy().count("Mal says") == lines.size
   1 + lines.sum(line => 1 + line.size / 64) + if @exit is :long_line { 9 } else { 0 }
 }
@@ -128,7 +106,7 @@ fn Visit.make(self) -> Int {
 test "however a player comes and goes, they get one burst and then ten turns a second" (
   visits: Visits,
 ) with scenarios {
-  with_server(() => {
+  with_server([], () => {
     // For each visit so far, when it began and the turns that have been taken since.
     var spans = List<(MonotonicTime, Int)>()
     for visit in visits {
@@ -144,10 +122,9 @@ test "however a player comes and goes, they get one burst and then ten turns a s
 }
 
 test "a player who stops reading is dropped, and the others carry on" with scenarios {
-  with_server(() => {
-    join(["ann", "bob"])
+  with_server(["ann", "bob"], () => {
     var heard = ""
-    for _ in 0..400 { heard.add(send("ann", "say {"z".repeat(500)}\n")) }
+    for _ in 0..400 { heard.add(type_in("ann", "say {"z".repeat(500)}")) }
     expect heard.count("Ann says") == 400
     wait(61s)
     expect (heard + receive("ann")).contains("Bob wakes up and is gone.")
@@ -155,10 +132,9 @@ test "a player who stops reading is dropped, and the others carry on" with scena
 }
 
 test "silence for fifteen minutes wakes a player, but an empty line keeps them" with scenarios {
-  with_server(() => {
-    join(["ann", "bob"])
+  with_server(["ann", "bob"], () => {
     wait(8m)
-    expect send("ann", "\n") == ""
+    expect type_in("ann", "") == ""
     wait(8m)
     expect receive("bob") == "You have been still for too long. You wake up.\n"
     expect receive("ann") == "Bob wakes up and is gone.\n"
@@ -166,11 +142,10 @@ test "silence for fifteen minutes wakes a player, but an empty line keeps them" 
 }
 
 test "a silent player wakes on time, however much the others say to them" with scenarios {
-  with_server(() => {
-    join(["ann", "bob"])
+  with_server(["ann", "bob"], () => {
     for _ in 0..14 {
       wait(1m)
-      expect send("ann", "say hi\n") == "Ann says: hi\n"
+      expect type_in("ann", "say hi") == "Ann says: hi\n"
     }
 
     wait(1m)
@@ -180,12 +155,11 @@ test "a silent player wakes on time, however much the others say to them" with s
 }
 
 test "a line that's never finished doesn't put off the fifteen minutes" with scenarios {
-  with_server(() => {
-    join(["ann", "bob"])
+  with_server(["ann", "bob"], () => {
     for _ in 0..14 {
       for trickler in ["bob", "nameless"] { _ = write_bytes(trickler, "z", 1ms) }
       wait(1m)
-      expect send("ann", "say hi\n") == "Ann says: hi\n"
+      expect type_in("ann", "say hi") == "Ann says: hi\n"
     }
 
     wait(1m)
@@ -197,53 +171,24 @@ test "a line that's never finished doesn't put off the fifteen minutes" with sce
 }
 
 test "output that's waiting to be read doesn't put off the fifteen minutes" with scenarios {
-  with_server(() => {
-    join(["slow"])
+  with_server(["slow"], () => {
     deadline = Clock.monotonic() + 15m
     wait(14m + 30s)
 
     // They say more than Slow's connection can hold.
     talkers = List.filled_by(20, i => "{"x".repeat(1 + i / 5)}{"y".repeat(i % 5)}")
-    _ = tasks.map(talkers, name => send(name, "{name}\n"))
+    _ = tasks.map(talkers, name => type_in(name, "{name}"))
     for _ in 0..10 {
-      _ = tasks.map(talkers, name => send(name, "say {"z".repeat(500)}\n"))
+      _ = tasks.map(talkers, name => type_in(name, "say {"z".repeat(500)}"))
     }
 
-    join(["ann"])
+    _ = join("ann")
 
     wait(deadline - 5s - Clock.monotonic())
     expect not receive("ann").contains("Slow wakes up")
     wait(deadline - Clock.monotonic())
     expect receive("ann") == "Slow wakes up and is gone.\n"
   })
-}
-
-// On a real network, each byte that a client reads starts the listener's write timeout again, so a
-// trickle never meets it. The simulated one doesn't do that, so this server has no write timeout.
-fn with_patient_server(scenario: fn()) { scenarios.run(serve_patiently, scenario) }
-
-fn serve_patiently() -> u8 {
-  with Shared = state.new(1) {
-    has_listened = listener.serve(
-      "127.0.0.1",
-      scenarios.port,
-      listener.Options { ..talk.options, write_timeout: forever },
-      _ => {},
-      connection => talk.handle_connection(edit connection),
-      talk.send_goodbye,
-    )
-    if has_listened { 0 } else { 1 }
-  }
-}
-
-// Slow joins Ann, leaves unread nearly all the 64 KB that a connection holds, and earns a burst.
-fn fall_behind() -> net.Conn {
-  join(["ann"])
-  slow = net.connect("127.0.0.1", scenarios.port)
-  slow.add("slow\n{"help\n".repeat(63_000 / prose.help.size)}".bytes)
-  wait(20s)
-  expect receive("ann") == "Slow falls asleep and joins the dream.\n"
-  slow
 }
 
 // Returns false if the connection has ended.
@@ -258,7 +203,7 @@ fn trickle_until(client: net.Conn, end: MonotonicTime) -> Text {
   while Clock.monotonic() < end {
     expect read_a_little(client)
     wait(min(30s, end - Clock.monotonic()))
-    heard.add(send("ann", "\n"))
+    heard.add(type_in("ann", ""))
   }
 
   heard
@@ -266,9 +211,7 @@ fn trickle_until(client: net.Conn, end: MonotonicTime) -> Text {
 
 test "a line that waits its turn behind trickling output doesn't put off the fifteen minutes"
     with scenarios {
-  with_patient_server(() => {
-    slow = fall_behind()
-
+  with_slow_reader(slow => {
     // The server reads a burst and one more line, and then has to send the burst's replies.
     slow.add("help\n".repeat(200).bytes)
     expect trickle_until(slow, Clock.monotonic() + 15m - 2s) == ""
@@ -279,8 +222,7 @@ test "a line that waits its turn behind trickling output doesn't put off the fif
 }
 
 test "the replies that are left after a quit don't put off the fifteen minutes" with scenarios {
-  with_patient_server(() => {
-    slow = fall_behind()
+  with_slow_reader(slow => {
     slow.add("{"help\n".repeat(10)}quit\n\n".bytes)
     expect receive("ann") == "Slow wakes up and is gone.\n"
     expect trickle_until(slow, Clock.monotonic() + 15m) == ""
@@ -293,8 +235,7 @@ test "whatever a slow reader sends last, their connection ends within fifteen mi
   long_line = "z".repeat(600)
   last = each("", "zz", "quit\n", "quit\nzz", long_line, "{long_line}\n", "\n".repeat(20))
   stops_sending = each(false, true)
-  with_patient_server(() => {
-    slow = fall_behind()
+  with_slow_reader(slow => {
     slow.add("{"help\n".repeat(10)}{last}".bytes)
     if stops_sending { Net.shutdown(slow) }
     expect trickle_until(slow, Clock.monotonic() + 15m) == "Slow wakes up and is gone.\n"
@@ -303,8 +244,7 @@ test "whatever a slow reader sends last, their connection ends within fifteen mi
 }
 
 test "a shutdown says goodbye, and doesn't wait for the players" with scenarios {
-  with_server(() => {
-    join(["ann"])
+  with_server(["ann"], () => {
     since = checkpoint()
     start = Clock.monotonic()
     send_sigterm()
@@ -315,8 +255,7 @@ test "a shutdown says goodbye, and doesn't wait for the players" with scenarios 
 }
 
 test "a shutdown doesn't wait for lines that are waiting their turn" with scenarios {
-  with_server(() => {
-    join(["ann"])
+  with_server(["ann"], () => {
     _ = write_bytes("ann", "\n".repeat(1000), 1ms)
     since = checkpoint()
     start = Clock.monotonic()
@@ -329,17 +268,16 @@ test "a shutdown doesn't wait for lines that are waiting their turn" with scenar
 
 fn blink_until(name: Str, sight: Str) {
   for _ in 0..200 {
-    if send(name, "blink\n").contains(sight) { return }
+    if type_in(name, "blink").contains(sight) { return }
   }
 
   panic("{name} never saw {sight}")
 }
 
 test "dreamers who come into a room at once all see the same things" with scenarios {
-  with_server(() => {
-    names = ["ann", "bob", "cy"]
-    join(names)
-    replies = simulate(only: [], () => tasks.map(names, name => send(name, "e\n")))
+  names = ["ann", "bob", "cy"]
+  with_server(names, () => {
+    replies = simulate(only: [], () => tasks.map(names, name => type_in(name, "e")))
     views =
       replies.map(reply => reply.lines().filter(line => line.starts_with("  The ")).join("\n"))
     expect views[0].contains("The clock is") and views.all(view => view == views[0])
@@ -347,16 +285,15 @@ test "dreamers who come into a room at once all see the same things" with scenar
 }
 
 test "when two step through the door at once, everyone goes just one dream deeper" with scenarios {
-  with_server(() => {
-    join(["ann", "bob", "cy"])
-    _ = send("ann", "e\n")
+  with_server(["ann", "bob", "cy"], () => {
+    _ = type_in("ann", "e")
     blink_until("ann", "clock at six")
-    _ = send("bob", "w\nn\n")
+    _ = send_raw("bob", "w\nn\n")
     blink_until("bob", "trapdoor painted on")
-    expect send("cy", "w\nn\ne\n").contains("The white door stands OPEN.")
-    expect send("bob", "e\n").contains("The white door stands OPEN.")
+    expect send_raw("cy", "w\nn\ne\n").contains("The white door stands OPEN.")
+    expect type_in("bob", "e").contains("The white door stands OPEN.")
 
-    replies = simulate(only: [], () => tasks.map(["bob", "cy"], name => send(name, "enter\n")))
+    replies = simulate(only: [], () => tasks.map(["bob", "cy"], name => type_in(name, "enter")))
     expect replies.count(reply => reply.ends_with("The white door isn't in this room.\n")) == 1
     expect (replies + [receive("ann")]).all(reply => reply.count("~~~ Dream") == 1)
   })
@@ -364,92 +301,82 @@ test "when two step through the door at once, everyone goes just one dream deepe
 
 // Ann opens the first dream's door with two dolls, while everyone else stays in the hall.
 fn open_door_alone() {
-  _ = send("ann", "e\n")
+  _ = type_in("ann", "e")
   blink_until("ann", "clock at six")
-  _ = send("ann", "drop\nw\nw\nn\n")
+  _ = send_raw("ann", "drop\nw\nw\nn\n")
   blink_until("ann", "trapdoor painted on")
-  expect send("ann", "drop\ne\n").contains("The white door stands OPEN.")
-}
-
-// Connects a player, and returns their welcome. There's a pause between the greeting and that.
-fn arrive(name: Str) -> Text {
-  _ = receive(name)
-  send(name, "{name}\n")
+  expect send_raw("ann", "drop\ne\n").contains("The white door stands OPEN.")
 }
 
 // Returns the last line of Ann's `who`.
 fn eyes_and_dolls() -> Text {
-  copy send("ann", "who\n").lines().last() else panic("no reply")
+  copy type_in("ann", "who").lines().last() else panic("no reply")
 }
 
 test "dolls stay lent whoever comes and goes, until the dream ends" with scenarios {
-  with_server(() => {
-    join(["ann"])
-    expect arrive("bob").contains("You have 2 dolls to drop.")
+  with_server(["ann"], () => {
+    expect join("bob").contains("You have 2 dolls to drop.")
     open_door_alone()
 
     two_dolls = "The way out takes 4 pairs of eyes. You have 2 dolls to drop."
-    expect send("ann", "enter\n").contains(two_dolls) and receive("bob").contains(two_dolls)
-    join(["cy"])
+    expect type_in("ann", "enter").contains(two_dolls) and receive("bob").contains(two_dolls)
+    _ = join("cy")
     expect eyes_and_dolls() == two_dolls
-    _ = send("cy", "quit\n")
-    close("cy")
+    _ = type_in("cy", "quit")
+    hang_up("cy")
     expect eyes_and_dolls() == two_dolls
 
     three_dolls = "The way out takes 4 pairs of eyes. You have 3 dolls to drop."
-    close("bob")
+    hang_up("bob")
     expect receive("ann") == "Bob wakes up and is gone.\n"
     expect eyes_and_dolls() == three_dolls
     for _ in 0..5 {
-      expect arrive("bob").contains(three_dolls)
+      expect join("bob").contains(three_dolls)
       expect eyes_and_dolls() == three_dolls
-      _ = send("bob", "quit\n")
-      close("bob")
+      _ = type_in("bob", "quit")
+      hang_up("bob")
       expect eyes_and_dolls() == three_dolls
     }
 
-    _ = send("ann", "quit\n")
-    expect arrive("cy").contains("The way out takes 3 pairs of eyes. You have 2 dolls to drop.")
+    _ = type_in("ann", "quit")
+    expect join("cy").contains("The way out takes 3 pairs of eyes. You have 2 dolls to drop.")
   })
 }
 
 test "a dream that begins with enough dreamers lends no doll until one of them leaves"
     with scenarios {
-  with_server(() => {
-    join(["ann", "bob", "cy", "di"])
+  with_server(["ann", "bob", "cy", "di"], () => {
     open_door_alone()
-    expect send("ann", "enter\n")
+    expect type_in("ann", "enter")
       .contains("~~~ Dream 2 ~~~\nThe way out takes 4 pairs of eyes.\n\n")
-    expect send("ann", "drop\n") == "There's no doll to spare. Ask a friend to watch.\n"
-    _ = send("di", "quit\n")
+    expect type_in("ann", "drop") == "There's no doll to spare. Ask a friend to watch.\n"
+    _ = type_in("di", "quit")
     expect receive("ann") == "Di wakes up and is gone.\n"
-    expect send("ann", "drop\n") == "Ann leaves a doll to watch the hall.\n"
+    expect type_in("ann", "drop") == "Ann leaves a doll to watch the hall.\n"
   })
 }
 
 test "a doll can be taken and dropped again just as others arrive and leave" with scenarios {
-  with_server(() => {
-    join(["ann", "bob"])
-    _ = send("ann", "e\ndrop\nw\ndrop\n")
+  with_server(["ann", "bob"], () => {
+    _ = type_in("ann", "e,drop,w,drop")
     _ = receive("cy")
     inputs = [("ann", "take\nw\ndrop\n"), ("bob", "quit\n"), ("cy", "cy\n")]
-    _ = simulate(only: [], () => tasks.map(inputs, ((name, lines)) => send(name, lines)))
+    _ = simulate(only: [], () => tasks.map(inputs, ((name, lines)) => send_raw(name, lines)))
     _ = receive("ann")
-    expect send("ann", "who\n")
+    expect type_in("ann", "who")
       .contains("A doll is watching the gallery.\nA doll is watching the study.\n")
   })
 }
 
 test "dreamers who cross the house at once never meet halfway, or are found there" with scenarios {
-  with_server(() => {
-    join(["ann", "bob", "cy"])
-    _ = send("bob", "go library\n")
-    _ = send("cy", "w\n")
+  with_server(["ann", "bob", "cy"], () => {
+    _ = type_in("bob", "go library")
+    _ = type_in("cy", "w")
     _ = receive("ann")
     inputs = [("ann", "go library\n"), ("bob", "go hall\n"), ("cy", "who\nwho\nwho\n")]
     [ann, bob, cy] = simulate(
       only: [],
-      () => tasks.map(inputs, ((name, lines)) => send(name, lines)),
+      () => tasks.map(inputs, ((name, lines)) => send_raw(name, lines)),
     ) else panic("three players have three replies")
 
     // Whoever goes first finds the other still at home, and then sees them leave.
@@ -463,39 +390,37 @@ test "dreamers who cross the house at once never meet halfway, or are found ther
 }
 
 test "of the dreamers who make one guess at once, or forget it, just one does" with scenarios {
-  with_server(() => {
-    names = ["ann", "bob", "cy"]
-    join(names)
-    _ = send("ann", "e\n")
-    guess = "guess gallery clock at nine means hall window underwater\n"
-    made = simulate(only: [], () => tasks.map(names, name => send(name, guess)))
+  names = ["ann", "bob", "cy"]
+  with_server(names, () => {
+    _ = type_in("ann", "e")
+    guess = "guess gallery clock at nine means hall window underwater"
+    made = simulate(only: [], () => tasks.map(names, name => type_in(name, guess)))
     expect made.all(reply => reply.count("Guess ") == 1)
     expect made.count(reply => reply.ends_with("That's guess 1 already.\n")) == 2
 
-    struck = simulate(only: [], () => tasks.map(names, name => send(name, "forget 1\n")))
+    struck = simulate(only: [], () => tasks.map(names, name => type_in(name, "forget 1")))
     expect struck.all(reply => reply.count("strikes out guess 1.") == 1)
     expect struck.count(reply => reply.ends_with("There's no such guess.\n")) == 2
   })
 }
 
 test "a dropped connection lets go of its room" with scenarios {
-  with_server(() => {
-    join(["ann", "bob"])
-    expect send("ann", "blink\n").contains("Other eyes")
-    close("bob")
+  with_server(["ann", "bob"], () => {
+    expect type_in("ann", "blink").contains("Other eyes")
+    hang_up("bob")
     expect receive("ann") == "Bob wakes up and is gone.\n"
-    expect not send("ann", "blink\n").contains("Other eyes")
+    expect not type_in("ann", "blink").contains("Other eyes")
   })
 }
 
 test "a player who falls too far behind is told so, and isn't sent a story with gaps"
     with scenarios {
-  with_server(() => {
-    talkers = List.filled_by(55, i => "{"x".repeat(1 + i / 5)}{"y".repeat(i % 5)}")
-    join(["slow"])
-    join(talkers.map(name => name[..]))
+  talkers = List.filled_by(55, i => "{"x".repeat(1 + i / 5)}{"y".repeat(i % 5)}")
+  with_server(["slow"], () => {
+    for name in talkers { _ = join(name) }
+    for name in talkers { _ = receive(name) }
     for _ in 0..45 {
-      _ = tasks.map(talkers, name => send(name, "say {"z".repeat(500)}\n"))
+      _ = tasks.map(talkers, name => type_in(name, "say {"z".repeat(500)}"))
     }
 
     reply = write_bytes("slow", "", 5s)
@@ -505,32 +430,18 @@ test "a player who falls too far behind is told so, and isn't sent a story with 
   })
 }
 
-// Types each of these comma-separated lines, and returns what the last one tells the player.
-fn enter(name: Str, lines: Str) -> Text {
-  var reply = ""
-  for line in lines.split(',') { reply = send(name, "{line}\n") }
-  reply
-}
-
-// Drops a connection, and lets the server notice.
-fn hang_up(name: Str) {
-  close(name)
-  wait(1s)
-}
-
 test "a lone dreamer whose connection drops finds her dream as she left it" with scenarios {
-  with_server(() => {
-    join(["ann"])
-    _ = enter("ann", "gallery,b,b,drop")
+  with_server(["ann"], () => {
+    _ = type_in("ann", "gallery,b,b,drop")
     hang_up("ann")
 
-    welcome = arrive("ann")
+    welcome = join("ann")
     expect welcome.contains(
       "~~~ Dream 1 ~~~\nThe way out takes 3 pairs of eyes. You have 1 doll to drop.\n"
     )
     expect welcome.ends_with("You can go east to the gallery and west to the study.\n")
-    expect enter("ann", "notes").lines().has("gallery: clock, piano, window")
-    expect enter("ann", "gallery").contains("""
+    expect type_in("ann", "notes").lines().has("gallery: clock, piano, window")
+    expect type_in("ann", "gallery").contains("""
         The clock is at six.
         The piano is overgrown.
         The window is sunlit.
@@ -541,82 +452,79 @@ test "a lone dreamer whose connection drops finds her dream as she left it" with
 
 test "a dream outlasts a dropped connection and a silence, and ends when the last dreamer quits"
     with scenarios {
-  with_server(() => {
-    join(["ann"])
-    _ = enter("ann", "gallery,b,b,drop,close,greenhouse,open,b,b,drop")
+  with_server(["ann"], () => {
+    _ = type_in("ann", "gallery,b,b,drop,close,greenhouse,open,b,b,drop")
     hang_up("ann")
 
-    expect arrive("bob").contains("~~~ Dream 1 ~~~\nThe way out takes 3 pairs of eyes.\n\n")
-    expect enter("bob", "library").contains("The white door stands OPEN.")
+    expect join("bob").contains("~~~ Dream 1 ~~~\nThe way out takes 3 pairs of eyes.\n\n")
+    expect type_in("bob", "library").contains("The white door stands OPEN.")
     second = "~~~ Dream 2 ~~~\nThe way out takes 4 pairs of eyes. You have 3 dolls to drop.\n"
-    expect enter("bob", "enter").contains(second)
+    expect type_in("bob", "enter").contains(second)
 
     wait(15m)
     expect receive("bob") == "You have been still for too long. You wake up.\n"
     wait(1h)
-    expect arrive("cy").contains(second)
+    expect join("cy").contains(second)
 
-    expect enter("cy", "quit") == "You wake up.\n"
+    expect type_in("cy", "quit") == "You wake up.\n"
     hang_up("cy")
-    expect arrive("cy")
+    expect join("cy")
       .contains("~~~ Dream 1 ~~~\nThe way out takes 3 pairs of eyes. You have 2 dolls to drop.\n")
-    notes = enter("cy", "notes")
+    notes = type_in("cy", "notes")
     expect notes.starts_with("== The notebook ==\nhall: ") and notes.lines().size == 2
   })
 }
 
 test "guesses and their numbering outlast a lone dreamer's connection" with scenarios {
-  with_server(() => {
-    hunch = "gallery clock at six means library clock at nine"
-    join(["ann"])
-    _ = enter("ann", "gallery,b,b,drop,library,guess {hunch}")
+  hunch = "gallery clock at six means library clock at nine"
+  with_server(["ann"], () => {
+    _ = type_in("ann", "gallery,b,b,drop,library,guess {hunch}")
     hang_up("ann")
 
-    join(["ann"])
-    expect enter("ann", "notes").lines().has("Guess 1 (Ann): {hunch} (seen 1).")
-    expect enter("ann", "forget 1,guess {hunch}") == "Guess 2 (Ann): {hunch} (seen 1).\n"
+    _ = join("ann")
+    expect type_in("ann", "notes").lines().has("Guess 1 (Ann): {hunch} (seen 1).")
+    expect type_in("ann", "forget 1,guess {hunch}") == "Guess 2 (Ann): {hunch} (seen 1).\n"
   })
 }
 
 test "only the way that the last dreamer goes decides whether the dream is kept" with scenarios {
   is_quit_last = each(false, true)
-  with_server(() => {
-    join(["ann", "bob"])
-    _ = enter("ann", "gallery,drop")
+  with_server(["ann", "bob"], () => {
+    _ = type_in("ann", "gallery,drop")
     if is_quit_last { hang_up("bob") }
-    _ = enter("ann", "quit")
+    _ = type_in("ann", "quit")
     if not is_quit_last { hang_up("bob") }
 
-    join(["cy"])
+    _ = join("cy")
     dolls = if is_quit_last {
       "The way out takes 3 pairs of eyes. You have 2 dolls to drop."
     } else {
       "A doll is watching the gallery.\nThe way out takes 3 pairs of eyes. You have 1 doll to drop."
     }
 
-    expect enter("cy", "who") == "Cy is watching the hall.\n{dolls}\n"
+    expect type_in("cy", "who") == "Cy is watching the hall.\n{dolls}\n"
   })
 }
 
 // All that a dreamer in the hall can learn of the dream, whoever else is there.
 fn survey(name: Str) -> List<Text> {
-  hall = enter(name, "share").cut(':').1 else panic("{name} shared nothing")
-  dolls = enter(name, "who").lines().filter(line => line.contains("doll")).join("\n")
-  [copy hall, dolls, enter(name, "map"), enter(name, "notes")]
+  hall = type_in(name, "share").cut(':').1 else panic("{name} shared nothing")
+  dolls = type_in(name, "who").lines().filter(line => line.contains("doll")).join("\n")
+  [copy hall, dolls, type_in(name, "map"), type_in(name, "notes")]
 }
 
 // Leaves a doll in the hall, and a guess about the next room. Returns a survey of the result.
 fn make_a_start(name: Str) -> List<Text> {
-  ways = enter(name, "look").cut_text("You can go ").1 else panic("the hall has no archway")
+  ways = type_in(name, "look").cut_text("You can go ").1 else panic("the hall has no archway")
   here = first_sight(name, "drop")
   there = first_sight(name, ways.cut(' ').0)
-  expect enter(name, "hall,guess {here} means {there}").starts_with("Guess 1 ")
+  expect type_in(name, "hall,guess {here} means {there}").starts_with("Guess 1 ")
   survey(name)
 }
 
 // Types a line, and then names something in sight, as in "hall clock at six".
 fn first_sight(name: Str, line: Str) -> Text {
-  shared = enter(name, "{line},share").cut_text(" sees in the ").1 else panic("{name} is blind")
+  shared = type_in(name, "{line},share").cut_text(" sees in the ").1 else panic("{name} is blind")
   shared.cut('|').0.replace(":", "").trim()
 }
 
@@ -626,12 +534,12 @@ type Comings = List<(Sleeper, Departure)> where it.size <= 16
 
 fn Departure.make(self, name: Str, others: [Text]) {
   match self {
-    :quit => _ = enter(name, "quit")
+    :quit => _ = type_in(name, "quit")
     :hang_up => {}
-    :hang_up_before_enter => _ = send(name, "quit")
+    :hang_up_before_enter => _ = send_raw(name, "quit")
     :fall_silent => {
       for _ in 0..2 {
-        for other in others { _ = enter(other, "") }
+        for other in others { _ = type_in(other, "") }
         wait(8m)
       }
     }
@@ -642,7 +550,7 @@ fn Departure.make(self, name: Str, others: [Text]) {
   }
 
   hang_up(name)
-  for other in others { _ = enter(other, "") }
+  for other in others { _ = type_in(other, "") }
 }
 
 // A player who isn't in the house joins it, and one who is goes in the way that was drawn.
@@ -651,11 +559,10 @@ test "however dreamers come and go, a dream is lost only when the last of them q
   is_deep: Bool,
 ) with scenarios {
   set_time_limit(120s)
-  with_server(() => {
-    join(["ann"])
+  with_server(["ann"], () => {
     if is_deep {
       open_door_alone()
-      expect enter("ann", "enter").contains("~~~ Dream 2 ~~~")
+      expect type_in("ann", "enter").contains("~~~ Dream 2 ~~~")
     }
 
     var present: List<Text> = ["ann"], depth = if is_deep { 2 } else { 1 }
@@ -674,13 +581,13 @@ test "however dreamers come and go, a dream is lost only when the last of them q
       }
 
       present.push(name)
-      expect arrive(name).contains("~~~ Dream {depth} ~~~")
+      expect join(name).contains("~~~ Dream {depth} ~~~")
       if kept is some(dream) {
         expect survey(name) == dream
       } else {
-        expect enter(name, "who")
+        expect type_in(name, "who")
           .ends_with("hall.\nThe way out takes 3 pairs of eyes. You have 2 dolls to drop.\n")
-        expect enter(name, "notes").lines().size == 2
+        expect type_in(name, "notes").lines().size == 2
         kept = make_a_start(name)
       }
     }
@@ -688,21 +595,19 @@ test "however dreamers come and go, a dream is lost only when the last of them q
 }
 
 test "when the last dreamers all quit at once, the house starts again" with scenarios {
-  with_server(() => {
-    names = ["ann", "bob", "cy"]
-    join(names)
-    _ = enter("ann", "drop")
-    replies = simulate(only: [], () => tasks.map(names, name => send(name, "quit\n")))
+  names = ["ann", "bob", "cy"]
+  with_server(names, () => {
+    _ = type_in("ann", "drop")
+    replies = simulate(only: [], () => tasks.map(names, name => type_in(name, "quit")))
     expect replies.all(reply => reply.ends_with("You wake up.\n"))
-    expect arrive("di").contains("You have 2 dolls to drop.")
+    expect join("di").contains("You have 2 dolls to drop.")
   })
 }
 
 test "a quit counts from when it's carried out, however late its reply is read" with scenarios {
   is_last = each(false, true)
-  with_patient_server(() => {
-    slow = fall_behind()
-    _ = enter("ann", "drop")
+  with_slow_reader(slow => {
+    _ = type_in("ann", "drop")
     if is_last { hang_up("ann") }
     slow.add("{"help\n".repeat(10)}quit\n".bytes)
     wait(1s)
@@ -713,51 +618,48 @@ test "a quit counts from when it's carried out, however late its reply is read" 
 
     // Slow's replies are still waiting, and the end of that connection changes nothing.
     _ = receive("cy")
-    expect enter("cy", "slow").starts_with("Slow is already dreaming.")
+    expect type_in("cy", "slow").starts_with("Slow is already dreaming.")
     dolls = if is_last { "You have 2 dolls to drop." } else { "You have 1 doll to drop." }
-    expect enter("cy", "cy").contains(dolls)
+    expect type_in("cy", "cy").contains(dolls)
     Net.close(slow)
     expect receive("cy") == ""
     hang_up("cy")
-    expect arrive("slow").contains(dolls)
+    expect join("slow").contains(dolls)
   })
 }
 
 const too_long = "That line is too long. Try a shorter one.\n"
 
 test "a dreamer who says too much is told so, and stays where she is" with scenarios {
-  with_server(() => {
-    join(["ann", "bob"])
-    gallery = enter("ann", "gallery")
+  with_server(["ann", "bob"], () => {
+    gallery = type_in("ann", "gallery")
     _ = receive("bob")
-    expect enter("ann", "say {"夢".repeat(170)}") == too_long
-    expect receive("bob") == "" and enter("ann", "look") == gallery
+    expect type_in("ann", "say {"夢".repeat(170)}") == too_long
+    expect receive("bob") == "" and type_in("ann", "look") == gallery
 
     for ending in ["\n", "\r\n"] {
       said = "Ann says: {"z".repeat(508)}\n"
-      expect send("ann", "say {"z".repeat(508)}{ending}") == said and receive("bob") == said
-      expect send("ann", "say {"z".repeat(509)}{ending}") == too_long and receive("bob") == ""
+      expect send_raw("ann", "say {"z".repeat(508)}{ending}") == said and receive("bob") == said
+      expect send_raw("ann", "say {"z".repeat(509)}{ending}") == too_long and receive("bob") == ""
     }
   })
 }
 
 test "a line of a million bytes is refused once, and the next one works" with scenarios {
-  with_server(() => {
-    join(["ann"])
-    for _ in 0..20 { expect send("ann", " ".repeat(50_000)) == "" }
-    expect send("ann", "quit\nsay hi\n") == "{too_long}Ann says: hi\n"
+  with_server(["ann"], () => {
+    for _ in 0..20 { expect send_raw("ann", " ".repeat(50_000)) == "" }
+    expect send_raw("ann", "quit\nsay hi\n") == "{too_long}Ann says: hi\n"
   })
 }
 
 test "a line that's too long and never finished doesn't put off the fifteen minutes"
     with scenarios {
-  with_server(() => {
-    join(["ann", "eve"])
+  with_server(["ann", "eve"], () => {
     _ = write_bytes("eve", "\n{"z".repeat(600)}", 1ms)
     deadline = Clock.monotonic() + 15m
     for _ in 0..14 {
       wait(1m)
-      expect send("eve", "z") == "" and enter("ann", "") == ""
+      expect send_raw("eve", "z") == "" and type_in("ann", "") == ""
     }
 
     wait(deadline - 2s - Clock.monotonic())
@@ -769,20 +671,18 @@ test "a line that's too long and never finished doesn't put off the fifteen minu
 }
 
 test "a line that's too long puts off the fifteen minutes once it's finished" with scenarios {
-  with_server(() => {
-    join(["ann"])
-    _ = send("ann", "z".repeat(600))
+  with_server(["ann"], () => {
+    _ = send_raw("ann", "z".repeat(600))
     wait(14m)
-    expect enter("ann", "") == too_long
+    expect type_in("ann", "") == too_long
     wait(14m)
-    expect enter("ann", "say hi") == "Ann says: hi\n"
+    expect type_in("ann", "say hi") == "Ann says: hi\n"
   })
 }
 
 test "a line that's too long takes as many turns as one of 512 bytes" with scenarios {
   size = each(513, 5000)
-  with_server(() => {
-    join(["ann", "bob"])
+  with_server(["ann", "bob"], () => {
     wait(2s)
 
     // Ten such lines and one more take 91 turns, of which 15 have been saved.
@@ -794,9 +694,8 @@ test "a line that's too long takes as many turns as one of 512 bytes" with scena
 }
 
 test "a shutdown doesn't wait for the end of a line that's too long" with scenarios {
-  with_server(() => {
-    join(["ann"])
-    _ = send("ann", "z".repeat(600))
+  with_server(["ann"], () => {
+    _ = send_raw("ann", "z".repeat(600))
     since = checkpoint()
     start = Clock.monotonic()
     send_sigterm()
@@ -807,7 +706,7 @@ test "a shutdown doesn't wait for the end of a line that's too long" with scenar
 }
 
 test "a name that's too long ends the connection" with scenarios {
-  with_server(() => {
+  with_server([], () => {
     _ = receive("ann")
     reply = write_bytes("ann", "{"z".repeat(each(513, 600))}\n", 1s)
     expect reply.bytes() == "That line is too long. You wake up.\n" and reply.is_closed()
@@ -840,22 +739,21 @@ test "whatever its length and pieces, a line is said whole or refused once, and 
   utterances: Utterances,
 ) with scenarios {
   set_time_limit(120s)
-  with_server(() => {
-    join(["ann", "bob"])
+  with_server(["ann", "bob"], () => {
     for utterance in utterances {
       line = utterance.line()
       var rest = "{line}{if utterance.has_cr { "\r\n" } else { "\n" }}"
       for cut in utterance.cuts.sorted().reversed() {
         at = max(rest.size - 1 - cut, 0)
-        expect send("ann", rest[..at]) == ""
-        expect enter("bob", "say hm") == "Bob says: hm\n" and receive("ann") == "Bob says: hm\n"
+        expect send_raw("ann", rest[..at]) == ""
+        expect type_in("bob", "say hm") == "Bob says: hm\n" and receive("ann") == "Bob says: hm\n"
         rest = copy rest[at..]
       }
 
       said = if line.size <= 512 { "Ann says: {line[4..]}\n" } else { "" }
       reply = if line.size <= 512 { said } else { too_long }
       wait(2s)
-      expect send("ann", "{rest}say next\n") == "{reply}Ann says: next\n"
+      expect type_in("ann", "{rest}say next") == "{reply}Ann says: next\n"
       expect receive("bob") == "{said}Ann says: next\n"
     }
   })
@@ -887,7 +785,7 @@ test "the limits by address are those that README.md gives" with scenarios {
     [("1.0.0.1", 201, 150), ("2.0.0.1", 201, 25), ("3.0.0.1", 201, 8), ("10.0.0.9", 201, 17)],
     [("2600:1:1:1::1", 100, 100), ("2600:1:1:2::1", 201, 50), ("2600:1:2:1::1", 201, 25)],
   )
-  with_server(() => {
+  with_server([], () => {
     var clients = List<net.Conn>()
     for (address, most, admitted) in rows {
       expect crowd_in(edit clients, address, most) == admitted

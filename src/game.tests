@@ -1,5 +1,6 @@
 import random { Rng }
 import ./command
+import ./tests/helpers/reading { columns_in, sights_in, split_at, things_in, wishes_in }
 
 // A house with what each of its players has been told.
 type Session { house: House, unread: Map<Text, List<Text>> = Map() }
@@ -364,7 +365,7 @@ test "the notebook has only what open eyes saw, and starts blank once the last d
 
   _ = session.enter("Ann", "quit")
   welcome = session.admit("Cy")
-  things = welcome.lines().filter_map(line => text_between(line, "  The ", " is "))
+  things = things_in(welcome).map(thing => split_at(thing, " ").0)
   expect things.size == 3 and welcome.contains("Type notes")
   expect session.enter("Cy", "notes") == "== The notebook ==\nhall: {things.join(", ")}"
 }
@@ -456,9 +457,8 @@ test "a latecomer reads what was seen before they came, and adds to it" {
 
 test "a room with several watchers is counted once" {
   var session = Session.new(["Ann", "Bob", "Cy"])
-  shared = session.enter("Ann", "drop,share")
-  mirror = text_between(shared, "hall: ", " |") else panic("no mirror")
-  notes = session.enter("Ann", "e,notes hall {mirror}")
+  mirror = sights_in(session.enter("Ann", "drop,share"))[0]
+  notes = session.enter("Ann", "e,notes {mirror}")
   expect notes.lines().size == 1 + 3 and notes.lines()[1..].all(line => line.ends_with(" 1"))
 }
 
@@ -535,7 +535,7 @@ test "twenty guesses fill the notebook, and a forgotten one's number isn't used 
 
 fn Session.sights_seen_with(edit self, sight: Str) -> List<Text> {
   @enter("Ann", "notes {sight}").lines()[1..].flat_map(line => {
-    (thing, some(counts)) = line.trim().cut_text(": ") else panic("no counts in {line}")
+    (thing, counts) = split_at(line.trim(), ": ")
     counts.split_text(", ").map(count => "{thing} {count.cut_last(' ').0}")
   })
 }
@@ -549,14 +549,18 @@ fn Session.nearly_out() -> Session {
   session
 }
 
+// Lists the numbers of the guesses that these lines tell of.
+fn guess_numbers(text: Str) -> List<Text> {
+  text.lines().filter_map(line => split_at(try line.strip_prefix("Guess "), " ").0)
+}
+
 test "a guess is struck out by the first pair that contradicts it, and everyone is told" {
   var session = Session.nearly_out()
   broken = "Guess 3 is broken: library armchair upright was seen with gallery window underwater."
   reply = session.enter("Ann", "e")
   expect reply.contains("stands OPEN") and reply == "{session.enter("Ann", "look")}\n{broken}"
   expect session.heard_by("Bob") == "Ann leaves for the library.\n{broken}"
-  expect session.enter("Ann", "notes").lines().filter_map(line => text_between(line, "Guess ", " "))
-    == ["1", "2", "4"]
+  expect guess_numbers(session.enter("Ann", "notes")) == ["1", "2", "4"]
 
   // Walking into a room that was already watched counted nothing.
   notes = session.enter("Ann", "notes greenhouse trapdoor painted on")
@@ -566,20 +570,17 @@ test "a guess is struck out by the first pair that contradicts it, and everyone 
 
 test "an arrival can break several guesses, which are told in order after its usual messages" {
   var session = Session.new(["Ann"])
-  hall = session.enter("Ann", "share")
-    .trim_prefix("Ann sees in the hall: ")
-    .split('|')
-    .map(cell => copy cell.trim())
+  hall = sights_in(session.enter("Ann", "share"))
   _ = session.enter("Ann", "e")
   for sight in hall.reversed() {
-    _ = session.enter("Ann", "guess gallery clock at nine means hall {sight}")
+    _ = session.enter("Ann", "guess gallery clock at nine means {sight}")
   }
 
   welcome = session.admit("Bob")
   broken = session.heard_by("Ann").trim_prefix("Bob falls asleep and joins the dream.\n")
   expect welcome.ends_with("{session.enter("Bob", "look")}\n{broken}")
-  numbers = broken.lines().filter_map(line => text_between(line, "Guess ", " is broken: "))
-  expect numbers.size >= 2 and numbers.is_sorted()
+  numbers = guess_numbers(broken)
+  expect numbers.size >= 2 and numbers.is_sorted() and broken.count(" is broken: ") == numbers.size
 }
 
 test "standing guesses get their verdicts at the door, and the next notebook starts blank" {
@@ -624,24 +625,15 @@ fn Session.wander_to(edit self, room: Str, edit rng: Rng) {
   }
 }
 
-// Blinks, and returns what's seen, as in "clock at six".
-fn Session.blink(edit self) -> List<Text> {
-  @enter("Ann", "blink").split('|').map(cell => copy cell.trim())
-}
-
 // Finds the white door. Returns its room, and the sights that it asks for.
 fn Session.read_door(edit self, rooms: [Text], edit rng: Rng) -> (Text, List<Text>) {
   for room in rooms {
     @wander_to(room, edit rng)
-    carving = text_between(@enter("Ann", "look"), "I open when the ", ",") else continue
-    return (room, carving.split_text("and the ").map(wish => wish.trim().replace(" is ", " ")))
+    wishes = wishes_in(@enter("Ann", "look"))
+    if not wishes.is_empty() { return (room, wishes) }
   }
 
   panic("there's no door")
-}
-
-fn text_between(text: Str, start: Str, end: Str) -> Text? {
-  copy (try text.cut_text(start).1).cut_text(end).0
 }
 
 // A thing in some room, with the sights of it that have been noted.
@@ -663,7 +655,7 @@ fn Session.investigate(
     _ = @enter("Ann", "drop")
     for room in rooms.filter(room => room != door_room) {
       @wander_to(room, edit rng)
-      for sight in @blink() + @blink() {
+      for sight in columns_in(@enter("Ann", "blink")) + columns_in(@enter("Ann", "blink")) {
         clues.get_or_insert("{room} {sight.cut(' ').0}", Clue { room }).sights.add(sight)
       }
     }

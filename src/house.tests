@@ -1,5 +1,6 @@
 import ./command { Command }
 import ./game
+import ./tests/helpers/reading { sights_in, split_at, thing_of, things_in, wishes_in }
 import ./things { Sight, Sighting, Thing }
 import ./way_out
 
@@ -199,6 +200,10 @@ test "what's said of a guess gives away nothing about the laws or what's unwatch
   expect house.reply_to("Ann", :notes) == other.reply_to("Ann", :notes)
 }
 
+fn in_words(sights: [Sight]) -> List<Text> {
+  sights.map(sight => "{sight.kind.name} {sight.kind.states[sight.state]}").sorted()
+}
+
 test "looking and sharing name just what's in the room, and the carving just its locks" (
   seed: u64,
   depth: Depth,
@@ -209,25 +214,15 @@ test "looking and sharing name just what's in the room, and the carving just its
     house.open_eyes("Ann")
     view = house.dream.view(room)
     look = house.reply_to("Ann", :look)
-    lines =
-      look.lines().filter(line => line.starts_with("  The ") and not line.contains("white door"))
-    expect lines.join("\n")
-      == view.sights.map(sight => "  The {words(sight, " is ")}.").sorted().join("\n")
-
-    var cells = view.sights.map(sight => words(sight, " ")).sorted()
+    var columns = in_words(view.sights)
+    expect things_in(look) == columns
     if view.door is some(door) {
-      cells.push("door shut")
-      wishes = door.inscription.map(wish => "the {words(wish, " is ")}").sorted()
-      expect look.contains("I open when {wishes.join("\n    and ")},\n")
+      columns.push("door shut")
+      expect wishes_in(look) == in_words(door.inscription)
     }
 
-    shared = split_at(house.reply_to("Ann", :share), ": ").1
-    expect shared.split('|').map(cell => copy cell.trim()) == cells
+    expect sights_in(house.reply_to("Ann", :share)) == columns.map(column => "{room.name} {column}")
   }
-}
-
-fn words(sight: Sight, between: Str) -> Text {
-  "{sight.kind.name}{between}{sight.kind.states[sight.state]}"
 }
 
 // The next test compares the laws that players are told at the end of a dream with what they saw in
@@ -249,10 +244,9 @@ fn House.take_snapshots(edit self) -> List<Snapshot> {
     for room in rooms { @open_eyes(room.name) }
     var snapshot = Snapshot()
     for room in rooms {
-      for line in @reply_to(room.name, :look).lines() {
-        (kind, some(state)) =
-          (line.strip_prefix("  The ") else continue).cut_text(" is ") else continue
-        if kind != "white door" { snapshot["{room.name} {kind}"] = state.trim_suffix(".") }
+      for thing in things_in(@reply_to(room.name, :look)) {
+        (kind, state) = split_at(thing, " ")
+        snapshot["{room.name} {kind}"] = state
       }
     }
 
@@ -266,11 +260,6 @@ type Wording =
   | just_when(List<Text>, List<Text>)  // the two halves
 
 data ToldLaw { thing: Text, other: Text, wording: Wording }
-
-fn split_at(text: Str, words: Str) -> (Text, Text) {
-  (before, some(after)) = text.cut_text(words) else panic("no {words} in {text}")
-  (before, after)
-}
 
 fn read_laws(story: Str) -> List<ToldLaw> {
   laws = split_at(split_at(story, "you understand it:\n  The ").1, "\n\n").0
@@ -335,8 +324,7 @@ fn ToldLaw.check(self, snapshots: [Snapshot]) {
 fn House.read_carving(edit self) -> List<Text> {
   room = @dream.door_room.name
   for name in @dreamers.keys() { @close_eyes(name) }
-  carving = split_at(split_at(@reply_to(room, :open_eyes), "I open when the ").1, ",").0
-  carving.split_text("and the ").map(wish => "{room} {split_at(wish, " is ").0}")
+  wishes_in(@reply_to(room, :open_eyes)).map(wish => thing_of("{room} {wish}"))
 }
 
 test "the laws told at the end of a dream are just those that its dreamers saw at work" {

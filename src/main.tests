@@ -6,6 +6,7 @@ import server/scenarios { Reply, checkpoint, send_sigterm, wait, write_bytes, wr
 import ./tests/helpers/clients {
   hang_up, join, receive, send_raw, type_in, with_server, with_slow_reader,
 }
+import ./tests/helpers/reading { sights_in, split_at, things_in }
 
 test "a player is asked for a name until they give one that's free" with scenarios {
   with_server(["ann"], () => {
@@ -278,9 +279,8 @@ test "dreamers who come into a room at once all see the same things" with scenar
   names = ["ann", "bob", "cy"]
   with_server(names, () => {
     replies = simulate(only: [], () => tasks.map(names, name => type_in(name, "e")))
-    views =
-      replies.map(reply => reply.lines().filter(line => line.starts_with("  The ")).join("\n"))
-    expect views[0].contains("The clock is") and views.all(view => view == views[0])
+    views = replies.map(reply => things_in(reply))
+    expect views[0][0].starts_with("clock ") and views.all(view => view == views[0])
   })
 }
 
@@ -508,24 +508,18 @@ test "only the way that the last dreamer goes decides whether the dream is kept"
 
 // All that a dreamer in the hall can learn of the dream, whoever else is there.
 fn survey(name: Str) -> List<Text> {
-  hall = type_in(name, "share").cut(':').1 else panic("{name} shared nothing")
+  hall = split_at(type_in(name, "share"), ":").1
   dolls = type_in(name, "who").lines().filter(line => line.contains("doll")).join("\n")
-  [copy hall, dolls, type_in(name, "map"), type_in(name, "notes")]
+  [hall, dolls, type_in(name, "map"), type_in(name, "notes")]
 }
 
 // Leaves a doll in the hall, and a guess about the next room. Returns a survey of the result.
 fn make_a_start(name: Str) -> List<Text> {
-  ways = type_in(name, "look").cut_text("You can go ").1 else panic("the hall has no archway")
-  here = first_sight(name, "drop")
-  there = first_sight(name, ways.cut(' ').0)
+  ways = split_at(type_in(name, "look"), "You can go ").1
+  here = sights_in(type_in(name, "drop,share"))[0]
+  there = sights_in(type_in(name, "{split_at(ways, " ").0},share"))[0]
   expect type_in(name, "hall,guess {here} means {there}").starts_with("Guess 1 ")
   survey(name)
-}
-
-// Types a line, and then names something in sight, as in "hall clock at six".
-fn first_sight(name: Str, line: Str) -> Text {
-  shared = type_in(name, "{line},share").cut_text(" sees in the ").1 else panic("{name} is blind")
-  shared.cut('|').0.replace(":", "").trim()
 }
 
 type Sleeper = ann | bob | cy

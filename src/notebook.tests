@@ -4,6 +4,7 @@ import ./command
 import ./floor_plan { Room }
 import ./game { Message }
 import ./house { House }
+import ./tests/helpers/reading { room_of, state_of, thing_of, things_in, wishes_in }
 import ./things { Kind }
 
 // Sights are as players type them, as in "hall clock at six".
@@ -17,12 +18,6 @@ type PlainNotebook {
   guesses: List<PlainGuess> = [],
   last_number: Int = 0,
 }
-
-fn room_of(sight: Str) -> Text { sight.cut(' ').0 }
-
-fn thing_of(sight: Str) -> Text { sight.words().list()[..2].join(" ") }
-
-fn state_of(sight: Str) -> Text { sight.words().list()[2..].join(" ") }
 
 fn in_order(words: [Text]) -> List<Text> { Set.of(words).keys().sorted() }
 
@@ -42,15 +37,8 @@ fn PlainNotebook.exception(self, guess: PlainGuess) -> Text? {
 
 // Returns what's said of the guesses that this breaks.
 fn PlainNotebook.glance(edit self, room: Room, look: Str, held: [Room]) -> List<Text> {
-  lines = look.lines().filter(line => not line.contains("white door"))
-  sights = lines.filter_map(
-    line => "{room.name} {(try line.strip_prefix("  The ")).replace(" is ", " ").trim_suffix(".")}"
-  )
-  for line in lines.filter(line => line.starts_with("    ") and line.contains(" is ")) {
-    wish = line.cut_text(" the ").1 else panic("no wish in {line}")
-    @carving.push("{room.name} {wish.replace(" is ", " ").trim_suffix(",")}")
-  }
-
+  sights = things_in(look).map(thing => "{room.name} {thing}")
+  @carving.append(wishes_in(look).map(wish => "{room.name} {wish}"))
   for other_room, others in @views {
     if not held.has(other_room) { continue }
     for sight in sights {

@@ -1,46 +1,11 @@
 import random { Rng }
-import ./command
 import ./tests/helpers/reading { columns_in, sights_in, split_at, things_in, wishes_in }
-
-// A house with what each of its players has been told.
-type Session { house: House, unread: Map<Text, List<Text>> = Map() }
-
-// Starts a seed's first dream with these players, who have read their welcome.
-fn Session.new(names: [Str], seed: u64 = 1) -> Session {
-  var house = House.new(seed)
-  for name in names { _ = join(edit house, name) }
-  Session { house }
-}
-
-// Types each of these comma-separated lines, and returns what the last one tells the player.
-fn Session.enter(edit self, name: Str, lines: Str) -> Text {
-  for line in lines.split(',') {
-    _ = @heard_by(name)
-    messages = play(edit @house, name, command.parse(line))
-    @deliver(messages)
-  }
-
-  @heard_by(name)
-}
-
-fn Session.deliver(edit self, messages: [Message]) {
-  for message in messages {
-    for receiver in message.to { @unread.get_or_insert(receiver, []).push(message.text) }
-  }
-}
-
-// Returns what the newcomer is told.
-fn Session.admit(edit self, name: Str) -> Text {
-  messages = join(edit @house, name) else panic("{name} is here already")
-  @deliver(messages)
-  @heard_by(name)
-}
-
-fn Session.heard_by(edit self, name: Str) -> Text { (@unread.swap_remove(name) else []).join("\n") }
+import ./tests/helpers/seed_one { leave_dolls_at_posts, to_door, to_first_post, to_second_post }
+import ./tests/helpers/session { Session }
 
 test "the map shows the rooms, the archways and where you are" {
   var session = Session.new(["Ann"])
-  expect session.enter("Ann", "map") == """
+  expect session.type_in("Ann", "map") == """
     [ greenhouse  ]---[   library   ]---[   kitchen   ]
            |
     [    study    ]---[   @hall*    ]---[   gallery   ]
@@ -50,25 +15,20 @@ test "the map shows the rooms, the archways and where you are" {
 
 test "dreamers walk through archways, and those in both rooms are told" {
   var session = Session.new(["Ann", "Bob", "Cy"])
-  expect session.enter("Ann", "north") == "No archway leads there from here."
-  expect session.enter("Ann", "w").ends_with("north to the greenhouse and east to the hall.")
-  expect session.enter("Bob", "go study").contains("With you: Ann.")
+  expect session.type_in("Ann", "north") == "No archway leads there from here."
+  expect session.type_in("Ann", "w").ends_with("north to the greenhouse and east to the hall.")
+  expect session.type_in("Bob", "go study").contains("With you: Ann.")
   expect session.heard_by("Ann") == "Bob comes in from the hall."
   expect session.heard_by("Cy") == "Ann leaves for the study.\nBob leaves for the study."
-  expect session.enter("Cy", "who").starts_with("Ann is watching the study")
-}
-
-// Returns all that's unread, as in "Bob: Ann leaves for the study.", in order of who was told.
-fn Session.news(edit self) -> List<Text> {
-  @unread.keys().sorted().map(name => "{name}: {@heard_by(name)}")
+  expect session.type_in("Cy", "who").starts_with("Ann is watching the study")
 }
 
 // Ann and Ed are in the hall, Bob is in the study, Cy in the greenhouse and Di in the library.
 fn Session.spread_out() -> Session {
   var session = Session.new(["Ann", "Bob", "Cy", "Di", "Ed"])
-  _ = session.enter("Bob", "w")
-  _ = session.enter("Cy", "w,n")
-  _ = session.enter("Di", "w,n,e")
+  _ = session.type_in("Bob", "w")
+  _ = session.type_in("Cy", "w,n")
+  _ = session.type_in("Di", "w,n,e")
   _ = session.news()
   session
 }
@@ -89,7 +49,7 @@ const library_archways = "You can go east to the kitchen and west to the greenho
 
 test "a long walk shows only where it ends, and the others along the way each read one line" {
   var session = Session.spread_out()
-  expect session.enter("Ann", each("go library", "go to library", "go to the library", "LIBRARY"))
+  expect session.type_in("Ann", each("go library", "go to library", "go to the library", "LIBRARY"))
     == "{library_view}\nWith you: Di.\n{library_archways}"
   expect session.news() == [
     "Bob: Ann passes through on the way to the library.",
@@ -101,10 +61,10 @@ test "a long walk shows only where it ends, and the others along the way each re
 
 test "closed eyes along the way are told of a walk too, and those elsewhere aren't" {
   var session = Session.spread_out()
-  _ = session.enter("Ann", "go library")
-  _ = session.enter("Cy", "close")
+  _ = session.type_in("Ann", "go library")
+  _ = session.type_in("Cy", "close")
   _ = session.news()
-  expect session.enter("Di", "close,Go To The STUDY") == """
+  expect session.type_in("Di", "close,Go To The STUDY") == """
     == The study ==
     Your eyes are closed.
     With you: Bob.
@@ -127,76 +87,72 @@ test "closed eyes along the way are told of a walk too, and those elsewhere aren
     ("go to the", "The dream doesn't understand. Try help."),
     ("n", "No archway leads there from here."),
   ] {
-    expect session.enter("Ann", line) == reply
+    expect session.type_in("Ann", line) == reply
   }
 
   expect session.news().is_empty()
-  expect session.enter("Ann", "look") == "{library_view}\n{library_archways}"
+  expect session.type_in("Ann", "look") == "{library_view}\n{library_archways}"
 }
 
 test "naming your own room, or one that this dream lacks, changes nothing and tells nobody" {
   var session = Session.spread_out(), untouched = Session.spread_out()
-  expect session.enter("Ann", each("go hall", "hall")) == "You're there already."
-  expect session.enter("Ann", each("go attic", "attic")) == "This dream has no such room."
+  expect session.type_in("Ann", each("go hall", "hall")) == "You're there already."
+  expect session.type_in("Ann", each("go attic", "attic")) == "This dream has no such room."
   expect session.news().is_empty()
   for line in ["who", "look", "notes", "e"] {
-    expect session.enter("Ann", line) == untouched.enter("Ann", line)
+    expect session.type_in("Ann", line) == untouched.type_in("Ann", line)
   }
 }
 
 test "a dreamer who sets out with closed eyes arrives with them closed" {
   var session = Session.new(["Ann"])
-  expect session.enter("Ann", "close,library")
+  expect session.type_in("Ann", "close,library")
     == "== The library ==\nYour eyes are closed.\n{library_archways}"
-  expect session.enter("Ann", "open")
+  expect session.type_in("Ann", "open")
     .contains("The armchair is toppled.\n  The candle is guttering.\n  The clock is at twelve.")
 }
 
-test "a step by name shows what it always did, and a long walk can find the door open" {
+test "the next room looks the same, whether you name it or its direction" {
   var session = Session.new(["Ann"])
-  expect session.enter("Ann", "go gallery")
+  expect session.type_in("Ann", each("go gallery", "east"))
     .contains("The clock is at nine.\n  The piano is playing.\n  The window is sunlit.")
-  expect session.enter("Ann", "b,b,drop,close,go to greenhouse,open,b,b,drop,s,go library")
-    .contains("""
-        The armchair is upright.
-        The candle is snuffed.
-        The clock is at nine.
-        The white door stands OPEN.
-      """)
+}
+
+test "a long walk can find the door open" {
+  var session = Session.new(["Ann"])
+  expect session.type_in("Ann", "{leave_dolls_at_posts},study,{to_door}").contains("""
+      The armchair is upright.
+      The candle is snuffed.
+      The clock is at nine.
+      The white door stands OPEN.
+    """)
 }
 
 test "of two equally short ways, a walk takes the first of north, east, south and west" {
   var session = Session.new(["Ann", "Bob", "Cy"], seed: 5)
-  _ = session.enter("Cy", "s,e")
-  _ = session.enter("Ann", "close,s")
+  _ = session.type_in("Cy", "s,e")
+  _ = session.type_in("Ann", "close,s")
   _ = session.news()
-  _ = session.enter("Ann", "go gallery")
+  _ = session.type_in("Ann", "go gallery")
   expect session.news() == ["Bob: Ann passes through on the way to the gallery."]
-  _ = session.enter("Ann", "go ballroom")
+  _ = session.type_in("Ann", "go ballroom")
   expect session.news() == ["Cy: Ann passes through on the way to the ballroom."]
-}
-
-// Returns the different things that the player sees in many blinks.
-fn Session.blinks(edit self, name: Str) -> Set<Text> {
-  var seen = Set<Text>()
-  for _ in 0..100 { seen.add(@enter(name, "blink")) }
-  seen
 }
 
 test "a room holds still until its other watcher lets go" {
   var session = Session.new(["Ann", "Bob"])
   [held] = session.blinks("Ann").keys() else panic("a watched room changed")
   expect held.ends_with("(Other eyes are holding this room still.)")
-  expect session.enter("Bob", "share") == "Bob sees in the hall: {held.lines()[0]}"
+  expect session.type_in("Bob", "share") == "Bob sees in the hall: {held.lines()[0]}"
 
-  _ = session.enter("Bob", each("close", "close,w,e"))
+  _ = session.type_in("Bob", each("close", "close,w,e"))
   expect session.blinks("Ann").size > 10
 }
 
 // Types these lines many times, and counts how often Ann ends up with each view.
 fn Session.tally(edit self, lines: Str, times: Int) -> Map<Text, Int> {
   var counts = Map<Text, Int>()
-  for _ in 0..times { counts.increment(@enter("Ann", "{lines},share")) }
+  for _ in 0..times { counts.increment(@type_in("Ann", "{lines},share")) }
   counts
 }
 
@@ -210,7 +166,7 @@ test "however a dreamer comes to see a room again, each of its views is about as
 
 test "the door's room shows every view but those that the door wants" {
   var session = Session.new(["Ann"])
-  _ = session.enter("Ann", "w,n,e")
+  _ = session.type_in("Ann", "w,n,e")
   views = session.tally("blink", 1500).keys()
   expect views.size == (4 * 4 - 1) * 4
   expect not views.any(view => view.contains("armchair upright") and view.contains("clock at nine"))
@@ -218,48 +174,29 @@ test "the door's room shows every view but those that the door wants" {
 
 test "looking, or opening eyes that are open, changes nothing" {
   var session = Session.new(["Ann"])
-  expect session.enter("Ann", "look") == session.enter("Ann", "open,n,look,open")
+  expect session.type_in("Ann", "look") == session.type_in("Ann", "open,n,look,open")
 }
 
 test "closed eyes see nothing" {
   var session = Session.new(["Ann"])
-  expect session.enter("Ann", "close,share") == "Your eyes are closed. Type open to open them."
-  expect session.enter("Ann", "e") == """
+  expect session.type_in("Ann", "close,share") == "Your eyes are closed. Type open to open them."
+  expect session.type_in("Ann", "e") == """
     == The gallery ==
     Your eyes are closed.
     You can go west to the hall.
     """
-  expect session.enter("Ann", "who") == """
+  expect session.type_in("Ann", "who") == """
     Ann has their eyes closed in the gallery.
     The way out takes 3 pairs of eyes. You have 2 dolls to drop.
     """
 }
 
-fn Session.blink_until(edit self, name: Str, sight: Str) {
-  for _ in 0..200 {
-    if @enter(name, "blink").contains(sight) { return }
-  }
-
-  panic("{name} never saw {sight}")
-}
-
-// Ann and Bob hold the two posts of the first dream, and Cy is in the study.
-fn Session.posted() -> Session {
-  var session = Session.new(["Ann", "Bob", "Cy"])
-  _ = session.enter("Ann", "e")
-  session.blink_until("Ann", "clock at six")
-  _ = session.enter("Bob", "w,n")
-  session.blink_until("Bob", "trapdoor painted on")
-  _ = session.enter("Cy", "w")
-  session
-}
-
 test "two friends force the door, and a third takes everyone through" {
-  var session = Session.posted()
-  expect session.enter("Cy", "enter") == "The white door isn't in this room."
-  expect session.enter("Cy", "n,e").contains("The white door stands OPEN.")
-  expect session.enter("Cy", "close,enter") == "Your eyes are closed. Type open to open them."
-  expect session.enter("Cy", "open,enter").starts_with("""
+  var session = seed_one.with_posts_held()
+  expect session.type_in("Cy", "enter") == "The white door isn't in this room."
+  expect session.type_in("Cy", to_door).contains("The white door stands OPEN.")
+  expect session.type_in("Cy", "close,enter") == "Your eyes are closed. Type open to open them."
+  expect session.type_in("Cy", "open,enter").starts_with("""
     Cy steps through the white door, and the house folds up behind you all.
     As it goes, you understand it:
       The gallery clock ran three hours behind the library clock.
@@ -282,40 +219,40 @@ test "two friends force the door, and a third takes everyone through" {
 }
 
 test "the door is shut if one friend looks away first" {
-  var session = Session.posted()
-  _ = session.enter(each("Ann", "Bob"), "close")
-  expect session.enter("Cy", "n,e").contains("""
+  var session = seed_one.with_posts_held()
+  _ = session.type_in(each("Ann", "Bob"), "close")
+  expect session.type_in("Cy", to_door).contains("""
       The white door is shut. Words are carved above it:
         I open when the armchair is upright
         and the clock is at nine,
         but never while I have a choice.
     """)
   expect session.blinks("Cy").all(seen => seen.ends_with("door shut"))
-  expect session.enter("Cy", "enter") == "The white door is shut, and has no handle."
+  expect session.type_in("Cy", "enter") == "The white door is shut, and has no handle."
 }
 
 test "an open door stays open for as long as it's watched" {
-  var session = Session.posted()
-  _ = session.enter("Cy", "n,e")
-  _ = session.enter("Ann", "w,e,w")
-  _ = session.enter("Bob", "s,n,s")
-  expect session.enter("Cy", "share").ends_with("door OPEN")
-  expect session.enter("Cy", "blink").ends_with("door shut")
+  var session = seed_one.with_posts_held()
+  _ = session.type_in("Cy", to_door)
+  _ = session.type_in("Ann", "w,e,w")
+  _ = session.type_in("Bob", "s,n,s")
+  expect session.type_in("Cy", "share").ends_with("door OPEN")
+  expect session.type_in("Cy", "blink").ends_with("door shut")
 }
 
 test "the house starts over once its last dreamer quits" {
-  var session = Session.posted()
-  _ = session.enter("Cy", "n,e,enter")
+  var session = seed_one.with_posts_held()
+  _ = session.type_in("Cy", "{to_door},enter")
   _ = leave(edit session.house, "Ann")
-  expect session.enter("Bob", "quit") == "You wake up."
+  expect session.type_in("Bob", "quit") == "You wake up."
   expect session.house.depth == 2 and session.heard_by("Cy") == "Bob wakes up and is gone."
-  expect session.enter("Cy", "quit") == "You wake up."
+  expect session.type_in("Cy", "quit") == "You wake up."
   expect session.house.depth == 1
 }
 
 test "help says what ends a dream, and how long a line can be" {
   var session = Session.new(["Ann"])
-  help = session.enter("Ann", "help")
+  help = session.type_in("Ann", "help")
   expect help.contains("the last of you to quit ends the dream")
   expect help.contains("goes without typing quit, the dream is kept")
   expect help.contains("A line can be up to 512 bytes long")
@@ -323,61 +260,57 @@ test "help says what ends a dream, and how long a line can be" {
 
 test "a lone dreamer gets out with dolls, which stay behind" {
   var session = Session.new(["Ann"])
-  _ = session.enter("Ann", "e")
-  session.blink_until("Ann", "clock at six")
-  expect session.enter("Ann", "drop") == "Ann leaves a doll to watch the gallery."
-  expect session.enter("Ann", "drop") == "A doll is already watching this room."
+  _ = session.type_in("Ann", to_first_post)
+  expect session.type_in("Ann", "drop") == "Ann leaves a doll to watch the gallery."
+  expect session.type_in("Ann", "drop") == "A doll is already watching this room."
   expect session.blinks("Ann").size == 1
 
-  _ = session.enter("Ann", "w,w,n")
-  session.blink_until("Ann", "trapdoor painted on")
-  expect session.enter("Ann", "close,drop").starts_with("Your eyes are closed.")
-  _ = session.enter("Ann", "open")
-  session.blink_until("Ann", "trapdoor painted on")
-  expect session.enter("Ann", "drop,e,drop").starts_with("There's no doll to spare.")
-  expect session.enter("Ann", "enter").contains("You have 3 dolls to drop.")
+  expect session.type_in("Ann", "close,study,drop").starts_with("Your eyes are closed.")
+  expect session.type_in("Ann", "{to_second_post},drop,{to_door},drop")
+    .starts_with("There's no doll to spare.")
+  expect session.type_in("Ann", "enter").contains("You have 3 dolls to drop.")
   expect session.house.dolls.is_empty()
 }
 
 test "anyone may take a doll back" {
   var session = Session.new(["Ann", "Bob"])
-  _ = session.enter("Ann", "e,drop,w")
-  expect session.enter("Bob", "take") == "There's no doll here."
-  expect session.enter("Bob", "e,take") == "Bob takes the doll from the gallery."
+  _ = session.type_in("Ann", "e,drop,w")
+  expect session.type_in("Bob", "take") == "There's no doll here."
+  expect session.type_in("Bob", "e,take") == "Bob takes the doll from the gallery."
   expect session.house.spare_dolls() == 2 and session.blinks("Bob").size > 10
 }
 
 test "a doll that's taken back can be dropped again, though a newcomer has arrived" {
   var session = Session.new(["Ann"])
-  _ = session.enter("Ann", "e,drop,w,drop")
-  _ = join(edit session.house, "Bob")
-  expect session.enter("Ann", "take,who")
+  _ = session.type_in("Ann", "e,drop,w,drop")
+  _ = session.join("Bob")
+  expect session.type_in("Ann", "take,who")
     .ends_with("The way out takes 3 pairs of eyes. You have 1 doll to drop.")
-  expect session.enter("Ann", "w,drop") == "Ann leaves a doll to watch the study."
-  expect session.enter("Ann", "n,drop")
+  expect session.type_in("Ann", "w,drop") == "Ann leaves a doll to watch the study."
+  expect session.type_in("Ann", "n,drop")
     == "There's no doll to spare. Take one back, or ask a friend to watch."
 }
 
 test "the notebook has only what open eyes saw, and starts blank once the last dreamer quits" {
   var session = Session.new(["Ann"])
-  expect session.enter("Ann", "close,w,n,e,notes")
+  expect session.type_in("Ann", "close,w,n,e,notes")
     == "== The notebook ==\nhall: mirror, trapdoor, window"
 
-  _ = session.enter("Ann", "quit")
-  welcome = session.admit("Cy")
+  _ = session.type_in("Ann", "quit")
+  welcome = session.join("Cy")
   things = things_in(welcome).map(thing => split_at(thing, " ").0)
   expect things.size == 3 and welcome.contains("Type notes")
-  expect session.enter("Cy", "notes") == "== The notebook ==\nhall: {things.join(", ")}"
+  expect session.type_in("Cy", "notes") == "== The notebook ==\nhall: {things.join(", ")}"
 }
 
 test "the carving isn't noted until someone has seen the door shut" {
-  var session = Session.posted()
-  expect session.enter("Cy", "n,e").contains("The white door stands OPEN.")
-  expect session.enter("Ann", "notes").ends_with("study: piano, portrait, rose")
-  _ = session.enter("Bob", "close")
-  expect session.enter("Cy", "b").ends_with("door shut")
+  var session = seed_one.with_posts_held()
+  expect session.type_in("Cy", to_door).contains("The white door stands OPEN.")
+  expect session.type_in("Ann", "notes").ends_with("study: piano, portrait, rose")
+  _ = session.type_in("Bob", "close")
+  expect session.type_in("Cy", "b").ends_with("door shut")
   _ = leave(edit session.house, "Cy")
-  expect session.enter("Bob", "notes")
+  expect session.type_in("Bob", "notes")
     .ends_with("rose\nThe door wants: library armchair upright, library clock at nine.")
   expect session.heard_by("Ann") == ""
 }
@@ -386,31 +319,31 @@ const no_such_sight = "The notebook has no such sight. Name a room, a thing and 
 
 test "a lone dreamer's notebook has just the sights that she saw, and none of them together" {
   var session = Session.new(["Ann"])
-  expect session.enter("Ann", "notes") == "== The notebook ==\nhall: mirror, trapdoor, window"
+  expect session.type_in("Ann", "notes") == "== The notebook ==\nhall: mirror, trapdoor, window"
   for sight in [
     "library armchair upright",
     "attic clock at six",
     "hall mirror cracked",
     "hall mirror",
   ] {
-    expect session.enter("Ann", "notes {sight}") == no_such_sight
+    expect session.type_in("Ann", "notes {sight}") == no_such_sight
   }
 
-  expect session.enter("Ann", "e,notes Gallery CLOCK at nine")
+  expect session.type_in("Ann", "e,notes Gallery CLOCK at nine")
     == "Seen with gallery clock at nine:\n  nothing yet"
 }
 
 // A doll holds the gallery, while Ann has walked to the library and blinked there.
 fn Session.explored() -> Session {
   var session = Session.new(["Ann"])
-  _ = session.enter("Ann", "e,drop,w,w,n,e,b,b,b,b,b")
+  _ = session.type_in("Ann", "e,drop,w,w,n,e,b,b,b,b,b")
   session
 }
 
 test "each glance is counted with what a doll is watching, and looking again counts nothing" {
   var session = Session.explored()
   for line in ["", "look", "open", "share"] {
-    expect session.enter("Ann", "{line},notes gallery clock at nine") == """
+    expect session.type_in("Ann", "{line},notes gallery clock at nine") == """
       Seen with gallery clock at nine:
         greenhouse birdcage: empty 1
         greenhouse trapdoor: bolted 1
@@ -440,9 +373,9 @@ const explored_notes = """
 
 test "a latecomer reads what was seen before they came, and adds to it" {
   var session = Session.explored()
-  _ = session.admit("Bob")
-  expect session.enter("Bob", "notes") == explored_notes
-  notes = session.enter("Bob", "w,b,b,b,b,b,b,b,b,notes library armchair upright")
+  _ = session.join("Bob")
+  expect session.type_in("Bob", "notes") == explored_notes
+  notes = session.type_in("Bob", "w,b,b,b,b,b,b,b,b,notes library armchair upright")
   expect notes.lines().size == 1 + 9
   for line in [
     "gallery clock: at nine 2",
@@ -457,8 +390,8 @@ test "a latecomer reads what was seen before they came, and adds to it" {
 
 test "a room with several watchers is counted once" {
   var session = Session.new(["Ann", "Bob", "Cy"])
-  mirror = sights_in(session.enter("Ann", "drop,share"))[0]
-  notes = session.enter("Ann", "e,notes {mirror}")
+  mirror = sights_in(session.type_in("Ann", "drop,share"))[0]
+  notes = session.type_in("Ann", "e,notes {mirror}")
   expect notes.lines().size == 1 + 3 and notes.lines()[1..].all(line => line.ends_with(" 1"))
 }
 
@@ -472,15 +405,15 @@ const four_guesses = [
 // Bob has joined Ann and blinked in the study, and both have read each guess as it was made.
 fn Session.guessed() -> Session {
   var session = Session.explored()
-  _ = session.admit("Bob")
-  _ = session.enter("Bob", "w,b,b,b,b,b,b,b,b")
+  _ = session.join("Bob")
+  _ = session.type_in("Bob", "w,b,b,b,b,b,b,b,b")
   for at, (name, other, words) in [
     ("Ann", "Bob", "gallery clock at nine means library clock at twelve"),
     ("Bob", "Ann", "library armchair upright means study piano silent or playing"),
     ("Bob", "Ann", "library armchair upright means gallery window sunlit"),
     ("Ann", "Bob", "library armchair shrouded means gallery piano playing"),
   ] {
-    expect session.enter(name, "guess {words}") == four_guesses[at]
+    expect session.type_in(name, "guess {words}") == four_guesses[at]
     expect session.heard_by(other) == four_guesses[at]
   }
 
@@ -502,11 +435,11 @@ test "a guess gets the first refusal that applies, which only the guesser hears"
     ),
     ("gallery clock at nine means library armchair upright", "The notebook says otherwise."),
   ] {
-    expect session.enter("Ann", "guess {words}") == refusal
+    expect session.type_in("Ann", "guess {words}") == refusal
   }
 
   expect session.heard_by("Bob") == ""
-  expect session.enter("Bob", "notes") == "{explored_notes}\n{four_guesses.join("\n")}"
+  expect session.type_in("Bob", "notes") == "{explored_notes}\n{four_guesses.join("\n")}"
 }
 
 test "twenty guesses fill the notebook, and a forgotten one's number isn't used again" {
@@ -518,23 +451,23 @@ test "twenty guesses fill the notebook, and a forgotten one's number isn't used 
     .filter(sight => not sight.starts_with("hall"))
     .map(sight => "guess hall window underwater means {sight}")
   for at, line in guesses[..16] {
-    reply = session.enter("Ann", line)
+    reply = session.type_in("Ann", line)
     expect reply.starts_with("Guess {5 + at} (Ann): ") and reply.ends_with("(seen 0).")
   }
 
-  expect session.enter("Ann", guesses[16]) == "The notebook is full. Forget a guess first."
-  expect session.enter("Ann", guesses[0]) == "That's guess 5 already."
-  expect session.enter("Bob", "close,forget 4") == "Bob strikes out guess 4."
+  expect session.type_in("Ann", guesses[16]) == "The notebook is full. Forget a guess first."
+  expect session.type_in("Ann", guesses[0]) == "That's guess 5 already."
+  expect session.type_in("Bob", "close,forget 4") == "Bob strikes out guess 4."
   expect session.heard_by("Ann") == "Bob strikes out guess 4."
   for number in ["4", "0", "-1", "21", "18446744073709551617"] {
-    expect session.enter("Bob", "forget {number}") == "There's no such guess."
+    expect session.type_in("Bob", "forget {number}") == "There's no such guess."
   }
 
-  expect session.enter("Ann", "close,{guesses[16]}").starts_with("Guess 21 (Ann): ")
+  expect session.type_in("Ann", "close,{guesses[16]}").starts_with("Guess 21 (Ann): ")
 }
 
 fn Session.sights_seen_with(edit self, sight: Str) -> List<Text> {
-  @enter("Ann", "notes {sight}").lines()[1..].flat_map(line => {
+  @type_in("Ann", "notes {sight}").lines()[1..].flat_map(line => {
     (thing, counts) = split_at(line.trim(), ": ")
     counts.split_text(", ").map(count => "{thing} {count.cut_last(' ').0}")
   })
@@ -543,8 +476,8 @@ fn Session.sights_seen_with(edit self, sight: Str) -> List<Text> {
 // Bob and a doll hold the two posts, and Ann is one step from the door.
 fn Session.nearly_out() -> Session {
   var session = Session.guessed()
-  _ = session.enter("Bob", "n,b,b")
-  _ = session.enter("Ann", "w,s,e,e,take,b,drop,w,w,n")
+  _ = session.type_in("Bob", "n,b,b")
+  _ = session.type_in("Ann", "w,s,e,e,take,b,drop,w,w,n")
   expect not session.heard_by("Bob").contains("broken")
   session
 }
@@ -557,37 +490,37 @@ fn guess_numbers(text: Str) -> List<Text> {
 test "a guess is struck out by the first pair that contradicts it, and everyone is told" {
   var session = Session.nearly_out()
   broken = "Guess 3 is broken: library armchair upright was seen with gallery window underwater."
-  reply = session.enter("Ann", "e")
-  expect reply.contains("stands OPEN") and reply == "{session.enter("Ann", "look")}\n{broken}"
+  reply = session.type_in("Ann", "e")
+  expect reply.contains("stands OPEN") and reply == "{session.type_in("Ann", "look")}\n{broken}"
   expect session.heard_by("Bob") == "Ann leaves for the library.\n{broken}"
-  expect guess_numbers(session.enter("Ann", "notes")) == ["1", "2", "4"]
+  expect guess_numbers(session.type_in("Ann", "notes")) == ["1", "2", "4"]
 
   // Walking into a room that was already watched counted nothing.
-  notes = session.enter("Ann", "notes greenhouse trapdoor painted on")
+  notes = session.type_in("Ann", "notes greenhouse trapdoor painted on")
   expect notes.lines().has("  library armchair: upright 4")
   expect notes.lines().has("  gallery clock: at nine 3, at six 1")
 }
 
 test "an arrival can break several guesses, which are told in order after its usual messages" {
   var session = Session.new(["Ann"])
-  hall = sights_in(session.enter("Ann", "share"))
-  _ = session.enter("Ann", "e")
+  hall = sights_in(session.type_in("Ann", "share"))
+  _ = session.type_in("Ann", "e")
   for sight in hall.reversed() {
-    _ = session.enter("Ann", "guess gallery clock at nine means {sight}")
+    _ = session.type_in("Ann", "guess gallery clock at nine means {sight}")
   }
 
-  welcome = session.admit("Bob")
+  welcome = session.join("Bob")
   broken = session.heard_by("Ann").trim_prefix("Bob falls asleep and joins the dream.\n")
-  expect welcome.ends_with("{session.enter("Bob", "look")}\n{broken}")
+  expect welcome.ends_with("{session.type_in("Bob", "look")}\n{broken}")
   numbers = guess_numbers(broken)
   expect numbers.size >= 2 and numbers.is_sorted() and broken.count(" is broken: ") == numbers.size
 }
 
 test "standing guesses get their verdicts at the door, and the next notebook starts blank" {
   var session = Session.nearly_out()
-  _ = session.enter("Ann", "e")
+  _ = session.type_in("Ann", "e")
   _ = leave(edit session.house, "Bob")
-  expect session.enter("Ann", "enter").contains("""
+  expect session.type_in("Ann", "enter").contains("""
         just when the library armchair was upright or floating.
     Ann was right: gallery clock at nine means library clock at twelve.
     Bob was right: library armchair upright means study piano playing or silent.
@@ -595,8 +528,8 @@ test "standing guesses get their verdicts at the door, and the next notebook sta
 
     ~~~ Dream 2 ~~~
     """)
-  expect session.enter("Ann", "notes") == "== The notebook ==\nhall: clock, portrait, teapot"
-  expect session.enter("Ann", "forget 1") == "There's no such guess."
+  expect session.type_in("Ann", "notes") == "== The notebook ==\nhall: clock, portrait, teapot"
+  expect session.type_in("Ann", "forget 1") == "There's no such guess."
 }
 
 type Player = ann | bob | cy
@@ -604,15 +537,15 @@ type Move = n | e | s | w | look | blink | open | close | drop | take_doll | ent
 
 test "nothing that one dreamer does changes what another sees" (moves: List<(Player, Move)>) {
   names: List<Text> = ["Ann", "Bob", "Cy"]
-  var session = Session.posted()
-  _ = session.enter("Cy", "n,e,close")
+  var session = seed_one.with_posts_held()
+  _ = session.type_in("Cy", "{to_door},close")
   for (player, move) in moves {
     actor = names[Int(player)]
     others = names.filter(name => name != actor)
-    before = others.map(name => session.enter(name, "share"))
-    reply = session.enter(actor, move.name.replace("_", " "))
+    before = others.map(name => session.type_in(name, "share"))
+    reply = session.type_in(actor, move.name.replace("_", " "))
     if not reply.contains("{actor} steps through") {
-      expect others.map(name => session.enter(name, "share")) == before
+      expect others.map(name => session.type_in(name, "share")) == before
     }
   }
 }
@@ -620,16 +553,24 @@ test "nothing that one dreamer does changes what another sees" (moves: List<(Pla
 // The rest of this file plays the game as a person would, knowing only what it's told.
 
 fn Session.wander_to(edit self, room: Str, edit rng: Rng) {
-  while not @enter("Ann", "look").starts_with("== The {room} ==") {
-    _ = @enter("Ann", ["n", "e", "s", "w"][rng.below(4)])
+  while not @type_in("Ann", "look").starts_with("== The {room} ==") {
+    _ = @type_in("Ann", ["n", "e", "s", "w"][rng.below(4)])
   }
+}
+
+fn Session.blink_until(edit self, sight: Str) {
+  for _ in 0..200 {
+    if @type_in("Ann", "blink").contains(sight) { return }
+  }
+
+  panic("Ann never saw {sight}")
 }
 
 // Finds the white door. Returns its room, and the sights that it asks for.
 fn Session.read_door(edit self, rooms: [Text], edit rng: Rng) -> (Text, List<Text>) {
   for room in rooms {
     @wander_to(room, edit rng)
-    wishes = wishes_in(@enter("Ann", "look"))
+    wishes = wishes_in(@type_in("Ann", "look"))
     if not wishes.is_empty() { return (room, wishes) }
   }
 
@@ -651,17 +592,17 @@ fn Session.investigate(
   var clues = Map<Text, Clue>()
   for _ in 0..50 {
     @wander_to(door_room, edit rng)
-    @blink_until("Ann", wish)
-    _ = @enter("Ann", "drop")
+    @blink_until(wish)
+    _ = @type_in("Ann", "drop")
     for room in rooms.filter(room => room != door_room) {
       @wander_to(room, edit rng)
-      for sight in columns_in(@enter("Ann", "blink")) + columns_in(@enter("Ann", "blink")) {
+      for sight in columns_in(@type_in("Ann", "blink")) + columns_in(@type_in("Ann", "blink")) {
         clues.get_or_insert("{room} {sight.cut(' ').0}", Clue { room }).sights.add(sight)
       }
     }
 
     @wander_to(door_room, edit rng)
-    _ = @enter("Ann", "take")
+    _ = @type_in("Ann", "take")
   }
 
   fewest = clues.values().map(clue => clue.sights.size).min()
@@ -670,20 +611,19 @@ fn Session.investigate(
 
 test "a lone dreamer can discover the laws of six dreams in a row" {
   set_time_limit(120s)
-  var session = Session { house: House.new(each(1, 2, 3)) }, rng = random.new(0)
-  _ = join(edit session.house, "Ann")
+  var session = Session.new(["Ann"], seed: each(1, 2, 3)), rng = random.new(0)
   for depth in 1..=6 {
-    map = session.enter("Ann", "map")
+    map = session.type_in("Ann", "map")
     rooms: List<Text> = Room.all.filter(room => map.contains(room.name)).map(room => copy room.name)
     (door_room, wishes) = session.read_door(rooms, edit rng)
     clues = wishes.flat_map(wish => session.investigate(rooms, door_room, wish, edit rng))
     for clue in clues {
       session.wander_to(clue.room, edit rng)
-      session.blink_until("Ann", clue.sights.keys()[0])
-      expect session.enter("Ann", "drop").starts_with("Ann leaves a doll")
+      session.blink_until(clue.sights.keys()[0])
+      expect session.type_in("Ann", "drop").starts_with("Ann leaves a doll")
     }
 
     session.wander_to(door_room, edit rng)
-    expect session.enter("Ann", "enter").contains("~~~ Dream {depth + 1} ~~~")
+    expect session.type_in("Ann", "enter").contains("~~~ Dream {depth + 1} ~~~")
   }
 }

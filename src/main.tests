@@ -7,6 +7,9 @@ import ./tests/helpers/clients {
   hang_up, join, receive, send_raw, type_in, with_server, with_slow_reader,
 }
 import ./tests/helpers/reading { sights_in, split_at, things_in }
+import ./tests/helpers/seed_one {
+  leave_dolls_at_posts, open_door_alone, to_door, to_first_post, to_second_post,
+}
 
 test "a player is asked for a name until they give one that's free" with scenarios {
   with_server(["ann"], () => {
@@ -267,14 +270,6 @@ test "a shutdown doesn't wait for lines that are waiting their turn" with scenar
   })
 }
 
-fn blink_until(name: Str, sight: Str) {
-  for _ in 0..200 {
-    if type_in(name, "blink").contains(sight) { return }
-  }
-
-  panic("{name} never saw {sight}")
-}
-
 test "dreamers who come into a room at once all see the same things" with scenarios {
   names = ["ann", "bob", "cy"]
   with_server(names, () => {
@@ -286,26 +281,16 @@ test "dreamers who come into a room at once all see the same things" with scenar
 
 test "when two step through the door at once, everyone goes just one dream deeper" with scenarios {
   with_server(["ann", "bob", "cy"], () => {
-    _ = type_in("ann", "e")
-    blink_until("ann", "clock at six")
-    _ = send_raw("bob", "w\nn\n")
-    blink_until("bob", "trapdoor painted on")
-    expect send_raw("cy", "w\nn\ne\n").contains("The white door stands OPEN.")
-    expect type_in("bob", "e").contains("The white door stands OPEN.")
+    _ = type_in("ann", to_first_post)
+    _ = type_in("bob", to_second_post)
+    for name in ["cy", "bob"] {
+      expect type_in(name, to_door).contains("The white door stands OPEN.")
+    }
 
     replies = simulate(only: [], () => tasks.map(["bob", "cy"], name => type_in(name, "enter")))
     expect replies.count(reply => reply.ends_with("The white door isn't in this room.\n")) == 1
     expect (replies + [receive("ann")]).all(reply => reply.count("~~~ Dream") == 1)
   })
-}
-
-// Ann opens the first dream's door with two dolls, while everyone else stays in the hall.
-fn open_door_alone() {
-  _ = type_in("ann", "e")
-  blink_until("ann", "clock at six")
-  _ = send_raw("ann", "drop\nw\nw\nn\n")
-  blink_until("ann", "trapdoor painted on")
-  expect send_raw("ann", "drop\ne\n").contains("The white door stands OPEN.")
 }
 
 // Returns the last line of Ann's `who`.
@@ -316,7 +301,7 @@ fn eyes_and_dolls() -> Text {
 test "dolls stay lent whoever comes and goes, until the dream ends" with scenarios {
   with_server(["ann"], () => {
     expect join("bob").contains("You have 2 dolls to drop.")
-    open_door_alone()
+    expect type_in("ann", open_door_alone).contains("The white door stands OPEN.")
 
     two_dolls = "The way out takes 4 pairs of eyes. You have 2 dolls to drop."
     expect type_in("ann", "enter").contains(two_dolls) and receive("bob").contains(two_dolls)
@@ -346,7 +331,7 @@ test "dolls stay lent whoever comes and goes, until the dream ends" with scenari
 test "a dream that begins with enough dreamers lends no doll until one of them leaves"
     with scenarios {
   with_server(["ann", "bob", "cy", "di"], () => {
-    open_door_alone()
+    expect type_in("ann", open_door_alone).contains("The white door stands OPEN.")
     expect type_in("ann", "enter")
       .contains("~~~ Dream 2 ~~~\nThe way out takes 4 pairs of eyes.\n\n")
     expect type_in("ann", "drop") == "There's no doll to spare. Ask a friend to watch.\n"
@@ -432,7 +417,7 @@ test "a player who falls too far behind is told so, and isn't sent a story with 
 
 test "a lone dreamer whose connection drops finds her dream as she left it" with scenarios {
   with_server(["ann"], () => {
-    _ = type_in("ann", "gallery,b,b,drop")
+    _ = type_in("ann", "{to_first_post},drop")
     hang_up("ann")
 
     welcome = join("ann")
@@ -453,11 +438,11 @@ test "a lone dreamer whose connection drops finds her dream as she left it" with
 test "a dream outlasts a dropped connection and a silence, and ends when the last dreamer quits"
     with scenarios {
   with_server(["ann"], () => {
-    _ = type_in("ann", "gallery,b,b,drop,close,greenhouse,open,b,b,drop")
+    _ = type_in("ann", leave_dolls_at_posts)
     hang_up("ann")
 
     expect join("bob").contains("~~~ Dream 1 ~~~\nThe way out takes 3 pairs of eyes.\n\n")
-    expect type_in("bob", "library").contains("The white door stands OPEN.")
+    expect type_in("bob", to_door).contains("The white door stands OPEN.")
     second = "~~~ Dream 2 ~~~\nThe way out takes 4 pairs of eyes. You have 3 dolls to drop.\n"
     expect type_in("bob", "enter").contains(second)
 
@@ -478,7 +463,7 @@ test "a dream outlasts a dropped connection and a silence, and ends when the las
 test "guesses and their numbering outlast a lone dreamer's connection" with scenarios {
   hunch = "gallery clock at six means library clock at nine"
   with_server(["ann"], () => {
-    _ = type_in("ann", "gallery,b,b,drop,library,guess {hunch}")
+    _ = type_in("ann", "{to_first_post},drop,library,guess {hunch}")
     hang_up("ann")
 
     _ = join("ann")
@@ -555,8 +540,7 @@ test "however dreamers come and go, a dream is lost only when the last of them q
   set_time_limit(120s)
   with_server(["ann"], () => {
     if is_deep {
-      open_door_alone()
-      expect type_in("ann", "enter").contains("~~~ Dream 2 ~~~")
+      expect type_in("ann", "{open_door_alone},enter").contains("~~~ Dream 2 ~~~")
     }
 
     var present: List<Text> = ["ann"], depth = if is_deep { 2 } else { 1 }

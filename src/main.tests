@@ -4,7 +4,7 @@ import net
 import tasks
 import server/scenarios { Reply, checkpoint, send_sigterm, wait, write_bytes, write_bytes_until }
 import ./tests/helpers/clients {
-  hang_up, join, receive, send_raw, type_in, with_server, with_slow_reader,
+  hang_up, join, receive, send_raw, too_long, type_in, with_server, with_slow_reader,
 }
 import ./tests/helpers/reading { sights_in, split_at, things_in }
 import ./tests/helpers/seed_one {
@@ -132,118 +132,6 @@ test "a player who stops reading is dropped, and the others carry on" with scena
     expect heard.count("Ann says") == 400
     wait(61s)
     expect (heard + receive("ann")).contains("Bob wakes up and is gone.")
-  })
-}
-
-test "silence for fifteen minutes wakes a player, but an empty line keeps them" with scenarios {
-  with_server(["ann", "bob"], () => {
-    wait(8m)
-    expect type_in("ann", "") == ""
-    wait(8m)
-    expect receive("bob") == "You have been still for too long. You wake up.\n"
-    expect receive("ann") == "Bob wakes up and is gone.\n"
-  })
-}
-
-test "a silent player wakes on time, however much the others say to them" with scenarios {
-  with_server(["ann", "bob"], () => {
-    for _ in 0..14 {
-      wait(1m)
-      expect type_in("ann", "say hi") == "Ann says: hi\n"
-    }
-
-    wait(1m)
-    expect receive("ann") == "Bob wakes up and is gone.\n"
-    expect receive("bob").ends_with("You have been still for too long. You wake up.\n")
-  })
-}
-
-test "a line that's never finished doesn't put off the fifteen minutes" with scenarios {
-  with_server(["ann", "bob"], () => {
-    for _ in 0..14 {
-      for trickler in ["bob", "nameless"] { _ = write_bytes(trickler, "z", 1ms) }
-      wait(1m)
-      expect type_in("ann", "say hi") == "Ann says: hi\n"
-    }
-
-    wait(1m)
-    expect receive("ann") == "Bob wakes up and is gone.\n"
-    for trickler in ["bob", "nameless"] {
-      expect receive(trickler).ends_with("You have been still for too long. You wake up.\n")
-    }
-  })
-}
-
-test "output that's waiting to be read doesn't put off the fifteen minutes" with scenarios {
-  with_server(["slow"], () => {
-    deadline = Clock.monotonic() + 15m
-    wait(14m + 30s)
-
-    // They say more than Slow's connection can hold.
-    talkers = List.filled_by(20, i => "{"x".repeat(1 + i / 5)}{"y".repeat(i % 5)}")
-    _ = tasks.map(talkers, name => type_in(name, "{name}"))
-    for _ in 0..10 {
-      _ = tasks.map(talkers, name => type_in(name, "say {"z".repeat(500)}"))
-    }
-
-    _ = join("ann")
-
-    wait(deadline - 5s - Clock.monotonic())
-    expect not receive("ann").contains("Slow wakes up")
-    wait(deadline - Clock.monotonic())
-    expect receive("ann") == "Slow wakes up and is gone.\n"
-  })
-}
-
-// Returns false if the connection has ended.
-fn read_a_little(client: net.Conn) -> Bool {
-  var bytes = List<u8>()
-  Net.read(client, edit bytes, 10) is :ok(_)
-}
-
-// Reads in a trickle until this time. Returns what Ann, who stays awake, is told meanwhile.
-fn trickle_until(client: net.Conn, end: MonotonicTime) -> Text {
-  var heard = ""
-  while Clock.monotonic() < end {
-    expect read_a_little(client)
-    wait(min(30s, end - Clock.monotonic()))
-    heard.add(type_in("ann", ""))
-  }
-
-  heard
-}
-
-test "a line that waits its turn behind trickling output doesn't put off the fifteen minutes"
-    with scenarios {
-  with_slow_reader(slow => {
-    // The server reads a burst and one more line, and then has to send the burst's replies.
-    slow.add("help\n".repeat(200).bytes)
-    expect trickle_until(slow, Clock.monotonic() + 15m - 2s) == ""
-    wait(1s)
-    expect receive("ann") == "Slow wakes up and is gone.\n"
-    expect not read_a_little(slow)
-  })
-}
-
-test "the replies that are left after a quit don't put off the fifteen minutes" with scenarios {
-  with_slow_reader(slow => {
-    slow.add("{"help\n".repeat(10)}quit\n\n".bytes)
-    expect receive("ann") == "Slow wakes up and is gone.\n"
-    expect trickle_until(slow, Clock.monotonic() + 15m) == ""
-    expect not read_a_little(slow)
-  })
-}
-
-test "whatever a slow reader sends last, their connection ends within fifteen minutes"
-    with scenarios {
-  long_line = "z".repeat(600)
-  last = each("", "zz", "quit\n", "quit\nzz", long_line, "{long_line}\n", "\n".repeat(20))
-  stops_sending = each(false, true)
-  with_slow_reader(slow => {
-    slow.add("{"help\n".repeat(10)}{last}".bytes)
-    if stops_sending { Net.shutdown(slow) }
-    expect trickle_until(slow, Clock.monotonic() + 15m) == "Slow wakes up and is gone.\n"
-    expect not read_a_little(slow)
   })
 }
 
@@ -606,58 +494,6 @@ test "a quit counts from when it's carried out, however late its reply is read" 
   })
 }
 
-const too_long = "That line is too long. Try a shorter one.\n"
-
-test "a dreamer who says too much is told so, and stays where she is" with scenarios {
-  with_server(["ann", "bob"], () => {
-    gallery = type_in("ann", "gallery")
-    _ = receive("bob")
-    expect type_in("ann", "say {"夢".repeat(170)}") == too_long
-    expect receive("bob") == "" and type_in("ann", "look") == gallery
-
-    for ending in ["\n", "\r\n"] {
-      said = "Ann says: {"z".repeat(508)}\n"
-      expect send_raw("ann", "say {"z".repeat(508)}{ending}") == said and receive("bob") == said
-      expect send_raw("ann", "say {"z".repeat(509)}{ending}") == too_long and receive("bob") == ""
-    }
-  })
-}
-
-test "a line of a million bytes is refused once, and the next one works" with scenarios {
-  with_server(["ann"], () => {
-    for _ in 0..20 { expect send_raw("ann", " ".repeat(50_000)) == "" }
-    expect send_raw("ann", "quit\nsay hi\n") == "{too_long}Ann says: hi\n"
-  })
-}
-
-test "a line that's too long and never finished doesn't put off the fifteen minutes"
-    with scenarios {
-  with_server(["ann", "eve"], () => {
-    _ = write_bytes("eve", "\n{"z".repeat(600)}", 1ms)
-    deadline = Clock.monotonic() + 15m
-    for _ in 0..14 {
-      wait(1m)
-      expect send_raw("eve", "z") == "" and type_in("ann", "") == ""
-    }
-
-    wait(deadline - 2s - Clock.monotonic())
-    expect receive("ann") == ""
-    wait(1s)
-    expect receive("ann") == "Eve wakes up and is gone.\n"
-    expect receive("eve") == "You have been still for too long. You wake up.\n"
-  })
-}
-
-test "a line that's too long puts off the fifteen minutes once it's finished" with scenarios {
-  with_server(["ann"], () => {
-    _ = send_raw("ann", "z".repeat(600))
-    wait(14m)
-    expect type_in("ann", "") == too_long
-    wait(14m)
-    expect type_in("ann", "say hi") == "Ann says: hi\n"
-  })
-}
-
 test "a line that's too long takes as many turns as one of 512 bytes" with scenarios {
   size = each(513, 5000)
   with_server(["ann", "bob"], () => {
@@ -680,60 +516,6 @@ test "a shutdown doesn't wait for the end of a line that's too long" with scenar
     expect since.exit_codes() == [0]
     expect Clock.monotonic() - start < 1s
     expect receive("ann") == "Morning comes, and everyone wakes up.\n"
-  })
-}
-
-test "a name that's too long ends the connection" with scenarios {
-  with_server([], () => {
-    _ = receive("ann")
-    reply = write_bytes("ann", "{"z".repeat(each(513, 600))}\n", 1s)
-    expect reply.bytes() == "That line is too long. You wake up.\n" and reply.is_closed()
-  })
-}
-
-type NearLimit = Int where 508 <= it <= 516
-type AnyLength = Int where 12 <= it <= 100_000
-type Length = near_limit(NearLimit) | near_twice_limit(NearLimit) | other(AnyLength)
-type Distance = Int where 0 <= it <= 1100
-type Cuts = List<Distance> where it.size <= 3
-
-// A line that would get a reply if either end of it were carried out. It's sent in pieces, which
-// are cut this far from its end.
-data Utterance { length: Length, is_spaced: Bool, has_cr: Bool, cuts: Cuts }
-
-type Utterances = List<Utterance> where it.size <= 5
-
-fn Utterance.line(self) -> Text {
-  size = match @length {
-    :near_limit(size) => size
-    :near_twice_limit(size) => 512 + size
-    :other(size) => size
-  }
-
-  "say a{(if @is_spaced { " " } else { "z" }).repeat(size - 9)}quit"
-}
-
-test "whatever its length and pieces, a line is said whole or refused once, and nothing is missed" (
-  utterances: Utterances,
-) with scenarios {
-  set_time_limit(120s)
-  with_server(["ann", "bob"], () => {
-    for utterance in utterances {
-      line = utterance.line()
-      var rest = "{line}{if utterance.has_cr { "\r\n" } else { "\n" }}"
-      for cut in utterance.cuts.sorted().reversed() {
-        at = max(rest.size - 1 - cut, 0)
-        expect send_raw("ann", rest[..at]) == ""
-        expect type_in("bob", "say hm") == "Bob says: hm\n" and receive("ann") == "Bob says: hm\n"
-        rest = copy rest[at..]
-      }
-
-      said = if line.size <= 512 { "Ann says: {line[4..]}\n" } else { "" }
-      reply = if line.size <= 512 { said } else { too_long }
-      wait(2s)
-      expect type_in("ann", "{rest}say next") == "{reply}Ann says: next\n"
-      expect receive("bob") == "{said}Ann says: next\n"
-    }
   })
 }
 

@@ -8,6 +8,8 @@ import /src/prose
 import /src/state { Shared }
 import /src/talk
 
+pub const too_long = "That line is too long. Try a shorter one.\n"
+
 // Starts the server on seed 1. These players have joined, and have nothing left to read.
 pub fn with_server(players: [Str], scene: fn()) {
   scenarios.run(main.main, settings: ["--listen", "127.0.0.1:8090", "--seed", "1"], () => {

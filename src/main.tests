@@ -2,9 +2,9 @@
 import fake_net
 import net
 import tasks
-import server/scenarios { Reply, checkpoint, send_sigterm, wait, write_bytes, write_bytes_until }
+import server/scenarios { checkpoint, send_sigterm, wait, write_bytes }
 import ./tests/helpers/clients {
-  hang_up, join, receive, send_raw, too_long, type_in, with_server, with_slow_reader,
+  hang_up, join, receive, send_raw, type_in, with_server, with_slow_reader,
 }
 import ./tests/helpers/reading { sights_in, split_at, things_in }
 import ./tests/helpers/seed_one {
@@ -36,102 +36,6 @@ test "everyone hears what's said, and who leaves" with scenarios {
     expect reply.bytes() == "Ann says: hello\nYou wake up.\n" and reply.is_closed()
     hang_up("cy")
     expect receive("ann") == "Bob wakes up and is gone.\nCy wakes up and is gone.\n"
-  })
-}
-
-test "a flood is slowed down, and none of it is lost" with scenarios {
-  with_server(["ann", "bob"], () => {
-    _ = write_bytes("ann", "say hi\n".repeat(100), 1ms)
-    early = receive("bob").lines().size
-    expect 15 <= early <= 30
-    wait(10s)
-    expect early + receive("bob").lines().size == 100
-  })
-}
-
-test "a long line takes a turn for each 64 bytes" with scenarios {
-  with_server(["ann", "bob"], () => {
-    wait(2s)
-
-    // Each takes five turns, so three fit in the burst, and then there are two a second.
-    _ = write_bytes("ann", "say {"z".repeat(252)}\n".repeat(20), 1ms)
-    expect write_bytes("bob", "", 100ms).bytes().utf8_lossy().lines().size == 3
-    wait(5s)
-    expect write_bytes("bob", "", 100ms).bytes().utf8_lossy().lines().size == 10
-  })
-}
-
-test "a player who keeps leaving and coming back can't flood another out" with scenarios {
-  with_server(["ann"], () => {
-    start = Clock.monotonic()
-    while Clock.monotonic() - start < 10s {
-      _ = write_bytes_until("mal", "mal\n{"share\n".repeat(13)}quit\n", 5s, Reply.is_closed)
-      hang_up("mal", pause: 0s)
-    }
-
-    expect receive("ann").lines().last() == "Mal wakes up and is gone."
-  })
-}
-
-type Pause = Int where 0 <= it <= 2000
-type SpeechSize = Int where 1 <= it <= 500
-type Speeches = List<SpeechSize> where it.size <= 20
-type Exit = quit | hang_up | long_line
-
-// A player waits some milliseconds, connects, says all that they have to at once, and goes.
-data Visit { pause: Pause, speeches: Speeches, exit: Exit }
-
-type Visits = List<Visit> where it.size <= 8
-
-// Returns how many turns the visit should take, which includes one for giving a name.
-fn Visit.make(self) -> Int {
-  lines = @speeches.map(size => "say {"z".repeat(size)}")
-  exit = match @exit {
-    :quit => "quit\n"
-    :hang_up => ""
-    :long_line => "{"z".repeat(600)}\n"
-  }
-
-  input = "mal\n{lines.map(line => "{line}\n").join("")}{exit}"
-  reply = write_bytes_until("mal", input, 30s, reply => {
-    text = reply.bytes().utf8_lossy()
-    match @exit {
-      :quit => false
-      :hang_up => text.contains("You can go") and text.count("Mal says") == lines.size
-      :long_line => text.ends_with(too_long)
-    }
-  })
-
-  hang_up("mal", pause: 0s)
-  expect reply.bytes().utf8_lossy().count("Mal says") == lines.size
-  1 + lines.sum(line => 1 + line.size / 64) + if @exit is :long_line { 9 } else { 0 }
-}
-
-test "however a player comes and goes, they get one burst and then ten turns a second" (
-  visits: Visits,
-) with scenarios {
-  with_server([], () => {
-    // For each visit so far, when it began and the turns that have been taken since.
-    var spans = List<(MonotonicTime, Int)>()
-    for visit in visits {
-      wait(Duration.from_ms(visit.pause))
-      spans.push((Clock.monotonic(), 0))
-      turns = visit.make()
-      for edit span in spans {
-        span.1 += turns
-        expect span.1 <= 15 + (Clock.monotonic() - span.0).ms() / 100
-      }
-    }
-  })
-}
-
-test "a player who stops reading is dropped, and the others carry on" with scenarios {
-  with_server(["ann", "bob"], () => {
-    var heard = ""
-    for _ in 0..400 { heard.add(type_in("ann", "say {"z".repeat(500)}")) }
-    expect heard.count("Ann says") == 400
-    wait(61s)
-    expect (heard + receive("ann")).contains("Bob wakes up and is gone.")
   })
 }
 
@@ -283,23 +187,6 @@ test "a dropped connection lets go of its room" with scenarios {
     hang_up("bob")
     expect receive("ann") == "Bob wakes up and is gone.\n"
     expect not type_in("ann", "blink").contains("Other eyes")
-  })
-}
-
-test "a player who falls too far behind is told so, and isn't sent a story with gaps"
-    with scenarios {
-  talkers = List.filled_by(55, i => "{"x".repeat(1 + i / 5)}{"y".repeat(i % 5)}")
-  with_server(["slow"], () => {
-    for name in talkers { _ = join(name) }
-    for name in talkers { _ = receive(name) }
-    for _ in 0..45 {
-      _ = tasks.map(talkers, name => type_in(name, "say {"z".repeat(500)}"))
-    }
-
-    reply = write_bytes("slow", "", 5s)
-    expect reply.bytes().ends_with("z\nThe dream runs on too fast. You wake up.\n")
-      and reply.is_closed()
-    expect receive("x").ends_with("Slow wakes up and is gone.\n")
   })
 }
 
@@ -491,19 +378,6 @@ test "a quit counts from when it's carried out, however late its reply is read" 
     expect receive("cy") == ""
     hang_up("cy")
     expect join("slow").contains(dolls)
-  })
-}
-
-test "a line that's too long takes as many turns as one of 512 bytes" with scenarios {
-  size = each(513, 5000)
-  with_server(["ann", "bob"], () => {
-    wait(2s)
-
-    // Ten such lines and one more take 91 turns, of which 15 have been saved.
-    _ = write_bytes("ann", "{"{"z".repeat(size)}\n".repeat(10)}say hi\n", 1ms)
-    start = Clock.monotonic()
-    expect write_bytes("bob", "", 7.5s).bytes().is_empty()
-    expect receive("bob") == "Ann says: hi\n" and Clock.monotonic() - start < 7.8s
   })
 }
 

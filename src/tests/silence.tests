@@ -3,7 +3,7 @@ import net
 import tasks
 import server/scenarios { wait, write_bytes }
 import ./helpers/clients {
-  join, receive, send_raw, too_long, type_in, with_server, with_slow_reader,
+  join, many_names, receive, send_raw, too_long, type_in, with_server, with_slow_reader,
 }
 
 const too_still = "You have been still for too long. You wake up.\n"
@@ -79,7 +79,7 @@ test "output that's waiting to be read doesn't put off the fifteen minutes" with
     wait(14m + 30s)
 
     // They say more than Slow's connection can hold.
-    talkers = List.filled_by(20, i => "{"x".repeat(1 + i / 5)}{"y".repeat(i % 5)}")
+    talkers = many_names(20)
     _ = tasks.map(talkers, name => type_in(name, "{name}"))
     for _ in 0..10 {
       _ = tasks.map(talkers, name => type_in(name, "say {"z".repeat(500)}"))

@@ -19,6 +19,11 @@ pub fn with_server(players: [Str], scene: fn()) {
   })
 }
 
+// Makes up this many different names, of which the first is "x".
+pub fn many_names(count: Size) -> List<Text> {
+  List.filled_by(count, i => "{"x".repeat(1 + i / 5)}{"y".repeat(i % 5)}")
+}
+
 // Reads the greeting, gives the name, and returns the welcome.
 pub fn join(name: Str) -> Text {
   _ = receive(name)

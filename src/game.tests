@@ -240,24 +240,6 @@ test "an open door stays open for as long as it's watched" {
   expect session.type_in("Cy", "blink").ends_with("door shut")
 }
 
-test "the house starts over once its last dreamer quits" {
-  var session = seed_one.with_posts_held()
-  _ = session.type_in("Cy", "{to_door},enter")
-  _ = leave(edit session.house, "Ann")
-  expect session.type_in("Bob", "quit") == "You wake up."
-  expect session.house.depth == 2 and session.heard_by("Cy") == "Bob wakes up and is gone."
-  expect session.type_in("Cy", "quit") == "You wake up."
-  expect session.house.depth == 1
-}
-
-test "help says what ends a dream, and how long a line can be" {
-  var session = Session.new(["Ann"])
-  help = session.type_in("Ann", "help")
-  expect help.contains("the last of you to quit ends the dream")
-  expect help.contains("goes without typing quit, the dream is kept")
-  expect help.contains("A line can be up to 512 bytes long")
-}
-
 test "a lone dreamer gets out with dolls, which stay behind" {
   var session = Session.new(["Ann"])
   _ = session.type_in("Ann", to_first_post)

@@ -1,8 +1,8 @@
 import ./command { Command }
 import ./game
-import ./tests/helpers/reading { sights_in, split_at, thing_of, things_in, wishes_in }
-import ./things { Sight, Sighting, Thing }
+import ./things { Sight, Thing }
 import ./way_out
+import ./tests/helpers/reading { sights_in, split_at, thing_of, things_in, wishes_in }
 
 type Player = ann | bob | cy | di | ed | flo | gus
 type Move = join | leave | quit | walk(Room) | open_eyes | close_eyes | drop_doll | take_doll

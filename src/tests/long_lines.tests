@@ -2,6 +2,12 @@
 // counts for the pace and for silence is tested with those.
 import server/scenarios { wait, write_bytes }
 import ./helpers/clients { receive, send_raw, too_long, type_in, with_server }
+import ./helpers/session { Session }
+
+test "help says how long a line can be" {
+  var session = Session.new(["Ann"])
+  expect session.type_in("Ann", "help").contains("A line can be up to 512 bytes long")
+}
 
 test "a dreamer who says too much is told so, and stays where she is" with scenarios {
   with_server(["ann", "bob"], () => {

@@ -2,25 +2,18 @@ import ./command { Command }
 import ./game
 import ./things { Sight, Thing }
 import ./way_out
+import ./tests/helpers/houses { Depth, Moves, Player, attempt, fill_every_room, house_at, reply_to }
 import ./tests/helpers/reading { sights_in, split_at, thing_of, things_in, wishes_in }
 
-type Player = ann | bob | cy | di | ed | flo | gus
-type Move = join | leave | quit | walk(Room) | open_eyes | close_eyes | drop_doll | take_doll
-type Moves = List<(Player, Move)> where it.size <= 60
+pub fn dream_of(house: House) -> Dream { house.dream }
 
-// Makes a move, if the dreamer is there to make it and it isn't refused.
-fn House.attempt(edit self, name: Str, move: Move) {
-  if move is not :join and not @dreamers.has(name) { return }
-  match move {
-    :join => _ = @join(name)
-    :leave => @leave(name)
-    :quit => _ = @reply_to(name, :quit)
-    :walk(room) => _ = @walk(name, room) catch _ {}
-    :open_eyes => @open_eyes(name)
-    :close_eyes => @close_eyes(name)
-    :drop_doll => @drop_doll(name) catch _ {}
-    :take_doll => @take_doll(name) catch _ {}
-  }
+// A house that looks the same to its watchers. Its threads are stored in the opposite order, and
+// all that isn't watched has been drawn again.
+pub fn twin_of(house: House) -> House {
+  var dream = Dream.new(house.dream.plan, house.dream.door_room, house.dream.threads.reversed())
+  var rng = random.new(0)
+  dream.glance(:hall, house.watched_rooms(), edit rng)
+  House { ..house, dream }
 }
 
 // The proof leaves one thing to luck, which is that blinking at a post ever finds it right.
@@ -28,24 +21,17 @@ test "whatever a party has done, it can get out of six dreams in a row" (seed: u
   var house = House.new(seed)
   for player in Player.all[..Int(seed % 8)] { _ = house.join(player.name) }
   for _ in 0..6 {
-    for (player, move) in moves { house.attempt(player.name, move) }
+    for (player, move) in moves { attempt(edit house, player.name, move) }
     if house.dreamers.is_empty() { _ = house.join("ann") }
     depth = house.depth
-    way_out.escape(edit house, copy house.dream)
+    way_out.escape(edit house, dream_of(house))
     expect house.depth == depth + 1
   }
 }
 
-fn House.reply_to(edit self, name: Str, command: Command) -> Text {
-  game.play(edit self, name, command)
-    .filter(message => message.to.has(name))
-    .map(message => message.text)
-    .join("\n")
-}
-
 // How many dolls `who` lists in rooms, plus how many it says there are to drop.
-fn House.count_dolls(edit self) -> Int {
-  who = @reply_to(@dreamers.keys()[0], :who)
+fn count_dolls(edit house: House) -> Int {
+  who = reply_to(edit house, house.dreamers.keys()[0], :who)
   in_rooms = who.count("A doll is watching")
   rest = who.cut_text("You have ").1 else return in_rooms
   in_rooms + (split_at(rest, " doll").0.to_int() else panic("no number in {rest}"))
@@ -60,26 +46,16 @@ test "whoever comes and goes, the dolls match the greatest shortfall that this d
     var head_counts: List<Int> = if house.dreamers.is_empty() { [] } else { [house.dreamers.size] }
     for (player, move) in moves {
       if move is :quit and house.dreamers.keys() == [player.name] { head_counts.clear() }
-      house.attempt(player.name, move)
+      attempt(edit house, player.name, move)
       if house.dreamers.is_empty() { continue }
       head_counts.push(house.dreamers.size)
       fewest = head_counts.min() else panic("one was just counted")
-      expect house.count_dolls() == max(house.watchers_needed() - fewest, 0)
+      expect count_dolls(edit house) == max(house.watchers_needed() - fewest, 0)
     }
 
     if house.dreamers.is_empty() { _ = house.join("ann") }
-    way_out.escape(edit house, copy house.dream)
+    way_out.escape(edit house, dream_of(house))
   }
-}
-
-type Depth = Int where 1 <= it <= 5
-
-// Ann stands with her eyes closed in the hall of a dream of this depth.
-fn house_at(seed: u64, depth: Depth) -> House {
-  var house = House.new(seed)
-  _ = house.join("Ann")
-  while house.depth < depth { way_out.escape(edit house, copy house.dream) }
-  house
 }
 
 // So the rooms between aren't drawn or noted.
@@ -89,15 +65,15 @@ test "a walk leaves the house as it would be after taking its steps with closed 
   moves: Moves,
 ) {
   var house = house_at(seed, depth)
-  for (player, move) in moves { house.attempt(player.name, move) }
+  for (player, move) in moves { attempt(edit house, player.name, move) }
   house.open_eyes("Ann")
   for room in house.plan().rooms().filter(room => room != :hall) {
     var stepped = copy house, walked = copy house
     stepped.close_eyes("Ann")
     for next in house.plan().route(:hall, room)[1..] { _ = stepped.walk("Ann", next) }
-    expect walked.reply_to("Ann", :go_to(room)) == stepped.reply_to("Ann", :open_eyes)
+    expect reply_to(edit walked, "Ann", :go_to(room)) == reply_to(edit stepped, "Ann", :open_eyes)
     for order in [Command.who, :notes, :blink] {
-      expect walked.reply_to("Ann", order) == stepped.reply_to("Ann", order)
+      expect reply_to(edit walked, "Ann", order) == reply_to(edit stepped, "Ann", order)
     }
   }
 }
@@ -108,11 +84,7 @@ test "with a dreamer in every room, just those along a walk are told, once each"
 ) {
   var house = house_at(seed, depth)
   rooms = house.plan().rooms()
-  for room in rooms {
-    _ = house.join(room.name)
-    way_out.walk_to(edit house, room.name, room)
-  }
-
+  fill_every_room(edit house)
   for to in rooms {
     way = house.plan().route(house.dreamer("Ann").room, to)
     messages = game.play(edit house, "Ann", :go_to(to))
@@ -131,15 +103,6 @@ test "with a dreamer in every room, just those along a walk are told, once each"
         == expected
     }
   }
-}
-
-// A house that looks the same to its watchers. Its threads are stored in the opposite order, and
-// all that isn't watched has been drawn again.
-fn House.twin(self) -> House {
-  var dream = Dream.new(@dream.plan, @dream.door_room, @dream.threads.reversed())
-  var rng = random.new(0)
-  dream.glance(:hall, @watched_rooms(), edit rng)
-  House { ..self, dream }
 }
 
 test "no reply or refusal gives away what's unwatched, or which things are tied" (
@@ -167,8 +130,8 @@ test "no reply or refusal gives away what's unwatched, or which things are tied"
       for order in commands {
         // Walking with open eyes is a glance, which may find anything.
         if has_eyes_open and order is :go_to(_) { continue }
-        var one = copy house, other = house.twin()
-        expect one.reply_to("Ann", order) == other.reply_to("Ann", order)
+        var one = copy house, other = twin_of(house)
+        expect reply_to(edit one, "Ann", order) == reply_to(edit other, "Ann", order)
       }
     }
   }
@@ -180,7 +143,7 @@ test "what's said of a guess gives away nothing about the laws or what's unwatch
     way_out.walk_to(edit house, "Ann", room)
     house.open_eyes("Ann")
     if house.dolls.is_empty() { house.drop_doll("Ann") }
-    seen.append(house.dream.sightings([room]))
+    seen.append(dream_of(house).sightings([room]))
   }
 
   // This house has the same notebook, and another dream altogether.
@@ -188,16 +151,17 @@ test "what's said of a guess gives away nothing about the laws or what's unwatch
   for given in seen {
     for outcome in seen {
       hunch = Hunch { given, thing: outcome.thing, low: outcome.state, high: outcome.state }
-      expect house.reply_to("Ann", :guess(hunch)) == other.reply_to("Ann", :guess(hunch))
+      expect reply_to(edit house, "Ann", :guess(hunch))
+        == reply_to(edit other, "Ann", :guess(hunch))
     }
 
     for sighting in given.thing.sightings() {
-      expect house.reply_to("Ann", :notes_on(sighting))
-        == other.reply_to("Ann", :notes_on(sighting))
+      expect reply_to(edit house, "Ann", :notes_on(sighting))
+        == reply_to(edit other, "Ann", :notes_on(sighting))
     }
   }
 
-  expect house.reply_to("Ann", :notes) == other.reply_to("Ann", :notes)
+  expect reply_to(edit house, "Ann", :notes) == reply_to(edit other, "Ann", :notes)
 }
 
 fn in_words(sights: [Sight]) -> List<Text> {
@@ -212,8 +176,8 @@ test "looking and sharing name just what's in the room, and the carving just its
   for room in house.plan().rooms() {
     way_out.walk_to(edit house, "Ann", room)
     house.open_eyes("Ann")
-    view = house.dream.view(room)
-    look = house.reply_to("Ann", :look)
+    view = dream_of(house).view(room)
+    look = reply_to(edit house, "Ann", :look)
     var columns = in_words(view.sights)
     expect things_in(look) == columns
     if view.door is some(door) {
@@ -221,7 +185,8 @@ test "looking and sharing name just what's in the room, and the carving just its
       expect wishes_in(look) == in_words(door.inscription)
     }
 
-    expect sights_in(house.reply_to("Ann", :share)) == columns.map(column => "{room.name} {column}")
+    expect sights_in(reply_to(edit house, "Ann", :share))
+      == columns.map(column => "{room.name} {column}")
   }
 }
 
@@ -231,20 +196,16 @@ test "looking and sharing name just what's in the room, and the carving just its
 // All that's seen at one moment, such as "hall clock" and "at six".
 type Snapshot = Map<Text, Text>
 
-// Puts a dreamer in every room, named after it. Many times over, they all blink and then look.
-fn House.take_snapshots(edit self) -> List<Snapshot> {
-  rooms = @plan().rooms()
-  for room in rooms {
-    _ = @join(room.name)
-    way_out.walk_to(edit self, room.name, room)
-  }
-
+// Fills every room. Many times over, those dreamers all blink and then look.
+fn take_snapshots(edit house: House) -> List<Snapshot> {
+  rooms = house.plan().rooms()
+  fill_every_room(edit house)
   List.filled_by(150, _ => {
-    for room in rooms { @close_eyes(room.name) }
-    for room in rooms { @open_eyes(room.name) }
+    for room in rooms { house.close_eyes(room.name) }
+    for room in rooms { house.open_eyes(room.name) }
     var snapshot = Snapshot()
     for room in rooms {
-      for thing in things_in(@reply_to(room.name, :look)) {
+      for thing in things_in(reply_to(edit house, room.name, :look)) {
         (kind, state) = split_at(thing, " ")
         snapshot["{room.name} {kind}"] = state
       }
@@ -321,10 +282,10 @@ fn ToldLaw.check(self, snapshots: [Snapshot]) {
 }
 
 // The things that the shut door asks about, as in "library clock".
-fn House.read_carving(edit self) -> List<Text> {
-  room = @dream.door_room.name
-  for name in @dreamers.keys() { @close_eyes(name) }
-  wishes_in(@reply_to(room, :open_eyes)).map(wish => thing_of("{room} {wish}"))
+fn read_carving(edit house: House) -> List<Text> {
+  room = dream_of(house).door_room.name
+  for name in house.dreamers.keys() { house.close_eyes(name) }
+  wishes_in(reply_to(edit house, room, :open_eyes)).map(wish => thing_of("{room} {wish}"))
 }
 
 test "the laws told at the end of a dream are just those that its dreamers saw at work" {
@@ -333,10 +294,10 @@ test "the laws told at the end of a dream are just those that its dreamers saw a
   for seed in 1..=4 {
     var house = House.new(u64(seed))
     for _ in 0..5 {
-      snapshots = house.take_snapshots()
-      locks = house.read_carving()
-      leader = way_out.force_door(edit house, copy house.dream)
-      laws = read_laws(house.reply_to(leader, :enter))
+      snapshots = take_snapshots(edit house)
+      locks = read_carving(edit house)
+      leader = way_out.force_door(edit house, dream_of(house))
+      laws = read_laws(reply_to(edit house, leader, :enter))
       for law in laws {
         law.check(snapshots)
         if law.wording is :runs(lead) { leads_told.add(lead) }
@@ -359,16 +320,16 @@ fn shows(snapshot: Snapshot, sighting: Sighting) -> Bool {
 test "a hunch is right just when long watching finds no exception to it" {
   set_time_limit(120s)
   var house = house_at(7, each(1, 5))
-  snapshots = house.take_snapshots()
-  things = house.dream.threads.flat_map(thread => copy thread.things[..])
+  snapshots = take_snapshots(edit house)
+  things = dream_of(house).threads.flat_map(thread => copy thread.things[..])
   for given in things.flat_map(thing => thing.sightings()) {
     moments = snapshots.filter(snapshot => shows(snapshot, given))
     for thing in things.filter(thing => thing.room != given.thing.room) {
       seen = thing.sightings().filter(other => moments.any(moment => shows(moment, other)))
       (low, high) = (seen[0].state, seen[seen.size - 1].state)
       hunch = Hunch { given, thing, low, high }
-      expect house.dream.bears_out(hunch) == (seen.size <= 2)
-      expect house.dream.bears_out(Hunch { ..hunch, high: low }) == (seen.size == 1)
+      expect dream_of(house).bears_out(hunch) == (seen.size <= 2)
+      expect dream_of(house).bears_out(Hunch { ..hunch, high: low }) == (seen.size == 1)
 
       // These are by laws that have nothing to do with the door.
       if seen.size <= 2 and given.thing.room == :hall and given.state == 0 {
@@ -378,6 +339,7 @@ test "a hunch is right just when long watching finds no exception to it" {
   }
 
   guess_count = house.notebook.guesses.size
-  leader = way_out.force_door(edit house, copy house.dream)
-  expect guess_count > 0 and house.reply_to(leader, :enter).count("Ann was right") == guess_count
+  leader = way_out.force_door(edit house, dream_of(house))
+  expect guess_count > 0
+    and reply_to(edit house, leader, :enter).count("Ann was right") == guess_count
 }

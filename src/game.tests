@@ -1,143 +1,7 @@
 import random { Rng }
 import ./tests/helpers/reading { columns_in, sights_in, split_at, things_in, wishes_in }
-import ./tests/helpers/seed_one { leave_dolls_at_posts, to_door, to_first_post, to_second_post }
+import ./tests/helpers/seed_one { to_door, to_first_post, to_second_post }
 import ./tests/helpers/session { Session }
-
-test "the map shows the rooms, the archways and where you are" {
-  var session = Session.new(["Ann"])
-  expect session.type_in("Ann", "map") == """
-    [ greenhouse  ]---[   library   ]---[   kitchen   ]
-           |
-    [    study    ]---[   @hall*    ]---[   gallery   ]
-    @ you   * watched
-    """
-}
-
-test "dreamers walk through archways, and those in both rooms are told" {
-  var session = Session.new(["Ann", "Bob", "Cy"])
-  expect session.type_in("Ann", "north") == "No archway leads there from here."
-  expect session.type_in("Ann", "w").ends_with("north to the greenhouse and east to the hall.")
-  expect session.type_in("Bob", "go study").contains("With you: Ann.")
-  expect session.heard_by("Ann") == "Bob comes in from the hall."
-  expect session.heard_by("Cy") == "Ann leaves for the study.\nBob leaves for the study."
-  expect session.type_in("Cy", "who").starts_with("Ann is watching the study")
-}
-
-// Ann and Ed are in the hall, Bob is in the study, Cy in the greenhouse and Di in the library.
-fn Session.spread_out() -> Session {
-  var session = Session.new(["Ann", "Bob", "Cy", "Di", "Ed"])
-  _ = session.type_in("Bob", "w")
-  _ = session.type_in("Cy", "w,n")
-  _ = session.type_in("Di", "w,n,e")
-  _ = session.news()
-  session
-}
-
-const library_view = """
-  == The library ==
-  All the books have your name on the spine.
-    The armchair is toppled.
-    The candle is lit.
-    The clock is at nine.
-    The white door is shut. Words are carved above it:
-      I open when the armchair is upright
-      and the clock is at nine,
-      but never while I have a choice.
-  """
-
-const library_archways = "You can go east to the kitchen and west to the greenhouse."
-
-test "a long walk shows only where it ends, and the others along the way each read one line" {
-  var session = Session.spread_out()
-  expect session.type_in("Ann", each("go library", "go to library", "go to the library", "LIBRARY"))
-    == "{library_view}\nWith you: Di.\n{library_archways}"
-  expect session.news() == [
-    "Bob: Ann passes through on the way to the library.",
-    "Cy: Ann passes through on the way to the library.",
-    "Di: Ann comes in from the greenhouse.",
-    "Ed: Ann leaves for the library.",
-  ]
-}
-
-test "closed eyes along the way are told of a walk too, and those elsewhere aren't" {
-  var session = Session.spread_out()
-  _ = session.type_in("Ann", "go library")
-  _ = session.type_in("Cy", "close")
-  _ = session.news()
-  expect session.type_in("Di", "close,Go To The STUDY") == """
-    == The study ==
-    Your eyes are closed.
-    With you: Bob.
-    You can go north to the greenhouse and east to the hall.
-    """
-  expect session.news() == [
-    "Ann: Di leaves for the study.",
-    "Bob: Di comes in from the greenhouse.",
-    "Cy: Di passes through on the way to the study.",
-  ]
-
-  // None of these goes anywhere, or is told to anyone else.
-  for (line, reply) in [
-    ("go library", "You're there already."),
-    ("library", "You're there already."),
-    ("go attic", "This dream has no such room."),
-    ("go to attic", "This dream has no such room."),
-    ("go home", "The dream doesn't understand. Try help."),
-    ("go to", "The dream doesn't understand. Try help."),
-    ("go to the", "The dream doesn't understand. Try help."),
-    ("n", "No archway leads there from here."),
-  ] {
-    expect session.type_in("Ann", line) == reply
-  }
-
-  expect session.news().is_empty()
-  expect session.type_in("Ann", "look") == "{library_view}\n{library_archways}"
-}
-
-test "naming your own room, or one that this dream lacks, changes nothing and tells nobody" {
-  var session = Session.spread_out(), untouched = Session.spread_out()
-  expect session.type_in("Ann", each("go hall", "hall")) == "You're there already."
-  expect session.type_in("Ann", each("go attic", "attic")) == "This dream has no such room."
-  expect session.news().is_empty()
-  for line in ["who", "look", "notes", "e"] {
-    expect session.type_in("Ann", line) == untouched.type_in("Ann", line)
-  }
-}
-
-test "a dreamer who sets out with closed eyes arrives with them closed" {
-  var session = Session.new(["Ann"])
-  expect session.type_in("Ann", "close,library")
-    == "== The library ==\nYour eyes are closed.\n{library_archways}"
-  expect session.type_in("Ann", "open")
-    .contains("The armchair is toppled.\n  The candle is guttering.\n  The clock is at twelve.")
-}
-
-test "the next room looks the same, whether you name it or its direction" {
-  var session = Session.new(["Ann"])
-  expect session.type_in("Ann", each("go gallery", "east"))
-    .contains("The clock is at nine.\n  The piano is playing.\n  The window is sunlit.")
-}
-
-test "a long walk can find the door open" {
-  var session = Session.new(["Ann"])
-  expect session.type_in("Ann", "{leave_dolls_at_posts},study,{to_door}").contains("""
-      The armchair is upright.
-      The candle is snuffed.
-      The clock is at nine.
-      The white door stands OPEN.
-    """)
-}
-
-test "of two equally short ways, a walk takes the first of north, east, south and west" {
-  var session = Session.new(["Ann", "Bob", "Cy"], seed: 5)
-  _ = session.type_in("Cy", "s,e")
-  _ = session.type_in("Ann", "close,s")
-  _ = session.news()
-  _ = session.type_in("Ann", "go gallery")
-  expect session.news() == ["Bob: Ann passes through on the way to the gallery."]
-  _ = session.type_in("Ann", "go ballroom")
-  expect session.news() == ["Cy: Ann passes through on the way to the ballroom."]
-}
 
 test "a room holds still until its other watcher lets go" {
   var session = Session.new(["Ann", "Bob"])

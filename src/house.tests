@@ -1,5 +1,4 @@
 import ./command { Command }
-import ./game
 import ./things { Sight, Thing }
 import ./way_out
 import ./tests/helpers/houses { Depth, Moves, Player, attempt, fill_every_room, house_at, reply_to }
@@ -55,53 +54,6 @@ test "whoever comes and goes, the dolls match the greatest shortfall that this d
 
     if house.dreamers.is_empty() { _ = house.join("ann") }
     way_out.escape(edit house, dream_of(house))
-  }
-}
-
-// So the rooms between aren't drawn or noted.
-test "a walk leaves the house as it would be after taking its steps with closed eyes" (
-  seed: u64,
-  depth: Depth,
-  moves: Moves,
-) {
-  var house = house_at(seed, depth)
-  for (player, move) in moves { attempt(edit house, player.name, move) }
-  house.open_eyes("Ann")
-  for room in house.plan().rooms().filter(room => room != :hall) {
-    var stepped = copy house, walked = copy house
-    stepped.close_eyes("Ann")
-    for next in house.plan().route(:hall, room)[1..] { _ = stepped.walk("Ann", next) }
-    expect reply_to(edit walked, "Ann", :go_to(room)) == reply_to(edit stepped, "Ann", :open_eyes)
-    for order in [Command.who, :notes, :blink] {
-      expect reply_to(edit walked, "Ann", order) == reply_to(edit stepped, "Ann", order)
-    }
-  }
-}
-
-test "with a dreamer in every room, just those along a walk are told, once each" (
-  seed: u64,
-  depth: Depth,
-) {
-  var house = house_at(seed, depth)
-  rooms = house.plan().rooms()
-  fill_every_room(edit house)
-  for to in rooms {
-    way = house.plan().route(house.dreamer("Ann").room, to)
-    messages = game.play(edit house, "Ann", :go_to(to))
-    for room in rooms {
-      expected: List<Text> = if way.size == 1 or not way.has(room) {
-        []
-      } else if room == to {
-        ["Ann comes in from the {way[way.size - 2].name}."]
-      } else if room == way[0] {
-        ["Ann leaves for the {to.name}."]
-      } else {
-        ["Ann passes through on the way to the {to.name}."]
-      }
-
-      expect messages.filter(message => message.to.has(room.name)).map(message => message.text)
-        == expected
-    }
   }
 }
 

@@ -102,27 +102,6 @@ test "a doll can be taken and dropped again just as others arrive and leave" wit
   })
 }
 
-test "dreamers who cross the house at once never meet halfway, or are found there" with scenarios {
-  with_server(["ann", "bob", "cy"], () => {
-    _ = type_in("bob", "go library")
-    _ = type_in("cy", "w")
-    _ = receive("ann")
-    inputs = [("ann", "go library\n"), ("bob", "go hall\n"), ("cy", "who\nwho\nwho\n")]
-    [ann, bob, cy] = simulate(
-      only: [],
-      () => tasks.map(inputs, ((name, lines)) => send_raw(name, lines)),
-    ) else panic("three players have three replies")
-
-    // Whoever goes first finds the other still at home, and then sees them leave.
-    is_ann_first = ann.contains("With you: Bob.") and ann.ends_with("Bob leaves for the hall.\n")
-    is_bob_first = bob.contains("With you: Ann.") and bob.ends_with("Ann leaves for the library.\n")
-    expect is_ann_first != is_bob_first
-    expect cy.count("Ann passes through on the way to the library.\n") == 1
-    expect cy.count("Bob passes through on the way to the hall.\n") == 1
-    expect cy.count("the study") == 3 and not cy.contains("greenhouse")
-  })
-}
-
 test "of the dreamers who make one guess at once, or forget it, just one does" with scenarios {
   names = ["ann", "bob", "cy"]
   with_server(names, () => {

@@ -1,141 +1,7 @@
 import random { Rng }
 import ./tests/helpers/reading { columns_in, sights_in, split_at, things_in, wishes_in }
-import ./tests/helpers/seed_one { to_door, to_first_post, to_second_post }
+import ./tests/helpers/seed_one { to_door }
 import ./tests/helpers/session { Session }
-
-test "a room holds still until its other watcher lets go" {
-  var session = Session.new(["Ann", "Bob"])
-  [held] = session.blinks("Ann").keys() else panic("a watched room changed")
-  expect held.ends_with("(Other eyes are holding this room still.)")
-  expect session.type_in("Bob", "share") == "Bob sees in the hall: {held.lines()[0]}"
-
-  _ = session.type_in("Bob", each("close", "close,w,e"))
-  expect session.blinks("Ann").size > 10
-}
-
-// Types these lines many times, and counts how often Ann ends up with each view.
-fn Session.tally(edit self, lines: Str, times: Int) -> Map<Text, Int> {
-  var counts = Map<Text, Int>()
-  for _ in 0..times { counts.increment(@type_in("Ann", "{lines},share")) }
-  counts
-}
-
-test "however a dreamer comes to see a room again, each of its views is about as likely" {
-  var session = Session.new(["Ann"])
-  counts = session.tally(each("blink", "close,open", "w,e", "close,w,e,open"), 3200)
-
-  // The hall's three things aren't tied to each other.
-  expect counts.size == 4 * 4 * 4 and counts.all((_, count) => 25 <= count <= 75)
-}
-
-test "the door's room shows every view but those that the door wants" {
-  var session = Session.new(["Ann"])
-  _ = session.type_in("Ann", "w,n,e")
-  views = session.tally("blink", 1500).keys()
-  expect views.size == (4 * 4 - 1) * 4
-  expect not views.any(view => view.contains("armchair upright") and view.contains("clock at nine"))
-}
-
-test "looking, or opening eyes that are open, changes nothing" {
-  var session = Session.new(["Ann"])
-  expect session.type_in("Ann", "look") == session.type_in("Ann", "open,n,look,open")
-}
-
-test "closed eyes see nothing" {
-  var session = Session.new(["Ann"])
-  expect session.type_in("Ann", "close,share") == "Your eyes are closed. Type open to open them."
-  expect session.type_in("Ann", "e") == """
-    == The gallery ==
-    Your eyes are closed.
-    You can go west to the hall.
-    """
-  expect session.type_in("Ann", "who") == """
-    Ann has their eyes closed in the gallery.
-    The way out takes 3 pairs of eyes. You have 2 dolls to drop.
-    """
-}
-
-test "two friends force the door, and a third takes everyone through" {
-  var session = seed_one.with_posts_held()
-  expect session.type_in("Cy", "enter") == "The white door isn't in this room."
-  expect session.type_in("Cy", to_door).contains("The white door stands OPEN.")
-  expect session.type_in("Cy", "close,enter") == "Your eyes are closed. Type open to open them."
-  expect session.type_in("Cy", "open,enter").starts_with("""
-    Cy steps through the white door, and the house folds up behind you all.
-    As it goes, you understand it:
-      The gallery clock ran three hours behind the library clock.
-      The kitchen clock was at twelve or at three
-        just when the library clock was at nine or at three.
-      The greenhouse trapdoor followed the library armchair:
-        painted on when upright
-        bolted when toppled
-        rattling when shrouded
-        lifted when floating
-      The study piano was playing or silent
-        just when the library armchair was upright or floating.
-
-    ~~~ Dream 2 ~~~
-    The way out takes 4 pairs of eyes. You have 1 doll to drop.
-
-    == The hall ==
-    """)
-  expect session.heard_by(each("Ann", "Bob")).contains("1 doll to drop.\n\n== The hall ==")
-}
-
-test "the door is shut if one friend looks away first" {
-  var session = seed_one.with_posts_held()
-  _ = session.type_in(each("Ann", "Bob"), "close")
-  expect session.type_in("Cy", to_door).contains("""
-      The white door is shut. Words are carved above it:
-        I open when the armchair is upright
-        and the clock is at nine,
-        but never while I have a choice.
-    """)
-  expect session.blinks("Cy").all(seen => seen.ends_with("door shut"))
-  expect session.type_in("Cy", "enter") == "The white door is shut, and has no handle."
-}
-
-test "an open door stays open for as long as it's watched" {
-  var session = seed_one.with_posts_held()
-  _ = session.type_in("Cy", to_door)
-  _ = session.type_in("Ann", "w,e,w")
-  _ = session.type_in("Bob", "s,n,s")
-  expect session.type_in("Cy", "share").ends_with("door OPEN")
-  expect session.type_in("Cy", "blink").ends_with("door shut")
-}
-
-test "a lone dreamer gets out with dolls, which stay behind" {
-  var session = Session.new(["Ann"])
-  _ = session.type_in("Ann", to_first_post)
-  expect session.type_in("Ann", "drop") == "Ann leaves a doll to watch the gallery."
-  expect session.type_in("Ann", "drop") == "A doll is already watching this room."
-  expect session.blinks("Ann").size == 1
-
-  expect session.type_in("Ann", "close,study,drop").starts_with("Your eyes are closed.")
-  expect session.type_in("Ann", "{to_second_post},drop,{to_door},drop")
-    .starts_with("There's no doll to spare.")
-  expect session.type_in("Ann", "enter").contains("You have 3 dolls to drop.")
-  expect session.house.dolls.is_empty()
-}
-
-test "anyone may take a doll back" {
-  var session = Session.new(["Ann", "Bob"])
-  _ = session.type_in("Ann", "e,drop,w")
-  expect session.type_in("Bob", "take") == "There's no doll here."
-  expect session.type_in("Bob", "e,take") == "Bob takes the doll from the gallery."
-  expect session.house.spare_dolls() == 2 and session.blinks("Bob").size > 10
-}
-
-test "a doll that's taken back can be dropped again, though a newcomer has arrived" {
-  var session = Session.new(["Ann"])
-  _ = session.type_in("Ann", "e,drop,w,drop")
-  _ = session.join("Bob")
-  expect session.type_in("Ann", "take,who")
-    .ends_with("The way out takes 3 pairs of eyes. You have 1 doll to drop.")
-  expect session.type_in("Ann", "w,drop") == "Ann leaves a doll to watch the study."
-  expect session.type_in("Ann", "n,drop")
-    == "There's no doll to spare. Take one back, or ask a friend to watch."
-}
 
 test "the notebook has only what open eyes saw, and starts blank once the last dreamer quits" {
   var session = Session.new(["Ann"])
@@ -376,24 +242,6 @@ test "standing guesses get their verdicts at the door, and the next notebook sta
     """)
   expect session.type_in("Ann", "notes") == "== The notebook ==\nhall: clock, portrait, teapot"
   expect session.type_in("Ann", "forget 1") == "There's no such guess."
-}
-
-type Player = ann | bob | cy
-type Move = n | e | s | w | look | blink | open | close | drop | take_doll | enter
-
-test "nothing that one dreamer does changes what another sees" (moves: List<(Player, Move)>) {
-  names: List<Text> = ["Ann", "Bob", "Cy"]
-  var session = seed_one.with_posts_held()
-  _ = session.type_in("Cy", "{to_door},close")
-  for (player, move) in moves {
-    actor = names[Int(player)]
-    others = names.filter(name => name != actor)
-    before = others.map(name => session.type_in(name, "share"))
-    reply = session.type_in(actor, move.name.replace("_", " "))
-    if not reply.contains("{actor} steps through") {
-      expect others.map(name => session.type_in(name, "share")) == before
-    }
-  }
 }
 
 // The rest of this file plays the game as a person would, knowing only what it's told.

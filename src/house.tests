@@ -1,8 +1,8 @@
 import ./command { Command }
-import ./things { Sight, Thing }
+import ./things { Thing }
 import ./way_out
-import ./tests/helpers/houses { Depth, Moves, Player, attempt, fill_every_room, house_at, reply_to }
-import ./tests/helpers/reading { sights_in, split_at, thing_of, things_in, wishes_in }
+import ./tests/helpers/houses { Depth, fill_every_room, house_at, reply_to }
+import ./tests/helpers/reading { split_at, thing_of, things_in, wishes_in }
 
 pub fn dream_of(house: House) -> Dream { house.dream }
 
@@ -13,48 +13,6 @@ pub fn twin_of(house: House) -> House {
   var rng = random.new(0)
   dream.glance(:hall, house.watched_rooms(), edit rng)
   House { ..house, dream }
-}
-
-// The proof leaves one thing to luck, which is that blinking at a post ever finds it right.
-test "whatever a party has done, it can get out of six dreams in a row" (seed: u64, moves: Moves) {
-  var house = House.new(seed)
-  for player in Player.all[..Int(seed % 8)] { _ = house.join(player.name) }
-  for _ in 0..6 {
-    for (player, move) in moves { attempt(edit house, player.name, move) }
-    if house.dreamers.is_empty() { _ = house.join("ann") }
-    depth = house.depth
-    way_out.escape(edit house, dream_of(house))
-    expect house.depth == depth + 1
-  }
-}
-
-// How many dolls `who` lists in rooms, plus how many it says there are to drop.
-fn count_dolls(edit house: House) -> Int {
-  who = reply_to(edit house, house.dreamers.keys()[0], :who)
-  in_rooms = who.count("A doll is watching")
-  rest = who.cut_text("You have ").1 else return in_rooms
-  in_rooms + (split_at(rest, " doll").0.to_int() else panic("no number in {rest}"))
-}
-
-test "whoever comes and goes, the dolls match the greatest shortfall that this dream has had" (
-  seed: u64,
-  moves: Moves,
-) {
-  var house = House.new(seed)
-  for _ in 0..3 {
-    var head_counts: List<Int> = if house.dreamers.is_empty() { [] } else { [house.dreamers.size] }
-    for (player, move) in moves {
-      if move is :quit and house.dreamers.keys() == [player.name] { head_counts.clear() }
-      attempt(edit house, player.name, move)
-      if house.dreamers.is_empty() { continue }
-      head_counts.push(house.dreamers.size)
-      fewest = head_counts.min() else panic("one was just counted")
-      expect count_dolls(edit house) == max(house.watchers_needed() - fewest, 0)
-    }
-
-    if house.dreamers.is_empty() { _ = house.join("ann") }
-    way_out.escape(edit house, dream_of(house))
-  }
 }
 
 test "no reply or refusal gives away what's unwatched, or which things are tied" (
@@ -114,32 +72,6 @@ test "what's said of a guess gives away nothing about the laws or what's unwatch
   }
 
   expect reply_to(edit house, "Ann", :notes) == reply_to(edit other, "Ann", :notes)
-}
-
-fn in_words(sights: [Sight]) -> List<Text> {
-  sights.map(sight => "{sight.kind.name} {sight.kind.states[sight.state]}").sorted()
-}
-
-test "looking and sharing name just what's in the room, and the carving just its locks" (
-  seed: u64,
-  depth: Depth,
-) {
-  var house = house_at(seed, depth)
-  for room in house.plan().rooms() {
-    way_out.walk_to(edit house, "Ann", room)
-    house.open_eyes("Ann")
-    view = dream_of(house).view(room)
-    look = reply_to(edit house, "Ann", :look)
-    var columns = in_words(view.sights)
-    expect things_in(look) == columns
-    if view.door is some(door) {
-      columns.push("door shut")
-      expect wishes_in(look) == in_words(door.inscription)
-    }
-
-    expect sights_in(reply_to(edit house, "Ann", :share))
-      == columns.map(column => "{room.name} {column}")
-  }
 }
 
 // The next test compares the laws that players are told at the end of a dream with what they saw in

@@ -1,11 +1,11 @@
 // Compares all that players are told of the notebook with a plain one, which goes by words alone.
 import random { Rng }
-import ./command
-import ./floor_plan { Room }
-import ./game { Message }
-import ./house { House }
-import ./tests/helpers/reading { room_of, state_of, thing_of, things_in, wishes_in }
-import ./things { Kind }
+import /src/command
+import /src/floor_plan { Room }
+import /src/game { Message }
+import /src/house { House }
+import /src/things { Kind }
+import ./helpers/reading { room_of, state_of, thing_of, things_in, wishes_in }
 
 // Sights are as players type them, as in "hall clock at six".
 data PlainGuess { number: Int, author: Text, given: Text, outcomes: List<Text> }

@@ -1,4 +1,4 @@
-// These tests run the real main on a simulated network and clock.
+// Starting the server, and stopping it.
 import server/scenarios { checkpoint, send_sigterm, write_bytes }
 import ./tests/helpers/clients { receive, with_server }
 

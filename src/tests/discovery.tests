@@ -1,8 +1,8 @@
+// Plays the game as a person would, knowing only what it's told.
 import random { Rng }
-import ./tests/helpers/reading { columns_in, wishes_in }
-import ./tests/helpers/session { Session }
-
-// The rest of this file plays the game as a person would, knowing only what it's told.
+import /src/floor_plan { Room }
+import ./helpers/reading { columns_in, wishes_in }
+import ./helpers/session { Session }
 
 fn Session.wander_to(edit self, room: Str, edit rng: Rng) {
   while not @type_in("Ann", "look").starts_with("== The {room} ==") {

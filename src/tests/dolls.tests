@@ -31,6 +31,19 @@ test "anyone may take a doll back" {
   expect session.house.spare_dolls() == 2 and session.blinks("Bob").size > 10
 }
 
+test "a doll can be found and taken with closed eyes, and a blink then opens them" {
+  var session = Session.new(["Ann"])
+  expect session.type_in("Ann", "gallery,drop,close,look")
+    .contains("Your eyes are closed.\nA porcelain doll sits here, watching.")
+  expect session.type_in("Ann", "take") == "Ann takes the doll from the gallery."
+  expect session.type_in("Ann", "who") == """
+    Ann has their eyes closed in the gallery.
+    The way out takes 3 pairs of eyes. You have 2 dolls to drop.
+    """
+  expect session.type_in("Ann", "blink") == "clock at nine   | piano toothless | window frosted"
+  expect session.type_in("Ann", "who").starts_with("Ann is watching the gallery.\n")
+}
+
 test "a doll that's taken back can be dropped again, though a newcomer has arrived" {
   var session = Session.new(["Ann"])
   _ = session.type_in("Ann", "e,drop,w,drop")

@@ -3,7 +3,8 @@ import fake_net
 import net
 import tasks
 import server/scenarios { wait, write_bytes }
-import ./helpers/clients { hang_up, receive, send_raw, type_in, with_server }
+import ./helpers/clients { hang_up, join, receive, send_raw, type_in, with_server }
+import ./helpers/reading { split_at }
 
 test "a player is asked for a name until they give one that's free" with scenarios {
   with_server(["ann"], () => {
@@ -12,6 +13,19 @@ test "a player is asked for a name until they give one that's free" with scenari
     expect send_raw("bob", "ANN\r\n") == "Ann is already dreaming.\nWhat is your name, dreamer?\n"
     _ = type_in("bob", "bob")
     expect receive("ann") == "Bob falls asleep and joins the dream.\n"
+  })
+}
+
+test "a name may have spaces around it, but an empty line or 512 letters isn't one" with scenarios {
+  with_server([], () => {
+    _ = receive("ann")
+    for line in ["", "z".repeat(512)] {
+      wait(2s)
+      expect type_in("ann", line)
+        == "A name is 1 to 16 letters, from A to Z.\nWhat is your name, dreamer?\n"
+    }
+
+    expect send_raw("ann", "  ann  \r\n").starts_with("You fall asleep, Ann.\n")
   })
 }
 
@@ -30,6 +44,19 @@ test "everyone hears what's said, and who leaves" with scenarios {
     expect reply.bytes() == "Ann says: hello\nYou wake up.\n" and reply.is_closed()
     hang_up("cy")
     expect receive("ann") == "Bob wakes up and is gone.\nCy wakes up and is gone.\n"
+  })
+}
+
+test "dreamers are listed in the order in which they last joined" with scenarios {
+  with_server(["ann", "bob", "cy", "di"], () => {
+    _ = type_in("cy", "close")
+    expect type_in("ann", "look").contains("With you: Bob, Cy and Di.")
+    hang_up("bob")
+    _ = join("bob")
+    _ = receive("ann")
+    expect type_in("ann", "look").contains("With you: Cy, Di and Bob.")
+    expect type_in("ann", "who").lines()[..4].map(line => split_at(line, " ").0)
+      == ["Ann", "Cy", "Di", "Bob"]
   })
 }
 

@@ -5,7 +5,7 @@ import /src/game
 import ./helpers/clients {
   hang_up, join, receive, send_raw, type_in, with_server, with_slow_reader,
 }
-import ./helpers/reading { sights_in, split_at }
+import ./helpers/reading { sights_in, split_at, things_in }
 import ./helpers/seed_one { leave_dolls_at_posts, open_door_alone, to_door, to_first_post }
 import ./helpers/session { Session }
 
@@ -80,6 +80,31 @@ test "guesses and their numbering outlast a lone dreamer's connection" with scen
     _ = join("ann")
     expect type_in("ann", "notes").lines().has("Guess 1 (Ann): {hunch} (seen 1).")
     expect type_in("ann", "forget 1,guess {hunch}") == "Guess 2 (Ann): {hunch} (seen 1).\n"
+  })
+}
+
+test "whoever comes to a kept dream can break a guess that was left there" with scenarios {
+  with_server(["ann"], () => {
+    _ = type_in("ann", "gallery,guess gallery clock at nine means hall window underwater,drop")
+    hang_up("ann")
+
+    expect join("bob").ends_with("""
+      You can go east to the gallery and west to the study.
+      Guess 1 is broken: gallery clock at nine was seen with hall window moonlit.\n
+      """)
+    expect type_in("bob", "notes")
+      == "== The notebook ==\ngallery: clock, piano, window\nhall: mirror, trapdoor, window\n"
+  })
+}
+
+test "a lone dreamer who quits comes back to another first dream" with scenarios {
+  with_server(["ann"], () => {
+    _ = type_in("ann", "quit")
+    hang_up("ann")
+
+    welcome = join("ann")
+    expect things_in(welcome) == ["clock at three", "trapdoor rattling", "wardrobe wide open"]
+    expect welcome.ends_with("You can go east to the greenhouse and south to the library.\n")
   })
 }
 

@@ -18,6 +18,15 @@ test "the map shows the rooms, the archways and where you are" {
     """
 }
 
+test "the map marks each room that open eyes or a doll are watching" {
+  var session = Session.new(["Ann", "Bob"])
+  _ = session.type_in("Ann", "gallery,drop,hall")
+  expect session.type_in("Bob", "close,study,map").lines()[2]
+    == "[   @study    ]---[    hall*    ]---[  gallery*   ]"
+  expect session.type_in("Ann", "map").lines()[2]
+    == "[    study    ]---[   @hall*    ]---[  gallery*   ]"
+}
+
 test "dreamers walk through archways, and those in both rooms are told" {
   var session = Session.new(["Ann", "Bob", "Cy"])
   expect session.type_in("Ann", "north") == "No archway leads there from here."

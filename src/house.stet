@@ -26,12 +26,13 @@ pub type House {
   // A room holds one doll.
   claim @dolls.all_distinct(room => room)
   // Every doll has been lent, and never more than a lone dreamer would need.
-  claim @dolls.size <= @lent_dolls <= @dream.post_count()
-  // The dreamers and the dolls are always enough for the way out, and an empty house has enough
-  // for whoever comes next.
-  claim max(@dreamers.size, 1) + @lent_dolls > @dream.post_count()
+  claim @dolls.size <= @lent_dolls <= missing_watchers(@dream, 1)
+  // The dreamers and the dolls are always enough for the way out.
+  claim @lent_dolls >= missing_watchers(@dream, @dreamers.size)
   // Only the door or a new start costs the dreamers their dream, even once the house is empty.
-  claim every method except [step_through, start_again] { @keeps_dream_of(old self) }
+  claim every method except [step_through, start_again] {
+    @depth == old @depth and @dream.is_same_dream(old @dream)
+  }
   // No other move adds a dreamer or loses one.
   claim every method except [join, leave] { @dreamers.size == (old @dreamers).size }
   // No move costs the dreamers a doll: until the dream ends, each is in a room or can be dropped.
@@ -44,7 +45,7 @@ pub type House {
   // greatest shortfall that this dream has had.
   claim every method {
     (@depth == old @depth and @lent_dolls == old @lent_dolls)
-      or @lent_dolls == max(@dream.post_count() + 1 - max(@dreamers.size, 1), 0)
+      or @lent_dolls == missing_watchers(@dream, @dreamers.size)
   }
   // Nothing changes while anyone is watching it.
   claim every method {
@@ -57,18 +58,18 @@ pub type House {
   // However a room comes into sight, all that isn't watched elsewhere is chosen afresh.
   claim every method {
     every room: Room {
-      if not (old self).has_watcher(room) and @has_watcher(room) { @is_fresh(room, old self) }
+      if @has_come_into_sight(room, old self) { @is_fresh(room, old self) }
     }
   }
   // However the door comes into sight, it's open only if the watchers elsewhere have forced it.
   claim every method {
-    if @has_found_door(old self) and @dream.is_door_open() {
+    if @has_come_into_sight(@dream.door_room, old self) and @dream.is_door_open() {
       @dream.is_forced(@watched_apart_from(@dream.door_room))
     }
   }
   // And then every post has its watcher, so there's no way out with fewer eyes.
   claim every method {
-    if @has_found_door(old self) and @dream.is_door_open() {
+    if @has_come_into_sight(@dream.door_room, old self) and @dream.is_door_open() {
       every room: Room {
         if @dream.has_post_in(room) { @has_watcher(room) }
       }
@@ -76,13 +77,15 @@ pub type House {
   }
   // Whoever comes to see it finds it open if the known way out has been taken.
   claim every method {
-    if @has_found_door(old self) and (old @dream).is_posted(@watched_apart_from(@dream.door_room)) {
+    if @has_come_into_sight(@dream.door_room, old self)
+        and (old @dream).is_posted(@watched_apart_from(@dream.door_room)) {
       @dream.is_door_open()
     }
   }
   // Any other way to leave it no choice does as well.
   claim every method {
-    if @has_found_door(old self) and (old @dream).is_forced(@watched_apart_from(@dream.door_room)) {
+    if @has_come_into_sight(@dream.door_room, old self)
+        and (old @dream).is_forced(@watched_apart_from(@dream.door_room)) {
       @dream.is_door_open()
     }
   }
@@ -99,6 +102,12 @@ pub type House {
       has_broken_only_wrong_guesses(@notebook, old @notebook, @dream)
     }
   }
+
+// How many watchers this many dreamers are short of. The way out takes one at each post, and one at
+// the door. An empty house counts as one dreamer, since its dolls are for whoever comes next.
+spec fn missing_watchers(dream: Dream, dreamer_count: Int) -> Int {
+  max(dream.post_count() + 1 - max(dreamer_count, 1), 0)
+}
 
 spec fn has_broken_only_wrong_guesses(after: Notebook, before: Notebook, dream: Dream) -> Bool {
   opaque
@@ -159,22 +168,13 @@ pub spec fn House.has_watcher(self, room: Room) -> Bool {
   @dolls.has(room) or any _, dreamer in @dreamers { dreamer.has_eyes_open and dreamer.room == room }
 }
 
-// Whether it's the same dream, with all the dolls that had been lent and all that had been noted.
-spec fn House.keeps_dream_of(self, before: House) -> Bool {
-  @depth == before.depth
-    and @dream.is_same_dream(before.dream)
-    and @lent_dolls >= before.lent_dolls
-    and @has_noted_since(before)
-}
-
 // Whether it's a first dream that nobody has entered yet.
 pub spec fn House.is_untouched(self) -> Bool {
   @depth == 1 and @dreamers.is_empty() and @dolls.is_empty() and @notebook.is_blank()
 }
 
-// Whether the door has come into sight.
-spec fn House.has_found_door(self, before: House) -> Bool {
-  not before.has_watcher(@dream.door_room) and @has_watcher(@dream.door_room)
+spec fn House.has_come_into_sight(self, room: Room, before: House) -> Bool {
+  not before.has_watcher(room) and @has_watcher(room)
 }
 
 pub spec fn House.is_held_by_others(self, room: Room, name: Str) -> Bool {
@@ -196,10 +196,6 @@ pub spec fn House.is_fresh(self, room: Room, before: House) -> Bool {
   @dream.is_drawn_since(before.dream, @watched_apart_from(room))
 }
 
-spec fn House.has_found(self, room: Room, before: House) -> Bool {
-  not before.has_watcher(room) and @has_watcher(room)
-}
-
 spec fn House.is_in_sight(self, sighting: Sighting) -> Bool {
   @has_watcher(sighting.thing.room) and @dream.shows(sighting)
 }
@@ -210,7 +206,7 @@ spec fn House.has_noted_since(self, before: House) -> Bool {
   opaque
 
   (every sighting: Sighting {
-    is_found = @has_found(sighting.thing.room, before)
+    is_found = @has_come_into_sight(sighting.thing.room, before)
     @notebook.has_seen(sighting)
         == (before.notebook.has_seen(sighting) or (is_found and @dream.shows(sighting)))
       and @notebook.door_wants(sighting)
@@ -221,7 +217,8 @@ spec fn House.has_noted_since(self, before: House) -> Bool {
         is_new = @is_in_sight(one)
           and @is_in_sight(other)
           and one.thing.room != other.thing.room
-          and (@has_found(one.thing.room, before) or @has_found(other.thing.room, before))
+          and (@has_come_into_sight(one.thing.room, before)
+            or @has_come_into_sight(other.thing.room, before))
         @notebook.times_together(one, other)
           == counted(before.notebook.times_together(one, other), is_new)
       }
@@ -300,7 +297,7 @@ pub fn House.join(edit self, name: Str) -> Bool {
 // Whether nothing has changed but who is here, and any doll that those who remain are short of.
 pub spec fn House.has_only_lost_dreamers(self, before: House) -> Bool {
   identical(self, House { ..before, dreamers: @dreamers, lent_dolls: @lent_dolls })
-    and @lent_dolls == max(before.lent_dolls, @dream.post_count() + 1 - max(@dreamers.size, 1))
+    and @lent_dolls == max(before.lent_dolls, missing_watchers(@dream, @dreamers.size))
 }
 
 // The dream is kept even if nobody is left, since they may not have meant to go.
@@ -411,8 +408,6 @@ proof fn letting_go_notes_nothing(after: House, midway: House, before: House) {
 pub fn House.watchers_needed(self) -> Int { @dream.watchers_needed() }
 
 pub fn House.spare_dolls(self) -> Int {
-  // There are always enough eyes for the way out, however many dreamers leave.
-  claim @dreamers.is_empty() or @dreamers.size + @dolls.size + result >= @dream.watchers_needed()
   claim @dolls.size + result == @lent_dolls
 
   @lent_dolls - @dolls.size

@@ -1,5 +1,8 @@
 // The dreamers, and what each of them may do. Only this module can reach the dream's hidden state,
-// and it shows a room only to those who are watching it.
+// and it shows a room only to those who are watching it. The terms that its claims use are in
+// house_terms.stet.
+part house_terms
+
 import random { Rng }
 import ./dream { Dream, View, shows_what_it_could, stays_forced }
 import ./floor_plan { FloorPlan, Room }
@@ -20,33 +23,18 @@ pub type House {
   pub readonly notebook: Frozen<Notebook> = Frozen.of(Notebook.new()),
   rng: Rng,
 }
-  // Every dreamer and every doll is in one of the dream's rooms.
-  claim every _, dreamer in @dreamers { @dream.plan.has(dreamer.room) }
-  claim every room in @dolls { @dream.plan.has(room) }
-  // A room holds one doll.
-  claim @dolls.all_distinct(room => room)
-  // Every doll has been lent, and never more than a lone dreamer would need.
-  claim @dolls.size <= @lent_dolls <= missing_watchers(@dream, 1)
-  // The dreamers and the dolls are always enough for the way out.
-  claim @lent_dolls >= missing_watchers(@dream, @dreamers.size)
+  // --- The dream and its dreamers ---
   // Only the door or a new start costs the dreamers their dream, even once the house is empty.
   claim every method except [step_through, start_again] {
     @depth == old @depth and @dream.is_same_dream(old @dream)
   }
-  // No other move adds a dreamer or loses one.
+  // Only joining and leaving add a dreamer or lose one.
   claim every method except [join, leave] { @dreamers.size == (old @dreamers).size }
-  // No move costs the dreamers a doll: until the dream ends, each is in a room or can be dropped.
-  claim every method except [start_again] {
-    if @depth == old @depth {
-      @dolls.size + @spare_dolls() >= (old @dolls).size + (old self).spare_dolls()
-    }
-  }
-  // Whenever the house lends, it's just what's missing then. So it has never lent more than the
-  // greatest shortfall that this dream has had.
-  claim every method {
-    (@depth == old @depth and @lent_dolls == old @lent_dolls)
-      or @lent_dolls == missing_watchers(@dream, @dreamers.size)
-  }
+  // Every dreamer and every doll is in one of the dream's rooms.
+  claim every _, dreamer in @dreamers { @dream.plan.has(dreamer.room) }
+  claim every room in @dolls { @dream.plan.has(room) }
+
+  // --- Watching ---
   // Nothing changes while anyone is watching it.
   claim every method {
     every room: Room {
@@ -61,6 +49,8 @@ pub type House {
       if @has_come_into_sight(room, old self) { @is_fresh(room, old self) }
     }
   }
+
+  // --- The door ---
   // However the door comes into sight, it's open only if the watchers elsewhere have forced it.
   claim every method {
     if @has_come_into_sight(@dream.door_room, old self) and @dream.is_door_open() {
@@ -89,6 +79,28 @@ pub type House {
       @dream.is_door_open()
     }
   }
+
+  // --- Dolls ---
+  // A room holds one doll.
+  claim @dolls.all_distinct(room => room)
+  // Every doll has been lent, and never more than a lone dreamer would need.
+  claim @dolls.size <= @lent_dolls <= missing_watchers(@dream, 1)
+  // The dreamers and the dolls are always enough for the way out.
+  claim @lent_dolls >= missing_watchers(@dream, @dreamers.size)
+  // Whenever the house lends, it's just what's missing then. So it has never lent more than the
+  // greatest shortfall that this dream has had.
+  claim every method {
+    (@depth == old @depth and @lent_dolls == old @lent_dolls)
+      or @lent_dolls == missing_watchers(@dream, @dreamers.size)
+  }
+  // No move costs the dreamers a doll: until the dream ends, each is in a room or can be dropped.
+  claim every method except [start_again] {
+    if @depth == old @depth {
+      @dolls.size + @spare_dolls() >= (old @dolls).size + (old self).spare_dolls()
+    }
+  }
+
+  // --- The notebook ---
   // The notebook gains all that comes into sight and nothing else, until it starts again blank.
   claim every method except [start_again] {
     if @depth == old @depth { @has_noted_since(old self) } else { @notebook.is_blank() }
@@ -102,39 +114,6 @@ pub type House {
       has_broken_only_wrong_guesses(@notebook, old @notebook, @dream)
     }
   }
-
-// How many watchers this many dreamers are short of. The way out takes one at each post, and one at
-// the door. An empty house counts as one dreamer, since its dolls are for whoever comes next.
-spec fn missing_watchers(dream: Dream, dreamer_count: Int) -> Int {
-  max(dream.post_count() + 1 - max(dreamer_count, 1), 0)
-}
-
-spec fn has_broken_only_wrong_guesses(after: Notebook, before: Notebook, dream: Dream) -> Bool {
-  opaque
-
-  every guess: Guess {
-    if before.guesses.has(guess) and not after.guesses.has(guess) {
-      after.contradicts(guess.hunch) and not dream.makes_right(guess.hunch)
-    }
-  }
-}
-
-spec fn has_lawful_pairs(notebook: Notebook, dream: Dream) -> Bool {
-  opaque
-
-  every one: Sighting {
-    every other: Sighting {
-      if notebook.times_together(one, other) > 0 { dream.could_show(one, other) }
-    }
-  }
-}
-
-proof fn contradicts_only_wrong_hunches(notebook: Notebook, dream: Dream) {
-  require has_lawful_pairs(notebook, dream)
-  claim every hunch: Hunch {
-    if notebook.contradicts(hunch) { not dream.makes_right(hunch) }
-  }
-}
 
 pub type Refusal =
   | no_archway
@@ -155,74 +134,23 @@ pub fn House.new(seed: u64) -> House {
   House { lent_dolls: shortfall(dream, 1), dream, rng }
 }
 
-pub fn House.plan(self) -> read FloorPlan { @dream.plan }
+// How many more watchers the way out takes than there are dreamers.
+fn shortfall(dream: Dream, dreamer_count: Size) -> Size {
+  max(dream.watchers_needed() - dreamer_count, 0)
+}
 
-// Only claims can call this, so it gives nothing away.
-pub spec fn House.hidden_dream(self) -> Dream { @dream }
+pub fn House.plan(self) -> read FloorPlan { @dream.plan }
 
 pub fn House.dreamer(self, name: Str) -> Dreamer {
   @dreamers.get(name) else panic("only a dreamer who has joined can act")
 }
 
-pub spec fn House.has_watcher(self, room: Room) -> Bool {
-  @dolls.has(room) or any _, dreamer in @dreamers { dreamer.has_eyes_open and dreamer.room == room }
-}
+pub fn House.watchers_needed(self) -> Int { @dream.watchers_needed() }
 
-// Whether it's a first dream that nobody has entered yet.
-pub spec fn House.is_untouched(self) -> Bool {
-  @depth == 1 and @dreamers.is_empty() and @dolls.is_empty() and @notebook.is_blank()
-}
+pub fn House.spare_dolls(self) -> Int {
+  claim @dolls.size + result == @lent_dolls
 
-spec fn House.has_come_into_sight(self, room: Room, before: House) -> Bool {
-  not before.has_watcher(room) and @has_watcher(room)
-}
-
-pub spec fn House.is_held_by_others(self, room: Room, name: Str) -> Bool {
-  @dolls.has(room) or any other, dreamer in @dreamers {
-    other != name and dreamer.has_eyes_open and dreamer.room == room
-  }
-}
-
-pub spec fn House.watched_apart_from(self, room: Room) -> [Room] {
-  opaque
-
-  claim every other: Room { result.has(other) == (other != room and @has_watcher(other)) }
-
-  Room.all.filter(other => other != room and @has_watcher(other))
-}
-
-// Whether the dream has been drawn again, held still by all of its watchers but those in this room.
-pub spec fn House.is_fresh(self, room: Room, before: House) -> Bool {
-  @dream.is_drawn_since(before.dream, @watched_apart_from(room))
-}
-
-spec fn House.is_in_sight(self, sighting: Sighting) -> Bool {
-  @has_watcher(sighting.thing.room) and @dream.shows(sighting)
-}
-
-// Whether the notebook has gained just the sights, the carving and the pairs that have come into
-// sight.
-spec fn House.has_noted_since(self, before: House) -> Bool {
-  opaque
-
-  (every sighting: Sighting {
-    is_found = @has_come_into_sight(sighting.thing.room, before)
-    @notebook.has_seen(sighting)
-        == (before.notebook.has_seen(sighting) or (is_found and @dream.shows(sighting)))
-      and @notebook.door_wants(sighting)
-        == (before.notebook.door_wants(sighting) or (is_found and @dream.shows_wish(sighting)))
-  })
-    and every one: Sighting {
-      every other: Sighting {
-        is_new = @is_in_sight(one)
-          and @is_in_sight(other)
-          and one.thing.room != other.thing.room
-          and (@has_come_into_sight(one.thing.room, before)
-            or @has_come_into_sight(other.thing.room, before))
-        @notebook.times_together(one, other)
-          == counted(before.notebook.times_together(one, other), is_new)
-      }
-    }
+  @lent_dolls - @dolls.size
 }
 
 pub fn House.watched_rooms(self) -> List<Room> {
@@ -244,11 +172,6 @@ pub fn House.seen_by(self, name: Str) -> View? {
   if dreamer.has_eyes_open { @dream.view(dreamer.room) } else { none }
 }
 
-pub spec fn House.sees_open_door(self, name: Str) -> Bool {
-  @dreamers.get(name) == Dreamer { room: @dream.door_room, has_eyes_open: true }
-    and @dream.is_door_open()
-}
-
 // Two watchers always see the same thing.
 pub proof fn watchers_agree(house: House, one: Str, other: Str) {
   claim if house.dreamer(one).room == house.dreamer(other).room
@@ -256,30 +179,6 @@ pub proof fn watchers_agree(house: House, one: Str, other: Str) {
       and house.seen_by(other) is some(second) {
     first == second
   }
-}
-
-// Whether everyone but this dreamer is where they were, with their eyes as they were, and nobody
-// else has come or gone.
-pub spec fn House.leaves_others_alone(self, before: House, name: Str) -> Bool {
-  every other: Text {
-    other == name or @dreamers.get(other) == before.dreamers.get(other)
-  }
-}
-
-// Whether all that's watched by the dolls, and by everyone but this dreamer, is as it was.
-pub spec fn House.holds_still_for_others(self, before: House, name: Str) -> Bool {
-  @dream.is_same_dream(before.dream)
-    and every room in before.dolls { @dream.is_unchanged_in(room, before.dream) }
-    and every other, dreamer in before.dreamers {
-      if other != name and dreamer.has_eyes_open {
-        @dream.is_unchanged_in(dreamer.room, before.dream)
-      }
-    }
-}
-
-// How many more watchers the way out takes than there are dreamers.
-fn shortfall(dream: Dream, dreamer_count: Size) -> Size {
-  max(dream.watchers_needed() - dreamer_count, 0)
 }
 
 // A dreamer arrives with their eyes closed. Returns false if the name is taken.
@@ -292,12 +191,6 @@ pub fn House.join(edit self, name: Str) -> Bool {
   if @dreamers.has(name) { return false }
   @dreamers[name] = Dreamer {}
   true
-}
-
-// Whether nothing has changed but who is here, and any doll that those who remain are short of.
-pub spec fn House.has_only_lost_dreamers(self, before: House) -> Bool {
-  identical(self, House { ..before, dreamers: @dreamers, lent_dolls: @lent_dolls })
-    and @lent_dolls == max(before.lent_dolls, missing_watchers(@dream, @dreamers.size))
 }
 
 // The dream is kept even if nobody is left, since they may not have meant to go.
@@ -396,23 +289,6 @@ pub fn House.walk(edit self, name: Str, room: Room) -> List<Room> {
   way
 }
 
-proof fn letting_go_notes_nothing(after: House, midway: House, before: House) {
-  require after.has_noted_since(midway), identical(midway.notebook, before.notebook)
-  require every room: Room {
-    if after.has_watcher(room) { midway.has_watcher(room) == before.has_watcher(room) }
-  }
-
-  claim after.has_noted_since(before)
-}
-
-pub fn House.watchers_needed(self) -> Int { @dream.watchers_needed() }
-
-pub fn House.spare_dolls(self) -> Int {
-  claim @dolls.size + result == @lent_dolls
-
-  @lent_dolls - @dolls.size
-}
-
 // The doll takes over what the dreamer is looking at, so their eyes have to be open.
 pub fn House.drop_doll(edit self, name: Str) {
   require @dreamers.has(name)
@@ -448,16 +324,6 @@ pub fn House.take_doll(edit self, name: Str) {
   claim if succeeds { @spare_dolls() == (old self).spare_dolls() + 1 }
 
   _ = @dolls.remove(@dolls.find(@dreamer(name).room) else fail Refusal.no_doll_here)
-}
-
-pub spec fn House.differs_only_in_guesses(self, before: House) -> Bool {
-  identical(@dream, before.dream)
-    and @rng == before.rng
-    and @depth == before.depth
-    and identical(@dreamers, before.dreamers)
-    and @dolls == before.dolls
-    and @lent_dolls == before.lent_dolls
-    and @notebook.has_same_record(before.notebook)
 }
 
 pub fn House.guess(edit self, name: Str, hunch: Hunch) -> Guess {

@@ -28,7 +28,7 @@ pub type Command =
   | quit
   | nothing
   | unknown
-  | too_long  // This stands for a line that was dropped unread.
+  | dropped_line  // This stands for a line that was too long to read.
 
 // A name is letters alone, so it can't pass for a message. "ann" and "ANN" are both Ann.
 pub fn parse_name(line: [u8]) -> Text? {

@@ -209,7 +209,7 @@ fn carry_out(edit house: House, name: Str, command: Command) -> List<Message> {
       news + [to_one(name, "You wake up.")]
     }
     :unknown => [to_one(name, "The dream doesn't understand. Try help.")]
-    :too_long => [to_one(name, "That line is too long. Try a shorter one.")]
+    :dropped_line => [to_one(name, "That line is too long. Try a shorter one.")]
     :nothing => []
   }
 }

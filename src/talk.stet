@@ -3,7 +3,7 @@ import net
 import rate_limit { Bucket, BucketLimit }
 import shared_state
 import tasks
-import server/listener { Connection }
+import server/listener { Connection, EndReason }
 import ./command { Command, max_line_size }
 import ./state { Shared }
 
@@ -31,6 +31,9 @@ fn leave(name: Str) {
   shared_state.change(Shared, (state, tx) => state.leave(edit tx, name))
 }
 
+// A player's outbox has overflowed, so they've missed some of what happened.
+type FellBehind {}
+
 // Keeps a connection from sending lines too often, or too seldom.
 type Timing { allowance: Bucket, last_line_at: MonotonicTime }
 
@@ -52,61 +55,21 @@ pub fn handle_connection(edit connection: Connection) {
     Connection.read_line_or,
   ]
 
-  // When the talk ends with input unread, replies may still be held back. The listener would send
-  // those with no limit on silence, so they're sent here.
   var timing = Timing.new()
-  converse(edit connection, edit timing) catch :too_long {
-    flush(edit connection, timing)
-    fail listener.EndReason.too_long
-  }
-
-  flush(edit connection, timing)
-}
-
-// The player has left the dream by the time this ends.
-fn converse(edit connection: Connection, edit timing: Timing) {
   send(edit connection, timing, "THE HOUSE NOBODY WATCHES\n")
   presence = admit(edit connection, edit timing)
-  var has_quit = false, is_too_long = false
-  loop {
-    mail = shared_state.change(Shared, (state, _) => state.collect_mail(presence.name))
-      else return send(edit connection, timing, "The dream runs on too fast. You wake up.\n")
-    send(edit connection, timing, mail)
-    if has_quit { return }
+  converse(edit connection, edit timing, presence)
 
-    connection.mark_idle()
-    input = limit_silence(
-      timing,
-      () => connection.read_line_or(
-        max_line_size,
-        state.mail_for(presence.name),
-        () => shared_state.read(Shared, state => state.has_mail(presence.name)),
-      ),
-    ) catch :too_long {
-      // Drops what has arrived of the line, but not its ending. `skip_line` would wait for that,
-      // and leave the player's mail to pile up.
-      connection.skip(connection.buffered().find_or_end('\n'))
-      is_too_long = true
-      continue
-    }
-
-    line = input else continue
-    wait_for_turn(edit connection, edit timing, if is_too_long { max_line_size } else { line.size })
-    order: Command = if is_too_long { :too_long } else { command.parse(line) }
-    is_too_long = false
-    shared_state.change(Shared, (state, tx) => state.play(edit tx, presence.name, order))
-    has_quit = order is :quit
-  }
+  // When the talk ends with input unread, replies may still be held back. The listener would send
+  // those with no limit on silence, so they're sent here.
+  flush(edit connection, timing)
 }
 
 // Asks for a name until it gets one that's free.
 fn admit(edit connection: Connection, edit timing: Timing) -> Presence {
   loop {
     send(edit connection, timing, "What is your name, dreamer?\n")
-    connection.mark_idle()
-    line = limit_silence(timing, () => connection.read_line(max_line_size))
-    wait_for_turn(edit connection, edit timing, line.size)
-    name = command.parse_name(line) else {
+    name = read_name(edit connection, edit timing) else {
       send(
         edit connection,
         timing,
@@ -123,6 +86,79 @@ fn admit(edit connection: Connection, edit timing: Timing) -> Presence {
   }
 }
 
+// Returns none if the line isn't a name. Only here does a line that's too long end the connection.
+fn read_name(edit connection: Connection, edit timing: Timing) -> Text? {
+  connection.mark_idle()
+  line = limit_silence(timing, () => connection.read_line(max_line_size)) catch EndReason.too_long {
+    flush(edit connection, timing)  // As in handle_connection, replies may still be held back.
+    fail EndReason.too_long
+  }
+
+  wait_for_turn(edit connection, edit timing, line.size)
+  command.parse_name(line)
+}
+
+// Carries out a player's commands until they quit or fall behind. It takes their presence, so they
+// have left the dream by the time that it ends.
+fn converse(edit connection: Connection, edit timing: Timing, take presence: Presence) {
+  {
+    loop {
+      order = read_command(edit connection, edit timing, presence.name)
+      shared_state.change(Shared, (state, tx) => state.play(edit tx, presence.name, order))
+      if order is :quit { break }
+    }
+
+    send_mail(edit connection, timing, presence.name)
+  } catch FellBehind(_) {
+    send(edit connection, timing, "The dream runs on too fast. You wake up.\n")
+  }
+}
+
+// Waits for a dreamer's next line, and then for its turn. One that's too long is dropped, and takes
+// as many turns as the longest that's allowed.
+fn read_command(edit connection: Connection, edit timing: Timing, name: Str) -> Command {
+  line = read_line_sending_mail(edit connection, timing, name) catch EndReason.too_long {
+    drop_line(edit connection, timing, name)
+    wait_for_turn(edit connection, edit timing, max_line_size)
+    return :dropped_line
+  }
+
+  wait_for_turn(edit connection, edit timing, line.size)
+  command.parse(line)
+}
+
+// Drops a line as it arrives, until what's left of it is short enough to read and ignore. The
+// listener's `skip_line` would leave the player's mail to pile up meanwhile.
+fn drop_line(edit connection: Connection, timing: Timing, name: Str) {
+  loop {
+    connection.skip(connection.buffered().find_or_end('\n'))
+    _ = read_line_sending_mail(edit connection, timing, name) catch EndReason.too_long { continue }
+    return
+  }
+}
+
+// Sends a dreamer the mail that's waiting, and any more that comes before their next line does.
+fn read_line_sending_mail(edit connection: Connection, timing: Timing, name: Str) -> List<u8> {
+  loop {
+    send_mail(edit connection, timing, name)
+    connection.mark_idle()
+    input = limit_silence(
+      timing,
+      () => connection.read_line_or(
+        max_line_size,
+        state.mail_for(name),
+        () => shared_state.read(Shared, state => state.has_mail(name)),
+      ),
+    )
+    if take input is some(line) { return line }
+  }
+}
+
+fn send_mail(edit connection: Connection, timing: Timing, name: Str) {
+  mail = shared_state.change(Shared, (state, _) => state.collect_mail(name)) else fail FellBehind {}
+  send(edit connection, timing, mail)
+}
+
 fn send(edit connection: Connection, timing: Timing, text: Str) {
   limit_silence(timing, () => connection.send(text))
 }
@@ -136,9 +172,9 @@ fn flush_without_limit(edit connection: Connection) { connection.flush() }
 
 // The listener's timeouts start again at every byte, so they never end a line that trickles in, or
 // output that trickles out.
-fn limit_silence<T>(timing: Timing, wait: fn() -> T fails listener.EndReason) -> T {
+fn limit_silence<T>(timing: Timing, wait: fn() -> T fails EndReason) -> T {
   time_left = timing.last_line_at + max_silence - Clock.monotonic()
-  if time_left <= 0s { fail listener.EndReason.idle }
+  if time_left <= 0s { fail EndReason.idle }
   tasks.limit_waits(time_left, () => wait())
 }
 
@@ -153,14 +189,12 @@ fn wait_for_turn(edit connection: Connection, edit timing: Timing, line_size: Si
 
     :wait(delay) = decision else return
     flush(edit connection, timing)
-    if listener.is_draining() or tasks.sleep(delay) is not :woke {
-      fail listener.EndReason.draining
-    }
+    if listener.is_draining() or tasks.sleep(delay) is not :woke { fail EndReason.draining }
   }
 }
 
 // The listener calls this whenever a connection ends, unless handle_connection returned normally.
-pub fn send_goodbye(socket: net.Conn, reason: listener.EndReason) {
+pub fn send_goodbye(socket: net.Conn, reason: EndReason) {
   farewell = match reason {
     :full => "The house is full. Try again later.\n"
     :draining => "Morning comes, and everyone wakes up.\n"

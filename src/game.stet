@@ -49,7 +49,8 @@ pub fn join(edit house: House, name: Str) -> List<Message>? {
   messages + report_broken(house, guesses)
 }
 
-pub fn leave(edit house: House, name: Str) -> List<Message> {
+// Takes a dreamer out of the house, and keeps the dream. `Hub.disconnect` has the ways to get here.
+pub fn wake_up(edit house: House, name: Str) -> List<Message> {
   claim not house.dreamers.has(name) and house.leaves_others_alone(old house, name)
   claim house.has_only_lost_dreamers(old house) and house.holds_still_for_others(old house, name)
 
@@ -203,15 +204,18 @@ fn carry_out(edit house: House, name: Str, command: Command) -> List<Message> {
     }
     :forget(none) => fail Objection.no_such_guess
     :help => [to_one(name, prose.help)]
-    :quit => {
-      news = leave(edit house, name)
-      if house.dreamers.is_empty() { house.start_again() }
-      news + [to_one(name, "You wake up.")]
-    }
+    :quit => quit(edit house, name)
     :unknown => [to_one(name, "The dream doesn't understand. Try help.")]
     :dropped_line => [to_one(name, "That line is too long. Try a shorter one.")]
     :nothing => []
   }
+}
+
+// Unlike any other way to go, this ends the dream if nobody is left.
+fn quit(edit house: House, name: Str) -> List<Message> {
+  news = wake_up(edit house, name)
+  if house.dreamers.is_empty() { house.start_again() }
+  news + [to_one(name, "You wake up.")]
 }
 
 fn glimpse(house: House, name: Str) -> Text {

@@ -6,7 +6,7 @@ import tasks
 import server/listener { Connection }
 import ./game
 import ./house { House }
-import ./state { Shared }
+import ./hub { Shared }
 import ./talk
 
 // However slowly a client sends or reads, no wait for it escapes the limit on silence.
@@ -16,7 +16,7 @@ claim before Connection.read_line(_, _) inside talk.limit_silence { true }
 claim before Connection.read_line_or(_, _, _, _) inside talk.limit_silence { true }
 
 // Only a player's command can put a new house in the place of this one, and `play` says which.
-claim before House.new(_) inside state.new, game.play { true }
+claim before House.new(_) inside hub.new, game.play { true }
 
 data Options is cli.Cli {
   listen: net.Address,  // where players connect
@@ -26,7 +26,7 @@ data Options is cli.Cli {
 // The exit code is 2 for a bad option, and 1 for any other failure.
 fn main() {
   Options { listen: address, seed } = cli.read<Options>("house")
-  with Shared = state.new(seed else Random.bytes(8).load_le64(0)) {
+  with Shared = hub.new(seed else Random.bytes(8).load_le64(0)) {
     has_listened = listener.serve(
       address.host,
       address.port,

@@ -5,7 +5,7 @@ import shared_state
 import tasks
 import server/listener { Connection, EndReason }
 import ./command { Command, max_line_size }
-import ./state { Shared }
+import ./hub { Shared }
 
 // A player who has walked away from the keyboard mustn't hold a room still forever.
 const max_silence = 15m
@@ -15,20 +15,25 @@ const max_silence = 15m
 const pace = BucketLimit { n: 10, per: 1s, burst: 15 }
 const bytes_per_turn = 64
 
+// A connection may be sending a whole outbox's worth of mail while its outbox fills again, so this
+// is 2 MiB. The listener gives connections only half of the memory limit, so README.md asks for 4
+// MiB for each, or 800 MiB for a full house.
+const memory_per_connection = 2 * hub.max_unsent_size
+
 pub const options: listener.Options = listener.Options {
   max_connections: 200,
   idle_timeout: max_silence,
   shutdown_timeout: 4s,
   files_per_connection: 0,
-  memory_per_connection: 2 * state.max_unsent_size,
+  memory_per_connection,
   limits: tasks.Limits { cpu: :per_slice(10s), memory: 32 << 20 },
 }
 
-// However the connection ends, dropping this takes its player out of the dream.
-unique type Presence { name: Text } cleanup leave(name)
+// However the connection ends, dropping this tells the hub. `Hub.disconnect` says what follows.
+unique type Presence { name: Text } cleanup end_presence(name)
 
-fn leave(name: Str) {
-  shared_state.change(Shared, (state, tx) => state.leave(edit tx, name))
+fn end_presence(name: Str) {
+  shared_state.change(Shared, (hub, tx) => hub.disconnect(edit tx, name))
 }
 
 // A player's outbox has overflowed, so they've missed some of what happened.
@@ -78,7 +83,7 @@ fn admit(edit connection: Connection, edit timing: Timing) -> Presence {
       continue
     }
 
-    if shared_state.change(Shared, (state, tx) => state.join(edit tx, name)) {
+    if shared_state.change(Shared, (hub, tx) => hub.join(edit tx, name)) {
       return Presence { name }
     }
 
@@ -104,7 +109,7 @@ fn converse(edit connection: Connection, edit timing: Timing, take presence: Pre
   {
     loop {
       order = read_command(edit connection, edit timing, presence.name)
-      shared_state.change(Shared, (state, tx) => state.play(edit tx, presence.name, order))
+      shared_state.change(Shared, (hub, tx) => hub.play(edit tx, presence.name, order))
       if order is :quit { break }
     }
 
@@ -146,8 +151,8 @@ fn read_line_sending_mail(edit connection: Connection, timing: Timing, name: Str
       timing,
       () => connection.read_line_or(
         max_line_size,
-        state.mail_for(name),
-        () => shared_state.read(Shared, state => state.has_mail(name)),
+        hub.mail_for(name),
+        () => shared_state.read(Shared, hub => hub.has_mail(name)),
       ),
     )
     if take input is some(line) { return line }
@@ -155,7 +160,7 @@ fn read_line_sending_mail(edit connection: Connection, timing: Timing, name: Str
 }
 
 fn send_mail(edit connection: Connection, timing: Timing, name: Str) {
-  mail = shared_state.change(Shared, (state, _) => state.collect_mail(name)) else fail FellBehind {}
+  mail = shared_state.change(Shared, (hub, _) => hub.collect_mail(name)) else fail FellBehind {}
   send(edit connection, timing, mail)
 }
 

@@ -12,7 +12,7 @@ import ./helpers/session { Session }
 test "the house starts over once its last dreamer quits" {
   var session = seed_one.with_posts_held()
   _ = session.type_in("Cy", "{to_door},enter")
-  _ = game.leave(edit session.house, "Ann")
+  _ = game.wake_up(edit session.house, "Ann")
   expect session.type_in("Bob", "quit") == "You wake up."
   expect session.house.depth == 2 and session.heard_by("Cy") == "Bob wakes up and is gone."
   expect session.type_in("Cy", "quit") == "You wake up."

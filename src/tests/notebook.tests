@@ -44,7 +44,7 @@ test "the carving isn't noted until someone has seen the door shut" {
   expect session.type_in("Ann", "notes").ends_with("study: piano, portrait, rose")
   _ = session.type_in("Bob", "close")
   expect session.type_in("Cy", "b").ends_with("door shut")
-  _ = game.leave(edit session.house, "Cy")
+  _ = game.wake_up(edit session.house, "Cy")
   expect session.type_in("Bob", "notes")
     .ends_with("rose\nThe door wants: library armchair upright, library clock at nine.")
   expect session.heard_by("Ann") == ""
@@ -236,7 +236,7 @@ test "an arrival can break several guesses, which are told in order after its us
 test "standing guesses get their verdicts at the door, and the next notebook starts blank" {
   var session = Session.nearly_out()
   _ = session.type_in("Ann", "e")
-  _ = game.leave(edit session.house, "Bob")
+  _ = game.wake_up(edit session.house, "Bob")
   expect session.type_in("Ann", "enter").contains("""
         just when the library armchair was upright or floating.
     Ann was right: gallery clock at nine means library clock at twelve.

@@ -188,7 +188,7 @@ test "all that's said of the notebook agrees with a plain one" (seed: u64) {
     }
 
     trial.use_notebook(name, edit rng)
-    if rng.below(8) == 0 { _ = game.leave(edit trial.house, name) }
+    if rng.below(8) == 0 { _ = game.wake_up(edit trial.house, name) }
     if trial.house.dreamers.has(name) and rng.below(16) == 0 {
       _ = trial.enter(name, "quit")
       if trial.house.dreamers.is_empty() { trial.plain = PlainNotebook {} }

@@ -5,7 +5,7 @@ import server/listener
 import server/scenarios { close, wait, write_bytes }
 import /src/main
 import /src/prose
-import /src/state { Shared }
+import /src/hub { Shared }
 import /src/talk
 
 pub const too_long = "That line is too long. Try a shorter one.\n"
@@ -66,7 +66,7 @@ pub fn with_slow_reader(scene: fn(net.Conn)) {
 // On a real network, each byte that a client reads starts the listener's write timeout again, so a
 // trickle never meets it. The simulated one doesn't do that, so this server has no write timeout.
 fn serve_patiently() -> u8 {
-  with Shared = state.new(1) {
+  with Shared = hub.new(1) {
     has_listened = listener.serve(
       "127.0.0.1",
       scenarios.port,

@@ -1,9 +1,9 @@
 // One dream: its rooms, its things, and what a glance does to them.
 import random { Rng }
 import ./floor_plan { FloorPlan, Room }
-import ./laws { Post, Thread, thread_size }
+import ./laws { Thread, thread_size }
 import ./notebook { Hunch }
-import ./things { Sight, Sighting, State, Thing, seen_in }
+import ./things { Sighting, State, Thing }
 
 pub type Dream {
   pub readonly plan: FloorPlan,
@@ -59,10 +59,10 @@ pub spec fn has_locks_in(room: Room, threads: [Thread]) -> Bool {
 }
 
 // The door shows the states in which it wants its locks.
-pub data Door { is_open: Bool, inscription: List<Sight> }
+pub data Door { is_open: Bool, inscription: List<Sighting> }
 
 // What anyone who watches a room sees.
-pub data View { sights: List<Sight>, door: Door? }
+pub data View { sights: List<Sighting>, door: Door? }
 
 pub fn Dream.new(take plan: FloorPlan, door_room: Room, take threads: List<Thread>) -> Dream {
   proved require has_locks_in(door_room, threads)
@@ -122,34 +122,34 @@ pub proof fn stays_forced(dream: Dream, watched: [Room], more: [Room]) {
   }
 }
 
-pub spec fn Dream.has_post(self, post: Post) -> Bool {
+pub spec fn Dream.has_post(self, post: Sighting) -> Bool {
   any thread in @threads { thread.has_post(post) }
 }
 
 pub spec fn Dream.post_count(self) -> Int { @threads.sum(thread => thread.post_count()) }
 
 // Lists the posts of the known way out.
-pub fn Dream.way_out(self) -> List<Post> {
-  claim every post: Post { result.has(post) == @has_post(post) }
+pub fn Dream.way_out(self) -> List<Sighting> {
+  claim every post: Sighting { result.has(post) == @has_post(post) }
   claim every room: Room {
-    @has_post_in(room) == any post in result { post.room == room }
+    @has_post_in(room) == any post in result { post.thing.room == room }
   }
 
-  claim result.all_distinct(post => post.room)
+  claim result.all_distinct(post => post.thing.room)
   claim result.size == @post_count()
 
-  var posts = List<Post>()
+  var posts = List<Sighting>()
   for at, thread in @threads {
-    invariant every post: Post {
+    invariant every post: Sighting {
       posts.has(post) == any done in @threads[..at] { done.has_post(post) }
     }
 
     invariant every room: Room {
       (any done in @threads[..at] { done.has_post_in(room) })
-        == any post in posts { post.room == room }
+        == any post in posts { post.thing.room == room }
     }
 
-    invariant posts.all_distinct(post => post.room)
+    invariant posts.all_distinct(post => post.thing.room)
     invariant posts.size == @threads[..at].sum(done => done.post_count())
 
     posts.append(thread.posts())
@@ -173,20 +173,20 @@ pub fn Dream.is_door_open(self) -> Bool {
   not @threads.any(thread => thread.bars_door(thread.scene))
 }
 
-fn Dream.inscription(self) -> List<Sight> {
-  claim every wish: Sight {
+fn Dream.inscription(self) -> List<Sighting> {
+  claim every wish: Sighting {
     result.has(wish) == any thread in @threads { thread.wishes_for(wish) }
   }
 
-  @threads.filter_map(thread => Sight {
-    kind: thread.things[0].kind,
+  @threads.filter_map(thread => Sighting {
+    thing: thread.things[0],
     state: (try thread.lock).key[0],
   })
 }
 
-fn Dream.sights(self, room: Room) -> List<Sight> {
-  claim every sight: Sight {
-    result.has(sight) == any thread in @threads { thread.shows(room, sight) }
+fn Dream.sights(self, room: Room) -> List<Sighting> {
+  claim every sight: Sighting {
+    result.has(sight) == (sight.thing.room == room and @shows(sight))
   }
 
   @threads.flat_map(thread => thread.sights(room))
@@ -194,8 +194,8 @@ fn Dream.sights(self, room: Room) -> List<Sight> {
 
 pub fn Dream.view(self, room: Room) -> View {
   // It shows the room's things as they are, so what's seen obeys the laws that they do.
-  claim every sight: Sight {
-    result.sights.has(sight) == any thread in @threads { thread.shows(room, sight) }
+  claim every sight: Sighting {
+    result.sights.has(sight) == (sight.thing.room == room and @shows(sight))
   }
 
   claim (result.door is not none) == (room == @door_room)
@@ -203,7 +203,7 @@ pub fn Dream.view(self, room: Room) -> View {
 
   // The carving names each lock in the state that undoes it, and nothing else.
   claim if result.door is some(door) {
-    every wish: Sight {
+    every wish: Sighting {
       door.inscription.has(wish) == any thread in @threads { thread.wishes_for(wish) }
     }
   }
@@ -223,8 +223,8 @@ pub fn Dream.view(self, room: Room) -> View {
   // No other thing in the room can pass for a lock that's in the wrong state.
   prove every thread in @threads {
     if thread.lock is some(lock) and thread.bars_door(thread.scene) {
-      wish = Sight { kind: thread.things[0].kind, state: lock.key[0] }
-      thread.wishes_for(wish) and every other in @threads { not other.shows(@door_room, wish) }
+      wish = Sighting { thing: thread.things[0], state: lock.key[0] }
+      thread.wishes_for(wish) and every other in @threads { not other.shows(wish) }
     }
   }
 
@@ -233,14 +233,14 @@ pub fn Dream.view(self, room: Room) -> View {
 
 // Whether the thing is in the dream, and in that state now.
 pub spec fn Dream.shows(self, sighting: Sighting) -> Bool {
-  any thread in @threads { thread.shows(sighting.thing.room, sighting.sight()) }
+  any thread in @threads { thread.shows(sighting) }
 }
 
 // Whether the door is shut now, and its carving asks for this.
 pub spec fn Dream.shows_wish(self, sighting: Sighting) -> Bool {
   sighting.thing.room == @door_room
     and not @is_door_open()
-    and any thread in @threads { thread.wishes_for(sighting.sight()) }
+    and any thread in @threads { thread.wishes_for(sighting) }
 }
 
 // Lists what's in these rooms, looking at each once however often it's named.
@@ -256,7 +256,7 @@ pub fn Dream.sightings(self, rooms: [Room]) -> List<Sighting> {
       all.has(sighting) == (distinct[..at].has(sighting.thing.room) and @shows(sighting))
     }
 
-    all.append(seen_in(room, @sights(room)))
+    all.append(@sights(room))
   }
 
   all
@@ -269,7 +269,7 @@ pub fn Dream.carving(self, room: Room) -> List<Sighting> {
   }
 
   if room != @door_room or @is_door_open() { return [] }
-  seen_in(room, @inscription())
+  @inscription()
 }
 
 // Whether the laws let both sights be so at once. No thread affects another.

@@ -2,7 +2,7 @@
 // So a thread is small enough to list all that its laws allow, and no thread affects another.
 import random { Rng }
 import ./floor_plan { Room }
-import ./things { Sight, Sighting, State, Thing, advance, state_count }
+import ./things { Sighting, State, Thing, advance, state_count }
 
 pub const thread_size = 3
 
@@ -44,9 +44,6 @@ fn Law.allows(self, scene: Scene) -> Bool {
     :together(left, right) => left.has(scene[@first]) == right.has(scene[@second])
   }
 }
-
-// A room of the known way out, with what has to be seen there.
-pub data Post { room: Room, sight: Sight }
 
 // Makes a thread's first thing one of the door's locks. The lock is undone when that thing is as it
 // is in `key`, and holding the things at `posts` as they are in `key` is the known way to force it.
@@ -140,49 +137,45 @@ pub spec fn Thread.holds(self, thing: Thing) -> Bool {
 }
 
 // Whether this is how the thread's lock has to look.
-pub spec fn Thread.wishes_for(self, sight: Sight) -> Bool {
-  @lock is some(lock) and sight.kind == @things[0].kind and sight.state == lock.key[0]
+pub spec fn Thread.wishes_for(self, sight: Sighting) -> Bool {
+  @lock is some(lock) and sight.thing == @things[0] and sight.state == lock.key[0]
 }
 
-pub spec fn Thread.shows(self, room: Room, sight: Sight) -> Bool {
-  any slot in 0..thread_size {
-    @things[slot] == Thing { room, kind: sight.kind } and @scene[slot] == sight.state
-  }
+pub spec fn Thread.shows(self, sight: Sighting) -> Bool {
+  any slot in 0..thread_size { @things[slot] == sight.thing and @scene[slot] == sight.state }
 }
 
-pub spec fn Thread.has_post(self, post: Post) -> Bool {
-  @lock is some(lock) and any slot in lock.posts {
-    @things[slot] == Thing { room: post.room, kind: post.sight.kind }
-      and post.sight.state == lock.key[slot]
-  }
+// A post is a sight that the known way out needs someone to be watching.
+pub spec fn Thread.has_post(self, post: Sighting) -> Bool {
+  @lock is some(lock)
+    and any slot in lock.posts { @things[slot] == post.thing and post.state == lock.key[slot] }
 }
 
 pub spec fn Thread.post_count(self) -> Int {
   if @lock is some(lock) { lock.posts.size } else { 0 }
 }
 
-pub fn Thread.posts(self) -> List<Post> {
-  claim every post: Post { result.has(post) == @has_post(post) }
+pub fn Thread.posts(self) -> List<Sighting> {
+  claim every post: Sighting { result.has(post) == @has_post(post) }
   claim every room: Room {
-    @has_post_in(room) == any post in result { post.room == room }
+    @has_post_in(room) == any post in result { post.thing.room == room }
   }
 
-  claim result.all_distinct(post => post.room)
+  claim result.all_distinct(post => post.thing.room)
   claim result.size == @post_count()
 
   lock = @lock else return []
-  lock.posts.map(slot => Post {
-    room: @things[slot].room,
-    sight: Sight { kind: @things[slot].kind, state: lock.key[slot] },
-  })
+  lock.posts.map(slot => Sighting { thing: @things[slot], state: lock.key[slot] })
 }
 
-pub fn Thread.sights(self, room: Room) -> List<Sight> {
-  claim every sight: Sight { result.has(sight) == @shows(room, sight) }
+pub fn Thread.sights(self, room: Room) -> List<Sighting> {
+  claim every sight: Sighting {
+    result.has(sight) == (sight.thing.room == room and @shows(sight))
+  }
 
   all: [Slot; thread_size] = [0, 1, 2]
   here = all.filter(slot => @things[slot].room == room)
-  here.map(slot => Sight { kind: @things[slot].kind, state: @scene[slot] })
+  here.map(slot => Sighting { thing: @things[slot], state: @scene[slot] })
 }
 
 // Whether the thread could turn into this scene without breaking a law or being seen to change.

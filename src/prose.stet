@@ -5,7 +5,7 @@ import ./floor_plan { Direction, FloorPlan, Room, columns }
 import ./house { Dreamer, House, Refusal }
 import ./laws { Half, Law, Thread }
 import ./notebook { Guess, Hunch, Notebook, Objection }
-import ./things { Kind, Sight, Sighting, Thing, advance, state_count }
+import ./things { Kind, Sighting, Thing, advance, state_count }
 
 pub const help = """
   look          describe your room
@@ -163,11 +163,13 @@ fn describe_room(
 }
 
 // The order in which things are stored would give away which of them are tied.
-fn in_order(sights: [Sight]) -> List<Sight> { sights.sorted_by(sight => sight.kind.name) }
+fn in_order(sights: [Sighting]) -> List<Sighting> {
+  sights.sorted_by(sight => sight.thing.kind.name)
+}
 
-fn state_of(sight: Sight) -> Str { sight.kind.states[sight.state] }
+fn state_of(sight: Sighting) -> Str { sight.thing.kind.states[sight.state] }
 
-fn statement(sight: Sight) -> Text { "{sight.kind.name} is {state_of(sight)}" }
+fn statement(sight: Sighting) -> Text { "{sight.thing.kind.name} is {state_of(sight)}" }
 
 fn describe_door(door: Door) -> Text {
   if door.is_open {
@@ -185,8 +187,8 @@ fn describe_door(door: Door) -> Text {
 // Puts a room on one line. Each thing keeps its column, so a run of blinks reads as a table.
 pub fn glimpse(view: View) -> Text {
   var cells = in_order(view.sights).map(sight => {
-    width = sight.kind.states.map(state => state.size).max() else panic("a kind has states")
-    "{sight.kind.name} {state_of(sight).pad_end(width)}"
+    width = sight.thing.kind.states.map(state => state.size).max() else panic("a kind has states")
+    "{sight.thing.kind.name} {state_of(sight).pad_end(width)}"
   })
 
   if view.door is some(door) {

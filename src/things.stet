@@ -27,21 +27,8 @@ expect Kind.all.all(kind => Set.of(kind.states).size == state_count)
 
 pub data Thing { room: Room, kind: Kind }
 
-// A thing as it's seen by someone in its room.
-pub data Sight { kind: Kind, state: State }
-
-// A sight along with its room, as in "gallery clock at six".
+// A thing in one of its states, as in "gallery clock at six".
 pub data Sighting { thing: Thing, state: State }
-
-pub spec fn Sighting.sight(self) -> Sight { Sight { kind: @thing.kind, state: @state } }
-
-pub fn seen_in(room: Room, sights: [Sight]) -> List<Sighting> {
-  claim every sighting: Sighting {
-    result.has(sighting) == (sighting.thing.room == room and sights.has(sighting.sight()))
-  }
-
-  sights.map(sight => Sighting { thing: Thing { room, kind: sight.kind }, state: sight.state })
-}
 
 // The thing in each of its states.
 pub fn Thing.sightings(self) -> List<Sighting> {

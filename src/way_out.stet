@@ -3,7 +3,8 @@
 import ./dream { Dream }
 import ./floor_plan { Room }
 import ./house { Dreamer, House }
-import ./laws { Post, thread_size }
+import ./laws { thread_size }
+import ./things { Sighting }
 
 // However many dreamers there are, wherever they are and wherever the dolls have been left, they
 // can get out if they know the dream. None of their moves is refused.
@@ -30,7 +31,7 @@ pub fn force_door(edit house: House, known: Dream) -> Text {
   for at, post in posts {
     invariant is_same_game(house, old house) and is_on_course(house)
     invariant every room: Room {
-      house.has_watcher(room) == any done in posts[..at] { done.room == room }
+      house.has_watcher(room) == any done in posts[..at] { done.thing.room == room }
     }
 
     invariant every next in min(at, team.size - 1)..team.size { is_idle(house, team[next]) }
@@ -59,7 +60,7 @@ spec fn is_same_game(after: House, before: House) -> Bool {
 proof fn has_same_way_out(dream: Dream, known: Dream) {
   require dream.is_same_dream(known)
   claim dream.post_count() == known.post_count()
-  claim every post: Post { dream.has_post(post) == known.has_post(post) }
+  claim every post: Sighting { dream.has_post(post) == known.has_post(post) }
   claim every room: Room { dream.has_post_in(room) == known.has_post_in(room) }
 }
 
@@ -147,33 +148,33 @@ fn gather_dolls(edit house: House, name: Str) {
 }
 
 // Whether a dreamer who is free could go and take this post.
-spec fn can_take(house: House, name: Str, post: Post) -> Bool {
+spec fn can_take(house: House, name: Str, post: Sighting) -> Bool {
   is_idle(house, name)
     and is_on_course(house)
     and house.hidden_dream().has_post(post)
-    and not house.has_watcher(post.room)
+    and not house.has_watcher(post.thing.room)
 }
 
 // Whether this post is now watched as well, and nobody but this dreamer has moved.
-spec fn has_taken(after: House, before: House, name: Str, post: Post) -> Bool {
+spec fn has_taken(after: House, before: House, name: Str, post: Sighting) -> Bool {
   is_same_game(after, before)
     and is_on_course(after)
     and after.leaves_others_alone(before, name)
     and every room: Room {
-      after.has_watcher(room) == (room == post.room or before.has_watcher(room))
+      after.has_watcher(room) == (room == post.thing.room or before.has_watcher(room))
     }
 }
 
 // Goes to a post, and blinks until it looks right. This is the one loop that takes luck to end.
-fn hold_post(edit house: House, name: Str, post: Post) {
+fn hold_post(edit house: House, name: Str, post: Sighting) {
   proved require can_take(house, name, post)
   claim succeeds and has_taken(house, old house, name, post) and house.dolls == (old house).dolls
-  claim house.dreamers.get(name) == Dreamer { room: post.room, has_eyes_open: true }
+  claim house.dreamers.get(name) == Dreamer { room: post.thing.room, has_eyes_open: true }
   claim never panics
 
-  walk_to(edit house, name, post.room)
+  walk_to(edit house, name, post.thing.room)
   loop {
-    invariant can_take(house, name, post) and house.dreamer(name).room == post.room
+    invariant can_take(house, name, post) and house.dreamer(name).room == post.thing.room
     invariant is_same_game(house, old house) and house.leaves_others_alone(old house, name)
     invariant house.dolls == (old house).dolls
 
@@ -188,28 +189,28 @@ fn hold_post(edit house: House, name: Str, post: Post) {
 }
 
 // Whether the next glance into the post's room may find it as the way out has it.
-spec fn may_find(house: House, post: Post) -> Bool {
+spec fn may_find(house: House, post: Sighting) -> Bool {
   any thread in house.hidden_dream().threads {
     thread.lock is some(lock)
       and thread.has_post(post)
-      and thread.could_become(lock.key, house.watched_apart_from(post.room))
+      and thread.could_become(lock.key, house.watched_apart_from(post.thing.room))
   }
 }
 
-proof fn has_a_chance(house: House, post: Post) {
+proof fn has_a_chance(house: House, post: Sighting) {
   require is_on_course(house), house.hidden_dream().has_post(post)
   claim may_find(house, post)
 }
 
 // Opens the dreamer's eyes, and returns whether they see what they hoped for.
-fn try_luck(edit house: House, name: Str, post: Post) -> Bool {
-  proved require can_take(house, name, post) and house.dreamer(name).room == post.room
+fn try_luck(edit house: House, name: Str, post: Sighting) -> Bool {
+  proved require can_take(house, name, post) and house.dreamer(name).room == post.thing.room
 
   // No try is hopeless. Each is a fresh draw, which may find the post as it should be.
   proved require may_find(house, post)
-  claim house.is_fresh(post.room, old house)
+  claim house.is_fresh(post.thing.room, old house)
 
-  claim house.dreamers.get(name) == Dreamer { room: post.room, has_eyes_open: true }
+  claim house.dreamers.get(name) == Dreamer { room: post.thing.room, has_eyes_open: true }
   claim is_same_game(house, old house)
     and house.leaves_others_alone(old house, name)
     and house.dolls == (old house).dolls
@@ -217,23 +218,22 @@ fn try_luck(edit house: House, name: Str, post: Post) -> Bool {
     if (old house).has_watcher(room) { fits_way_out(house.hidden_dream(), room) }
   }
 
-  claim result == fits_way_out(house.hidden_dream(), post.room)
+  claim result == fits_way_out(house.hidden_dream(), post.thing.room)
 
   house.open_eyes(name)
   proof keeps_fitting(house, old house, name)
   proof adds_own_room(house, old house, name)
   proof is_told_by_sight(house.hidden_dream(), post)
-  house.seen_by(name) is some(view) and view.sights.has(post.sight)
+  house.seen_by(name) is some(view) and view.sights.has(post)
 }
 
 // A dreamer can tell by looking whether a post's room fits the way out.
-proof fn is_told_by_sight(dream: Dream, post: Post) {
+proof fn is_told_by_sight(dream: Dream, post: Sighting) {
   require dream.has_post(post)
-  claim fits_way_out(dream, post.room)
-    == any thread in dream.threads { thread.shows(post.room, post.sight) }
+  claim fits_way_out(dream, post.thing.room) == dream.shows(post)
 }
 
-fn leave_doll_at(edit house: House, name: Str, post: Post) {
+fn leave_doll_at(edit house: House, name: Str, post: Sighting) {
   proved require can_take(house, name, post)
   proved require house.dreamers.size + house.dolls.size <= house.hidden_dream().post_count()
   claim succeeds and has_taken(house, old house, name, post)

@@ -1,5 +1,3 @@
-import ./laws { Post }
-
 type Depth = Int where 1 <= it <= 6
 
 test "dreams grow from six rooms and three watchers to nine and six" (seed: u64) {
@@ -13,7 +11,7 @@ test "every room has a few things, and no two of one kind" (seed: u64, depth: De
   var rng = random.new(seed)
   dream = new_dream(depth, edit rng)
   for room in dream.plan.rooms() {
-    kinds = dream.view(room).sights.map(sight => sight.kind)
+    kinds = dream.view(room).sights.map(sight => sight.thing.kind)
     expect 2 <= kinds.size <= 5 and Set.of(kinds).size == kinds.size
   }
 }
@@ -36,7 +34,7 @@ test "the door stays shut until the last post is taken, in any order" (seed: u64
   rng.shuffle(edit posts)
   dream.glance(:hall, [], edit rng)
   for post in posts {
-    Post { room, sight } = post
+    room = post.thing.room
     for _ in 0..20 {
       dream.glance(dream.door_room, watched, edit rng)
       expect not dream.is_door_open()
@@ -45,7 +43,7 @@ test "the door stays shut until the last post is taken, in any order" (seed: u64
     expect room != dream.door_room and not watched.has(room)
     for _ in 0..200 {
       dream.glance(room, watched, edit rng)
-      if dream.view(room).sights.has(sight) { break }
+      if dream.view(room).sights.has(post) { break }
     }
 
     watched.push(room)

@@ -2,7 +2,7 @@
 import tasks
 import server/scenarios
 import /src/house { dream_of }
-import /src/things { Sight }
+import /src/things { Sighting }
 import /src/way_out
 import ./helpers/clients { hang_up, receive, type_in, with_server }
 import ./helpers/houses { Depth, house_at, reply_to }
@@ -62,8 +62,8 @@ test "the door's room shows every view but those that the door wants" {
   expect not views.any(view => view.contains("armchair upright") and view.contains("clock at nine"))
 }
 
-fn in_words(sights: [Sight]) -> List<Text> {
-  sights.map(sight => "{sight.kind.name} {sight.kind.states[sight.state]}").sorted()
+fn in_words(sights: [Sighting]) -> List<Text> {
+  sights.map(sight => "{sight.thing.kind.name} {sight.thing.kind.states[sight.state]}").sorted()
 }
 
 test "looking and sharing name just what's in the room, and the carving just its locks" (

@@ -1,7 +1,7 @@
 // Reads what players type.
 import ./floor_plan { Direction, Room }
 import ./notebook { Hunch }
-import ./things { Kind, Sighting, State, Thing }
+import ./things { Kind, Sight, State, Thing }
 
 pub const max_name_size = 16
 pub const max_line_size = 512  // in bytes, without the line ending
@@ -21,9 +21,9 @@ pub type Command =
   | say(Text)
   | share
   | notes
-  | notes_on(Sighting?)  // This is none if no dream could have such a sight.
-  | guess(Hunch?)        // So is this.
-  | forget(Int?)         // This is none if the number is too large for any guess to have.
+  | notes_on(Sight?)  // This is none if no dream could have such a sight.
+  | guess(Hunch?)     // So is this.
+  | forget(Int?)      // This is none if the number is too large for any guess to have.
   | help
   | quit
   | nothing
@@ -63,7 +63,7 @@ pub fn parse(line: [u8]) -> Command {
     ["take"] | ["take" | "get", "doll"] => :take_doll
     ["share"] => :share
     ["notes"] => :notes
-    ["notes", ..] => :notes_on(parse_sighting(words[1..]))
+    ["notes", ..] => :notes_on(parse_sight(words[1..]))
     ["guess", ..] if words.find("means") is some(at) =>
       :guess(parse_hunch(words[1..at], words[at + 1..]))
     ["forget", number] if is_whole_number(number) => :forget(number.to_int())
@@ -87,10 +87,10 @@ fn parse_place(word: Str) -> Command {
 
 fn parse_room(word: Str) -> Command { :go_to(Room.from_name(word) else return :unknown) }
 
-fn parse_sighting(words: [Str]) -> Sighting? {
+fn parse_sight(words: [Str]) -> Sight? {
   [room, kind, ..] = words else return none
   thing = Thing { room: try Room.from_name(room), kind: try Kind.from_name(kind) }
-  Sighting { thing, state: try parse_state(thing.kind, words[2..]) }
+  Sight { thing, state: try parse_state(thing.kind, words[2..]) }
 }
 
 fn parse_state(kind: Kind, words: [Str]) -> State? { try kind.states.find(words.join(" ")) }
@@ -98,9 +98,9 @@ fn parse_state(kind: Kind, words: [Str]) -> State? { try kind.states.find(words.
 // Takes the words before `means`, and those after it.
 fn parse_hunch(first: [Str], second: [Str]) -> Hunch? {
   or_at = second.find("or")
-  Sighting { thing, state } = try parse_sighting(second[..(or_at else second.size)])
+  Sight { thing, state } = try parse_sight(second[..(or_at else second.size)])
   other = if or_at is some(at) { try parse_state(thing.kind, second[at + 1..]) } else { state }
-  Hunch { given: try parse_sighting(first), thing, low: min(state, other), high: max(state, other) }
+  Hunch { given: try parse_sight(first), thing, low: min(state, other), high: max(state, other) }
 }
 
 fn is_whole_number(word: Str) -> Bool {
@@ -128,7 +128,7 @@ expect parse(
 ) == :notes_on(none)
 
 expect parse("NOTES Hall  clock AT  six")
-  == :notes_on(Sighting { thing: Thing { room: :hall, kind: :clock }, state: 2 })
+  == :notes_on(Sight { thing: Thing { room: :hall, kind: :clock }, state: 2 })
 
 expect parse(
   each("guess", "guess hall clock at six", "forget", "forget it", "forget -", "forget 1 2")

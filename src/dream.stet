@@ -3,7 +3,7 @@ import random { Rng }
 import ./floor_plan { FloorPlan, Room }
 import ./laws { Thread, thread_size }
 import ./notebook { Hunch }
-import ./things { Sighting, State, Thing }
+import ./things { Sight, State, Thing }
 
 pub type Dream {
   pub readonly plan: FloorPlan,
@@ -59,10 +59,10 @@ pub spec fn has_locks_in(room: Room, threads: [Thread]) -> Bool {
 }
 
 // The door shows the states in which it wants its locks.
-pub data Door { is_open: Bool, inscription: List<Sighting> }
+pub data Door { is_open: Bool, inscription: List<Sight> }
 
 // What anyone who watches a room sees.
-pub data View { sights: List<Sighting>, door: Door? }
+pub data View { sights: List<Sight>, door: Door? }
 
 pub fn Dream.new(take plan: FloorPlan, door_room: Room, take threads: List<Thread>) -> Dream {
   proved require has_locks_in(door_room, threads)
@@ -122,15 +122,15 @@ pub proof fn stays_forced(dream: Dream, watched: [Room], more: [Room]) {
   }
 }
 
-pub spec fn Dream.has_post(self, post: Sighting) -> Bool {
+pub spec fn Dream.has_post(self, post: Sight) -> Bool {
   any thread in @threads { thread.has_post(post) }
 }
 
 pub spec fn Dream.post_count(self) -> Int { @threads.sum(thread => thread.post_count()) }
 
 // Lists the posts of the known way out.
-pub fn Dream.way_out(self) -> List<Sighting> {
-  claim every post: Sighting { result.has(post) == @has_post(post) }
+pub fn Dream.way_out(self) -> List<Sight> {
+  claim every post: Sight { result.has(post) == @has_post(post) }
   claim every room: Room {
     @has_post_in(room) == any post in result { post.thing.room == room }
   }
@@ -138,9 +138,9 @@ pub fn Dream.way_out(self) -> List<Sighting> {
   claim result.all_distinct(post => post.thing.room)
   claim result.size == @post_count()
 
-  var posts = List<Sighting>()
+  var posts = List<Sight>()
   for at, thread in @threads {
-    invariant every post: Sighting {
+    invariant every post: Sight {
       posts.has(post) == any done in @threads[..at] { done.has_post(post) }
     }
 
@@ -173,19 +173,16 @@ pub fn Dream.is_door_open(self) -> Bool {
   not @threads.any(thread => thread.bars_door(thread.scene))
 }
 
-fn Dream.inscription(self) -> List<Sighting> {
-  claim every wish: Sighting {
+fn Dream.inscription(self) -> List<Sight> {
+  claim every wish: Sight {
     result.has(wish) == any thread in @threads { thread.wishes_for(wish) }
   }
 
-  @threads.filter_map(thread => Sighting {
-    thing: thread.things[0],
-    state: (try thread.lock).key[0],
-  })
+  @threads.filter_map(thread => Sight { thing: thread.things[0], state: (try thread.lock).key[0] })
 }
 
-fn Dream.sights(self, room: Room) -> List<Sighting> {
-  claim every sight: Sighting {
+fn Dream.sights(self, room: Room) -> List<Sight> {
+  claim every sight: Sight {
     result.has(sight) == (sight.thing.room == room and @shows(sight))
   }
 
@@ -194,7 +191,7 @@ fn Dream.sights(self, room: Room) -> List<Sighting> {
 
 pub fn Dream.view(self, room: Room) -> View {
   // It shows the room's things as they are, so what's seen obeys the laws that they do.
-  claim every sight: Sighting {
+  claim every sight: Sight {
     result.sights.has(sight) == (sight.thing.room == room and @shows(sight))
   }
 
@@ -203,7 +200,7 @@ pub fn Dream.view(self, room: Room) -> View {
 
   // The carving names each lock in the state that undoes it, and nothing else.
   claim if result.door is some(door) {
-    every wish: Sighting {
+    every wish: Sight {
       door.inscription.has(wish) == any thread in @threads { thread.wishes_for(wish) }
     }
   }
@@ -223,7 +220,7 @@ pub fn Dream.view(self, room: Room) -> View {
   // No other thing in the room can pass for a lock that's in the wrong state.
   prove every thread in @threads {
     if thread.lock is some(lock) and thread.bars_door(thread.scene) {
-      wish = Sighting { thing: thread.things[0], state: lock.key[0] }
+      wish = Sight { thing: thread.things[0], state: lock.key[0] }
       thread.wishes_for(wish) and every other in @threads { not other.shows(wish) }
     }
   }
@@ -232,28 +229,28 @@ pub fn Dream.view(self, room: Room) -> View {
 }
 
 // Whether the thing is in the dream, and in that state now.
-pub spec fn Dream.shows(self, sighting: Sighting) -> Bool {
-  any thread in @threads { thread.shows(sighting) }
+pub spec fn Dream.shows(self, sight: Sight) -> Bool {
+  any thread in @threads { thread.shows(sight) }
 }
 
 // Whether the door is shut now, and its carving asks for this.
-pub spec fn Dream.shows_wish(self, sighting: Sighting) -> Bool {
-  sighting.thing.room == @door_room
+pub spec fn Dream.shows_wish(self, sight: Sight) -> Bool {
+  sight.thing.room == @door_room
     and not @is_door_open()
-    and any thread in @threads { thread.wishes_for(sighting) }
+    and any thread in @threads { thread.wishes_for(sight) }
 }
 
 // Lists what's in these rooms, looking at each once however often it's named.
-pub fn Dream.sightings(self, rooms: [Room]) -> List<Sighting> {
-  claim every sighting: Sighting {
-    result.has(sighting) == (rooms.has(sighting.thing.room) and @shows(sighting))
+pub fn Dream.sights_in(self, rooms: [Room]) -> List<Sight> {
+  claim every sight: Sight {
+    result.has(sight) == (rooms.has(sight.thing.room) and @shows(sight))
   }
 
-  var all = List<Sighting>()
+  var all = List<Sight>()
   distinct = Room.all.filter(room => rooms.has(room))
   for at, room in distinct {
-    invariant every sighting: Sighting {
-      all.has(sighting) == (distinct[..at].has(sighting.thing.room) and @shows(sighting))
+    invariant every sight: Sight {
+      all.has(sight) == (distinct[..at].has(sight.thing.room) and @shows(sight))
     }
 
     all.append(@sights(room))
@@ -263,8 +260,8 @@ pub fn Dream.sightings(self, rooms: [Room]) -> List<Sighting> {
 }
 
 // What can be read above the door in this room. An open door shows no carving.
-pub fn Dream.carving(self, room: Room) -> List<Sighting> {
-  claim every wish: Sighting {
+pub fn Dream.carving(self, room: Room) -> List<Sight> {
+  claim every wish: Sight {
     result.has(wish) == (wish.thing.room == room and @shows_wish(wish))
   }
 
@@ -273,7 +270,7 @@ pub fn Dream.carving(self, room: Room) -> List<Sighting> {
 }
 
 // Whether the laws let both sights be so at once. No thread affects another.
-pub spec fn Dream.could_show(self, one: Sighting, other: Sighting) -> Bool {
+pub spec fn Dream.could_show(self, one: Sight, other: Sight) -> Bool {
   opaque
 
   every thread in @threads { thread.could_show(one, other) }
@@ -282,17 +279,17 @@ pub spec fn Dream.could_show(self, one: Sighting, other: Sighting) -> Bool {
 // What a dream shows is lawful, and no glance changes what is.
 pub proof fn shows_what_it_could(dream: Dream, before: Dream) {
   require dream.is_same_dream(before)
-  claim every one: Sighting {
-    every other: Sighting {
+  claim every one: Sight {
+    every other: Sight {
       if before.could_show(one, other) or (dream.shows(one) and dream.shows(other)) {
         dream.could_show(one, other)
       }
     }
   }
 
-  prove every sighting: Sighting {
-    if dream.shows(sighting) {
-      every thread in dream.threads { thread.fits(thread.scene, sighting) }
+  prove every sight: Sight {
+    if dream.shows(sight) {
+      every thread in dream.threads { thread.fits(thread.scene, sight) }
     }
   }
 }
@@ -300,7 +297,7 @@ pub proof fn shows_what_it_could(dream: Dream, before: Dream) {
 // Whether the laws allow no exception to a hunch.
 pub spec fn Dream.makes_right(self, hunch: Hunch) -> Bool {
   every state: State {
-    if @could_show(hunch.given, Sighting { thing: hunch.thing, state }) {
+    if @could_show(hunch.given, Sight { thing: hunch.thing, state }) {
       state == hunch.low or state == hunch.high
     }
   }
@@ -309,7 +306,7 @@ pub spec fn Dream.makes_right(self, hunch: Hunch) -> Bool {
 pub fn Dream.bears_out(self, hunch: Hunch) -> Bool {
   claim result == @makes_right(hunch)
 
-  hunch.thing.sightings().all(
+  hunch.thing.sights().all(
     other => hunch.allows(other.state)
       or not @threads.all(thread => thread.allows_both(hunch.given, other))
   )

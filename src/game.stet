@@ -190,8 +190,8 @@ fn carry_out(edit house: House, name: Str, command: Command) -> List<Message> {
       [to_everyone(house, "{name} sees in the {room.name}: {glimpse(house, name)}")]
     }
     :notes => [to_one(name, prose.notes(house.notebook))]
-    :notes_on(some(sighting)) if house.notebook.has_seen(sighting) => [
-      to_one(name, prose.notes_on(house.notebook, sighting)),
+    :notes_on(some(sight)) if house.notebook.has_seen(sight) => [
+      to_one(name, prose.notes_on(house.notebook, sight)),
     ]
     :guess(some(hunch)) => {
       guess = house.guess(name, hunch)

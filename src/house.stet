@@ -7,7 +7,7 @@ import random { Rng }
 import ./dream { Dream, View, shows_what_it_could, stays_forced }
 import ./floor_plan { FloorPlan, Room }
 import ./notebook { Guess, Hunch, Notebook, counted }
-import ./things { Sighting }
+import ./things { Sight }
 import ./weave
 
 // A dreamer whose eyes are open watches everything in their room.
@@ -237,7 +237,7 @@ pub fn House.open_eyes(edit self, name: Str) {
     @dream.glance(room, watched, edit @rng)
     proof shows_what_it_could(@dream, old @dream)
     (fresh, held, carving) =
-      (@dream.sightings([room]), @dream.sightings(watched), @dream.carving(room))
+      (@dream.sights_in([room]), @dream.sights_in(watched), @dream.carving(room))
     @notebook.edit_value(pages => pages.note(fresh, held, carving))
     proof contradicts_only_wrong_hunches(@notebook, @dream)
     prove has_broken_only_wrong_guesses(@notebook, old @notebook, @dream)

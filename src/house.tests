@@ -49,12 +49,12 @@ test "no reply or refusal gives away what's unwatched, or which things are tied"
 }
 
 test "what's said of a guess gives away nothing about the laws or what's unwatched" (seed: u64) {
-  var house = house_at(seed, 1), seen = List<Sighting>()
+  var house = house_at(seed, 1), seen = List<Sight>()
   for room in house.plan().rooms()[..3] {
     way_out.walk_to(edit house, "Ann", room)
     house.open_eyes("Ann")
     if house.dolls.is_empty() { house.drop_doll("Ann") }
-    seen.append(dream_of(house).sightings([room]))
+    seen.append(dream_of(house).sights_in([room]))
   }
 
   // This house has the same notebook, and another dream altogether.
@@ -66,9 +66,9 @@ test "what's said of a guess gives away nothing about the laws or what's unwatch
         == reply_to(edit other, "Ann", :guess(hunch))
     }
 
-    for sighting in given.thing.sightings() {
-      expect reply_to(edit house, "Ann", :notes_on(sighting))
-        == reply_to(edit other, "Ann", :notes_on(sighting))
+    for sight in given.thing.sights() {
+      expect reply_to(edit house, "Ann", :notes_on(sight))
+        == reply_to(edit other, "Ann", :notes_on(sight))
     }
   }
 

@@ -83,8 +83,8 @@ spec fn missing_watchers(dream: Dream, dreamer_count: Int) -> Int {
 
 // --- The notebook ---
 
-spec fn House.is_in_sight(self, sighting: Sighting) -> Bool {
-  @has_watcher(sighting.thing.room) and @dream.shows(sighting)
+spec fn House.is_in_sight(self, sight: Sight) -> Bool {
+  @has_watcher(sight.thing.room) and @dream.shows(sight)
 }
 
 // Whether the notebook has gained just the sights, the carving and the pairs that have come into
@@ -92,15 +92,15 @@ spec fn House.is_in_sight(self, sighting: Sighting) -> Bool {
 spec fn House.has_noted_since(self, before: House) -> Bool {
   opaque
 
-  (every sighting: Sighting {
-    is_found = @has_come_into_sight(sighting.thing.room, before)
-    @notebook.has_seen(sighting)
-        == (before.notebook.has_seen(sighting) or (is_found and @dream.shows(sighting)))
-      and @notebook.door_wants(sighting)
-        == (before.notebook.door_wants(sighting) or (is_found and @dream.shows_wish(sighting)))
+  (every sight: Sight {
+    is_found = @has_come_into_sight(sight.thing.room, before)
+    @notebook.has_seen(sight)
+        == (before.notebook.has_seen(sight) or (is_found and @dream.shows(sight)))
+      and @notebook.door_wants(sight)
+        == (before.notebook.door_wants(sight) or (is_found and @dream.shows_wish(sight)))
   })
-    and every one: Sighting {
-      every other: Sighting {
+    and every one: Sight {
+      every other: Sight {
         is_new = @is_in_sight(one)
           and @is_in_sight(other)
           and one.thing.room != other.thing.room
@@ -115,8 +115,8 @@ spec fn House.has_noted_since(self, before: House) -> Bool {
 spec fn has_lawful_pairs(notebook: Notebook, dream: Dream) -> Bool {
   opaque
 
-  every one: Sighting {
-    every other: Sighting {
+  every one: Sight {
+    every other: Sight {
       if notebook.times_together(one, other) > 0 { dream.could_show(one, other) }
     }
   }

@@ -2,7 +2,7 @@
 // So a thread is small enough to list all that its laws allow, and no thread affects another.
 import random { Rng }
 import ./floor_plan { Room }
-import ./things { Sighting, State, Thing, advance, state_count }
+import ./things { Sight, State, Thing, advance, state_count }
 
 pub const thread_size = 3
 
@@ -137,16 +137,16 @@ pub spec fn Thread.holds(self, thing: Thing) -> Bool {
 }
 
 // Whether this is how the thread's lock has to look.
-pub spec fn Thread.wishes_for(self, sight: Sighting) -> Bool {
+pub spec fn Thread.wishes_for(self, sight: Sight) -> Bool {
   @lock is some(lock) and sight.thing == @things[0] and sight.state == lock.key[0]
 }
 
-pub spec fn Thread.shows(self, sight: Sighting) -> Bool {
+pub spec fn Thread.shows(self, sight: Sight) -> Bool {
   any slot in 0..thread_size { @things[slot] == sight.thing and @scene[slot] == sight.state }
 }
 
 // A post is a sight that the known way out needs someone to be watching.
-pub spec fn Thread.has_post(self, post: Sighting) -> Bool {
+pub spec fn Thread.has_post(self, post: Sight) -> Bool {
   @lock is some(lock)
     and any slot in lock.posts { @things[slot] == post.thing and post.state == lock.key[slot] }
 }
@@ -155,8 +155,8 @@ pub spec fn Thread.post_count(self) -> Int {
   if @lock is some(lock) { lock.posts.size } else { 0 }
 }
 
-pub fn Thread.posts(self) -> List<Sighting> {
-  claim every post: Sighting { result.has(post) == @has_post(post) }
+pub fn Thread.posts(self) -> List<Sight> {
+  claim every post: Sight { result.has(post) == @has_post(post) }
   claim every room: Room {
     @has_post_in(room) == any post in result { post.thing.room == room }
   }
@@ -165,17 +165,17 @@ pub fn Thread.posts(self) -> List<Sighting> {
   claim result.size == @post_count()
 
   lock = @lock else return []
-  lock.posts.map(slot => Sighting { thing: @things[slot], state: lock.key[slot] })
+  lock.posts.map(slot => Sight { thing: @things[slot], state: lock.key[slot] })
 }
 
-pub fn Thread.sights(self, room: Room) -> List<Sighting> {
-  claim every sight: Sighting {
+pub fn Thread.sights(self, room: Room) -> List<Sight> {
+  claim every sight: Sight {
     result.has(sight) == (sight.thing.room == room and @shows(sight))
   }
 
   all: [Slot; thread_size] = [0, 1, 2]
   here = all.filter(slot => @things[slot].room == room)
-  here.map(slot => Sighting { thing: @things[slot], state: @scene[slot] })
+  here.map(slot => Sight { thing: @things[slot], state: @scene[slot] })
 }
 
 // Whether the thread could turn into this scene without breaking a law or being seen to change.
@@ -204,30 +204,30 @@ pub fn Thread.possibilities(self, watched: [Room]) -> List<Scene> {
 }
 
 // Whether this scene leaves the sight possible. Any scene does, if the thing is another thread's.
-pub spec fn Thread.fits(self, scene: Scene, sighting: Sighting) -> Bool {
+pub spec fn Thread.fits(self, scene: Scene, sight: Sight) -> Bool {
   every slot in 0..thread_size {
-    if @things[slot] == sighting.thing { scene[slot] == sighting.state }
+    if @things[slot] == sight.thing { scene[slot] == sight.state }
   }
 }
 
-fn Thread.agrees(self, scene: Scene, sighting: Sighting) -> Bool {
-  claim result == @fits(scene, sighting)
+fn Thread.agrees(self, scene: Scene, sight: Sight) -> Bool {
+  claim result == @fits(scene, sight)
 
   for slot, thing in @things {
-    if thing == sighting.thing and scene[slot] != sighting.state { return false }
+    if thing == sight.thing and scene[slot] != sight.state { return false }
   }
 
   true
 }
 
 // Whether the thread's laws let both sights be so at once.
-pub spec fn Thread.could_show(self, one: Sighting, other: Sighting) -> Bool {
+pub spec fn Thread.could_show(self, one: Sight, other: Sight) -> Bool {
   any scene: Scene {
     is_lawful(scene, @laws) and @fits(scene, one) and @fits(scene, other)
   }
 }
 
-pub fn Thread.allows_both(self, one: Sighting, other: Sighting) -> Bool {
+pub fn Thread.allows_both(self, one: Sight, other: Sight) -> Bool {
   claim result == @could_show(one, other)
 
   @possibilities([]).any(scene => @agrees(scene, one) and @agrees(scene, other))

@@ -1,27 +1,27 @@
 // The notebook that a dream's dreamers share. It's only ever given what they see. It answers
 // questions and lists no sights, since the order in which they were noted would give laws away.
-import ./things { Sighting, State, Thing, state_count }
+import ./things { Sight, State, Thing, state_count }
 
 const max_guesses = 20
 
 // Says that whenever `given` is so, `thing` is in one of two states, which may be the same. They're
 // kept in order, so two hunches that say the same are equal.
-pub data Hunch { given: Sighting, thing: Thing, low: State, high: State } where low <= high
+pub data Hunch { given: Sight, thing: Thing, low: State, high: State } where low <= high
 
 pub fn Hunch.allows(self, state: State) -> Bool { state == @low or state == @high }
 
 // The sights that would bear it out.
-pub fn Hunch.outcomes(self) -> List<Sighting> {
-  @thing.sightings().filter(outcome => @allows(outcome.state))
+pub fn Hunch.outcomes(self) -> List<Sight> {
+  @thing.sights().filter(outcome => @allows(outcome.state))
 }
 
 pub data Guess { number: Int, author: Text, hunch: Hunch }
 
 // Sights in two different rooms.
-data Pair { first: Sighting, second: Sighting }
+data Pair { first: Sight, second: Sight }
 
 // A pair is the same whichever way round it's named.
-fn pair_of(one: Sighting, other: Sighting) -> Pair {
+fn pair_of(one: Sight, other: Sight) -> Pair {
   if Int(one.thing.room) < Int(other.thing.room) {
     Pair { first: one, second: other }
   } else {
@@ -30,9 +30,9 @@ fn pair_of(one: Sighting, other: Sighting) -> Pair {
 }
 
 pub type Notebook {
-  seen: Set<Sighting> = Set(),
+  seen: Set<Sight> = Set(),
   counts: Map<Pair, Int> = Map(),
-  carving: Set<Sighting> = Set(),
+  carving: Set<Sight> = Set(),
   pub readonly guesses: List<Guess> = [],  // These are the ones that stand.
   pub readonly guesses_made: Int = 0,
 }
@@ -50,7 +50,7 @@ spec fn contradicts(counts: Map<Pair, Int>, hunch: Hunch) -> Bool {
   any state: State {
     state != hunch.low
       and state != hunch.high
-      and counts.has(pair_of(hunch.given, Sighting { thing: hunch.thing, state }))
+      and counts.has(pair_of(hunch.given, Sight { thing: hunch.thing, state }))
   }
 }
 
@@ -83,22 +83,22 @@ pub type Objection =
 
 pub fn Notebook.new() -> Notebook { Notebook {} }
 
-pub fn Notebook.has_seen(self, sighting: Sighting) -> Bool { @seen.has(sighting) }
+pub fn Notebook.has_seen(self, sight: Sight) -> Bool { @seen.has(sight) }
 
-pub fn Notebook.times_together(self, one: Sighting, other: Sighting) -> Int {
+pub fn Notebook.times_together(self, one: Sight, other: Sight) -> Int {
   @counts.get(pair_of(one, other)) else 0
 }
 
-pub fn Notebook.door_wants(self, sighting: Sighting) -> Bool { @carving.has(sighting) }
+pub fn Notebook.door_wants(self, sight: Sight) -> Bool { @carving.has(sight) }
 
 pub fn Notebook.times_borne_out(self, hunch: Hunch) -> i128 {
-  low = @times_together(hunch.given, Sighting { thing: hunch.thing, state: hunch.low })
-  high = @times_together(hunch.given, Sighting { thing: hunch.thing, state: hunch.high })
+  low = @times_together(hunch.given, Sight { thing: hunch.thing, state: hunch.low })
+  high = @times_together(hunch.given, Sight { thing: hunch.thing, state: hunch.high })
   if hunch.low == hunch.high { low } else { i128(low) + high }
 }
 
 // Finds a sight that the hunch rules out, and that was seen anyway.
-pub fn Notebook.exception_to(self, hunch: Hunch) -> Sighting? {
+pub fn Notebook.exception_to(self, hunch: Hunch) -> Sight? {
   claim (result is not none) == @contradicts(hunch)
   claim if result is some(other) {
     other.thing == hunch.thing
@@ -109,9 +109,9 @@ pub fn Notebook.exception_to(self, hunch: Hunch) -> Sighting? {
   find_exception(@counts, hunch)
 }
 
-fn find_exception(counts: Map<Pair, Int>, hunch: Hunch) -> Sighting? {
+fn find_exception(counts: Map<Pair, Int>, hunch: Hunch) -> Sight? {
   for state in 0..state_count {
-    other = Sighting { thing: hunch.thing, state }
+    other = Sight { thing: hunch.thing, state }
     if not hunch.allows(state) and counts.has(pair_of(hunch.given, other)) { return other }
   }
 
@@ -125,19 +125,19 @@ pub spec fn counted(count: Int, is_new: Bool) -> Int {
 
 // Notes a room that has just come into sight, and any carving that can be read there. `held` is
 // what's being watched in the other rooms. Any guess that this contradicts is struck out.
-pub fn Notebook.note(edit self, fresh: [Sighting], held: [Sighting], carving: [Sighting]) {
+pub fn Notebook.note(edit self, fresh: [Sight], held: [Sight], carving: [Sight]) {
   proved require every one in fresh {
     every other in held { one.thing.room != other.thing.room }
   }
 
   claim never panics
-  claim every sighting: Sighting {
-    @has_seen(sighting) == ((old self).has_seen(sighting) or fresh.has(sighting))
-      and @door_wants(sighting) == ((old self).door_wants(sighting) or carving.has(sighting))
+  claim every sight: Sight {
+    @has_seen(sight) == ((old self).has_seen(sight) or fresh.has(sight))
+      and @door_wants(sight) == ((old self).door_wants(sight) or carving.has(sight))
   }
 
-  claim every one: Sighting {
-    every other: Sighting {
+  claim every one: Sight {
+    every other: Sight {
       is_new = (fresh.has(one) and held.has(other)) or (fresh.has(other) and held.has(one))
       @times_together(one, other) == counted((old self).times_together(one, other), is_new)
     }
@@ -153,7 +153,7 @@ pub fn Notebook.note(edit self, fresh: [Sighting], held: [Sighting], carving: [S
   @guesses.retain(guess => find_exception(@counts, guess.hunch) is none)
 }
 
-fn pairs_between(fresh: [Sighting], held: [Sighting]) -> Set<Pair> {
+fn pairs_between(fresh: [Sight], held: [Sight]) -> Set<Pair> {
   claim every pair: Pair {
     result.has(pair) == any one in fresh {
       any other in held { pair == pair_of(one, other) }

@@ -5,7 +5,7 @@ import ./floor_plan { Direction, FloorPlan, Room, columns }
 import ./house { Dreamer, House, Refusal }
 import ./laws { Half, Law, Thread }
 import ./notebook { Guess, Hunch, Notebook, Objection }
-import ./things { Kind, Sighting, Thing, advance, state_count }
+import ./things { Kind, Sight, Thing, advance, state_count }
 
 pub const help = """
   look          describe your room
@@ -163,13 +163,11 @@ fn describe_room(
 }
 
 // The order in which things are stored would give away which of them are tied.
-fn in_order(sights: [Sighting]) -> List<Sighting> {
-  sights.sorted_by(sight => sight.thing.kind.name)
-}
+fn in_order(sights: [Sight]) -> List<Sight> { sights.sorted_by(sight => sight.thing.kind.name) }
 
-fn state_of(sight: Sighting) -> Str { sight.thing.kind.states[sight.state] }
+fn state_of(sight: Sight) -> Str { sight.thing.kind.states[sight.state] }
 
-fn statement(sight: Sighting) -> Text { "{sight.thing.kind.name} is {state_of(sight)}" }
+fn statement(sight: Sight) -> Text { "{sight.thing.kind.name} is {state_of(sight)}" }
 
 fn describe_door(door: Door) -> Text {
   if door.is_open {
@@ -248,33 +246,28 @@ fn centered(text: Str) -> Text {
   text.pad_start((width + text.size) / 2).pad_end(width)
 }
 
-fn state_name(sighting: Sighting) -> Str { sighting.thing.kind.states[sighting.state] }
+fn state_name(sight: Sight) -> Str { sight.thing.kind.states[sight.state] }
 
-fn caption(sighting: Sighting) -> Text { "{title(sighting.thing)} {state_name(sighting)}" }
+fn caption(sight: Sight) -> Text { "{title(sight.thing)} {state_name(sight)}" }
 
 // All that any dream could show, in the alphabetical order in which the notebook is read.
-const all_sightings: List<Sighting> = Room.all
-  .flat_map(room => Kind.all.flat_map(kind => Thing { room, kind }.sightings()))
-  .sorted_by(sighting => caption(sighting))
+const all_sights: List<Sight> = Room.all
+  .flat_map(room => Kind.all.flat_map(kind => Thing { room, kind }.sights()))
+  .sorted_by(sight => caption(sight))
 
 pub fn notes(notebook: Notebook) -> Text {
   describe_notebook(
-    all_sightings.filter(sighting => notebook.has_seen(sighting)),
-    all_sightings.filter(sighting => notebook.door_wants(sighting)),
+    all_sights.filter(sight => notebook.has_seen(sight)),
+    all_sights.filter(sight => notebook.door_wants(sight)),
     notebook.guesses,
     notebook.guesses.map(guess => notebook.times_borne_out(guess.hunch)),
   )
 }
 
-fn describe_notebook(
-  seen: [Sighting],
-  wishes: [Sighting],
-  guesses: [Guess],
-  times: [i128],
-) -> Text {
+fn describe_notebook(seen: [Sight], wishes: [Sight], guesses: [Guess], times: [i128]) -> Text {
   var lines: List<Text> = ["== The notebook =="]
-  for in_room in seen.chunks_by(sighting => sighting.thing.room) {
-    var kinds = in_room.map(sighting => sighting.thing.kind.name)
+  for in_room in seen.chunks_by(sight => sight.thing.room) {
+    var kinds = in_room.map(sight => sight.thing.kind.name)
     kinds.dedup()
     lines.push("{in_room[0].thing.room.name}: {kinds.join(", ")}")
   }
@@ -288,21 +281,21 @@ fn describe_notebook(
 }
 
 // A sight, and how often it has been seen with the one that was asked about.
-data Partner { sighting: Sighting, times: Int }
+data Partner { sight: Sight, times: Int }
 
-pub fn notes_on(notebook: Notebook, asked: Sighting) -> Text {
-  describe_partners(asked, all_sightings.map(sighting => Partner {
-    sighting,
-    times: notebook.times_together(asked, sighting),
+pub fn notes_on(notebook: Notebook, asked: Sight) -> Text {
+  describe_partners(asked, all_sights.map(sight => Partner {
+    sight,
+    times: notebook.times_together(asked, sight),
   }))
 }
 
-fn describe_partners(asked: Sighting, partners: [Partner]) -> Text {
+fn describe_partners(asked: Sight, partners: [Partner]) -> Text {
   var lines: List<Text> = ["Seen with {caption(asked)}:"]
   seen = partners.filter(partner => partner.times > 0)
-  for of_thing in seen.chunks_by(partner => partner.sighting.thing) {
-    counts = of_thing.map(partner => "{state_name(partner.sighting)} {partner.times}")
-    lines.push("  {title(of_thing[0].sighting.thing)}: {counts.join(", ")}")
+  for of_thing in seen.chunks_by(partner => partner.sight.thing) {
+    counts = of_thing.map(partner => "{state_name(partner.sight)} {partner.times}")
+    lines.push("  {title(of_thing[0].sight.thing)}: {counts.join(", ")}")
   }
 
   if seen.is_empty() { lines.push("  nothing yet") }
@@ -322,7 +315,7 @@ fn describe_guess(guess: Guess, times: i128) -> Text {
   "Guess {guess.number} ({guess.author}): {describe_hunch(guess.hunch)} (seen {times})."
 }
 
-pub fn broken(guess: Guess, exception: Sighting) -> Text {
+pub fn broken(guess: Guess, exception: Sight) -> Text {
   "Guess {guess.number} is broken: {caption(guess.hunch.given)} was seen with {caption(exception)}."
 }
 
@@ -346,13 +339,13 @@ pub proof fn keeps_secrets(one: House, other: House, name: Str) {
 
 // What's said of the notebook depends only on what was seen and guessed, and not on the order in
 // which a dream stores its things.
-pub proof fn notes_keep_secrets(one: Notebook, other: Notebook, asked: Sighting, guess: Guess) {
+pub proof fn notes_keep_secrets(one: Notebook, other: Notebook, asked: Sight, guess: Guess) {
   require one.guesses == other.guesses
-  require every sighting: Sighting {
-    one.has_seen(sighting) == other.has_seen(sighting)
-      and one.door_wants(sighting) == other.door_wants(sighting)
-      and every partner: Sighting {
-        one.times_together(sighting, partner) == other.times_together(sighting, partner)
+  require every sight: Sight {
+    one.has_seen(sight) == other.has_seen(sight)
+      and one.door_wants(sight) == other.door_wants(sight)
+      and every partner: Sight {
+        one.times_together(sight, partner) == other.times_together(sight, partner)
       }
   }
 

@@ -28,13 +28,13 @@ expect Kind.all.all(kind => Set.of(kind.states).size == state_count)
 pub data Thing { room: Room, kind: Kind }
 
 // A thing in one of its states, as in "gallery clock at six".
-pub data Sighting { thing: Thing, state: State }
+pub data Sight { thing: Thing, state: State }
 
 // The thing in each of its states.
-pub fn Thing.sightings(self) -> List<Sighting> {
-  claim every sighting: Sighting { result.has(sighting) == (sighting.thing == self) }
+pub fn Thing.sights(self) -> List<Sight> {
+  claim every sight: Sight { result.has(sight) == (sight.thing == self) }
 
-  List.filled_by(state_count, state => Sighting { thing: self, state })
+  List.filled_by(state_count, state => Sight { thing: self, state })
 }
 
 // Counts on from a state, going round as a clock does.

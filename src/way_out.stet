@@ -4,7 +4,7 @@ import ./dream { Dream }
 import ./floor_plan { Room }
 import ./house { Dreamer, House }
 import ./laws { thread_size }
-import ./things { Sighting }
+import ./things { Sight }
 
 // However many dreamers there are, wherever they are and wherever the dolls have been left, they
 // can get out if they know the dream. None of their moves is refused.
@@ -60,7 +60,7 @@ spec fn is_same_game(after: House, before: House) -> Bool {
 proof fn has_same_way_out(dream: Dream, known: Dream) {
   require dream.is_same_dream(known)
   claim dream.post_count() == known.post_count()
-  claim every post: Sighting { dream.has_post(post) == known.has_post(post) }
+  claim every post: Sight { dream.has_post(post) == known.has_post(post) }
   claim every room: Room { dream.has_post_in(room) == known.has_post_in(room) }
 }
 
@@ -148,7 +148,7 @@ fn gather_dolls(edit house: House, name: Str) {
 }
 
 // Whether a dreamer who is free could go and take this post.
-spec fn can_take(house: House, name: Str, post: Sighting) -> Bool {
+spec fn can_take(house: House, name: Str, post: Sight) -> Bool {
   is_idle(house, name)
     and is_on_course(house)
     and house.hidden_dream().has_post(post)
@@ -156,7 +156,7 @@ spec fn can_take(house: House, name: Str, post: Sighting) -> Bool {
 }
 
 // Whether this post is now watched as well, and nobody but this dreamer has moved.
-spec fn has_taken(after: House, before: House, name: Str, post: Sighting) -> Bool {
+spec fn has_taken(after: House, before: House, name: Str, post: Sight) -> Bool {
   is_same_game(after, before)
     and is_on_course(after)
     and after.leaves_others_alone(before, name)
@@ -166,7 +166,7 @@ spec fn has_taken(after: House, before: House, name: Str, post: Sighting) -> Boo
 }
 
 // Goes to a post, and blinks until it looks right. This is the one loop that takes luck to end.
-fn hold_post(edit house: House, name: Str, post: Sighting) {
+fn hold_post(edit house: House, name: Str, post: Sight) {
   proved require can_take(house, name, post)
   claim succeeds and has_taken(house, old house, name, post) and house.dolls == (old house).dolls
   claim house.dreamers.get(name) == Dreamer { room: post.thing.room, has_eyes_open: true }
@@ -189,7 +189,7 @@ fn hold_post(edit house: House, name: Str, post: Sighting) {
 }
 
 // Whether the next glance into the post's room may find it as the way out has it.
-spec fn may_find(house: House, post: Sighting) -> Bool {
+spec fn may_find(house: House, post: Sight) -> Bool {
   any thread in house.hidden_dream().threads {
     thread.lock is some(lock)
       and thread.has_post(post)
@@ -197,13 +197,13 @@ spec fn may_find(house: House, post: Sighting) -> Bool {
   }
 }
 
-proof fn has_a_chance(house: House, post: Sighting) {
+proof fn has_a_chance(house: House, post: Sight) {
   require is_on_course(house), house.hidden_dream().has_post(post)
   claim may_find(house, post)
 }
 
 // Opens the dreamer's eyes, and returns whether they see what they hoped for.
-fn try_luck(edit house: House, name: Str, post: Sighting) -> Bool {
+fn try_luck(edit house: House, name: Str, post: Sight) -> Bool {
   proved require can_take(house, name, post) and house.dreamer(name).room == post.thing.room
 
   // No try is hopeless. Each is a fresh draw, which may find the post as it should be.
@@ -228,12 +228,12 @@ fn try_luck(edit house: House, name: Str, post: Sighting) -> Bool {
 }
 
 // A dreamer can tell by looking whether a post's room fits the way out.
-proof fn is_told_by_sight(dream: Dream, post: Sighting) {
+proof fn is_told_by_sight(dream: Dream, post: Sight) {
   require dream.has_post(post)
   claim fits_way_out(dream, post.thing.room) == dream.shows(post)
 }
 
-fn leave_doll_at(edit house: House, name: Str, post: Sighting) {
+fn leave_doll_at(edit house: House, name: Str, post: Sight) {
   proved require can_take(house, name, post)
   proved require house.dreamers.size + house.dolls.size <= house.hidden_dream().post_count()
   claim succeeds and has_taken(house, old house, name, post)

@@ -2,7 +2,7 @@
 // in it. The laws are read from the game's words, by no code that's shared with what writes them.
 import /src/house { House, dream_of }
 import /src/notebook { Hunch }
-import /src/things { Sighting, Thing }
+import /src/things { Sight, Thing }
 import /src/way_out
 import ./helpers/houses { fill_every_room, house_at, reply_to }
 import ./helpers/reading { split_at, thing_of, things_in, wishes_in }
@@ -127,8 +127,8 @@ test "the laws told at the end of a dream are just those that its dreamers saw a
 
 fn title(thing: Thing) -> Text { "{thing.room.name} {thing.kind.name}" }
 
-fn shows(snapshot: Snapshot, sighting: Sighting) -> Bool {
-  look_up(snapshot, title(sighting.thing)) == sighting.thing.kind.states[sighting.state]
+fn shows(snapshot: Snapshot, sight: Sight) -> Bool {
+  look_up(snapshot, title(sight.thing)) == sight.thing.kind.states[sight.state]
 }
 
 test "a hunch is right just when long watching finds no exception to it" {
@@ -136,10 +136,10 @@ test "a hunch is right just when long watching finds no exception to it" {
   var house = house_at(7, each(1, 5))
   snapshots = take_snapshots(edit house)
   things = dream_of(house).threads.flat_map(thread => copy thread.things[..])
-  for given in things.flat_map(thing => thing.sightings()) {
+  for given in things.flat_map(thing => thing.sights()) {
     moments = snapshots.filter(snapshot => shows(snapshot, given))
     for thing in things.filter(thing => thing.room != given.thing.room) {
-      seen = thing.sightings().filter(other => moments.any(moment => shows(moment, other)))
+      seen = thing.sights().filter(other => moments.any(moment => shows(moment, other)))
       (low, high) = (seen[0].state, seen[seen.size - 1].state)
       hunch = Hunch { given, thing, low, high }
       expect dream_of(house).bears_out(hunch) == (seen.size <= 2)

@@ -2,7 +2,7 @@
 import tasks
 import server/scenarios
 import /src/house { dream_of }
-import /src/things { Sighting }
+import /src/things { Sight }
 import /src/way_out
 import ./helpers/clients { hang_up, receive, type_in, with_server }
 import ./helpers/houses { Depth, house_at, reply_to }
@@ -62,7 +62,7 @@ test "the door's room shows every view but those that the door wants" {
   expect not views.any(view => view.contains("armchair upright") and view.contains("clock at nine"))
 }
 
-fn in_words(sights: [Sighting]) -> List<Text> {
+fn in_words(sights: [Sight]) -> List<Text> {
   sights.map(sight => "{sight.thing.kind.name} {sight.thing.kind.states[sight.state]}").sorted()
 }
 

@@ -1,5 +1,7 @@
-// Carries out players' commands in the house, and decides who is told what.
+// Carries out players' commands in the house, and decides who is told what. The words themselves
+// are in prose.stet.
 import ./command { Command }
+import ./dream { View }
 import ./floor_plan { Room }
 import ./house { Dreamer, House, Refusal }
 import ./notebook { Guess, Objection }
@@ -42,7 +44,7 @@ pub fn join(edit house: House, name: Str) -> List<Message>? {
   guesses = copy house.notebook.guesses
   house.open_eyes(name)
   messages: List<Message> = [
-    to_others(house, name, "{name} falls asleep and joins the dream."),
+    to_others(house, name, prose.joins(name)),
     to_one(name, prose.welcome(name)),
     to_one(name, prose.opening(house, name)),
   ]
@@ -55,7 +57,7 @@ pub fn wake_up(edit house: House, name: Str) -> List<Message> {
   claim house.has_only_lost_dreamers(old house) and house.holds_still_for_others(old house, name)
 
   house.leave(name)
-  [to_everyone(house, "{name} wakes up and is gone.")]
+  [to_everyone(house, prose.is_gone(name))]
 }
 
 pub fn play(edit house: House, name: Str, command: Command) -> List<Message> {
@@ -162,7 +164,7 @@ fn carry_out(edit house: House, name: Str, command: Command) -> List<Message> {
     :blink => [to_one(name, blink(edit house, name))]
     :close_eyes => {
       house.close_eyes(name)
-      [to_one(name, "You close your eyes.")]
+      [to_one(name, prose.eyes_close)]
     }
     :open_eyes => {
       house.open_eyes(name)
@@ -176,18 +178,18 @@ fn carry_out(edit house: House, name: Str, command: Command) -> List<Message> {
     :enter => step_through(edit house, name)
     :drop_doll => {
       house.drop_doll(name)
-      [to_everyone(house, "{name} leaves a doll to watch the {house.dreamer(name).room.name}.")]
+      [to_everyone(house, prose.drops_doll(name, house.dreamer(name).room))]
     }
     :take_doll => {
       house.take_doll(name)
-      [to_everyone(house, "{name} takes the doll from the {house.dreamer(name).room.name}.")]
+      [to_everyone(house, prose.takes_doll(name, house.dreamer(name).room))]
     }
     :map => [to_one(name, prose.map(house, name))]
     :who => [to_one(name, prose.roll_call(house))]
-    :say(words) => [to_everyone(house, "{name} says: {words}")]
+    :say(words) => [to_everyone(house, prose.says(name, words))]
     :share => {
-      room = house.dreamer(name).room
-      [to_everyone(house, "{name} sees in the {room.name}: {glimpse(house, name)}")]
+      view = view_of(house, name)
+      [to_everyone(house, prose.shares(name, house.dreamer(name).room, view))]
     }
     :notes => [to_one(name, prose.notes(house.notebook))]
     :notes_on(some(sight)) if house.notebook.has_seen(sight) => [
@@ -200,13 +202,13 @@ fn carry_out(edit house: House, name: Str, command: Command) -> List<Message> {
     :notes_on(_) | :guess(none) => fail Objection.no_such_sight
     :forget(some(number)) => {
       house.forget(number)
-      [to_everyone(house, "{name} strikes out guess {number}.")]
+      [to_everyone(house, prose.forgets(name, number))]
     }
     :forget(none) => fail Objection.no_such_guess
     :help => [to_one(name, prose.help)]
     :quit => quit(edit house, name)
-    :unknown => [to_one(name, "The dream doesn't understand. Try help.")]
-    :dropped_line => [to_one(name, "That line is too long. Try a shorter one.")]
+    :unknown => [to_one(name, prose.not_understood)]
+    :dropped_line => [to_one(name, prose.line_dropped)]
     :nothing => []
   }
 }
@@ -215,12 +217,10 @@ fn carry_out(edit house: House, name: Str, command: Command) -> List<Message> {
 fn quit(edit house: House, name: Str) -> List<Message> {
   news = wake_up(edit house, name)
   if house.dreamers.is_empty() { house.start_again() }
-  news + [to_one(name, "You wake up.")]
+  news + [to_one(name, prose.goodbye)]
 }
 
-fn glimpse(house: House, name: Str) -> Text {
-  prose.glimpse(house.seen_by(name) else fail Refusal.eyes_closed)
-}
+fn view_of(house: House, name: Str) -> View { house.seen_by(name) else fail Refusal.eyes_closed }
 
 // Whether this dreamer has let go of their room and is now like this, and nothing else has
 // happened.
@@ -243,8 +243,7 @@ fn blink(edit house: House, name: Str) -> Text {
   house.close_eyes(name)
   is_held = house.watched_rooms().has(house.dreamer(name).room)
   house.open_eyes(name)
-  seen = glimpse(house, name)
-  if is_held { "{seen}\n(Other eyes are holding this room still.)" } else { seen }
+  prose.blink(view_of(house, name), is_held)
 }
 
 fn go(edit house: House, name: Str, room: Room) -> List<Message> {
@@ -259,11 +258,11 @@ fn go(edit house: House, name: Str, room: Room) -> List<Message> {
   var messages = List<Message>()
   for at, place in way {
     news = if at == 0 {
-      "{name} leaves for the {room.name}."
+      prose.sets_out(name, room)
     } else if place == room {
-      "{name} comes in from the {way[at - 1].name}."
+      prose.comes_in(name, way[at - 1])
     } else {
-      "{name} passes through on the way to the {room.name}."
+      prose.passes_through(name, room)
     }
 
     messages.push(to_others_in(house, place, name, news))

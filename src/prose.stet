@@ -1,5 +1,5 @@
 // Puts what a player may know into words.
-import ./command { max_line_size }
+import ./command { max_line_size, max_name_size }
 import ./dream { Door, Dream, View }
 import ./floor_plan { Direction, FloorPlan, Room, columns }
 import ./house { Dreamer, House, Refusal }
@@ -36,6 +36,9 @@ pub const help = """
   A line can be up to {max_line_size} bytes long, and one character may take several.
   """
 
+pub const not_understood = "The dream doesn't understand. Try help."
+pub const line_dropped = "That line is too long. Try a shorter one."
+
 pub table refusal(reason: Refusal) -> Str {
   :no_archway    => "No archway leads there from here."
   :no_such_room  => "This dream has no such room."
@@ -65,6 +68,24 @@ pub fn listed(words: [Text]) -> Text {
 }
 
 expect listed(["a"]) == "a" and listed(["a", "b", "c"]) == "a, b and c"
+
+pub const banner = "THE HOUSE NOBODY WATCHES"
+pub const name_prompt = "What is your name, dreamer?"
+pub const bad_name = "A name is 1 to {max_name_size} letters, from A to Z."
+
+pub fn name_taken(name: Str) -> Text { "{name} is already dreaming." }
+
+pub fn joins(name: Str) -> Text { "{name} falls asleep and joins the dream." }
+
+pub fn is_gone(name: Str) -> Text { "{name} wakes up and is gone." }
+
+// Each of these is the last thing that a connection is sent.
+pub const goodbye = "You wake up."
+pub const house_full = "The house is full. Try again later."
+pub const name_too_long = "That line is too long. You wake up."
+pub const silent_too_long = "You have been still for too long. You wake up."
+pub const fell_behind = "The dream runs on too fast. You wake up."
+pub const shutdown = "Morning comes, and everyone wakes up."
 
 pub fn welcome(name: Str) -> Text {
   """
@@ -183,7 +204,7 @@ fn describe_door(door: Door) -> Text {
 }
 
 // Puts a room on one line. Each thing keeps its column, so a run of blinks reads as a table.
-pub fn glimpse(view: View) -> Text {
+fn glimpse(view: View) -> Text {
   var cells = in_order(view.sights).map(sight => {
     width = sight.thing.kind.states.map(state => state.size).max() else panic("a kind has states")
     "{sight.thing.kind.name} {state_of(sight).pad_end(width)}"
@@ -195,6 +216,33 @@ pub fn glimpse(view: View) -> Text {
 
   cells.join(" | ").trim_end()
 }
+
+pub fn blink(view: View, is_held: Bool) -> Text {
+  seen = glimpse(view)
+  if is_held { "{seen}\n(Other eyes are holding this room still.)" } else { seen }
+}
+
+pub const eyes_close = "You close your eyes."
+
+pub fn says(name: Str, words: Str) -> Text { "{name} says: {words}" }
+
+pub fn shares(name: Str, room: Room, view: View) -> Text {
+  "{name} sees in the {room.name}: {glimpse(view)}"
+}
+
+pub fn sets_out(name: Str, goal: Room) -> Text { "{name} leaves for the {goal.name}." }
+
+pub fn passes_through(name: Str, goal: Room) -> Text {
+  "{name} passes through on the way to the {goal.name}."
+}
+
+pub fn comes_in(name: Str, from: Room) -> Text { "{name} comes in from the {from.name}." }
+
+pub fn drops_doll(name: Str, room: Room) -> Text {
+  "{name} leaves a doll to watch the {room.name}."
+}
+
+pub fn takes_doll(name: Str, room: Room) -> Text { "{name} takes the doll from the {room.name}." }
 
 fn archways(plan: FloorPlan, room: Room) -> Text {
   ways = Direction.all.filter_map(
@@ -314,6 +362,8 @@ pub fn standing(notebook: Notebook, guess: Guess) -> Text {
 fn describe_guess(guess: Guess, times: i128) -> Text {
   "Guess {guess.number} ({guess.author}): {describe_hunch(guess.hunch)} (seen {times})."
 }
+
+pub fn forgets(name: Str, number: Int) -> Text { "{name} strikes out guess {number}." }
 
 pub fn broken(guess: Guess, exception: Sight) -> Text {
   "Guess {guess.number} is broken: {caption(guess.hunch.given)} was seen with {caption(exception)}."

@@ -6,6 +6,7 @@ import tasks
 import server/listener { Connection, EndReason }
 import ./command { Command, max_line_size }
 import ./hub { Shared }
+import ./prose
 
 // A player who has walked away from the keyboard mustn't hold a room still forever.
 const max_silence = 15m
@@ -61,7 +62,7 @@ pub fn handle_connection(edit connection: Connection) {
   ]
 
   var timing = Timing.new()
-  send(edit connection, timing, "THE HOUSE NOBODY WATCHES\n")
+  send_line(edit connection, timing, prose.banner)
   presence = admit(edit connection, edit timing)
   converse(edit connection, edit timing, presence)
 
@@ -73,13 +74,9 @@ pub fn handle_connection(edit connection: Connection) {
 // Asks for a name until it gets one that's free.
 fn admit(edit connection: Connection, edit timing: Timing) -> Presence {
   loop {
-    send(edit connection, timing, "What is your name, dreamer?\n")
+    send_line(edit connection, timing, prose.name_prompt)
     name = read_name(edit connection, edit timing) else {
-      send(
-        edit connection,
-        timing,
-        "A name is 1 to {command.max_name_size} letters, from A to Z.\n",
-      )
+      send_line(edit connection, timing, prose.bad_name)
       continue
     }
 
@@ -87,7 +84,7 @@ fn admit(edit connection: Connection, edit timing: Timing) -> Presence {
       return Presence { name }
     }
 
-    send(edit connection, timing, "{name} is already dreaming.\n")
+    send_line(edit connection, timing, prose.name_taken(name))
   }
 }
 
@@ -115,7 +112,7 @@ fn converse(edit connection: Connection, edit timing: Timing, take presence: Pre
 
     send_mail(edit connection, timing, presence.name)
   } catch FellBehind(_) {
-    send(edit connection, timing, "The dream runs on too fast. You wake up.\n")
+    send_line(edit connection, timing, prose.fell_behind)
   }
 }
 
@@ -164,6 +161,10 @@ fn send_mail(edit connection: Connection, timing: Timing, name: Str) {
   send(edit connection, timing, mail)
 }
 
+fn send_line(edit connection: Connection, timing: Timing, line: Str) {
+  send(edit connection, timing, "{line}\n")
+}
+
 fn send(edit connection: Connection, timing: Timing, text: Str) {
   limit_silence(timing, () => connection.send(text))
 }
@@ -201,12 +202,12 @@ fn wait_for_turn(edit connection: Connection, edit timing: Timing, line_size: Si
 // The listener calls this whenever a connection ends, unless handle_connection returned normally.
 pub fn send_goodbye(socket: net.Conn, reason: EndReason) {
   farewell = match reason {
-    :full => "The house is full. Try again later.\n"
-    :draining => "Morning comes, and everyone wakes up.\n"
-    :idle => "You have been still for too long. You wake up.\n"
-    :too_long => "That line is too long. You wake up.\n"
+    :full => prose.house_full
+    :draining => prose.shutdown
+    :idle => prose.silent_too_long
+    :too_long => prose.name_too_long  // Only `read_name` lets this through.
     :stopped(_) | :closed | :aborted => return
   }
 
-  _ = Net.write(socket, farewell)
+  _ = Net.write(socket, "{farewell}\n")
 }

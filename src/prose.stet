@@ -1,11 +1,81 @@
-// Puts what a player may know into words.
+// Puts what a player may know into words. All that the server says to players is worded here, apart
+// from the rooms' moods and the names of rooms, things and states.
 import ./command { max_line_size, max_name_size }
 import ./dream { Door, Dream, View }
 import ./floor_plan { Direction, FloorPlan, Room, columns }
 import ./house { Dreamer, House, Refusal }
 import ./laws { Half, Law, Thread }
 import ./notebook { Guess, Hunch, Notebook, Objection }
-import ./things { Kind, Sight, Thing, advance, state_count }
+import ./things { Kind, Sight, State, Thing, advance, state_count }
+
+// --- Naming things ---
+
+// As in "hall clock".
+fn title(thing: Thing) -> Text { "{thing.room.name} {thing.kind.name}" }
+
+// As in "at six".
+fn state_name(thing: Thing, state: State) -> Str { thing.kind.states[state] }
+
+// As in "hall clock at six".
+fn caption(sight: Sight) -> Text {
+  "{title(sight.thing)} {state_name(sight.thing, sight.state)}"
+}
+
+// As in "clock is at six".
+fn statement(sight: Sight) -> Text {
+  "{sight.thing.kind.name} is {state_name(sight.thing, sight.state)}"
+}
+
+// As in "at six or at nine".
+fn either(thing: Thing, half: Half) -> Text {
+  "{state_name(thing, half.one)} or {state_name(thing, half.other)}"
+}
+
+// Joins words as in "a, b and c".
+fn listed(words: [Text]) -> Text {
+  last = words.last() else return ""
+  if words.size == 1 { last } else { "{words[..words.size - 1].join(", ")} and {last}" }
+}
+
+expect listed(["a"]) == "a" and listed(["a", "b", "c"]) == "a, b and c"
+
+// --- Arriving and leaving ---
+
+pub const banner = "THE HOUSE NOBODY WATCHES"
+pub const name_prompt = "What is your name, dreamer?"
+pub const bad_name = "A name is 1 to {max_name_size} letters, from A to Z."
+
+pub fn name_taken(name: Str) -> Text { "{name} is already dreaming." }
+
+pub fn welcome(name: Str) -> Text {
+  """
+    You fall asleep, {name}.
+
+    Whatever is watched here holds still. All the rest is different at every
+    glance, though hidden laws tie things in one room to things in others.
+    Somewhere there is a white door, which stays shut for as long as it can.
+    Learn the laws, and watch the right rooms until it has no choice.
+    Type notes for what you have all seen, and help for the commands.
+    """
+}
+
+pub fn opening(house: House, name: Str) -> Text {
+  "\n~~~ Dream {house.depth} ~~~\n{eyes(house)}\n\n{surroundings(house, name)}"
+}
+
+pub fn joins(name: Str) -> Text { "{name} falls asleep and joins the dream." }
+
+pub fn is_gone(name: Str) -> Text { "{name} wakes up and is gone." }
+
+// Each of these is the last thing that a connection is sent.
+pub const goodbye = "You wake up."
+pub const house_full = "The house is full. Try again later."
+pub const name_too_long = "That line is too long. You wake up."
+pub const silent_too_long = "You have been still for too long. You wake up."
+pub const fell_behind = "The dream runs on too fast. You wake up."
+pub const shutdown = "Morning comes, and everyone wakes up."
+
+// --- Help and refusals ---
 
 pub const help = """
   look          describe your room
@@ -61,95 +131,7 @@ pub table objection(reason: Objection) -> Text {
   :no_such_guess          => "There's no such guess."
 }
 
-// Joins words as in "a, b and c".
-pub fn listed(words: [Text]) -> Text {
-  last = words.last() else return ""
-  if words.size == 1 { last } else { "{words[..words.size - 1].join(", ")} and {last}" }
-}
-
-expect listed(["a"]) == "a" and listed(["a", "b", "c"]) == "a, b and c"
-
-pub const banner = "THE HOUSE NOBODY WATCHES"
-pub const name_prompt = "What is your name, dreamer?"
-pub const bad_name = "A name is 1 to {max_name_size} letters, from A to Z."
-
-pub fn name_taken(name: Str) -> Text { "{name} is already dreaming." }
-
-pub fn joins(name: Str) -> Text { "{name} falls asleep and joins the dream." }
-
-pub fn is_gone(name: Str) -> Text { "{name} wakes up and is gone." }
-
-// Each of these is the last thing that a connection is sent.
-pub const goodbye = "You wake up."
-pub const house_full = "The house is full. Try again later."
-pub const name_too_long = "That line is too long. You wake up."
-pub const silent_too_long = "You have been still for too long. You wake up."
-pub const fell_behind = "The dream runs on too fast. You wake up."
-pub const shutdown = "Morning comes, and everyone wakes up."
-
-pub fn welcome(name: Str) -> Text {
-  """
-    You fall asleep, {name}.
-
-    Whatever is watched here holds still. All the rest is different at every
-    glance, though hidden laws tie things in one room to things in others.
-    Somewhere there is a white door, which stays shut for as long as it can.
-    Learn the laws, and watch the right rooms until it has no choice.
-    Type notes for what you have all seen, and help for the commands.
-    """
-}
-
-pub fn opening(house: House, name: Str) -> Text {
-  "\n~~~ Dream {house.depth} ~~~\n{eyes(house)}\n\n{surroundings(house, name)}"
-}
-
-fn eyes(house: House) -> Text {
-  needed = "The way out takes {house.watchers_needed()} pairs of eyes."
-  spare = house.spare_dolls()
-  if spare == 0 {
-    needed
-  } else {
-    "{needed} You have {spare.with_noun("doll", "dolls")} to drop."
-  }
-}
-
-pub fn ending(dream: Dream, name: Str) -> Text {
-  var text = "{name} steps through the white door, and the house folds up behind you all.\n"
-  text.add("As it goes, you understand it:")
-  for thread in dream.threads {
-    if thread.lock is none { continue }
-    for law in thread.laws { text.add("\n  {describe_law(thread, law)}") }
-  }
-
-  text
-}
-
-fn describe_law(thread: Thread, law: Law) -> Text {
-  (first, second) = (thread.things[law.first], thread.things[law.second])
-  match law.tie {
-    :ahead(steps) if first.kind == :clock and second.kind == :clock => {
-      lead = ["level with", "three hours ahead of", "six hours ahead of", "three hours behind"]
-      "The {title(second)} ran {lead[steps]} the {title(first)}."
-    }
-    :ahead(steps) => {
-      var text = "The {title(second)} followed the {title(first)}:"
-      for state in 0..state_count {
-        text.add(
-          "\n    {second.kind.states[advance(state, steps)]} when {first.kind.states[state]}"
-        )
-      }
-
-      text
-    }
-    :together(left, right) => "The {title(second)} was {either(second, right)}\n    just when the {title(first)} was {either(first, left)}."
-  }
-}
-
-fn title(thing: Thing) -> Text { "{thing.room.name} {thing.kind.name}" }
-
-fn either(thing: Thing, half: Half) -> Text {
-  "{thing.kind.states[half.one]} or {thing.kind.states[half.other]}"
-}
+// --- A room ---
 
 pub fn surroundings(house: House, name: Str) -> Text {
   room = house.dreamer(name).room
@@ -186,10 +168,6 @@ fn describe_room(
 // The order in which things are stored would give away which of them are tied.
 fn in_order(sights: [Sight]) -> List<Sight> { sights.sorted_by(sight => sight.thing.kind.name) }
 
-fn state_of(sight: Sight) -> Str { sight.thing.kind.states[sight.state] }
-
-fn statement(sight: Sight) -> Text { "{sight.thing.kind.name} is {state_of(sight)}" }
-
 fn describe_door(door: Door) -> Text {
   if door.is_open {
     return "  The white door stands OPEN. Type enter to step through."
@@ -203,11 +181,18 @@ fn describe_door(door: Door) -> Text {
   ].join("\n")
 }
 
+fn archways(plan: FloorPlan, room: Room) -> Text {
+  ways = Direction.all.filter_map(
+    direction => "{direction.name} to the {(try plan.beyond(room, direction)).name}"
+  )
+  "You can go {listed(ways)}."
+}
+
 // Puts a room on one line. Each thing keeps its column, so a run of blinks reads as a table.
 fn glimpse(view: View) -> Text {
   var cells = in_order(view.sights).map(sight => {
     width = sight.thing.kind.states.map(state => state.size).max() else panic("a kind has states")
-    "{sight.thing.kind.name} {state_of(sight).pad_end(width)}"
+    "{sight.thing.kind.name} {state_name(sight.thing, sight.state).pad_end(width)}"
   })
 
   if view.door is some(door) {
@@ -223,6 +208,8 @@ pub fn blink(view: View, is_held: Bool) -> Text {
 }
 
 pub const eyes_close = "You close your eyes."
+
+// --- What dreamers are seen to do ---
 
 pub fn says(name: Str, words: Str) -> Text { "{name} says: {words}" }
 
@@ -244,12 +231,7 @@ pub fn drops_doll(name: Str, room: Room) -> Text {
 
 pub fn takes_doll(name: Str, room: Room) -> Text { "{name} takes the doll from the {room.name}." }
 
-fn archways(plan: FloorPlan, room: Room) -> Text {
-  ways = Direction.all.filter_map(
-    direction => "{direction.name} to the {(try plan.beyond(room, direction)).name}"
-  )
-  "You can go {listed(ways)}."
-}
+// --- The whole house ---
 
 pub fn roll_call(house: House) -> Text {
   dreamers = house.dreamers.map((name, dreamer) => {
@@ -259,6 +241,16 @@ pub fn roll_call(house: House) -> Text {
 
   dolls = house.dolls.map(room => "A doll is watching the {room.name}.")
   (dreamers + dolls + [eyes(house)]).join("\n")
+}
+
+fn eyes(house: House) -> Text {
+  needed = "The way out takes {house.watchers_needed()} pairs of eyes."
+  spare = house.spare_dolls()
+  if spare == 0 {
+    needed
+  } else {
+    "{needed} You have {spare.with_noun("doll", "dolls")} to drop."
+  }
 }
 
 pub fn map(house: House, name: Str) -> Text {
@@ -294,9 +286,7 @@ fn centered(text: Str) -> Text {
   text.pad_start((width + text.size) / 2).pad_end(width)
 }
 
-fn state_name(sight: Sight) -> Str { sight.thing.kind.states[sight.state] }
-
-fn caption(sight: Sight) -> Text { "{title(sight.thing)} {state_name(sight)}" }
+// --- The notebook ---
 
 // All that any dream could show, in the alphabetical order in which the notebook is read.
 const all_sights: List<Sight> = Room.all
@@ -342,7 +332,9 @@ fn describe_partners(asked: Sight, partners: [Partner]) -> Text {
   var lines: List<Text> = ["Seen with {caption(asked)}:"]
   seen = partners.filter(partner => partner.times > 0)
   for of_thing in seen.chunks_by(partner => partner.sight.thing) {
-    counts = of_thing.map(partner => "{state_name(partner.sight)} {partner.times}")
+    counts = of_thing.map(
+      partner => "{state_name(partner.sight.thing, partner.sight.state)} {partner.times}"
+    )
     lines.push("  {title(of_thing[0].sight.thing)}: {counts.join(", ")}")
   }
 
@@ -351,7 +343,7 @@ fn describe_partners(asked: Sight, partners: [Partner]) -> Text {
 }
 
 fn describe_hunch(hunch: Hunch) -> Text {
-  states = hunch.outcomes().map(outcome => state_name(outcome)).sorted()
+  states = hunch.outcomes().map(outcome => state_name(outcome.thing, outcome.state)).sorted()
   "{caption(hunch.given)} means {title(hunch.thing)} {states.join(" or ")}"
 }
 
@@ -369,10 +361,46 @@ pub fn broken(guess: Guess, exception: Sight) -> Text {
   "Guess {guess.number} is broken: {caption(guess.hunch.given)} was seen with {caption(exception)}."
 }
 
+// --- The end of a dream ---
+
+pub fn ending(dream: Dream, name: Str) -> Text {
+  var text = "{name} steps through the white door, and the house folds up behind you all.\n"
+  text.add("As it goes, you understand it:")
+  for thread in dream.threads {
+    if thread.lock is none { continue }
+    for law in thread.laws { text.add("\n  {describe_law(thread, law)}") }
+  }
+
+  text
+}
+
+fn describe_law(thread: Thread, law: Law) -> Text {
+  (first, second) = (thread.things[law.first], thread.things[law.second])
+  match law.tie {
+    :ahead(steps) if first.kind == :clock and second.kind == :clock => {
+      lead = ["level with", "three hours ahead of", "six hours ahead of", "three hours behind"]
+      "The {title(second)} ran {lead[steps]} the {title(first)}."
+    }
+    :ahead(steps) => {
+      var text = "The {title(second)} followed the {title(first)}:"
+      for state in 0..state_count {
+        text.add(
+          "\n    {state_name(second, advance(state, steps))} when {state_name(first, state)}"
+        )
+      }
+
+      text
+    }
+    :together(left, right) => "The {title(second)} was {either(second, right)}\n    just when the {title(first)} was {either(first, left)}."
+  }
+}
+
 pub fn verdict(ended: Dream, guess: Guess) -> Text {
   outcome = if ended.bears_out(guess.hunch) { "right" } else { "wrong" }
   "{guess.author} was {outcome}: {describe_hunch(guess.hunch)}."
 }
+
+// --- Secrets ---
 
 // What a dreamer is told depends on nothing hidden. Two houses that look alike to them get the same
 // words, whatever their laws are, and whatever is in their other rooms.

@@ -293,52 +293,51 @@ const all_sights: List<Sight> = Room.all
   .flat_map(room => Kind.all.flat_map(kind => Thing { room, kind }.sights()))
   .sorted_by(sight => caption(sight))
 
+// This and `notes_on` ask the notebook their questions, and leave any loop to a helper that's given
+// only the answers. `notes_keep_secrets` can't be proved of a loop that can see the whole notebook.
 pub fn notes(notebook: Notebook) -> Text {
-  describe_notebook(
-    all_sights.filter(sight => notebook.has_seen(sight)),
-    all_sights.filter(sight => notebook.door_wants(sight)),
-    notebook.guesses,
-    notebook.guesses.map(guess => notebook.times_borne_out(guess.hunch)),
-  )
+  var lines: List<Text> = ["== The notebook =="]
+  lines.append(things_by_room(all_sights.filter(sight => notebook.has_seen(sight))))
+  lines.append(door_wishes(all_sights.filter(sight => notebook.door_wants(sight))))
+  lines.append(notebook.guesses.map(guess => standing(notebook, guess)))
+  lines.join("\n")
 }
 
-fn describe_notebook(seen: [Sight], wishes: [Sight], guesses: [Guess], times: [i128]) -> Text {
-  var lines: List<Text> = ["== The notebook =="]
+fn things_by_room(seen: [Sight]) -> List<Text> {
+  var lines = List<Text>()
   for in_room in seen.chunks_by(sight => sight.thing.room) {
     var kinds = in_room.map(sight => sight.thing.kind.name)
     kinds.dedup()
     lines.push("{in_room[0].thing.room.name}: {kinds.join(", ")}")
   }
 
-  if not wishes.is_empty() {
-    lines.push("The door wants: {wishes.map(wish => caption(wish)).join(", ")}.")
-  }
+  lines
+}
 
-  for at, guess in guesses { lines.push(describe_guess(guess, times[at])) }
-  lines.join("\n")
+fn door_wishes(wishes: [Sight]) -> List<Text> {
+  if wishes.is_empty() { return [] }
+  ["The door wants: {wishes.map(wish => caption(wish)).join(", ")}."]
 }
 
 // A sight, and how often it has been seen with the one that was asked about.
 data Partner { sight: Sight, times: Int }
 
 pub fn notes_on(notebook: Notebook, asked: Sight) -> Text {
-  describe_partners(asked, all_sights.map(sight => Partner {
-    sight,
-    times: notebook.times_together(asked, sight),
-  }))
+  partners =
+    all_sights.map(sight => Partner { sight, times: notebook.times_together(asked, sight) })
+  "Seen with {caption(asked)}:\n{counts_by_thing(partners)}"
 }
 
-fn describe_partners(asked: Sight, partners: [Partner]) -> Text {
-  var lines: List<Text> = ["Seen with {caption(asked)}:"]
+fn counts_by_thing(partners: [Partner]) -> Text {
   seen = partners.filter(partner => partner.times > 0)
+  if seen.is_empty() { return "  nothing yet" }
+  var lines = List<Text>()
   for of_thing in seen.chunks_by(partner => partner.sight.thing) {
-    counts = of_thing.map(
-      partner => "{state_name(partner.sight.thing, partner.sight.state)} {partner.times}"
-    )
-    lines.push("  {title(of_thing[0].sight.thing)}: {counts.join(", ")}")
+    thing = of_thing[0].sight.thing
+    counts = of_thing.map(partner => "{state_name(thing, partner.sight.state)} {partner.times}")
+    lines.push("  {title(thing)}: {counts.join(", ")}")
   }
 
-  if seen.is_empty() { lines.push("  nothing yet") }
   lines.join("\n")
 }
 
@@ -348,10 +347,7 @@ fn describe_hunch(hunch: Hunch) -> Text {
 }
 
 pub fn standing(notebook: Notebook, guess: Guess) -> Text {
-  describe_guess(guess, notebook.times_borne_out(guess.hunch))
-}
-
-fn describe_guess(guess: Guess, times: i128) -> Text {
+  times = notebook.times_borne_out(guess.hunch)
   "Guess {guess.number} ({guess.author}): {describe_hunch(guess.hunch)} (seen {times})."
 }
 

@@ -178,7 +178,7 @@ fn Dream.inscription(self) -> List<Sight> {
     result.has(wish) == any thread in @threads { thread.wishes_for(wish) }
   }
 
-  @threads.filter_map(thread => Sight { thing: thread.things[0], state: (try thread.lock).key[0] })
+  @threads.flat_map(thread => thread.wishes())
 }
 
 fn Dream.sights(self, room: Room) -> List<Sight> {

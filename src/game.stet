@@ -215,6 +215,10 @@ fn carry_out(edit house: House, name: Str, command: Command) -> List<Message> {
 
 // Unlike any other way to go, this ends the dream if nobody is left.
 fn quit(edit house: House, name: Str) -> List<Message> {
+  claim if every other: Text { other == name or not (old house).dreamers.has(other) } {
+    house.is_untouched()
+  }
+
   news = wake_up(edit house, name)
   if house.dreamers.is_empty() { house.start_again() }
   news + [to_one(name, prose.goodbye)]

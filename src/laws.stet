@@ -168,6 +168,12 @@ pub fn Thread.posts(self) -> List<Sight> {
   lock.posts.map(slot => Sight { thing: @things[slot], state: lock.key[slot] })
 }
 
+// Lists what the carving asks of this thread, which is one sight if it has a lock.
+pub fn Thread.wishes(self) -> List<Sight> {
+  lock = @lock else return []
+  [Sight { thing: @things[0], state: lock.key[0] }]
+}
+
 pub fn Thread.sights(self, room: Room) -> List<Sight> {
   claim every sight: Sight {
     result.has(sight) == (sight.thing.room == room and @shows(sight))

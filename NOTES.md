@@ -21,38 +21,33 @@ None.
 15. Once I've joined, no line is so long that it throws me out, and no part of one that's too long is ever carried out.
 
 ## Other rules
-- There's one house for everyone, with no passwords or votes. One person may spoil it, in the ways that README.md lists.
-- A glance finds the door shut whenever the laws allow that.
-- Everyone goes through the door together, as soon as one dreamer steps through.
-- Dreamers arrive in the hall with their eyes open. Nothing there is tied to the door.
-- A dreamer who walks lets go of their room before seeing the one where they arrive, with their eyes open or closed as they set out. They see nothing of the rooms between, so those aren't drawn or noted, and break no guess.
-- Of several equally short ways, a walk leaves each room by the first of north, east, south and west that lies on one. It's one command, however long.
+These add to what SPEC.md and README.md say.
+
+### Dreams and dolls
+- The first dream has six rooms and takes three watchers. Later ones have nine rooms, and take four, four, five and then always six. Each of those watchers is in a different room, and one of them is at the door.
+- Dreamers arrive in the hall with their eyes open, and nothing there is tied to the door. The white door is the only one that leads anywhere, and archways never change.
+- Dolls are lent as a dream begins, and again when a departure leaves the remaining dreamers and the dolls already lent too few. None carries over to another dream. A first dream begins with its first dreamer, so it always has two.
+- `who` and a dream's opening give the dolls to spare, which are those lent less those in rooms. With none to spare, `drop` says to take one back only if the house has lent any.
+
+### Walking
+- A walk is one command, however long. The walker lets go of their room before seeing the one where they arrive, and the rooms between aren't drawn or noted. Of several equally short ways, they leave each room by the first of north, east, south and west that lies on one.
 - Each of the others along a walk reads one line, even with closed eyes. It names where the walker is going, or in the last room, the one just before.
-- Naming your own room gets "You're there already.", and one that only other dreams have gets "This dream has no such room." Neither changes anything, or is told to anyone else.
+- Naming your own room gets "You're there already.", and one that only other dreams have gets "This dream has no such room." Like a step into a wall, neither changes anything, or is told to anyone else.
 - Only a room can follow `go to` or `go to the`, so `go to north` and `go to the door` aren't understood. Nor is `go the library`.
-- Every thing has four states. The white door is the only one that leads anywhere, and archways never change.
-- The first dream has six rooms and takes three watchers. Later ones have nine rooms, and take four, four, five and then always six.
-- When a dream begins, the house lends a doll for each missing dreamer. Whoever is there counts as a pair of eyes, whether or not they help. A first dream begins when its first dreamer arrives, so it always has two dolls.
-- A doll stays lent until the dream ends. When someone leaves, the house lends another only if the remaining dreamers and the dolls already lent are too few. None carries over through the door, or into a house that starts again.
-- A newcomer counts as one of the remaining dreamers when someone else leaves, even if they only idle.
-- Dolls belong to everyone. One that has been dropped stays until it's taken or the dream ends. A room holds one.
-- The dolls to spare are those lent, less those in rooms, and `who` and a dream's opening give that number. With none to spare, `drop` says to take one back only if the house has lent any.
-- When the last dreamer types `quit`, the house starts again with a new first dream. If they go in any other way, it keeps the dream, with its notebook, its guesses' numbering and its dolls, and a dropped doll goes on watching. Whoever joins next, under any name, arrives in its hall as any newcomer does.
-- A dreamer leaves as their `quit` is carried out, and is the last if no other dreamer is there at that moment. Their name is free once their last replies have been sent.
-- Each dream has one notebook. It outlasts anyone's departure, and starts blank through the door or when the house starts again. Its commands work anywhere, even with closed eyes, and change nothing else in the house, nor what a seed will show.
-- Whenever an unwatched room comes into sight, its sights are noted, and each is counted once with each sight in every other watched room, however many watch it. A pair has one count, whichever way round it's read.
-- The carving is noted once anyone has seen the door shut. Reading it doesn't count as seeing the sights that it asks for.
-- The notebook gives rooms, things and states in alphabetical order, and guesses by number. They're numbered from 1 in each dream, no number is used twice, and a refused guess takes none.
-- A guess gets the first refusal that applies: it names a sight that hasn't been seen in this dream, both are in one room, a noted pair contradicts it, it stands already (whoever made it, and in either order of its states), or twenty stand.
-- The state after `or` names a sight too, so it has to have been seen. The same state twice counts once. Words that name no sight, such as a second `or`, are refused as an unseen sight is.
+
+### The notebook
+- Its commands change nothing else in the house, nor what a seed will show.
+- A pair of sights has one count, whichever way round it's read and however many were watching. The carving is noted once anyone has seen the door shut, which doesn't count as seeing the sights that it asks for.
+- It gives rooms, things and states in alphabetical order, and guesses by number. They're numbered from 1 in each dream, no number is used twice, and a refused guess takes none.
+- A guess gets the first refusal that applies: it names a sight that hasn't been seen in this dream, both are in one room, a noted pair contradicts it, it stands already (whoever made it, and in either order of its states), or twenty stand. The state after `or` names a sight too, and the same state twice counts once. Words that name no sight, such as a second `or`, are refused as an unseen sight is.
 - A guess without `means`, or `forget` without just one whole number, isn't understood. Any whole number that isn't standing, however large, gets "There's no such guess."
-- A guess is struck out as soon as a pair contradicts it. Everyone is told after the usual messages of that move or arrival.
-- Through the door, each standing guess gets a verdict, even if its maker has left. It's right just when the dream's laws allow no exception, including the laws that have nothing to do with the door.
-- A name is 1 to 16 letters from A to Z, and case doesn't matter.
-- Fifteen minutes without a line ends a connection, so that an absent player can't hold a room forever. An empty line counts, and an unfinished one doesn't. The time runs from when the server last read a line, even while output is waiting.
-- The house holds 200 connections if the server has a memory limit of 800 MiB and 320 file descriptors, and fewer with less.
-- An Internet address (for IPv6, a /48) is turned away if it holds half of the places once three quarters are taken, or eight places once seven eighths are. Addresses of this machine or a private network have no limit.
-- A line with control characters isn't understood.
-- A dreamer's line of over 512 bytes, without its ending, is refused once, when it ends. Only they are told, and until then they hear all that goes on. It counts as 512 bytes for the pace, and as any line does for the fifteen minutes. At the name prompt, such a line ends the connection.
+- Everyone is told of a broken guess after the usual messages of the move or arrival that broke it.
+- A guess gets its verdict at the door even if its maker has left. It's right just when the dream's laws allow no exception, including the laws that have nothing to do with the door.
+
+### Connections
+- A dreamer leaves as their `quit` is carried out, and is the last if no other dreamer is there at that moment. Their name is free once their last replies have been sent.
+- The fifteen minutes of silence run from when the server last read a line, even at the name prompt or while output is waiting. An empty line counts, and an unfinished one doesn't.
 - A player's lines, their name included, are carried out at 10 a second. Up to 15 unused turns are saved for a burst, and a new connection starts with none. A line counts once more for each 64 bytes in it.
+- A dreamer's line that's too long is refused once, when it ends, and then counts as a line of 512 bytes. Only they are told, and until then they hear all that goes on.
+- A line with control characters isn't understood.
 - A player who falls 1 MB behind, or reads nothing for a minute while output is waiting, is disconnected.

@@ -228,13 +228,14 @@ hit a bug and panicked would be undone, and would end that one connection.
 - **Dolls.** The dreamers and the dolls are always enough for the way out. The house lends only
   what's missing, and no doll is lost until the dream ends.
 - **Moving.** One `go` reaches any room of the dream, by a shortest way through its archways. Short
-  of ending the dream, nobody can move another dreamer, shut their eyes or change what they see.
+  of ending the dream, nobody can move another dreamer, shut their eyes or change a thing that
+  they're watching.
 - **Keeping the dream.** It ends only at the door, or when its last dreamer's `quit` is carried out.
 - **The notebook.** It records just what comes into sight. No standing guess contradicts it, and a
   guess that the laws make right is never broken.
-- **Secrets.** The text of a room, the map, `who` and a dream's opening tell nothing of the things
-  that the reader can't see, nor of the laws, except how many watchers the way out takes. The text
-  of `notes` depends only on what has been seen and guessed.
+- **Secrets.** The text of a room, the map, `who` and a dream's opening are the same whatever the
+  laws and the unseen things are, given the reader's own view and how many watchers the way out
+  takes. The text of `notes` depends only on what has been seen and guessed.
 - **Silence.** Every wait for a player is under the limit on silence, apart from a last goodbye,
   which has a short limit of its own.
 
@@ -243,7 +244,7 @@ and that making up a dream doesn't run out of rooms or kinds of thing.
 
 ## What's only tested
 
-`stet test --scripts` tests these, and no proof covers them:
+`stet test --scripts` tests these, which the proofs stop short of:
 - The draws come out evenly, blinking soon finds what you need, and dreams have the right sizes. A
   test player who reads only the game's text discovers the laws of six dreams in a row.
 - The archways match the map, so nobody walks through a wall, and a walk takes the right one of

@@ -244,6 +244,16 @@ fn leave_doll_at(edit house: House, name: Str, post: Sight) {
   proof has_same_way_out(house.hidden_dream(), (old house).hidden_dream())
   house.drop_doll(name)
   house.close_eyes(name)
+  proof adds_doll_room(house, old house, name, post.thing.room)  // This makes the proof steadier.
+}
+
+// A dreamer who leaves a doll and is idle again has added just its room to those that are watched.
+proof fn adds_doll_room(after: House, before: House, name: Str, doll: Room) {
+  require is_idle(before, name), is_idle(after, name), after.leaves_others_alone(before, name)
+  require after.dolls == before.dolls + [doll]
+  claim every room: Room {
+    after.has_watcher(room) == (room == doll or before.has_watcher(room))
+  }
 }
 
 fn look_at_door(edit house: House, name: Str, door_room: Room) {
